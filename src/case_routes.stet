@@ -1,0 +1,24 @@
+// The routes for filing cases.
+import json { Json }
+import server/http { Created, Reply, Request, Response, SignedIn }
+import server/verbs { Verbs }
+import ./cases { Case, Person }
+import ./parcel { ParcelNumber }
+import ./state { database }
+import ./words { Paragraph }
+
+pub fn add_routes(edit router: http.Router<Text>) { router.write("POST /cases", file) }
+
+data Filing is Json { parcel: ParcelNumber, request: Paragraph }
+data CaseView is Json { id: Text, parcel: Text, applicant: Text, request: Text }
+
+fn file(caller: SignedIn<Text>, request: Request, filing: Filing) -> Response {
+  database.write(request, caller, (state, tx) => {
+    member = tx.members.get(tx.user_id) else panic("a caller has an account")
+    applicant = Person { id: tx.user_id, name: member.name }
+    id = tx.new_id()
+    state.cases.insert(id, Case { parcel: filing.parcel, applicant, request: filing.request })
+    Created(CaseView { id, parcel: filing.parcel, applicant: member.name, request: filing.request })
+      .respond()
+  })
+}
