@@ -2,7 +2,8 @@
 import json { Json }
 import server/http { Created, Reply, Request, Response, SignedIn }
 import server/verbs { Verbs }
-import ./cases { Case, Person }
+import ./access
+import ./cases { Case }
 import ./parcel { ParcelNumber }
 import ./state { database }
 import ./words { Paragraph }
@@ -14,11 +15,14 @@ data CaseView is Json { id: Text, parcel: Text, applicant: Text, request: Text }
 
 fn file(caller: SignedIn<Text>, request: Request, filing: Filing) -> Response {
   database.write(request, caller, (state, tx) => {
-    member = tx.members.get(tx.user_id) else panic("a caller has an account")
-    applicant = Person { id: tx.user_id, name: member.name }
+    applicant = access.acting_as(tx, :applicant)
     id = tx.new_id()
     state.cases.insert(id, Case { parcel: filing.parcel, applicant, request: filing.request })
-    Created(CaseView { id, parcel: filing.parcel, applicant: member.name, request: filing.request })
-      .respond()
+    Created(CaseView {
+      id,
+      parcel: filing.parcel,
+      applicant: applicant.name,
+      request: filing.request,
+    }).respond()
   })
 }

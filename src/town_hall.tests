@@ -1,0 +1,33 @@
+// The people and the steps that the scenes share.
+import server/scenarios { Reply, TestClient, anonymous, as_user }
+import ./main
+
+pub fn with_server(scenario: fn()) {
+  scenarios.run(
+    main.main,
+    settings: ["ADMIN_NAME=mayor", "ADMIN_PASSWORD=mayor password"],
+    scenario,
+  )
+}
+
+pub fn sign_up(name: Str) -> TestClient {
+  as_user(name).with_login(anonymous().post("/join", "name={name}&password={name}+password", :form))
+}
+
+pub fn logged_in(name: Str) -> TestClient {
+  as_user(name)
+    .with_login(anonymous().post("/login", "name={name}&password={name}+password", :form))
+}
+
+pub fn set_role(admin: TestClient, name: Str, role: Str) -> Reply {
+  admin.put("/accounts/{name}/role", "\{\"role\":\"{role}\"}")
+}
+
+pub fn appoint(admin: TestClient, name: Str, role: Str) -> TestClient {
+  client = sign_up(name)
+  expect set_role(admin, name, role).status() == 200
+  client
+}
+
+// Returns a refusal's status and code, as in "409 no_quorum".
+pub fn refusal(reply: Reply) -> Text { "{reply.status()} {reply.text_at("error")}" }
