@@ -16,8 +16,12 @@ data CaseView is Json { id: Text, parcel: Text, applicant: Text, request: Text }
 fn file(caller: SignedIn<Text>, request: Request, filing: Filing) -> Response {
   database.write(request, caller, (state, tx) => {
     applicant = access.acting_as(tx, :applicant)
-    id = tx.new_id()
-    state.cases.insert(id, Case { parcel: filing.parcel, applicant, request: filing.request })
+    id = state.file_case(edit tx, Case {
+      parcel: filing.parcel,
+      applicant,
+      request: filing.request,
+    })
+
     Created(CaseView {
       id,
       parcel: filing.parcel,

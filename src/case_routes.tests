@@ -1,13 +1,24 @@
 import server/scenarios { anonymous }
-import ./town_hall { appoint, logged_in, refusal, sign_up, with_server }
+import ./town_hall { open_office, refusal, with_server }
 
-test "only an applicant files a case" with scenarios {
+const filing = `{"parcel":"12-40","request":"A taller fence"}`
+
+test "only an applicant files a case, on a parcel that's registered" with scenarios {
   with_server(() => {
-    (ann, filing) = (sign_up("ann"), `{"parcel":"12-40","request":"A taller fence"}`)
+    office = open_office()
     expect anonymous().post("/cases", filing).status() == 401
-    expect refusal(appoint(logged_in("mayor"), "cleo", "clerk").post("/cases", filing))
-      == "403 wrong_role"
-    expect ann.post("/cases", filing).text_at("applicant") == "ann"
-    expect ann.post("/cases", `{"parcel":"12-40","request":" "}`).status() == 400
+    expect refusal(office.clerk.post("/cases", filing)) == "403 wrong_role"
+    expect office.ann.post("/cases", filing).text_at("applicant") == "ann"
+    expect office.ann.post("/cases", `{"parcel":"12-40","request":" "}`).status() == 400
+    expect refusal(office.ann.post("/cases", filing.replace("12-40", "99"))) == "409 unknown_parcel"
+  })
+}
+
+test "one account files at most 500 cases" with scenarios {
+  with_server(() => {
+    office = open_office()
+    for _ in 0..500 { expect office.ann.post("/cases", filing).status() == 201 }
+    expect refusal(office.ann.post("/cases", filing)) == "409 too_many_cases"
+    expect town_hall.sign_up("bo").post("/cases", filing).status() == 201
   })
 }

@@ -10,10 +10,12 @@ import server/saved_state
 import ./access { Role }
 import ./accounts
 import ./case_routes
+import ./parcel_routes
 import ./state { database }
 
 fn add_routes(edit router: http.Router<Text>) {
   accounts.add_routes(edit router)
+  parcel_routes.add_routes(edit router)
   case_routes.add_routes(edit router)
   router.health("/healthz", () => true)
 }
@@ -29,7 +31,7 @@ fn main() {
   http_config = http.Config {
     max_body: 65_536,
     staff_role: Role.admin.number,
-    logged_params: ["id"],
+    logged_params: ["id", "number"],
   }
 
   // Check the settings first, since opening the data may upgrade it, and that can't be undone.

@@ -1,4 +1,6 @@
 // A parcel of land.
+import server/store
+import ./words { Line }
 
 const number_bytes = ascii_set("ABCDEFGHIJKLMNOPQRSTUVWXYZ0123456789-.")
 
@@ -16,3 +18,18 @@ fn is_parcel_number(text: Str) -> Bool {
 
 expect ["7", "12-40A", "R.5"].all(text => is_parcel_number(text))
 expect not ["", "..", "12-40a", "12 40", "1/2"].any(text => is_parcel_number(text))
+
+pub type Parcel {
+  pub readonly address: Line,
+  pub readonly owner: Line,
+  pub readonly former_owners: List<Line> = [],  // oldest first
+}
+
+pub Parcel is store.Row, Equal
+
+pub fn Parcel.new(address: Line, owner: Line) -> Parcel { Parcel { address, owner } }
+
+pub fn Parcel.sell(edit self, buyer: Line) {
+  @former_owners.push(@owner)
+  @owner = buyer
+}

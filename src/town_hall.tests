@@ -31,3 +31,14 @@ pub fn appoint(admin: TestClient, name: Str, role: Str) -> TestClient {
 
 // Returns a refusal's status and code, as in "409 no_quorum".
 pub fn refusal(reply: Reply) -> Text { "{reply.status()} {reply.text_at("error")}" }
+
+// Ann is an applicant, who owns parcel 12-40.
+pub data Office { admin: TestClient, clerk: TestClient, ann: TestClient }
+
+pub fn open_office() -> Office {
+  admin = logged_in("mayor")
+  clerk = appoint(admin, "cleo", "clerk")
+  expect clerk.post("/parcels", `{"number":"12-40","address":"1 Elm St","owner":"Ann"}`).status()
+    == 201
+  Office { admin, clerk, ann: sign_up("ann") }
+}
