@@ -2,7 +2,8 @@
 import error
 import json { Json }
 import server/saved_state { Tx }
-import ./cases { Person }
+import ./cases { Case, Person }
+import ./events { Event }
 
 // An account has one role, and no role includes another: a clerk can't vote, and nor can an admin.
 // `number` is what server/members stores.
@@ -27,14 +28,25 @@ pub fn role_of(number: Int) -> Role {
 
 expect Role.all.all(role => role_of(role.number) == role)
 
-// Returns who is making this change, and refuses it unless they have this role.
-pub fn acting_as(tx: Tx, role: Role) -> Person {
-  claim if succeeds { tx.role == role.number and result.id == tx.user_id }
+// Returns who is making this change.
+pub fn person_acting(tx: Tx) -> Person {
+  member = tx.members.get(tx.user_id) else panic("a caller has an account")
+  Person { id: tx.user_id, name: member.name }
+}
 
+// Refuses a change unless whoever is making it has this role.
+pub fn permit_role(tx: Tx, role: Role) {
   if tx.role != role.number {
     fail error.forbidden("this needs the role {role}", code: "wrong_role")
   }
+}
 
-  member = tx.members.get(tx.user_id) else panic("a caller has an account")
-  Person { id: tx.user_id, name: member.name }
+// Refuses a change unless whoever is making it may put this event on the case's record.
+pub fn permit_event(tx: Tx, case: Case, event: Event) {
+  match event {
+    :filed => permit_role(tx, :applicant)
+    :withdrawn(_) => if tx.user_id != case.applicant.id and tx.role != Role.clerk.number {
+      fail error.forbidden("only its applicant or a clerk withdraws a case", code: "not_your_case")
+    }
+  }
 }

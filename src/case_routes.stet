@@ -1,32 +1,40 @@
-// The routes for filing cases.
+// The routes that change a case. Each puts one event on its record, and answers with the case.
 import json { Json }
-import server/http { Created, Reply, Request, Response, SignedIn }
+import settings
+import server/http { Request, Response, SignedIn }
 import server/verbs { Verbs }
 import ./access
+import ./case_views
 import ./cases { Case }
+import ./events { Event, Reason }
 import ./parcel { ParcelNumber }
 import ./state { database }
+import ./town { Town }
 import ./words { Paragraph }
 
-pub fn add_routes(edit router: http.Router<Text>) { router.write("POST /cases", file) }
+pub fn add_routes(edit router: http.Router<Text>) {
+  router.write("POST /cases", file)
+  router.write("POST /cases/:id/withdrawal", withdraw)
+}
 
 data Filing is Json { parcel: ParcelNumber, request: Paragraph }
-data CaseView is Json { id: Text, parcel: Text, applicant: Text, request: Text }
 
 fn file(caller: SignedIn<Text>, request: Request, filing: Filing) -> Response {
+  here = settings.Given<Town>.get()
   database.write(request, caller, (state, tx) => {
-    applicant = access.acting_as(tx, :applicant)
-    id = state.file_case(edit tx, Case {
-      parcel: filing.parcel,
-      applicant,
-      request: filing.request,
-    })
+    case = Case(filing.parcel, access.person_acting(tx), filing.request, here.date_at(tx.now))
+    id = state.file_case(edit tx, case)
+    http.json_of(201, case_views.view(id, case))
+  })
+}
 
-    Created(CaseView {
-      id,
-      parcel: filing.parcel,
-      applicant: applicant.name,
-      request: filing.request,
-    }).respond()
+fn withdraw(caller: SignedIn<Text>, request: Request, id: Str, reason: Reason) -> Response {
+  record(caller, request, id, :withdrawn(reason))
+}
+
+fn record(caller: SignedIn<Text>, request: Request, id: Str, event: Event) -> Response {
+  database.write(request, caller, (state, tx) => {
+    case = state.record(edit tx, id, event)
+    http.json_of(200, case_views.view(id, case))
   })
 }

@@ -22,3 +22,22 @@ test "one account files at most 500 cases" with scenarios {
     expect town_hall.sign_up("bo").post("/cases", filing).status() == 201
   })
 }
+
+test "a case is withdrawn for good by its applicant or a clerk, and its history says who"
+    with scenarios {
+  with_server(() => {
+    (office, why) = (open_office(), `{"reason":"No longer needed"}`)
+    (case, by) = (office.file("12-40"), each("ann", "cleo"))
+    for other in [town_hall.sign_up("bo"), office.admin] {
+      expect refusal(other.post("{case}/withdrawal", why)) == "403 not_your_case"
+    }
+
+    client = if by == "ann" { office.ann } else { office.clerk }
+    expect client.post("{case}/withdrawal", why).text_at("status") == "withdrawn"
+    expect refusal(client.post("{case}/withdrawal", why)) == "409 case_closed"
+
+    history = anonymous().get("{case}/history")
+    expect history.int_at("items.size") == 2 and history.text_at("items.1.by") == by
+    expect history.json_at("items.1.event") == `{"type":"withdrawn","reason":"No longer needed"}`
+  })
+}

@@ -46,7 +46,7 @@ data NewParcel is Json { number: ParcelNumber, address: Line, owner: Line }
 
 fn register(caller: SignedIn<Text>, request: Request, new: NewParcel) -> Response {
   database.write(request, caller, (state, tx) => {
-    _ = access.acting_as(tx, :clerk)
+    access.permit_role(tx, :clerk)
     parcel = Parcel(new.address, new.owner)
     state.add_parcel(new.number, parcel)
     http.json_of(201, view(new.number, parcel))
@@ -57,7 +57,7 @@ data Sale is Json { buyer: Line }
 
 fn sell(caller: SignedIn<Text>, request: Request, number: Str, sale: Sale) -> Response {
   database.write(request, caller, (state, tx) => {
-    _ = access.acting_as(tx, :clerk)
+    access.permit_role(tx, :clerk)
     var parcel = error.found(state.parcels.get(number))
     parcel.sell(sale.buyer)
     state.parcels.put(number, parcel)

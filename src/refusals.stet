@@ -5,6 +5,7 @@ import error
 pub table Refusal | message: Literal {
   parcel_exists   | "a parcel already has that number"
   unknown_parcel  | "a clerk has to register that parcel first"
+  case_closed     | "this case has been decided or withdrawn"
   too_many_cases  | "this account has filed as many cases as one may"
 }
 

@@ -1,23 +1,34 @@
 // The stored data, and the rules that every change to it has to pass.
+import error
 import server/saved_state { Tx }
 import server/store
 import ./access { Role }
 import ./cases { Case }
+import ./events { Entry, Event }
 import ./parcel { Parcel, ParcelNumber }
 import ./refusals { refused }
 
 // Anyone may sign up and file, so one account mustn't be able to fill the server.
 const max_cases_per_applicant = 500
 
-pub data CaseIndexes { applicant: store.Index<Text> }
+pub data CaseIndexes {
+  applicant: store.Index<Text>,
+  parcel: store.Index<Text>,
+  status: store.Index<Text>,
+}
 
 pub CaseIndexes is store.Indexes<Text, Case> {
-  fn add_keys(edit self, _id: Text, case: Case) { @applicant.add(case.applicant.id) }
+  fn add_keys(edit self, _id: Text, case: Case) {
+    @applicant.add(case.applicant.id)
+    @parcel.add(case.parcel)
+    @status.add(case.status().name)
+  }
 }
 
 pub type State {
   pub parcels: store.Table<Text, Parcel> = store.Table(),  // by number
   pub cases: store.Table<Text, Case, store.InMemory, CaseIndexes> = store.Table(),
+  pub history: store.Table<(Text, Text), Entry> = store.Table(),  // by case, oldest first
 }
 
 pub State is store.Tables
@@ -31,6 +42,7 @@ pub fn State.add_parcel(edit self, number: ParcelNumber, parcel: Parcel) {
 
 // Returns the new case's id.
 pub fn State.file_case(edit self, edit tx: Tx, case: Case) -> Text {
+  access.permit_event(tx, case, :filed)
   if not @parcels.has(case.parcel) { fail refused(:unknown_parcel) }
   if @cases.count_by(it => it.applicant, case.applicant.id) >= max_cases_per_applicant {
     fail refused(:too_many_cases)
@@ -38,7 +50,29 @@ pub fn State.file_case(edit self, edit tx: Tx, case: Case) -> Text {
 
   id = tx.new_id()
   @cases.insert(id, case)
+  @add_entry(edit tx, id, :filed)
   id
+}
+
+// Puts an event on a case's record, if its caller may, and returns the case as it now is.
+pub fn State.record(edit self, edit tx: Tx, id: Str, event: Event) -> Case {
+  var case = error.found(@cases.get(id))
+  access.permit_event(tx, case, event)
+  case.apply(event)
+  @cases.put(id, case)
+  @add_entry(edit tx, id, event)
+  case
+}
+
+fn State.add_entry(edit self, edit tx: Tx, id: Str, event: Event) {
+  entry = Entry {
+    at: tx.now,
+    by: access.person_acting(tx).name,
+    role: access.role_of(tx.role),
+    event,
+  }
+
+  @history.insert((id, tx.new_id()), entry)
 }
 
 pub State is saved_state.Stored {
@@ -46,7 +80,7 @@ pub State is saved_state.Stored {
 
   fn rules(before: State, after: State, edit tx: Tx) {
     // A new table won't compile until it's listed here.
-    State { parcels, cases } = after
+    State { parcels, cases, history } = after
 
     by_clerk = parcels.all_changes(before.parcels, (_, _, _) => tx.role == Role.clerk.number)
     kept_by_clerk = tx.keeps_rule("only a clerk changes a parcel", by_clerk)
@@ -58,5 +92,20 @@ pub State is saved_state.Stored {
 
     kept_filed_by_applicant = tx.keeps_rule("applicants file their own cases", filed_by_applicant)
     proved require kept_filed_by_applicant
+
+    closed_is_final = cases.all_old_rows(before.cases, case => case.is_open())
+    kept_closed_is_final = tx.keeps_rule("a closed case never changes", closed_is_final)
+    proved require kept_closed_is_final
+
+    in_history = cases.all_changes(before.cases, (id, _, _) => {
+      history.count_under(id) > before.history.count_under(id)
+    })
+
+    kept_in_history = tx.keeps_rule("each change to a case is in its history", in_history)
+    proved require kept_in_history
+
+    history_is_fixed = history.all_old_rows(before.history, _ => false)
+    kept_history_is_fixed = tx.keeps_rule("history is never rewritten", history_is_fixed)
+    proved require kept_history_is_fixed
   }
 }

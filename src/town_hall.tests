@@ -1,11 +1,12 @@
 // The people and the steps that the scenes share.
+import json
 import server/scenarios { Reply, TestClient, anonymous, as_user }
 import ./main
 
 pub fn with_server(scenario: fn()) {
   scenarios.run(
     main.main,
-    settings: ["ADMIN_NAME=mayor", "ADMIN_PASSWORD=mayor password"],
+    settings: ["ADMIN_NAME=mayor", "ADMIN_PASSWORD=mayor password", "TIME_ZONE=America/New_York"],
     scenario,
   )
 }
@@ -41,4 +42,10 @@ pub fn open_office() -> Office {
   expect clerk.post("/parcels", `{"number":"12-40","address":"1 Elm St","owner":"Ann"}`).status()
     == 201
   Office { admin, clerk, ann: sign_up("ann") }
+}
+
+// Files a case for Ann, and returns its path.
+pub fn Office.file(self, parcel: Str) -> Text {
+  filing = json.object().put("parcel", parcel).put("request", "A taller fence").finish()
+  "/cases/{@ann.post("/cases", filing).text_at("id")}"
 }

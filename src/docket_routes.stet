@@ -1,0 +1,75 @@
+// The routes that read cases. They need no sign-in.
+import error
+import server/http { Anyone, Request }
+import server/verbs { Verbs }
+import ./case_views { CaseSummary, CaseView }
+import ./cases { Status }
+import ./events { Entry }
+import ./paging { Listing, PageSize, Wanted }
+import ./state { database }
+
+pub fn add_routes(edit router: http.Router<Text>) {
+  router.read("GET /cases", list)
+  router.read("GET /cases/:id", show)
+  router.read("GET /cases/:id/history", history)
+  router.read("GET /parcels/:number/cases", list_for_parcel)
+  router.read("GET /accounts/:name/cases", list_for_applicant)
+}
+
+data CasesWanted is http.Query { status: Status?, cursor: Text = "", limit: PageSize = 50 }
+
+fn list(_: Anyone, request: Request, wanted: CasesWanted) -> Listing<CaseSummary> {
+  database.read(request, state => {
+    paging.listing(match wanted.status {
+      some(status) => state.cases
+        .all_with_key(it => it.status, status.name)
+        .page(wanted.cursor, wanted.limit, (id, case) => case_views.summary(id, case))
+      none => state.cases.all()
+        .page(wanted.cursor, wanted.limit, (id, case) => case_views.summary(id, case))
+    })
+  })
+}
+
+fn list_for_parcel(
+  _: Anyone,
+  request: Request,
+  number: Str,
+  wanted: Wanted,
+) -> Listing<CaseSummary> {
+  database.read(request, state => {
+    if not state.parcels.has(number) { fail error.not_found() }
+    rows = state.cases.all_with_key(it => it.parcel, number)
+    paging.listing(
+      rows.page(wanted.cursor, wanted.limit, (id, case) => case_views.summary(id, case))
+    )
+  })
+}
+
+fn list_for_applicant(
+  _: Anyone,
+  request: Request,
+  name: Str,
+  wanted: Wanted,
+) -> Listing<CaseSummary> {
+  // An unknown name has no cases, like an account that hasn't filed.
+  applicant = database.members().by_name(name) else return Listing { items: [], next: none }
+  database.read(request, state => {
+    rows = state.cases.all_with_key(it => it.applicant, applicant.id)
+    paging.listing(
+      rows.page(wanted.cursor, wanted.limit, (id, case) => case_views.summary(id, case))
+    )
+  })
+}
+
+fn show(_: Anyone, request: Request, id: Str) -> CaseView {
+  database.read(request, state => case_views.view(id, error.found(state.cases.get(id))))
+}
+
+fn history(_: Anyone, request: Request, id: Str, wanted: Wanted) -> Listing<Entry> {
+  database.read(request, state => {
+    if not state.cases.has(id) { fail error.not_found() }
+    paging.listing(
+      state.history.all().under(id).page(wanted.cursor, wanted.limit, (_, entry) => entry)
+    )
+  })
+}
