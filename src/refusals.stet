@@ -2,11 +2,18 @@
 // here.
 import error
 
-pub table Refusal | message: Literal {
-  parcel_exists   | "a parcel already has that number"
-  unknown_parcel  | "a clerk has to register that parcel first"
-  case_closed     | "this case has been decided or withdrawn"
-  too_many_cases  | "this account has filed as many cases as one may"
+pub table Refusal        | message: Literal {
+  parcel_exists          | "a parcel already has that number"
+  unknown_parcel         | "a clerk has to register that parcel first"
+  case_closed            | "this case has been decided or withdrawn"
+  too_soon               | "that date doesn't leave time for the town's notice period"
+  too_many_neighbors     | "a hearing can't have more than 2,000 neighbors"
+  not_a_neighbor         | "a parcel isn't on this hearing's list of neighbors"
+  already_logged         | "a notice to one of these neighbors is already logged"
+  not_logged             | "no notice to that neighbor is logged"
+  sent_before_scheduling | "a notice can't have been sent before its hearing date was set"
+  sent_in_future         | "a notice can't be logged before it's sent"
+  too_many_cases         | "this account has filed as many cases as one may"
 }
 
 pub fn refused(why: Refusal) -> error.Error { error.conflict("{why.message}", code: "{why}") }
