@@ -45,6 +45,11 @@ pub fn permit_role(tx: Tx, role: Role) {
 pub fn permit_event(tx: Tx, case: Case, event: Event) {
   match event {
     :filed => permit_role(tx, :applicant)
+    :scheduled(_)
+      | :neighbors_added(_)
+      | :notices_logged(_)
+      | :notice_corrected(_)
+      | :postponed(_) => permit_role(tx, :clerk)
     :withdrawn(_) => if tx.user_id != case.applicant.id and tx.role != Role.clerk.number {
       fail error.forbidden("only its applicant or a clerk withdraws a case", code: "not_your_case")
     }

@@ -1,4 +1,4 @@
-import server/scenarios { anonymous }
+import server/scenarios { anonymous, day, hour, wait }
 import ./town_hall { open_office, refusal, with_server }
 
 const filing = `{"parcel":"12-40","request":"A taller fence"}`
@@ -39,5 +39,63 @@ test "a case is withdrawn for good by its applicant or a clerk, and its history 
     history = anonymous().get("{case}/history")
     expect history.int_at("items.size") == 2 and history.text_at("items.1.by") == by
     expect history.json_at("items.1.event") == `{"type":"withdrawn","reason":"No longer needed"}`
+  })
+}
+
+test "the notice deadline ends at midnight in the town, and not in UTC" with scenarios {
+  with_server(() => {
+    office = open_office()
+    case = office.file("12-40")
+    expect refusal(office.schedule(case, "2027-03-10")) == "409 too_soon"
+    expect office.schedule(case, "2027-03-11").text_at("hearing.notice_deadline") == "2027-03-01"
+    expect office.notify(case, ["12-39"], "2027-03-01").status() == 200
+
+    wait(hour * 19)
+    expect anonymous().get(case).text_at("hearing.validity") == "pending"
+    expect refusal(office.notify(case, ["12-41"], "2027-03-02")) == "409 sent_in_future"
+
+    wait(hour * 2)
+    expect anonymous().get(case).text_at("hearing.validity") == "invalid"
+    expect office.notify(case, ["12-41"], "2027-03-02").text_at("hearing.notices.1.status")
+      == "late"
+  })
+}
+
+test "a mailing is logged whole or not at all, and can be corrected" with scenarios {
+  with_server(() => {
+    office = open_office()
+    case = office.file("12-40")
+    expect refusal(office.notify(case, ["12-39"], "2027-03-01")) == "409 not_scheduled"
+    expect office.schedule(case, "2027-03-11").status() == 200
+    expect refusal(office.notify(case, ["12-39", "99"], "2027-03-01")) == "409 not_a_neighbor"
+    expect office.notify(case, ["12-39", "12-41"], "2027-03-01").text_at("hearing.validity")
+      == "valid"
+
+    struck =
+      office.clerk.post("{case}/notice-corrections", `{"neighbor":"12-41","reason":"Never mailed"}`)
+    expect struck.text_at("hearing.notices.1.status") == "missing"
+    expect office.clerk.post("{case}/neighbors", `{"neighbors":["7"]}`)
+        .int_at("hearing.notices.size")
+      == 3
+  })
+}
+
+test "a postponed case leaves the calendar, and its new date needs new notices" with scenarios {
+  with_server(() => {
+    office = open_office()
+    (case, other) = (office.file("12-40"), office.file("12-40"))
+    expect refusal(office.postpone(case)) == "409 not_scheduled"
+    expect office.schedule(other, "2027-03-20").status() == 200
+    expect office.schedule(case, "2027-03-11").status() == 200
+    expect office.notify(case, ["12-39", "12-41"], "2027-03-01").status() == 200
+    expect refusal(office.schedule(case, "2027-03-25")) == "409 already_scheduled"
+    expect anonymous().get("/hearings").text_at("items.0.hearing_on") == "2027-03-11"
+    expect anonymous().get("/hearings?from=2027-03-12").int_at("items.size") == 1
+
+    wait(day)
+    expect office.postpone(case).text_at("status") == "unscheduled"
+    expect anonymous().get("/hearings").int_at("items.size") == 1
+    expect office.schedule(case, "2027-03-25").text_at("hearing.notices.0.status") == "missing"
+    expect refusal(office.notify(case, ["12-39"], "2027-03-01")) == "409 sent_before_scheduling"
   })
 }

@@ -3,6 +3,7 @@ import json { Json }
 import time { Date }
 import server/store
 import ./events { Event }
+import ./hearing { Hearing }
 import ./parcel { ParcelNumber }
 import ./refusals { refused }
 import ./words { Paragraph }
@@ -10,7 +11,7 @@ import ./words { Paragraph }
 // An account, with the name that the record shows for it.
 pub data Person is Json { id: Text, name: Text }
 
-pub type Stage = unscheduled | withdrawn
+pub type Stage = unscheduled | scheduled(Hearing) | withdrawn
 
 pub type Case {
   pub readonly parcel: ParcelNumber,
@@ -26,24 +27,50 @@ pub fn Case.new(parcel: ParcelNumber, applicant: Person, request: Paragraph, tod
   Case { parcel, applicant, request, filed_on: today }
 }
 
-pub type Status = unscheduled | withdrawn
+pub type Status = unscheduled | scheduled | withdrawn
 pub Status is Json
 
 pub fn Case.status(self) -> Status {
   match @stage {
     :unscheduled => :unscheduled
+    :scheduled(_) => :scheduled
     :withdrawn => :withdrawn
   }
 }
 
-pub fn Case.is_open(self) -> Bool { @stage is :unscheduled }
+pub fn Case.is_open(self) -> Bool { @stage is :unscheduled | :scheduled(_) }
+
+pub fn Case.hearing(self) -> read Hearing? {
+  if @stage is :scheduled(hearing) { hearing } else { none }
+}
 
 // This is the only way to change a case. access.stet says who may bring each event.
-pub fn Case.apply(edit self, event: Event) {
+pub fn Case.apply(edit self, event: Event, today: Date) {
   if not @is_open() { fail refused(:case_closed) }
 
   match event {
     :filed => {}
+    :scheduled(schedule) => {
+      if @stage is :scheduled(_) { fail refused(:already_scheduled) }
+      @stage = :scheduled(Hearing(schedule, today))
+    }
+    :neighbors_added(more) =>
+      @edit_hearing(hearing => hearing.notices.add_neighbors(more.neighbors))
+    :notices_logged(mailing) =>
+      @edit_hearing(hearing => hearing.notices.log(mailing.neighbors, mailing.sent_on, today))
+    :notice_corrected(correction) => @edit_hearing(
+      hearing => hearing.notices.correct(correction.neighbor, correction.sent_on, today)
+    )
+    :postponed(_) => {
+      if @stage is :unscheduled { fail refused(:not_scheduled) }
+      @stage = :unscheduled
+    }
     :withdrawn(_) => @stage = :withdrawn
   }
+}
+
+fn Case.edit_hearing<E>(edit self, change: fn(edit Hearing) fails E) {
+  var hearing: Hearing = @hearing() else fail refused(:not_scheduled)
+  change(edit hearing)
+  @stage = :scheduled(hearing)
 }

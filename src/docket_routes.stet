@@ -1,5 +1,7 @@
 // The routes that read cases. They need no sign-in.
 import error
+import settings
+import time { Date }
 import server/http { Anyone, Request }
 import server/verbs { Verbs }
 import ./case_views { CaseSummary, CaseView }
@@ -7,6 +9,7 @@ import ./cases { Status }
 import ./events { Entry }
 import ./paging { Listing, PageSize, Wanted }
 import ./state { database }
+import ./town { Rules, Town }
 
 pub fn add_routes(edit router: http.Router<Text>) {
   router.read("GET /cases", list)
@@ -14,6 +17,8 @@ pub fn add_routes(edit router: http.Router<Text>) {
   router.read("GET /cases/:id/history", history)
   router.read("GET /parcels/:number/cases", list_for_parcel)
   router.read("GET /accounts/:name/cases", list_for_applicant)
+  router.read("GET /hearings", calendar)
+  router.read("GET /rules", show_rules)
 }
 
 data CasesWanted is http.Query { status: Status?, cursor: Text = "", limit: PageSize = 50 }
@@ -62,7 +67,8 @@ fn list_for_applicant(
 }
 
 fn show(_: Anyone, request: Request, id: Str) -> CaseView {
-  database.read(request, state => case_views.view(id, error.found(state.cases.get(id))))
+  date = today()
+  database.read(request, state => case_views.view(id, error.found(state.cases.get(id)), date))
 }
 
 fn history(_: Anyone, request: Request, id: Str, wanted: Wanted) -> Listing<Entry> {
@@ -73,3 +79,19 @@ fn history(_: Anyone, request: Request, id: Str, wanted: Wanted) -> Listing<Entr
     )
   })
 }
+
+data HearingsWanted is http.Query { from: Date?, cursor: Text = "", limit: PageSize = 50 }
+
+fn calendar(_: Anyone, request: Request, wanted: HearingsWanted) -> Listing<CaseSummary> {
+  first = wanted.from else today()
+  database.read(request, state => {
+    rows = state.cases.all_by(it => it.hearing_date).from(first)
+    paging.listing(
+      rows.page(wanted.cursor, wanted.limit, (id, case) => case_views.summary(id, case))
+    )
+  })
+}
+
+fn show_rules(_: Anyone) -> Rules { settings.Given<Town>.get().rules }
+
+fn today() -> Date { settings.Given<Town>.get().date_at(Clock.now()) }

@@ -1,13 +1,29 @@
 // What can happen to a case. The same value changes the case and goes into its public history.
 import json { Json }
+import time { Date }
 import ./access { Role }
-import ./words { Paragraph }
+import ./notice { Neighbors }
+import ./parcel { ParcelNumber }
+import ./town { Rules }
+import ./words { Line, Paragraph }
 
-pub type Event = filed | withdrawn(Reason)
+pub type Event =
+  | filed
+  | scheduled(Schedule)
+  | neighbors_added(MoreNeighbors)
+  | notices_logged(Mailing)
+  | notice_corrected(Correction)
+  | postponed(Reason)
+  | withdrawn(Reason)
 
 pub Event is Json { tag = :member("type") }
 
 pub data Reason is Json { reason: Paragraph }
+
+pub data Schedule is Json { date: Date, venue: Line, neighbors: Neighbors, rules: Rules }
+pub data MoreNeighbors is Json { neighbors: Neighbors }
+pub data Mailing is Json { neighbors: Neighbors, sent_on: Date }
+pub data Correction is Json { neighbor: ParcelNumber, sent_on: Date?, reason: Paragraph }
 
 // One line of a case's history. `by` is an account's name.
 pub data Entry is Json { at: Moment, by: Text, role: Role, event: Event }

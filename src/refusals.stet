@@ -6,6 +6,8 @@ pub table Refusal        | message: Literal {
   parcel_exists          | "a parcel already has that number"
   unknown_parcel         | "a clerk has to register that parcel first"
   case_closed            | "this case has been decided or withdrawn"
+  already_scheduled      | "this case has a hearing date, which has to be postponed first"
+  not_scheduled          | "this case has no hearing date"
   too_soon               | "that date doesn't leave time for the town's notice period"
   too_many_neighbors     | "a hearing can't have more than 2,000 neighbors"
   not_a_neighbor         | "a parcel isn't on this hearing's list of neighbors"

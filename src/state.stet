@@ -1,5 +1,6 @@
 // The stored data, and the rules that every change to it has to pass.
 import error
+import time { Date }
 import server/saved_state { Tx }
 import server/store
 import ./access { Role }
@@ -15,6 +16,7 @@ pub data CaseIndexes {
   applicant: store.Index<Text>,
   parcel: store.Index<Text>,
   status: store.Index<Text>,
+  hearing_date: store.Index<Date>,
 }
 
 pub CaseIndexes is store.Indexes<Text, Case> {
@@ -22,6 +24,7 @@ pub CaseIndexes is store.Indexes<Text, Case> {
     @applicant.add(case.applicant.id)
     @parcel.add(case.parcel)
     @status.add(case.status().name)
+    if case.hearing() is some(hearing) { @hearing_date.add(hearing.date()) }
   }
 }
 
@@ -55,10 +58,10 @@ pub fn State.file_case(edit self, edit tx: Tx, case: Case) -> Text {
 }
 
 // Puts an event on a case's record, if its caller may, and returns the case as it now is.
-pub fn State.record(edit self, edit tx: Tx, id: Str, event: Event) -> Case {
+pub fn State.record(edit self, edit tx: Tx, id: Str, event: Event, today: Date) -> Case {
   var case = error.found(@cases.get(id))
   access.permit_event(tx, case, event)
-  case.apply(event)
+  case.apply(event, today)
   @cases.put(id, case)
   @add_entry(edit tx, id, event)
   case

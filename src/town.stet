@@ -1,15 +1,26 @@
 // What the town supplies, in the server's settings.
+import json { Json }
 import settings
 import time { Date }
 import tzdata
 import zone { Zone }
+import ./notice { NoticeDays }
 
-pub type Town { zone: Zone }
+// A hearing keeps the rules that were in force when its date was set.
+pub data Rules is Json { notice_days: NoticeDays }
 
+pub type Town { pub readonly rules: Rules, zone: Zone }
+
+// There are no defaults, since a guess at the law would pass unnoticed.
 pub fn from_settings() -> Town {
-  zone_read =
-    settings.parsed("TIME_ZONE", name => tzdata.load(name), "a zone such as America/New_York")
-  Town { zone: zone_read else fail settings.invalid("TIME_ZONE", "is required") }
+  rules = Rules { notice_days: required("NOTICE_DAYS", settings.int("NOTICE_DAYS", 0, 365)) }
+
+  local = settings.parsed("TIME_ZONE", name => tzdata.load(name), "a zone such as America/New_York")
+  Town { rules, zone: required("TIME_ZONE", local) }
+}
+
+fn required<T: Owned>(name: Literal, take value: T?) -> T {
+  value else fail settings.invalid(name, "is required")
 }
 
 // Deadlines and hearing dates go by the town's calendar, since an evening meeting may fall on the

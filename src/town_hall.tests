@@ -3,10 +3,16 @@ import json
 import server/scenarios { Reply, TestClient, anonymous, as_user }
 import ./main
 
+// A scene starts on 2027-03-01, at 4 in the morning in the town.
 pub fn with_server(scenario: fn()) {
   scenarios.run(
     main.main,
-    settings: ["ADMIN_NAME=mayor", "ADMIN_PASSWORD=mayor password", "TIME_ZONE=America/New_York"],
+    settings: [
+      "ADMIN_NAME=mayor",
+      "ADMIN_PASSWORD=mayor password",
+      "TIME_ZONE=America/New_York",
+      "NOTICE_DAYS=10",
+    ],
     scenario,
   )
 }
@@ -48,4 +54,23 @@ pub fn open_office() -> Office {
 pub fn Office.file(self, parcel: Str) -> Text {
   filing = json.object().put("parcel", parcel).put("request", "A taller fence").finish()
   "/cases/{@ann.post("/cases", filing).text_at("id")}"
+}
+
+// The neighbors are 12-39 and 12-41.
+pub fn Office.schedule(self, case: Str, date: Str) -> Reply {
+  @clerk.post(
+    "{case}/hearing",
+    `{"date":"DATE","venue":"Town Hall, 7 pm","neighbors":["12-39","12-41"]}`.replace("DATE", date),
+  )
+}
+
+pub fn Office.notify(self, case: Str, neighbors: [Text], sent_on: Str) -> Reply {
+  @clerk.post(
+    "{case}/notices",
+    json.object().put("neighbors", neighbors).put("sent_on", sent_on).finish(),
+  )
+}
+
+pub fn Office.postpone(self, case: Str) -> Reply {
+  @clerk.post("{case}/postponement", `{"reason":"Snow"}`)
 }
