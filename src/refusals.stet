@@ -15,6 +15,9 @@ pub table Refusal        | message: Literal {
   not_logged             | "no notice to that neighbor is logged"
   sent_before_scheduling | "a notice can't have been sent before its hearing date was set"
   sent_in_future         | "a notice can't be logged before it's sent"
+  not_present            | "only a member on the motion's roll can vote"
+  recused                | "this member has stepped aside from the case"
+  already_voted          | "this member has already voted"
   too_many_cases         | "this account has filed as many cases as one may"
 }
 
