@@ -4,6 +4,7 @@ import json { Json }
 import server/saved_state { Tx }
 import ./cases { Case, Person }
 import ./events { Event }
+import ./refusals { refused }
 
 // An account has one role, and no role includes another: a clerk can't vote, and nor can an admin.
 // `number` is what server/members stores.
@@ -49,9 +50,18 @@ pub fn permit_event(tx: Tx, case: Case, event: Event) {
       | :neighbors_added(_)
       | :notices_logged(_)
       | :notice_corrected(_)
+      | :moved(_)
       | :postponed(_) => permit_role(tx, :clerk)
+    :recused(_) | :voted(_) => permit_role(tx, :board_member)
     :withdrawn(_) => if tx.user_id != case.applicant.id and tx.role != Role.clerk.number {
       fail error.forbidden("only its applicant or a clerk withdraws a case", code: "not_your_case")
     }
   }
+}
+
+// Finds someone for a motion's roll.
+pub fn board_member_named(tx: Tx, name: Str) -> Person {
+  member = tx.members.by_name(name) else fail refused(:not_on_board)
+  if member.role != Role.board_member.number { fail refused(:not_on_board) }
+  Person { id: member.id, name: member.name }
 }

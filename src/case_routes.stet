@@ -7,11 +7,12 @@ import server/verbs { Verbs }
 import ./access
 import ./case_views
 import ./cases { Case }
-import ./events { Correction, Event, Mailing, MoreNeighbors, Reason, Schedule }
+import ./events { Ballot, Correction, Event, Mailing, MoreNeighbors, Proposal, Reason, Schedule }
 import ./notice { Neighbors }
 import ./parcel { ParcelNumber }
 import ./state { database }
 import ./town { Town }
+import ./voting { Conditions }
 import ./words { Line, Paragraph }
 
 pub fn add_routes(edit router: http.Router<Text>) {
@@ -20,6 +21,9 @@ pub fn add_routes(edit router: http.Router<Text>) {
   router.write("POST /cases/:id/neighbors", add_neighbors)
   router.write("POST /cases/:id/notices", log_notices)
   router.write("POST /cases/:id/notice-corrections", correct_notice)
+  router.write("POST /cases/:id/recusals", recuse)
+  router.write("POST /cases/:id/motion", put_motion)
+  router.write("POST /cases/:id/votes", vote)
   router.write("POST /cases/:id/postponement", postpone)
   router.write("POST /cases/:id/withdrawal", withdraw)
 }
@@ -68,6 +72,31 @@ fn correct_notice(
   correction: Correction,
 ) -> Response {
   record(caller, request, id, :notice_corrected(correction))
+}
+
+fn recuse(caller: SignedIn<Text>, request: Request, id: Str, reason: Reason) -> Response {
+  record(caller, request, id, :recused(reason))
+}
+
+type Roll = List<Line> where it.size <= 100, "can't have more than 100 names"
+
+// `conditions` has no default, so that leaving them out can't approve a variance with none.
+data NewMotion is Json { present: Roll, conditions: Conditions }
+
+fn put_motion(caller: SignedIn<Text>, request: Request, id: Str, new: NewMotion) -> Response {
+  here = settings.Given<Town>.get()
+  database.write(request, caller, (state, tx) => {
+    access.permit_role(tx, :clerk)  // First, so that nobody else can use this to look up roles.
+    present = new.present.map(name => access.board_member_named(tx, name))
+    today = here.date_at(tx.now)
+    case =
+      state.record(edit tx, id, :moved(Proposal { present, conditions: new.conditions }), today)
+    http.json_of(200, case_views.view(id, case, today))
+  })
+}
+
+fn vote(caller: SignedIn<Text>, request: Request, id: Str, ballot: Ballot) -> Response {
+  record(caller, request, id, :voted(ballot))
 }
 
 fn postpone(caller: SignedIn<Text>, request: Request, id: Str, reason: Reason) -> Response {

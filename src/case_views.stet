@@ -4,6 +4,7 @@ import time { Date }
 import ./cases { Case, Status }
 import ./hearing { Hearing }
 import ./notice { Timeliness, Validity }
+import ./voting { Conditions, Motion, Recusal, Recusals, Vote }
 import ./words { Line }
 
 pub data CaseSummary {
@@ -37,6 +38,7 @@ pub data CaseView {
   request: Text,
   filed_on: Date,
   status: Status,
+  recusals: List<Recusal>,
   hearing: HearingView?,
 }
 
@@ -50,7 +52,8 @@ pub fn view(id: Str, case: Case, today: Date) -> CaseView {
     request: case.request,
     filed_on: case.filed_on,
     status: case.status(),
-    hearing: case.hearing().map(hearing => hearing_view(hearing, today)),
+    recusals: case.recusals.values(),
+    hearing: case.hearing().map(hearing => hearing_view(hearing, case.recusals, today)),
   }
 }
 
@@ -61,6 +64,10 @@ pub data HearingView {
   notice_deadline: Date,
   validity: Validity,
   notices: List<NoticeView>,
+  quorum: Int,
+  votes_needed: Int,
+  is_voting_open: Bool,
+  motion: MotionView?,
 }
 
 pub HearingView is Json { writes_null = true }
@@ -68,7 +75,7 @@ pub HearingView is Json { writes_null = true }
 pub data NoticeView { neighbor: Text, sent_on: Date?, status: Timeliness }
 pub NoticeView is Json { writes_null = true }
 
-fn hearing_view(hearing: Hearing, today: Date) -> HearingView {
+fn hearing_view(hearing: Hearing, recusals: Recusals, today: Date) -> HearingView {
   notices = hearing.notices
   HearingView {
     date: hearing.date(),
@@ -81,5 +88,28 @@ fn hearing_view(hearing: Hearing, today: Date) -> HearingView {
       sent_on: notices.sent.get(neighbor),
       status: notices.timeliness(neighbor),
     }),
+    quorum: hearing.quorum,
+    votes_needed: hearing.votes_needed,
+    is_voting_open: hearing.is_voting_open(recusals, today),
+    motion: hearing.motion.map(motion => motion_view(motion, recusals)),
+  }
+}
+
+pub data MotionView is Json { conditions: Conditions, roll: List<SeatView>, yes: Int, no: Int }
+
+pub data SeatView { member: Text, vote: Vote?, is_recused: Bool }
+pub SeatView is Json { writes_null = true }
+
+fn motion_view(motion: Motion, recusals: Recusals) -> MotionView {
+  tally = motion.tally(recusals)
+  MotionView {
+    conditions: motion.conditions,
+    roll: motion.present.map((id, name) => SeatView {
+      member: name,
+      vote: motion.votes.get(id),
+      is_recused: recusals.has(id),
+    }),
+    yes: tally.yes,
+    no: tally.taking_part - tally.yes,
   }
 }

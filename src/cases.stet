@@ -6,6 +6,7 @@ import ./events { Event }
 import ./hearing { Hearing }
 import ./parcel { ParcelNumber }
 import ./refusals { refused }
+import ./voting { Recusal, Recusals }
 import ./words { Paragraph }
 
 // An account, with the name that the record shows for it.
@@ -19,6 +20,7 @@ pub type Case {
   pub readonly request: Paragraph,
   pub readonly filed_on: Date,
   pub readonly stage: Stage = :unscheduled,
+  pub readonly recusals: Recusals = Map(),  // These outlast a postponement.
 }
 
 pub Case is store.Row, Equal
@@ -45,7 +47,7 @@ pub fn Case.hearing(self) -> read Hearing? {
 }
 
 // This is the only way to change a case. access.stet says who may bring each event.
-pub fn Case.apply(edit self, event: Event, today: Date) {
+pub fn Case.apply(edit self, event: Event, by: Person, today: Date) {
   if not @is_open() { fail refused(:case_closed) }
 
   match event {
@@ -61,11 +63,34 @@ pub fn Case.apply(edit self, event: Event, today: Date) {
     :notice_corrected(correction) => @edit_hearing(
       hearing => hearing.notices.correct(correction.neighbor, correction.sent_on, today)
     )
+    :recused(why) => {
+      if @recusals.has(by.id) { fail refused(:recused) }
+      @recusals[by.id] = Recusal { member: by.name, reason: why.reason }
+    }
+    :moved(proposal) => {
+      if proposal.present.any(member => member.id == @applicant.id) { fail refused(:own_case) }
+      recusals = copy @recusals
+      @edit_hearing(hearing => hearing.put_motion(proposal, recusals, today))
+    }
+    :voted(ballot) => {
+      recusals = copy @recusals
+      @edit_hearing(hearing => hearing.cast(by.id, ballot.vote, recusals, today))
+    }
     :postponed(_) => {
       if @stage is :unscheduled { fail refused(:not_scheduled) }
+      @check_no_binding_votes(today)
       @stage = :unscheduled
     }
-    :withdrawn(_) => @stage = :withdrawn
+    :withdrawn(_) => {
+      @check_no_binding_votes(today)
+      @stage = :withdrawn
+    }
+  }
+}
+
+fn Case.check_no_binding_votes(self, today: Date) {
+  if @hearing() is some(hearing) and hearing.has_binding_votes(@recusals, today) {
+    fail refused(:vote_begun)
   }
 }
 

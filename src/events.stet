@@ -2,9 +2,11 @@
 import json { Json }
 import time { Date }
 import ./access { Role }
+import ./cases { Person }
 import ./notice { Neighbors }
 import ./parcel { ParcelNumber }
 import ./town { Rules }
+import ./voting { Conditions, Vote }
 import ./words { Line, Paragraph }
 
 pub type Event =
@@ -13,6 +15,9 @@ pub type Event =
   | neighbors_added(MoreNeighbors)
   | notices_logged(Mailing)
   | notice_corrected(Correction)
+  | recused(Reason)
+  | moved(Proposal)
+  | voted(Ballot)
   | postponed(Reason)
   | withdrawn(Reason)
 
@@ -24,6 +29,8 @@ pub data Schedule is Json { date: Date, venue: Line, neighbors: Neighbors, rules
 pub data MoreNeighbors is Json { neighbors: Neighbors }
 pub data Mailing is Json { neighbors: Neighbors, sent_on: Date }
 pub data Correction is Json { neighbor: ParcelNumber, sent_on: Date?, reason: Paragraph }
+pub data Proposal is Json { present: List<Person>, conditions: Conditions }
+pub data Ballot is Json { vote: Vote }
 
 // One line of a case's history. `by` is an account's name.
 pub data Entry is Json { at: Moment, by: Text, role: Role, event: Event }

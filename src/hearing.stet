@@ -1,16 +1,60 @@
-// One date on which a case is to be heard.
+// One date on which a case is to be heard, and what the board does there.
 import time { Date }
-import ./events { Schedule }
+import ./events { Proposal, Schedule }
 import ./notice { Notices }
+import ./refusals { refused }
+import ./voting { Headcount, Motion, Recusals, Vote }
 import ./words { Line }
 
-pub data Hearing { venue: Line, notices: Notices }
+pub data Hearing {
+  venue: Line,
+  quorum: Headcount,
+  votes_needed: Headcount,
+  notices: Notices,
+  motion: Motion? = none,
+}
 
 pub fn Hearing.new(schedule: Schedule, today: Date) -> Hearing {
   Hearing {
     venue: schedule.venue,
+    quorum: schedule.rules.quorum,
+    votes_needed: schedule.rules.votes_needed,
     notices: Notices(schedule.date, schedule.rules.notice_days, schedule.neighbors, today),
   }
 }
 
 pub fn Hearing.date(self) -> Date { @notices.hearing_on }
+
+fn Hearing.check_in_session(self, today: Date) {
+  if today != @date() { fail refused(:not_hearing_day) }
+  if not @notices.are_in_order() { fail refused(:invalid_notice) }
+}
+
+// A motion can be replaced until the first vote, so that everyone votes on the same conditions.
+pub fn Hearing.put_motion(edit self, proposal: Proposal, recusals: Recusals, today: Date) {
+  @check_in_session(today)
+  if @motion is some(earlier) and not earlier.votes.is_empty() { fail refused(:vote_begun) }
+  motion = Motion(proposal.present, proposal.conditions)
+  if motion.awaited(recusals) < @quorum { fail refused(:no_quorum) }
+  @motion = motion
+}
+
+pub fn Hearing.cast(edit self, member_id: Str, vote: Vote, recusals: Recusals, today: Date) {
+  @check_in_session(today)
+  edit motion = @motion else fail refused(:no_motion)
+  motion.cast(member_id, vote, recusals)
+}
+
+// The clerk doesn't choose when voting ends, since stopping early could turn an approval into a
+// denial.
+pub fn Hearing.is_voting_open(self, recusals: Recusals, today: Date) -> Bool {
+  @motion is some(motion) and today <= @date() and motion.awaited(recusals) > 0
+}
+
+// Whether votes have been cast that decide the case, or still may. Nobody gets to escape those by
+// postponing or withdrawing.
+pub fn Hearing.has_binding_votes(self, recusals: Recusals, today: Date) -> Bool {
+  motion = @motion else return false
+  if motion.votes.is_empty() or not @notices.are_in_order() { return false }
+  @is_voting_open(recusals, today) or motion.tally(recusals).taking_part >= @quorum
+}

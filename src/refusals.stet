@@ -15,6 +15,13 @@ pub table Refusal        | message: Literal {
   not_logged             | "no notice to that neighbor is logged"
   sent_before_scheduling | "a notice can't have been sent before its hearing date was set"
   sent_in_future         | "a notice can't be logged before it's sent"
+  invalid_notice         | "a required notice was late or is missing, so this hearing date isn't valid"
+  not_hearing_day        | "the board only acts on the day of the hearing"
+  not_on_board           | "a name on the roll isn't a board member's"
+  own_case               | "a case's applicant can't sit on it"
+  no_quorum              | "too few members are taking part, leaving out those who stepped aside"
+  no_motion              | "no motion has been put to the board"
+  vote_begun             | "the board has begun to vote on this motion"
   not_present            | "only a member on the motion's roll can vote"
   recused                | "this member has stepped aside from the case"
   already_voted          | "this member has already voted"

@@ -61,7 +61,7 @@ pub fn State.file_case(edit self, edit tx: Tx, case: Case) -> Text {
 pub fn State.record(edit self, edit tx: Tx, id: Str, event: Event, today: Date) -> Case {
   var case = error.found(@cases.get(id))
   access.permit_event(tx, case, event)
-  case.apply(event, today)
+  case.apply(event, access.person_acting(tx), today)
   @cases.put(id, case)
   @add_entry(edit tx, id, event)
   case

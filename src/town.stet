@@ -5,15 +5,20 @@ import time { Date }
 import tzdata
 import zone { Zone }
 import ./notice { NoticeDays }
+import ./voting { Headcount }
 
 // A hearing keeps the rules that were in force when its date was set.
-pub data Rules is Json { notice_days: NoticeDays }
+pub data Rules is Json { notice_days: NoticeDays, quorum: Headcount, votes_needed: Headcount }
 
 pub type Town { pub readonly rules: Rules, zone: Zone }
 
 // There are no defaults, since a guess at the law would pass unnoticed.
 pub fn from_settings() -> Town {
-  rules = Rules { notice_days: required("NOTICE_DAYS", settings.int("NOTICE_DAYS", 0, 365)) }
+  rules = Rules {
+    notice_days: required("NOTICE_DAYS", settings.int("NOTICE_DAYS", 0, 365)),
+    quorum: required("QUORUM", settings.int("QUORUM", 1, 100)),
+    votes_needed: required("VOTES_NEEDED", settings.int("VOTES_NEEDED", 1, 100)),
+  }
 
   local = settings.parsed("TIME_ZONE", name => tzdata.load(name), "a zone such as America/New_York")
   Town { rules, zone: required("TIME_ZONE", local) }

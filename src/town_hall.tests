@@ -1,6 +1,6 @@
 // The people and the steps that the scenes share.
 import json
-import server/scenarios { Reply, TestClient, anonymous, as_user }
+import server/scenarios { Reply, TestClient, anonymous, as_user, day, wait }
 import ./main
 
 // A scene starts on 2027-03-01, at 4 in the morning in the town.
@@ -12,6 +12,8 @@ pub fn with_server(scenario: fn()) {
       "ADMIN_PASSWORD=mayor password",
       "TIME_ZONE=America/New_York",
       "NOTICE_DAYS=10",
+      "QUORUM=3",
+      "VOTES_NEEDED=3",
     ],
     scenario,
   )
@@ -73,4 +75,35 @@ pub fn Office.notify(self, case: Str, neighbors: [Text], sent_on: Str) -> Reply 
 
 pub fn Office.postpone(self, case: Str) -> Reply {
   @clerk.post("{case}/postponement", `{"reason":"Snow"}`)
+}
+
+pub const board_names: List<Text> = ["m0", "m1", "m2", "m3", "m4"]
+
+pub fn Office.seat_board(self) -> List<TestClient> {
+  board_names.map(name => appoint(@admin, name, "board_member"))
+}
+
+// Files a case on 12-40, gives notice, and waits for its hearing on 2027-03-11.
+pub fn Office.reach_hearing(self) -> Text {
+  case = @file("12-40")
+  expect @schedule(case, "2027-03-11").status() == 200
+  expect @notify(case, ["12-39", "12-41"], "2027-03-01").status() == 200
+  wait(day * 10)
+  case
+}
+
+pub fn Office.put_motion(self, case: Str, present: [Text] = board_names) -> Reply {
+  conditions: List<Text> = ["No higher than 6 feet"]
+  @clerk.post(
+    "{case}/motion",
+    json.object().put("present", present).put("conditions", conditions).finish(),
+  )
+}
+
+pub fn votes(member: TestClient, case: Str, vote: Str) -> Reply {
+  member.post("{case}/votes", json.object().put("vote", vote).finish())
+}
+
+pub fn recuses(member: TestClient, case: Str) -> Reply {
+  member.post("{case}/recusals", `{"reason":"The applicant is my cousin"}`)
 }

@@ -1,0 +1,69 @@
+import server/scenarios { day, wait }
+import ./town_hall { open_office, recuses, refusal, votes, with_server }
+
+test "a motion needs the hearing's day, valid notice and a quorum of the board" with scenarios {
+  with_server(() => {
+    office = open_office()
+    (board, case) = (office.seat_board(), office.file("12-40"))
+    expect office.schedule(case, "2027-03-11").status() == 200
+    expect refusal(office.put_motion(case)) == "409 not_hearing_day"
+
+    wait(day * 10)
+    expect refusal(office.put_motion(case)) == "409 invalid_notice"
+    expect office.notify(case, ["12-39", "12-41"], "2027-03-01").status() == 200
+    expect refusal(votes(board[0], case, "yes")) == "409 no_motion"
+    for stranger in ["cleo", "nobody"] {
+      expect refusal(office.put_motion(case, ["m0", "m1", stranger])) == "409 not_on_board"
+    }
+
+    expect refusal(office.put_motion(case, ["m0", "m1", "M1"])) == "409 no_quorum"
+    expect recuses(board[2], case).status() == 200
+    expect refusal(office.put_motion(case, ["m0", "m1", "m2"])) == "409 no_quorum"
+
+    expect town_hall.set_role(office.admin, "ann", "board_member").status() == 200
+    expect refusal(office.put_motion(case, ["m0", "m1", "ann"])) == "409 own_case"
+    expect office.put_motion(case).int_at("hearing.motion.roll.size") == 5
+  })
+}
+
+test "a member on the roll votes once, on the day, unless they've stepped aside" with scenarios {
+  with_server(() => {
+    office = open_office()
+    (board, case) = (office.seat_board(), office.reach_hearing())
+    expect office.put_motion(case).status() == 200
+    expect office.put_motion(case, ["m0", "m1", "m2", "m3"]).status() == 200
+    expect refusal(votes(board[4], case, "yes")) == "409 not_present"
+    expect recuses(board[3], case).text_at("recusals.0.member") == "m3"
+    expect refusal(recuses(board[3], case)) == "409 recused"
+    expect refusal(votes(board[3], case, "yes")) == "409 recused"
+
+    expect votes(board[0], case, "no").int_at("hearing.motion.no") == 1
+    expect refusal(votes(board[0], case, "yes")) == "409 already_voted"
+    expect refusal(office.put_motion(case)) == "409 vote_begun"
+    expect town_hall.set_role(office.admin, "m1", "applicant").status() == 200
+    expect refusal(votes(board[1], case, "yes")) == "403 wrong_role"
+
+    wait(day)
+    expect refusal(votes(board[2], case, "yes")) == "409 not_hearing_day"
+  })
+}
+
+test "a vote can't be dodged, but one without a quorum is postponed, keeping its recusals"
+    with scenarios {
+  with_server(() => {
+    office = open_office()
+    (board, case) = (office.seat_board(), office.reach_hearing())
+    expect office.put_motion(case, ["m0", "m1", "m2"]).status() == 200
+    for member in board[..3] {
+      expect votes(member, case, "no").status() == 200
+      expect refusal(office.postpone(case)) == "409 vote_begun"
+      expect refusal(office.ann.post("{case}/withdrawal", `{"reason":"Losing"}`))
+        == "409 vote_begun"
+    }
+
+    expect recuses(board[0], case).int_at("hearing.motion.no") == 2
+    expect office.postpone(case).status() == 200
+    again = office.schedule(case, "2027-03-21")
+    expect again.json_at("hearing.motion") == "null" and again.text_at("recusals.0.member") == "m0"
+  })
+}
