@@ -51,6 +51,7 @@ pub fn permit_event(tx: Tx, case: Case, event: Event) {
       | :notices_logged(_)
       | :notice_corrected(_)
       | :moved(_)
+      | :decided
       | :postponed(_) => permit_role(tx, :clerk)
     :recused(_) | :voted(_) => permit_role(tx, :board_member)
     :withdrawn(_) => if tx.user_id != case.applicant.id and tx.role != Role.clerk.number {

@@ -24,6 +24,7 @@ pub fn add_routes(edit router: http.Router<Text>) {
   router.write("POST /cases/:id/recusals", recuse)
   router.write("POST /cases/:id/motion", put_motion)
   router.write("POST /cases/:id/votes", vote)
+  router.write("POST /cases/:id/decision", decide)
   router.write("POST /cases/:id/postponement", postpone)
   router.write("POST /cases/:id/withdrawal", withdraw)
 }
@@ -97,6 +98,10 @@ fn put_motion(caller: SignedIn<Text>, request: Request, id: Str, new: NewMotion)
 
 fn vote(caller: SignedIn<Text>, request: Request, id: Str, ballot: Ballot) -> Response {
   record(caller, request, id, :voted(ballot))
+}
+
+fn decide(caller: SignedIn<Text>, request: Request, id: Str) -> Response {
+  record(caller, request, id, :decided)
 }
 
 fn postpone(caller: SignedIn<Text>, request: Request, id: Str, reason: Reason) -> Response {

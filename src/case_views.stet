@@ -38,6 +38,7 @@ pub data CaseView {
   request: Text,
   filed_on: Date,
   status: Status,
+  decided_on: Date?,
   recusals: List<Recusal>,
   hearing: HearingView?,
 }
@@ -52,6 +53,7 @@ pub fn view(id: Str, case: Case, today: Date) -> CaseView {
     request: case.request,
     filed_on: case.filed_on,
     status: case.status(),
+    decided_on: if case.stage is :decided(decision) { decision.decided_on } else { none },
     recusals: case.recusals.values(),
     hearing: case.hearing().map(hearing => hearing_view(hearing, case.recusals, today)),
   }

@@ -6,13 +6,15 @@ import ./events { Event }
 import ./hearing { Hearing }
 import ./parcel { ParcelNumber }
 import ./refusals { refused }
-import ./voting { Recusal, Recusals }
+import ./voting { Outcome, Recusal, Recusals }
 import ./words { Paragraph }
 
 // An account, with the name that the record shows for it.
 pub data Person is Json { id: Text, name: Text }
 
-pub type Stage = unscheduled | scheduled(Hearing) | withdrawn
+pub data Decision { hearing: Hearing, outcome: Outcome, decided_on: Date }
+
+pub type Stage = unscheduled | scheduled(Hearing) | decided(Decision) | withdrawn
 
 pub type Case {
   pub readonly parcel: ParcelNumber,
@@ -22,6 +24,8 @@ pub type Case {
   pub readonly stage: Stage = :unscheduled,
   pub readonly recusals: Recusals = Map(),  // These outlast a postponement.
 }
+  // Every decision has timely notice and a quorum behind it, and is the one that the votes give.
+  claim if @stage is :decided(decision) { decision.hearing.supports(decision.outcome, @recusals) }
 
 pub Case is store.Row, Equal
 
@@ -29,13 +33,14 @@ pub fn Case.new(parcel: ParcelNumber, applicant: Person, request: Paragraph, tod
   Case { parcel, applicant, request, filed_on: today }
 }
 
-pub type Status = unscheduled | scheduled | withdrawn
+pub type Status = unscheduled | scheduled | approved | denied | withdrawn
 pub Status is Json
 
 pub fn Case.status(self) -> Status {
   match @stage {
     :unscheduled => :unscheduled
     :scheduled(_) => :scheduled
+    :decided(decision) => if decision.outcome is :approved { :approved } else { :denied }
     :withdrawn => :withdrawn
   }
 }
@@ -43,7 +48,11 @@ pub fn Case.status(self) -> Status {
 pub fn Case.is_open(self) -> Bool { @stage is :unscheduled | :scheduled(_) }
 
 pub fn Case.hearing(self) -> read Hearing? {
-  if @stage is :scheduled(hearing) { hearing } else { none }
+  match @stage {
+    :scheduled(hearing) => hearing
+    :decided(decision) => decision.hearing
+    :unscheduled | :withdrawn => none
+  }
 }
 
 // This is the only way to change a case. access.stet says who may bring each event.
@@ -75,6 +84,11 @@ pub fn Case.apply(edit self, event: Event, by: Person, today: Date) {
     :voted(ballot) => {
       recusals = copy @recusals
       @edit_hearing(hearing => hearing.cast(by.id, ballot.vote, recusals, today))
+    }
+    :decided => {
+      hearing = @hearing() else fail refused(:not_scheduled)
+      outcome = hearing.outcome(@recusals, today)
+      @stage = :decided(Decision { hearing, outcome, decided_on: today })
     }
     :postponed(_) => {
       if @stage is :unscheduled { fail refused(:not_scheduled) }

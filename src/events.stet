@@ -18,6 +18,7 @@ pub type Event =
   | recused(Reason)
   | moved(Proposal)
   | voted(Ballot)
+  | decided
   | postponed(Reason)
   | withdrawn(Reason)
 

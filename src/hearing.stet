@@ -3,7 +3,7 @@ import time { Date }
 import ./events { Proposal, Schedule }
 import ./notice { Notices }
 import ./refusals { refused }
-import ./voting { Headcount, Motion, Recusals, Vote }
+import ./voting { Headcount, Motion, Outcome, Recusals, Vote }
 import ./words { Line }
 
 pub data Hearing {
@@ -57,4 +57,35 @@ pub fn Hearing.has_binding_votes(self, recusals: Recusals, today: Date) -> Bool 
   motion = @motion else return false
   if motion.votes.is_empty() or not @notices.are_in_order() { return false }
   @is_voting_open(recusals, today) or motion.tally(recusals).taking_part >= @quorum
+}
+
+// Whether the spec allows this outcome. It's written from the spec's words, and calls none of the
+// code that it judges.
+pub spec fn Hearing.supports(self, outcome: Outcome, recusals: Recusals) -> Bool {
+  not @notices.is_any_late_or_missing()
+    and @motion is some(motion)
+    and motion.taking_part(recusals) >= @quorum
+    and (outcome is :approved) == (motion.yes_votes(recusals) >= @votes_needed)
+}
+
+// The outcome comes from the votes, and never from the clerk.
+pub fn Hearing.outcome(self, recusals: Recusals, today: Date) -> Outcome {
+  claim if succeeds { @supports(result, recusals) }
+
+  // Nobody's vote is cut off: either the day is over, or everyone on the roll has answered.
+  claim if succeeds and today <= @date() {
+    @motion is some(motion)
+      and every id, _ in motion.present { motion.votes.has(id) or recusals.has(id) }
+  }
+
+  // And a sound vote is never refused its decision.
+  claim if not @is_voting_open(recusals, today)
+      and (@supports(:approved, recusals) or @supports(:denied, recusals)) {
+    succeeds
+  }
+
+  if not @notices.are_in_order() { fail refused(:invalid_notice) }
+  motion = @motion else fail refused(:no_motion)
+  if @is_voting_open(recusals, today) { fail refused(:voting_open) }
+  motion.tally(recusals).outcome(@quorum, @votes_needed) else fail refused(:no_quorum)
 }

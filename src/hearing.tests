@@ -67,3 +67,56 @@ test "a vote can't be dodged, but one without a quorum is postponed, keeping its
     expect again.json_at("hearing.motion") == "null" and again.text_at("recusals.0.member") == "m0"
   })
 }
+
+test "two to one is a denial after two recusals, and a decision is final" with scenarios {
+  with_server(() => {
+    office = open_office()
+    (board, case) = (office.seat_board(), office.reach_hearing())
+    expect refusal(office.decide(case)) == "409 no_motion"
+    expect office.put_motion(case).status() == 200
+    for member in board[3..] { expect recuses(member, case).status() == 200 }
+    for member in board[..2] { expect votes(member, case, "yes").status() == 200 }
+    expect refusal(office.decide(case)) == "409 voting_open"
+
+    (last_vote, outcome) = each(("no", "denied"), ("yes", "approved"))
+    expect votes(board[2], case, last_vote).status() == 200
+    decided = office.decide(case)
+    expect decided.text_at("status") == outcome and decided.text_at("decided_on") == "2027-03-11"
+    for reply in [office.decide(case), office.postpone(case), recuses(board[0], case)] {
+      expect refusal(reply) == "409 case_closed"
+    }
+  })
+}
+
+test "a member who never votes holds up the decision only until the day ends" with scenarios {
+  with_server(() => {
+    office = open_office()
+    (board, case, voters) = (office.seat_board(), office.reach_hearing(), each(2, 3))
+    expect office.put_motion(case).status() == 200
+    for member in board[..voters] { expect votes(member, case, "yes").status() == 200 }
+    expect refusal(office.decide(case)) == "409 voting_open"
+
+    wait(day)
+    if voters == 3 {
+      expect refusal(office.postpone(case)) == "409 vote_begun"
+      expect office.decide(case).text_at("status") == "approved"
+    } else {
+      expect refusal(office.decide(case)) == "409 no_quorum"
+      expect office.postpone(case).status() == 200
+    }
+  })
+}
+
+test "a neighbor who turns out to have been missed stops even a unanimous vote" with scenarios {
+  with_server(() => {
+    office = open_office()
+    (board, case) = (office.seat_board(), office.reach_hearing())
+    expect office.put_motion(case).status() == 200
+    for member in board { expect votes(member, case, "yes").status() == 200 }
+    expect office.clerk.post("{case}/neighbors", `{"neighbors":["7"]}`).status() == 200
+    expect refusal(office.decide(case)) == "409 invalid_notice"
+    expect office.notify(case, ["7"], "2027-03-02").status() == 200
+    expect refusal(office.decide(case)) == "409 invalid_notice"
+    expect office.postpone(case).status() == 200
+  })
+}

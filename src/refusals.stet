@@ -22,6 +22,7 @@ pub table Refusal        | message: Literal {
   no_quorum              | "too few members are taking part, leaving out those who stepped aside"
   no_motion              | "no motion has been put to the board"
   vote_begun             | "the board has begun to vote on this motion"
+  voting_open            | "a member on the roll can still vote"
   not_present            | "only a member on the motion's roll can vote"
   recused                | "this member has stepped aside from the case"
   already_voted          | "this member has already voted"

@@ -107,3 +107,5 @@ pub fn votes(member: TestClient, case: Str, vote: Str) -> Reply {
 pub fn recuses(member: TestClient, case: Str) -> Reply {
   member.post("{case}/recusals", `{"reason":"The applicant is my cousin"}`)
 }
+
+pub fn Office.decide(self, case: Str) -> Reply { @clerk.post("{case}/decision", "") }
