@@ -37,7 +37,7 @@ fn file(caller: SignedIn<Text>, request: Request, filing: Filing) -> Response {
     today = here.date_at(tx.now)
     case = Case(filing.parcel, access.person_acting(tx), filing.request, today)
     id = state.file_case(edit tx, case)
-    http.json_of(201, case_views.view(id, case, today))
+    http.json_of(201, case_views.view(state, id, case, today))
   })
 }
 
@@ -92,7 +92,7 @@ fn put_motion(caller: SignedIn<Text>, request: Request, id: Str, new: NewMotion)
     today = here.date_at(tx.now)
     case =
       state.record(edit tx, id, :moved(Proposal { present, conditions: new.conditions }), today)
-    http.json_of(200, case_views.view(id, case, today))
+    http.json_of(200, case_views.view(state, id, case, today))
   })
 }
 
@@ -117,6 +117,6 @@ fn record(caller: SignedIn<Text>, request: Request, id: Str, event: Event) -> Re
   database.write(request, caller, (state, tx) => {
     today = here.date_at(tx.now)
     case = state.record(edit tx, id, event, today)
-    http.json_of(200, case_views.view(id, case, today))
+    http.json_of(200, case_views.view(state, id, case, today))
   })
 }

@@ -4,6 +4,8 @@ import time { Date }
 import ./cases { Case, Status }
 import ./hearing { Hearing }
 import ./notice { Timeliness, Validity }
+import ./parcel { Condition }
+import ./state { State }
 import ./voting { Conditions, Motion, Recusal, Recusals, Vote }
 import ./words { Line }
 
@@ -39,13 +41,16 @@ pub data CaseView {
   filed_on: Date,
   status: Status,
   decided_on: Date?,
+  parcel_conditions: List<Condition>,
   recusals: List<Recusal>,
   hearing: HearingView?,
 }
 
 pub CaseView is Json { writes_null = true }
 
-pub fn view(id: Str, case: Case, today: Date) -> CaseView {
+pub fn view(state: State, id: Str, case: Case, today: Date) -> CaseView {
+  claim state.parcels.row(case.parcel) is some(land) and result.parcel_conditions == land.conditions
+
   CaseView {
     id,
     parcel: case.parcel,
@@ -54,6 +59,7 @@ pub fn view(id: Str, case: Case, today: Date) -> CaseView {
     filed_on: case.filed_on,
     status: case.status(),
     decided_on: if case.stage is :decided(decision) { decision.decided_on } else { none },
+    parcel_conditions: state.parcel_of(case).conditions,
     recusals: case.recusals.values(),
     hearing: case.hearing().map(hearing => hearing_view(hearing, case.recusals, today)),
   }

@@ -68,7 +68,10 @@ fn list_for_applicant(
 
 fn show(_: Anyone, request: Request, id: Str) -> CaseView {
   date = today()
-  database.read(request, state => case_views.view(id, error.found(state.cases.get(id)), date))
+  database.read(
+    request,
+    state => case_views.view(state, id, error.found(state.cases.get(id)), date),
+  )
 }
 
 fn history(_: Anyone, request: Request, id: Str, wanted: Wanted) -> Listing<Entry> {

@@ -5,7 +5,7 @@ import server/http { Anyone, Request, Response, SignedIn }
 import server/verbs { Verbs }
 import ./access
 import ./paging { Listing, Wanted }
-import ./parcel { Parcel, ParcelNumber }
+import ./parcel { Condition, Parcel, ParcelNumber }
 import ./state { database }
 import ./words { Line }
 
@@ -16,7 +16,14 @@ pub fn add_routes(edit router: http.Router<Text>) {
   router.write("POST /parcels/:number/sales", sell)
 }
 
-data ParcelView { number: Text, address: Text, owner: Text, former_owners: List<Line> }
+data ParcelView {
+  number: Text,
+  address: Text,
+  owner: Text,
+  former_owners: List<Line>,
+  conditions: List<Condition>,
+}
+
 ParcelView is Json { writes_null = true }
 
 fn view(number: Str, parcel: Parcel) -> ParcelView {
@@ -25,6 +32,7 @@ fn view(number: Str, parcel: Parcel) -> ParcelView {
     address: parcel.address,
     owner: parcel.owner,
     former_owners: parcel.former_owners,
+    conditions: parcel.conditions,
   }
 }
 

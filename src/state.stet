@@ -43,6 +43,10 @@ pub fn State.add_parcel(edit self, number: ParcelNumber, parcel: Parcel) {
   @parcels.insert(number, parcel)
 }
 
+pub fn State.parcel_of(self, case: Case) -> Parcel {
+  @parcels.get(case.parcel) else panic("a case is filed on a parcel, and none is ever removed")
+}
+
 // Returns the new case's id.
 pub fn State.file_case(edit self, edit tx: Tx, case: Case) -> Text {
   access.permit_event(tx, case, :filed)
@@ -63,6 +67,13 @@ pub fn State.record(edit self, edit tx: Tx, id: Str, event: Event, today: Date) 
   access.permit_event(tx, case, event)
   case.apply(event, access.person_acting(tx), today)
   @cases.put(id, case)
+  if case.stage is :decided(decision) and decision.outcome is :approved {
+    motion = decision.hearing.motion else panic("a decision has a motion")
+    var parcel = @parcel_of(case)
+    parcel.impose(motion.conditions, id, today)
+    @parcels.put(case.parcel, parcel)
+  }
+
   @add_entry(edit tx, id, event)
   case
 }
@@ -89,6 +100,26 @@ pub State is saved_state.Stored {
     kept_by_clerk = tx.keeps_rule("only a clerk changes a parcel", by_clerk)
     proved require kept_by_clerk
 
+    conditions_stay = parcels.all_changes(before.parcels, (_, was, now) => {
+      earlier = was else return true
+      now is some(later) and has_conditions_of(later, earlier)
+    })
+
+    kept_conditions_stay = tx.keeps_rule("conditions never leave a parcel", conditions_stay)
+    proved require kept_conditions_stay
+
+    conditions_attach = cases.all_changes(before.cases, (id, _, now) => {
+      case = now else return true
+      if case.status() is not :approved { return true }
+      motion = case.hearing()?.motion else return false
+      parcel = parcels.get(case.parcel) else return false
+      motion.conditions.all(text => parcel.conditions.any(it => it.case == id and it.text == text))
+    })
+
+    kept_conditions_attach =
+      tx.keeps_rule("an approval's conditions are on its parcel", conditions_attach)
+    proved require kept_conditions_attach
+
     filed_by_applicant = cases.all_changes(before.cases, (_, was, now) => {
       was is not none or (tx.role == Role.applicant.number and now?.applicant.id == tx.user_id)
     })
@@ -111,4 +142,9 @@ pub State is saved_state.Stored {
     kept_history_is_fixed = tx.keeps_rule("history is never rewritten", history_is_fixed)
     proved require kept_history_is_fixed
   }
+}
+
+// Conditions are only added at the end, so the earlier ones come first.
+fn has_conditions_of(later: Parcel, earlier: Parcel) -> Bool {
+  later.conditions.first_items(earlier.conditions.size) == earlier.conditions
 }

@@ -109,3 +109,10 @@ pub fn recuses(member: TestClient, case: Str) -> Reply {
 }
 
 pub fn Office.decide(self, case: Str) -> Reply { @clerk.post("{case}/decision", "") }
+
+// Has the whole board vote the same way on the day of a hearing, and records the decision.
+pub fn Office.hear(self, board: [TestClient], case: Str, vote: Str) -> Reply {
+  expect @put_motion(case).status() == 200
+  for member in board { expect votes(member, case, vote).status() == 200 }
+  @decide(case)
+}
