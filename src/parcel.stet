@@ -2,6 +2,7 @@
 import json { Json }
 import time { Date }
 import server/store
+import ./refusals { refused }
 import ./words { Line, Paragraph }
 
 const number_bytes = ascii_set("ABCDEFGHIJKLMNOPQRSTUVWXYZ0123456789-.")
@@ -29,19 +30,39 @@ pub type Parcel {
   pub readonly owner: Line,
   pub readonly former_owners: List<Line> = [],  // oldest first
   pub readonly conditions: List<Condition> = [],
+  pub readonly split_from: ParcelNumber? = none,
+  pub readonly split_into: List<ParcelNumber> = [],
 }
 
 pub Parcel is store.Row, Equal
 
 pub fn Parcel.new(address: Line, owner: Line) -> Parcel { Parcel { address, owner } }
 
+// A parcel that has been split stays on the record, but its land now goes by its lots' numbers.
+pub fn Parcel.is_split(self) -> Bool { not @split_into.is_empty() }
+
 pub fn Parcel.sell(edit self, buyer: Line) {
+  if @is_split() { fail refused(:parcel_split) }
   @former_owners.push(@owner)
   @owner = buyer
 }
 
 pub fn Parcel.impose(edit self, texts: [Paragraph], case: Str, today: Date) {
+  if @is_split() { panic("a parcel isn't split while it has an open case") }
   for text in texts {
     @conditions.push(Condition { text, case, imposed_on: today })
   }
+}
+
+pub data Lot is Json { number: ParcelNumber, address: Line }
+pub type Lots = List<Lot> where 2 <= it.size <= 200, "must list 2 to 200 lots"
+
+pub fn Parcel.split(edit self, lots: Lots) {
+  if @is_split() { fail refused(:parcel_split) }
+  @split_into = lots.map(lot => lot.number)
+}
+
+// Each lot takes every condition, since nothing here says which part of the land one is about.
+pub fn Parcel.new_lot(self, own_number: ParcelNumber, address: Line) -> Parcel {
+  Parcel { address, owner: @owner, conditions: @conditions, split_from: own_number }
 }

@@ -1,11 +1,11 @@
-// The routes for parcels and their sales.
+// The routes for parcels, and their sales and splits.
 import error
 import json { Json }
 import server/http { Anyone, Request, Response, SignedIn }
 import server/verbs { Verbs }
 import ./access
 import ./paging { Listing, Wanted }
-import ./parcel { Condition, Parcel, ParcelNumber }
+import ./parcel { Condition, Lots, Parcel, ParcelNumber }
 import ./state { database }
 import ./words { Line }
 
@@ -14,6 +14,7 @@ pub fn add_routes(edit router: http.Router<Text>) {
   router.read("GET /parcels/:number", show)
   router.write("POST /parcels", register)
   router.write("POST /parcels/:number/sales", sell)
+  router.write("POST /parcels/:number/split", split)
 }
 
 data ParcelView {
@@ -22,6 +23,8 @@ data ParcelView {
   owner: Text,
   former_owners: List<Line>,
   conditions: List<Condition>,
+  split_from: ParcelNumber?,
+  split_into: List<ParcelNumber>,
 }
 
 ParcelView is Json { writes_null = true }
@@ -33,6 +36,8 @@ fn view(number: Str, parcel: Parcel) -> ParcelView {
     owner: parcel.owner,
     former_owners: parcel.former_owners,
     conditions: parcel.conditions,
+    split_from: parcel.split_from,
+    split_into: parcel.split_into,
   }
 }
 
@@ -70,5 +75,14 @@ fn sell(caller: SignedIn<Text>, request: Request, number: Str, sale: Sale) -> Re
     parcel.sell(sale.buyer)
     state.parcels.put(number, parcel)
     http.json_of(200, view(number, parcel))
+  })
+}
+
+data Split is Json { lots: Lots }
+
+fn split(caller: SignedIn<Text>, request: Request, number: ParcelNumber, plan: Split) -> Response {
+  database.write(request, caller, (state, tx) => {
+    access.permit_role(tx, :clerk)
+    http.json_of(200, view(number, state.split_parcel(number, plan.lots)))
   })
 }

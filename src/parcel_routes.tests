@@ -47,3 +47,43 @@ test "a denied motion's conditions don't attach" with scenarios {
     expect anonymous().get("/parcels/12-40").int_at("conditions.size") == 0
   })
 }
+
+test "conditions pass down through two splits, and a lot's own don't reach its sibling"
+    with scenarios {
+  with_server(() => {
+    office = open_office()
+    (board, first) = (office.seat_board(), office.reach_hearing())
+    expect refusal(office.split("12-40", ["A", "B"])) == "409 open_cases"
+    expect office.hear(board, first, "yes").status() == 200
+    expect office.split("12-40", ["A", "B"]).json_at("split_into") == `["A","B"]`
+
+    second = office.file("A")
+    expect office.schedule(second, "2027-03-21").int_at("parcel_conditions.size") == 1
+    expect office.notify(second, ["12-39", "12-41"], "2027-03-11").status() == 200
+    scenarios.wait(scenarios.day * 10)
+    expect office.hear(board, second, "yes").status() == 200
+    expect office.split("A", ["A1", "A2"]).status() == 200
+
+    expect anonymous().get(office.file("A2")).int_at("parcel_conditions.size") == 2
+    sibling = anonymous().get("/parcels/B")
+    expect sibling.int_at("conditions.size") == 1 and sibling.text_at("split_from") == "12-40"
+  })
+}
+
+test "a split happens whole or not at all, and retires the parcel's number" with scenarios {
+  with_server(() => {
+    office = open_office()
+    expect office.split("12-40", ["A"]).status() == 400
+    expect office.split("99", ["A", "B"]).status() == 404
+    expect refusal(office.split("12-40", ["A", "A"])) == "409 parcel_exists"
+    expect refusal(office.split("12-40", ["A", "12-40"])) == "409 parcel_exists"
+    expect anonymous().get("/parcels").int_at("items.size") == 1
+
+    expect office.split("12-40", ["A", "B"]).status() == 200
+    expect refusal(office.split("12-40", ["C", "D"])) == "409 parcel_split"
+    expect refusal(office.clerk.post("/parcels/12-40/sales", `{"buyer":"Bo"}`))
+      == "409 parcel_split"
+    expect refusal(office.ann.post("/cases", `{"parcel":"12-40","request":"A shed"}`))
+      == "409 parcel_split"
+  })
+}

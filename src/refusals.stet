@@ -5,6 +5,8 @@ import error
 pub table Refusal        | message: Literal {
   parcel_exists          | "a parcel already has that number"
   unknown_parcel         | "a clerk has to register that parcel first"
+  parcel_split           | "this parcel has been split, so use one of its lots"
+  open_cases             | "this parcel's open cases have to be decided or withdrawn first"
   case_closed            | "this case has been decided or withdrawn"
   already_scheduled      | "this case has a hearing date, which has to be postponed first"
   not_scheduled          | "this case has no hearing date"

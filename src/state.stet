@@ -6,7 +6,7 @@ import server/store
 import ./access { Role }
 import ./cases { Case }
 import ./events { Entry, Event }
-import ./parcel { Parcel, ParcelNumber }
+import ./parcel { Lots, Parcel, ParcelNumber }
 import ./refusals { refused }
 
 // Anyone may sign up and file, so one account mustn't be able to fill the server.
@@ -15,6 +15,7 @@ const max_cases_per_applicant = 500
 pub data CaseIndexes {
   applicant: store.Index<Text>,
   parcel: store.Index<Text>,
+  open_on_parcel: store.Index<Text>,
   status: store.Index<Text>,
   hearing_date: store.Index<Date>,
 }
@@ -23,6 +24,7 @@ pub CaseIndexes is store.Indexes<Text, Case> {
   fn add_keys(edit self, _id: Text, case: Case) {
     @applicant.add(case.applicant.id)
     @parcel.add(case.parcel)
+    if case.is_open() { @open_on_parcel.add(case.parcel) }
     @status.add(case.status().name)
     if case.hearing() is some(hearing) { @hearing_date.add(hearing.date()) }
   }
@@ -43,6 +45,35 @@ pub fn State.add_parcel(edit self, number: ParcelNumber, parcel: Parcel) {
   @parcels.insert(number, parcel)
 }
 
+// An open case blocks a split, or its approval's conditions would miss the lots.
+pub fn State.split_parcel(edit self, number: ParcelNumber, lots: Lots) -> Parcel {
+  var parcel = error.found(@parcels.get(number))
+  if @cases.count_by(it => it.open_on_parcel, number) > 0 { fail refused(:open_cases) }
+  parcel.split(lots)
+  @parcels.put(number, parcel)
+  for done, lot in lots {
+    invariant every i in 0..done {
+      @parcels.row(lots[i].number) is some(added) and added.conditions == parcel.conditions
+    }
+
+    invariant @parcels.row(number) == some(parcel)
+    invariant every other: Text {
+      if other != number and @parcels.row(other) is some(found) and found.is_split() {
+        (old @parcels).row(other) == some(found)
+      }
+    }
+
+    @add_parcel(lot.number, parcel.new_lot(number, lot.address))
+  }
+
+  prove every i in 0..lots.size { parcel.split_into[i] == lots[i].number }
+  prove every lot in parcel.split_into {
+    @parcels.row(lot) is some(added) and added.conditions == parcel.conditions
+  }
+
+  parcel
+}
+
 pub fn State.parcel_of(self, case: Case) -> Parcel {
   @parcels.get(case.parcel) else panic("a case is filed on a parcel, and none is ever removed")
 }
@@ -50,7 +81,8 @@ pub fn State.parcel_of(self, case: Case) -> Parcel {
 // Returns the new case's id.
 pub fn State.file_case(edit self, edit tx: Tx, case: Case) -> Text {
   access.permit_event(tx, case, :filed)
-  if not @parcels.has(case.parcel) { fail refused(:unknown_parcel) }
+  parcel = @parcels.get(case.parcel) else fail refused(:unknown_parcel)
+  if parcel.is_split() { fail refused(:parcel_split) }
   if @cases.count_by(it => it.applicant, case.applicant.id) >= max_cases_per_applicant {
     fail refused(:too_many_cases)
   }
@@ -107,6 +139,16 @@ pub State is saved_state.Stored {
 
     kept_conditions_stay = tx.keeps_rule("conditions never leave a parcel", conditions_stay)
     proved require kept_conditions_stay
+
+    lots_inherit = parcels.all_changes(before.parcels, (_, _, now) => {
+      whole = now else return true
+      whole.split_into.all(
+        number => parcels.get(number) is some(lot) and lot.conditions == whole.conditions
+      )
+    })
+
+    kept_lots_inherit = tx.keeps_rule("a parcel's lots have its conditions", lots_inherit)
+    proved require kept_lots_inherit
 
     conditions_attach = cases.all_changes(before.cases, (id, _, now) => {
       case = now else return true

@@ -2,6 +2,7 @@
 import json
 import server/scenarios { Reply, TestClient, anonymous, as_user, day, wait }
 import ./main
+import ./parcel { Lot, ParcelNumber }
 
 // A scene starts on 2027-03-01, at 4 in the morning in the town.
 pub fn with_server(scenario: fn()) {
@@ -115,4 +116,9 @@ pub fn Office.hear(self, board: [TestClient], case: Str, vote: Str) -> Reply {
   expect @put_motion(case).status() == 200
   for member in board { expect votes(member, case, vote).status() == 200 }
   @decide(case)
+}
+
+pub fn Office.split(self, parcel: Str, numbers: [ParcelNumber]) -> Reply {
+  lots = numbers.map(number => Lot { number, address: "Elm St" })
+  @clerk.post("/parcels/{parcel}/split", json.object().put("lots", lots).finish())
 }
