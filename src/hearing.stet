@@ -89,3 +89,11 @@ pub fn Hearing.outcome(self, recusals: Recusals, today: Date) -> Outcome {
   if @is_voting_open(recusals, today) { fail refused(:voting_open) }
   motion.tally(recusals).outcome(@quorum, @votes_needed) else fail refused(:no_quorum)
 }
+
+// Once its day is over, a hearing either can be decided or can be postponed, and never both. So no
+// case is stuck, and no result can be escaped.
+pub proof fn ends_one_way(hearing: Hearing, recusals: Recusals, today: Date) {
+  require today > hearing.date()
+  claim hearing.has_binding_votes(recusals, today)
+    == (hearing.supports(:approved, recusals) or hearing.supports(:denied, recusals))
+}

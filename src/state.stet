@@ -1,11 +1,12 @@
-// The stored data, and the rules that every change to it has to pass.
+// The stored data, and the changes that routes make to it.
 import error
 import time { Date }
 import server/saved_state { Tx }
 import server/store
-import ./access { Role }
+import ./access
 import ./cases { Case }
 import ./events { Entry, Event }
+import ./invariants
 import ./parcel { Lots, Parcel, ParcelNumber }
 import ./refusals { refused }
 
@@ -47,6 +48,12 @@ pub fn State.add_parcel(edit self, number: ParcelNumber, parcel: Parcel) {
 
 // An open case blocks a split, or its approval's conditions would miss the lots.
 pub fn State.split_parcel(edit self, number: ParcelNumber, lots: Lots) -> Parcel {
+  claim if succeeds {
+    every lot in result.split_into {
+      @parcels.row(lot) is some(added) and added.conditions == result.conditions
+    }
+  }
+
   var parcel = error.found(@parcels.get(number))
   if @cases.count_by(it => it.open_on_parcel, number) > 0 { fail refused(:open_cases) }
   parcel.split(lots)
@@ -58,8 +65,9 @@ pub fn State.split_parcel(edit self, number: ParcelNumber, lots: Lots) -> Parcel
 
     invariant @parcels.row(number) == some(parcel)
     invariant every other: Text {
-      if other != number and @parcels.row(other) is some(found) and found.is_split() {
-        (old @parcels).row(other) == some(found)
+      other == number or match (old @parcels).row(other) {
+        some(untouched) => @parcels.row(other) == some(untouched)
+        none => @parcels.row(other)?.is_split() != true
       }
     }
 
@@ -126,67 +134,65 @@ pub State is saved_state.Stored {
 
   fn rules(before: State, after: State, edit tx: Tx) {
     // A new table won't compile until it's listed here.
-    State { parcels, cases, history } = after
+    State { parcels: _, cases: _, history: _ } = after
 
-    by_clerk = parcels.all_changes(before.parcels, (_, _, _) => tx.role == Role.clerk.number)
-    kept_by_clerk = tx.keeps_rule("only a clerk changes a parcel", by_clerk)
-    proved require kept_by_clerk
+    conditions_stay =
+      tx.keeps_rule("conditions never leave a parcel", invariants.conditions_stay(before, after))
+    proved require conditions_stay
 
-    conditions_stay = parcels.all_changes(before.parcels, (_, was, now) => {
-      earlier = was else return true
-      now is some(later) and has_conditions_of(later, earlier)
-    })
+    lots_inherit =
+      tx.keeps_rule("a parcel's lots have its conditions", invariants.lots_inherit(before, after))
+    proved require lots_inherit
 
-    kept_conditions_stay = tx.keeps_rule("conditions never leave a parcel", conditions_stay)
-    proved require kept_conditions_stay
+    conditions_attach = tx.keeps_rule(
+      "an approval's conditions are on its parcel",
+      invariants.conditions_attach(before, after),
+    )
+    proved require conditions_attach
 
-    lots_inherit = parcels.all_changes(before.parcels, (_, _, now) => {
-      whole = now else return true
-      whole.split_into.all(
-        number => parcels.get(number) is some(lot) and lot.conditions == whole.conditions
-      )
-    })
+    filing_stays =
+      tx.keeps_rule("a case stays as it was filed", invariants.filing_stays(before, after))
+    proved require filing_stays
 
-    kept_lots_inherit = tx.keeps_rule("a parcel's lots have its conditions", lots_inherit)
-    proved require kept_lots_inherit
+    recusals_stay = tx.keeps_rule("a recusal is for good", invariants.recusals_stay(before, after))
+    proved require recusals_stay
 
-    conditions_attach = cases.all_changes(before.cases, (id, _, now) => {
-      case = now else return true
-      if case.status() is not :approved { return true }
-      motion = case.hearing()?.motion else return false
-      parcel = parcels.get(case.parcel) else return false
-      motion.conditions.all(text => parcel.conditions.any(it => it.case == id and it.text == text))
-    })
+    closed_is_final =
+      tx.keeps_rule("a closed case never changes", invariants.closed_is_final(before, after))
+    proved require closed_is_final
 
-    kept_conditions_attach =
-      tx.keeps_rule("an approval's conditions are on its parcel", conditions_attach)
-    proved require kept_conditions_attach
+    changes_are_logged = tx.keeps_rule(
+      "each change to a case is in its history",
+      invariants.changes_are_logged(before, after),
+    )
+    proved require changes_are_logged
 
-    filed_by_applicant = cases.all_changes(before.cases, (_, was, now) => {
-      was is not none or (tx.role == Role.applicant.number and now?.applicant.id == tx.user_id)
-    })
+    history_is_fixed =
+      tx.keeps_rule("history is never rewritten", invariants.history_is_fixed(before, after))
+    proved require history_is_fixed
 
-    kept_filed_by_applicant = tx.keeps_rule("applicants file their own cases", filed_by_applicant)
-    proved require kept_filed_by_applicant
+    clerk_keeps_parcels = tx.keeps_rule(
+      "only a clerk changes a parcel",
+      invariants.clerk_keeps_parcels(before, after, tx),
+    )
+    proved require clerk_keeps_parcels
 
-    closed_is_final = cases.all_old_rows(before.cases, case => case.is_open())
-    kept_closed_is_final = tx.keeps_rule("a closed case never changes", closed_is_final)
-    proved require kept_closed_is_final
+    applicant_files = tx.keeps_rule(
+      "applicants file their own cases",
+      invariants.applicant_files(before, after, tx),
+    )
+    proved require applicant_files
 
-    in_history = cases.all_changes(before.cases, (id, _, _) => {
-      history.count_under(id) > before.history.count_under(id)
-    })
+    clerk_runs_cases = tx.keeps_rule(
+      "only a clerk schedules, logs notices or records a decision",
+      invariants.clerk_runs_cases(before, after, tx),
+    )
+    proved require clerk_runs_cases
 
-    kept_in_history = tx.keeps_rule("each change to a case is in its history", in_history)
-    proved require kept_in_history
-
-    history_is_fixed = history.all_old_rows(before.history, _ => false)
-    kept_history_is_fixed = tx.keeps_rule("history is never rewritten", history_is_fixed)
-    proved require kept_history_is_fixed
+    members_act_for_themselves = tx.keeps_rule(
+      "members vote once and step aside, each for themselves",
+      invariants.members_act_for_themselves(before, after, tx),
+    )
+    proved require members_act_for_themselves
   }
-}
-
-// Conditions are only added at the end, so the earlier ones come first.
-fn has_conditions_of(later: Parcel, earlier: Parcel) -> Bool {
-  later.conditions.first_items(earlier.conditions.size) == earlier.conditions
 }

@@ -1,0 +1,109 @@
+// The rules that every change to the stored data has to pass, which `State.rules` applies. The rule
+// about decisions is a claim on Case.
+import server/saved_state { Tx }
+import ./access { Role }
+import ./cases { Case }
+import ./state { State }
+import ./voting { Vote }
+
+// Conditions are only added at the end, so the earlier ones come first.
+pub fn conditions_stay(before: State, after: State) -> Bool {
+  after.parcels.all_changes(before.parcels, (_, was, now) => {
+    earlier = was else return true
+    now is some(later)
+      and later.conditions.first_items(earlier.conditions.size) == earlier.conditions
+  })
+}
+
+pub fn lots_inherit(before: State, after: State) -> Bool {
+  after.parcels.all_changes(before.parcels, (_, _, now) => {
+    whole = now else return true
+    whole.split_into.all(
+      number => after.parcels.get(number) is some(lot) and lot.conditions == whole.conditions
+    )
+  })
+}
+
+pub fn conditions_attach(before: State, after: State) -> Bool {
+  after.cases.all_changes(before.cases, (id, _, now) => {
+    case = now else return true
+    if case.status() is not :approved { return true }
+    motion = case.hearing()?.motion else return false
+    parcel = after.parcels.get(case.parcel) else return false
+    motion.conditions.all(text => parcel.conditions.any(it => it.case == id and it.text == text))
+  })
+}
+
+pub fn filing_stays(before: State, after: State) -> Bool {
+  after.cases.all_changes(before.cases, (_, was, now) => {
+    earlier = was else return true
+    now is some(later)
+      and later.parcel == earlier.parcel
+      and later.applicant == earlier.applicant
+      and later.request == earlier.request
+  })
+}
+
+pub fn recusals_stay(before: State, after: State) -> Bool {
+  after.cases.all_changes(before.cases, (_, was, now) => {
+    earlier = was else return true
+    now is some(later) and earlier.recusals.all((id, _) => later.recusals.has(id))
+  })
+}
+
+pub fn closed_is_final(before: State, after: State) -> Bool {
+  after.cases.all_old_rows(before.cases, case => case.stage is :unscheduled | :scheduled(_))
+}
+
+pub fn changes_are_logged(before: State, after: State) -> Bool {
+  after.cases.all_changes(before.cases, (id, _, _) => {
+    after.history.count_under(id) > before.history.count_under(id)
+  })
+}
+
+pub fn history_is_fixed(before: State, after: State) -> Bool {
+  after.history.all_old_rows(before.history, _ => false)
+}
+
+pub fn clerk_keeps_parcels(before: State, after: State, tx: Tx) -> Bool {
+  after.parcels.all_changes(before.parcels, (_, _, _) => tx.role == Role.clerk.number)
+}
+
+pub fn applicant_files(before: State, after: State, tx: Tx) -> Bool {
+  after.cases.all_changes(before.cases, (_, was, now) => {
+    was is not none or (tx.role == Role.applicant.number and now?.applicant.id == tx.user_id)
+  })
+}
+
+// Anyone else can only withdraw a case of their own, vote or step aside.
+pub fn clerk_runs_cases(before: State, after: State, tx: Tx) -> Bool {
+  tx.role == Role.clerk.number or after.cases.all_changes(before.cases, (_, was, now) => {
+    (some(earlier), some(later)) = (was, now) else return true
+    if later.stage is :withdrawn { return tx.user_id == earlier.applicant.id }
+    later.status() == earlier.status() and later.hearing()?.notices == earlier.hearing()?.notices
+  })
+}
+
+pub fn members_act_for_themselves(before: State, after: State, tx: Tx) -> Bool {
+  after.cases.all_changes(before.cases, (_, was, now) => {
+    (some(earlier), some(later)) = (was, now) else return true
+    if later.recusals.any((id, _) => not earlier.recusals.has(id) and not is_board_caller(tx, id)) {
+      return false
+    }
+
+    motion = later.hearing()?.motion else return true
+    motion.votes.all((id, vote) => match vote_of(earlier, id) {
+      some(cast) => vote == cast
+      none => is_board_caller(tx, id)
+    })
+  })
+}
+
+fn is_board_caller(tx: Tx, id: Str) -> Bool {
+  id == tx.user_id and tx.role == Role.board_member.number
+}
+
+fn vote_of(case: Case, member_id: Str) -> Vote? {
+  motion = try case.hearing()?.motion
+  motion.votes.get(member_id)
+}

@@ -1,0 +1,119 @@
+// These break each rule on purpose. The routes never do, so nothing else would notice if one were
+// weakened.
+import time { Date }
+import server/saved_state
+import ./cases { Person }
+import ./events { Ballot, Entry, Event, Mailing, Proposal, Reason, Schedule }
+import ./parcel { Lot, Parcel }
+import ./town { Rules }
+
+fn today() -> Date { Date.of(2027, 3, 1) else panic("that's a date") }
+
+fn person(id: Str) -> Person { Person { id, name: id } }
+
+fn log(edit state: State) {
+  entry = Entry { at: Moment.epoch(), by: "", role: :clerk, event: :filed }
+  state.history.insert(("case", "{state.history.size()}"), entry)
+}
+
+// Changes the case with no check of who is asking, and leaves the parcel alone.
+fn apply(edit state: State, event: Event, by: Str) {
+  var case = state.cases.get("case") else panic("it's filed")
+  case.apply(event, person(by), today())
+  state.cases.put("case", case)
+  log(edit state)
+}
+
+fn vote(edit state: State, by: Str) { apply(edit state, :voted(Ballot { vote: :yes }), by) }
+
+fn why() -> Reason { Reason { reason: "Because" } }
+
+// Ann's case is on parcel 1, which has an older condition. Bo is the only member who is to vote.
+fn at_hearing() -> State {
+  var state = State {}, land = Parcel("1 Elm St", "Ann")
+  land.impose(["A hedge"], "older", today())
+  state.parcels.put("1", land)
+  state.cases.put("case", Case("1", person("ann"), "A shed", today()))
+  rules = Rules { notice_days: 0, quorum: 1, votes_needed: 1 }
+  apply(
+    edit state,
+    :scheduled(Schedule { date: today(), venue: "Hall", neighbors: ["2"], rules }),
+    "cleo",
+  )
+  apply(edit state, :notices_logged(Mailing { neighbors: ["2"], sent_on: today() }), "cleo")
+  apply(edit state, :moved(Proposal { present: [person("bo")], conditions: ["A fence"] }), "cleo")
+  state
+}
+
+// Returns the name of the rule that the change breaks, or "none".
+fn broken(before: State, user_id: Str, role: Role, change: fn(edit State)) -> Text {
+  var after = copy before, tx = saved_state.fake_tx(user_id, Moment.epoch(), role.number)
+  change(edit after)
+  saved_state.run_rules(before, after, edit tx)
+  tx.broken_rule.map(rule => "{rule.text()}") else "none"
+}
+
+fn broken_by_clerk(before: State, change: fn(edit State)) -> Text {
+  broken(before, "cleo", :clerk, change)
+}
+
+test "conditions can't be dropped, left unattached or kept from a lot" {
+  var start = at_hearing()
+  vote(edit start, "bo")
+  bare = Parcel("1 Elm St", "Ann")
+  expect broken_by_clerk(start, state => state.parcels.put("1", bare))
+    == "conditions never leave a parcel"
+  expect broken_by_clerk(start, state => state.parcels.remove("1"))
+    == "conditions never leave a parcel"
+  expect broken_by_clerk(start, state => apply(edit state, :decided, "cleo"))
+    == "an approval's conditions are on its parcel"
+  expect broken_by_clerk(start, state => {
+    _ = state.parcels.update("1", land => land.split([
+      Lot { number: "A", address: "a" },
+      Lot { number: "B", address: "b" },
+    ]))
+    for number in ["A", "B"] { state.parcels.put(number, bare) }
+  }) == "a parcel's lots have its conditions"
+}
+
+test "the record can't be rewritten" {
+  start = at_hearing()
+  fresh = Case("1", person("ann"), "A shed", today())
+  expect broken_by_clerk(start, state => state.cases.remove("case"))
+    == "a case stays as it was filed"
+  expect broken_by_clerk(start, state => state.cases.put("case", fresh))
+    == "each change to a case is in its history"
+  expect broken_by_clerk(start, state => state.history.remove(("case", "0")))
+    == "history is never rewritten"
+
+  (event, rule) = each(
+    (Event.withdrawn(why()), "a closed case never changes"),
+    (Event.recused(why()), "a recusal is for good"),
+  )
+  var later = copy start
+  apply(edit later, event, "bo")
+  expect broken_by_clerk(later, state => {
+    state.cases.put("case", fresh)
+    log(edit state)
+  }) == rule
+}
+
+test "nobody does another's job" {
+  start = at_hearing()
+  own = "members vote once and step aside, each for themselves"
+  expect broken(start, "bo", :board_member, state => vote(edit state, "bo")) == "none"
+  expect broken(start, "cy", :board_member, state => vote(edit state, "bo")) == own
+  expect broken(start, "bo", :clerk, state => vote(edit state, "bo")) == own
+  expect broken_by_clerk(start, state => apply(edit state, :recused(why()), "bo")) == own
+
+  event = each(Event.postponed(why()), Event.withdrawn(why()))
+  expect broken_by_clerk(start, state => apply(edit state, event, "cleo")) == "none"
+  expect broken(start, "cy", :applicant, state => apply(edit state, event, "cy"))
+    == "only a clerk schedules, logs notices or records a decision"
+  expect broken(start, "ann", :applicant, state => state.parcels.put("2", Parcel("a", "b")))
+    == "only a clerk changes a parcel"
+  expect broken(State {}, "cy", :applicant, state => {
+    state.cases.put("case", Case("1", person("ann"), "A shed", today()))
+    log(edit state)
+  }) == "applicants file their own cases"
+}
