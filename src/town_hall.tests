@@ -6,15 +6,19 @@ import ./parcel { Lot, ParcelNumber }
 
 // A scene starts on 2027-03-01, at 4 in the morning in the town.
 pub fn with_server(scenario: fn()) {
+  with_rules(notice_days: 10, quorum: 3, votes_needed: 3, scenario)
+}
+
+pub fn with_rules(notice_days: Int, quorum: Int, votes_needed: Int, scenario: fn()) {
   scenarios.run(
     main.main,
     settings: [
       "ADMIN_NAME=mayor",
       "ADMIN_PASSWORD=mayor password",
       "TIME_ZONE=America/New_York",
-      "NOTICE_DAYS=10",
-      "QUORUM=3",
-      "VOTES_NEEDED=3",
+      "NOTICE_DAYS={notice_days}",
+      "QUORUM={quorum}",
+      "VOTES_NEEDED={votes_needed}",
     ],
     scenario,
   )

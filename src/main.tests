@@ -1,0 +1,198 @@
+// Tests of the whole server: races, failures, settings and generated requests.
+import json
+import tasks
+import server/access_test { Customer }
+import server/request_search
+import server/scenarios { anonymous, checkpoint, kill, power_loss, start }
+import ./town_hall {
+  Office, appoint, logged_in, open_office, recuses, refusal, sign_up, votes, with_server,
+}
+
+test "members who act at once are each counted once" with scenarios {
+  set_time_limit(120s)
+  with_server(() => {
+    office = open_office()
+    (board, case) = (office.seat_board(), office.reach_hearing())
+    expect office.put_motion(case, ["m0", "m1", "m2"]).status() == 200
+    statuses =
+      simulate(only: [], () => tasks.map_index(6, i => votes(board[i / 2], case, "yes").status()))
+    expect statuses.sorted() == [200, 200, 200, 409, 409, 409]
+    expect office.decide(case).int_at("hearing.motion.yes") == 3
+  })
+}
+
+test "a recusal that races the decision either counts or is refused" with scenarios {
+  set_time_limit(120s)
+  with_server(() => {
+    office = open_office()
+    (board, case) = (office.seat_board(), office.reach_hearing())
+    expect office.put_motion(case, ["m0", "m1", "m2"]).status() == 200
+    for member in board[..3] { expect votes(member, case, "yes").status() == 200 }
+    replies = simulate(only: [], () => tasks.map_index(2, i => if i == 0 {
+      office.decide(case)
+    } else {
+      recuses(board[0], case)
+    }))
+
+    if replies[0].status() == 200 {
+      expect refusal(replies[1]) == "409 case_closed"
+    } else {
+      expect refusal(replies[0]) == "409 no_quorum" and replies[1].status() == 200
+    }
+  })
+}
+
+test "a filing and a split of the same parcel never both succeed" with scenarios {
+  with_server(() => {
+    office = open_office()
+    replies = simulate(only: [], () => tasks.map_index(2, i => if i == 0 {
+      office.split("12-40", ["A", "B"])
+    } else {
+      office.ann.post("/cases", `{"parcel":"12-40","request":"A shed"}`)
+    }))
+
+    expect replies.count(reply => reply.status() == 409) == 1
+  })
+}
+
+test "whatever fails, an approval and its conditions are saved together, and once" with scenarios {
+  set_time_limit(120s)
+  with_server(() => {
+    office = open_office()
+    (board, case) = (office.seat_board(), office.reach_hearing())
+    expect office.put_motion(case).status() == 200
+    for member in board { expect votes(member, case, "yes").status() == 200 }
+    clerk = office.clerk.with_header("idempotency-key", "decision")
+    reply = simulate(() => clerk.post("{case}/decision", ""))
+
+    shown = anonymous().get(case)
+    is_approved = shown.text_at("status") == "approved"
+    if reply.end is :status(200) { expect is_approved }
+    expect shown.int_at("parcel_conditions.size") == if is_approved { 1 } else { 0 }
+
+    expect clerk.post("{case}/decision", "").status() == 200
+    power_loss()
+    start([])
+    expect anonymous().get("/parcels/12-40").int_at("conditions.size") == 1
+  })
+}
+
+test "a hearing keeps the rules under which its date was set" with scenarios {
+  with_server(() => {
+    office = open_office()
+    (board, case) = (office.seat_board(), office.reach_hearing())
+    kill()
+    start(["NOTICE_DAYS=30", "QUORUM=7", "VOTES_NEEDED=6"])
+    expect anonymous().get("/rules").body == `{"notice_days":30,"quorum":7,"votes_needed":6}`
+    expect office.hear(board, case, "yes").text_at("status") == "approved"
+    expect refusal(office.schedule(office.file("12-40"), "2027-03-25")) == "409 too_soon"
+  })
+}
+
+test "the server won't start without the town's rules" with scenarios {
+  with_server(() => {
+    kill()
+    since = checkpoint()
+    start([each("NOTICE_DAYS=", "QUORUM=0", "VOTES_NEEDED=", "TIME_ZONE=Mars/Olympus")])
+    expect since.exit_codes() == [2]
+  })
+}
+
+// With no notice period, a set-up can take a case all the way to its decision on the first day.
+fn with_hasty_town(scenario: fn()) {
+  town_hall.with_rules(notice_days: 0, quorum: 1, votes_needed: 1, scenario)
+}
+
+// Sends each kind of write, and leaves one case in the middle of its vote.
+fn set_up(name: Str) -> Customer {
+  admin = logged_in("mayor")
+  office = Office { admin, clerk: appoint(admin, "{name}-clerk", "clerk"), ann: sign_up(name) }
+  names: List<Text> = ["{name}-0", "{name}-1"]
+  board = names.map(member => appoint(admin, member, "board_member"))
+  number = name.upper_ascii()
+  parcel = `{"number":"N","address":"1 Elm St","owner":"Ann"}`.replace("N", number)
+  expect office.clerk.post("/parcels", parcel).status() == 201
+  expect office.clerk.post("/parcels/{number}/sales", `{"buyer":"Bo"}`).status() == 200
+  expect office.split(number, ["{number}-A", "{number}-B"]).status() == 200
+
+  change = json.object()
+    .put("old_password", "{name}-spare password")
+    .put("new_password", "another password")
+  expect sign_up("{name}-spare").post("/password", change.finish()).status() == 200
+
+  for ending in 0..3 {
+    case = office.file("{number}-A")
+    expect office.schedule(case, "2027-03-01").status() == 200
+    expect office.clerk.post("{case}/neighbors", `{"neighbors":["7"]}`).status() == 200
+    expect office.notify(case, ["12-39", "12-41", "7"], "2027-03-01").status() == 200
+    correction = `{"neighbor":"7","sent_on":"2027-03-01","reason":"Checked"}`
+    expect office.clerk.post("{case}/notice-corrections", correction).status() == 200
+    expect office.put_motion(case, names).status() == 200
+    if ending == 0 {
+      expect office.postpone(case).status() == 200
+      expect office.ann.post("{case}/withdrawal", `{"reason":"Moved"}`).status() == 200
+      continue
+    }
+
+    expect votes(board[0], case, "yes").status() == 200
+    if ending == 1 {
+      expect recuses(board[1], case).status() == 200
+      expect office.decide(case).status() == 200
+    }
+  }
+
+  Customer { people: [office.clerk, office.ann, board[0], board[1]], staff: [admin] }
+}
+
+// This sends generated requests, and fails if one breaks a rule, panics or gets a 500.
+test "no sequence of requests breaks a rule" (seed: request_search.Seed) with scenarios {
+  set_time_limit(120s)
+  request_search.run(with_hasty_town, seed, set_up)
+}
+
+test "each write to the record refuses a guest and every other role" with scenarios {
+  with_server(() => {
+    office = open_office()
+    (board, case, why) = (office.seat_board(), office.reach_hearing(), `{"reason":"Because"}`)
+    writes = [
+      ("cleo", "/parcels", `{"number":"1","address":"a","owner":"b"}`),
+      ("cleo", "/parcels/12-40/sales", `{"buyer":"b"}`),
+      (
+        "cleo",
+        "/parcels/12-40/split",
+        `{"lots":[{"number":"1","address":"a"},{"number":"2","address":"a"}]}`,
+      ),
+      ("ann", "/cases", `{"parcel":"12-40","request":"A shed"}`),
+    ]
+    case_writes = [
+      ("cleo", "hearing", `{"date":"2027-06-01","venue":"Hall","neighbors":["1"]}`),
+      ("cleo", "neighbors", `{"neighbors":["1"]}`),
+      ("cleo", "notices", `{"neighbors":["1"],"sent_on":"2027-03-01"}`),
+      ("cleo", "notice-corrections", `{"neighbor":"12-39","reason":"Lost"}`),
+      ("cleo", "motion", `{"present":["m0","m1","m2"],"conditions":[]}`),
+      ("cleo", "decision", ""),
+      ("cleo", "postponement", why),
+      ("m0", "recusals", why),
+      ("m0", "votes", `{"vote":"yes"}`),
+    ]
+    people = [
+      ("mayor", office.admin),
+      ("cleo", office.clerk),
+      ("ann", office.ann),
+      ("m0", board[0]),
+    ]
+    for (name, client) in people {
+      for (allowed, path, body) in writes {
+        expect anonymous().post(path, body).status() == 401
+        if name != allowed { expect refusal(client.post(path, body)) == "403 wrong_role" }
+      }
+
+      for (allowed, step, body) in case_writes {
+        expect anonymous().post("{case}/{step}", body).status() == 401
+        if name != allowed {
+          expect refusal(client.post("{case}/{step}", body)) == "403 wrong_role"
+        }
+      }
+    }
+  })
+}
