@@ -106,7 +106,10 @@ fn with_hasty_town(scenario: fn()) {
 // Sends each kind of write, and leaves one case in the middle of its vote.
 fn set_up(name: Str) -> Customer {
   admin = logged_in("mayor")
-  office = Office { admin, clerk: appoint(admin, "{name}-clerk", "clerk"), ann: sign_up(name) }
+  password = "{name} password"
+  change = json.object().put("old_password", password).put("new_password", password).finish()
+  ann = scenarios.as_user(name).with_login(sign_up(name).post("/password", change))
+  office = Office { admin, clerk: appoint(admin, "{name}-clerk", "clerk"), ann }
   names: List<Text> = ["{name}-0", "{name}-1"]
   board = names.map(member => appoint(admin, member, "board_member"))
   number = name.upper_ascii()
@@ -114,11 +117,6 @@ fn set_up(name: Str) -> Customer {
   expect office.clerk.post("/parcels", parcel).status() == 201
   expect office.clerk.post("/parcels/{number}/sales", `{"buyer":"Bo"}`).status() == 200
   expect office.split(number, ["{number}-A", "{number}-B"]).status() == 200
-
-  change = json.object()
-    .put("old_password", "{name}-spare password")
-    .put("new_password", "another password")
-  expect sign_up("{name}-spare").post("/password", change.finish()).status() == 200
 
   for ending in 0..3 {
     case = office.file("{number}-A")
