@@ -68,21 +68,19 @@ pub spec fn Hearing.supports(self, outcome: Outcome, recusals: Recusals) -> Bool
     and (outcome is :approved) == (motion.yes_votes(recusals) >= @votes_needed)
 }
 
+spec fn Hearing.has_vote_ended(self, recusals: Recusals, today: Date) -> Bool {
+  motion = @motion else return false
+  today > @date() or every id, _ in motion.present { motion.votes.has(id) or recusals.has(id) }
+}
+
 // The outcome comes from the votes, and never from the clerk.
 pub fn Hearing.outcome(self, recusals: Recusals, today: Date) -> Outcome {
   claim if succeeds { @supports(result, recusals) }
 
-  // Nobody's vote is cut off: either the day is over, or everyone on the roll has answered.
-  claim if succeeds and today <= @date() {
-    @motion is some(motion)
-      and every id, _ in motion.present { motion.votes.has(id) or recusals.has(id) }
-  }
-
-  // And a sound vote is never refused its decision.
-  claim if not @is_voting_open(recusals, today)
-      and (@supports(:approved, recusals) or @supports(:denied, recusals)) {
-    succeeds
-  }
+  // Nobody's vote is cut off, and a sound vote that has ended is never refused its decision.
+  claim succeeds
+    == (@has_vote_ended(recusals, today)
+      and (@supports(:approved, recusals) or @supports(:denied, recusals)))
 
   if not @notices.are_in_order() { fail refused(:invalid_notice) }
   motion = @motion else fail refused(:no_motion)

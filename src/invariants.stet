@@ -27,8 +27,9 @@ pub fn lots_inherit(before: State, after: State) -> Bool {
 pub fn conditions_attach(before: State, after: State) -> Bool {
   after.cases.all_changes(before.cases, (id, _, now) => {
     case = now else return true
-    if case.status() is not :approved { return true }
-    motion = case.hearing()?.motion else return false
+    :decided(decision) = case.stage else return true
+    if decision.outcome is :denied { return true }
+    motion = decision.hearing.motion else return false
     parcel = after.parcels.get(case.parcel) else return false
     motion.conditions.all(text => parcel.conditions.any(it => it.case == id and it.text == text))
   })
