@@ -118,6 +118,8 @@ fn set_up(name: Str) -> Customer {
   expect office.clerk.post("/parcels/{number}/sales", `{"buyer":"Bo"}`).status() == 200
   expect office.split(number, ["{number}-A", "{number}-B"]).status() == 200
 
+  expect office.clerk.post("/parcels", parcel.replace(number, "{number}-SPARE")).status() == 201
+
   for ending in 0..3 {
     case = office.file("{number}-A")
     expect office.schedule(case, "2027-03-01").status() == 200

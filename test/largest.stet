@@ -71,7 +71,10 @@ fn main() {
   id = post(ann, "/cases", filing).at("id").text()
 
   // The hearing has to fit in one day of the real clock.
-  while time.date(Clock.now() + 30s) != time.date(Clock.now()) { _ = tasks.sleep(1s) }
+  while time.date(Clock.now() + 30s) != time.date(Clock.now()) {
+    if tasks.sleep(1s) is not :woke { panic("the script was stopped") }
+  }
+
   today = time.date(Clock.now())
   neighbors = List.filled_by<Text>(neighbor_count, i => long_number(i))
   conditions = List.filled<Text>(condition_count, "c".repeat(2_000))
