@@ -21,3 +21,49 @@
    cases.
 5. A decision is final, and nothing is ever taken off the record.
 6. Each role does only its own job, and nobody votes for someone else or votes twice.
+
+## Other rules
+**Public access and accounts**
+- Cases are public from filing, with their notices, votes, reasons for recusal and the names of the
+  accounts that acted. Neighbors appear only as parcel numbers.
+- Anyone may join, as an applicant, and file on any parcel, since a tenant or a buyer may apply. A parcel
+  may have several open cases, so a stranger's can't block the owner's. A clerk withdraws improper ones.
+- An account has one role, and can't be renamed, deleted or have a lost password reset. The admin gives
+  the role to a new account instead, and that member has to recuse again from any open case.
+
+**Notice**
+- A notice is on time if it's sent at least the notice period before the hearing, in calendar days, in
+  the town's time zone. A date that leaves no room for that is refused.
+- A notice may be logged after the fact, until the decision, but can't be dated in the future or before
+  the hearing date was set. Each neighbor has one, and changing it takes a correction with a reason.
+- Neighbors can be added to a hearing but not removed, and needn't be registered parcels.
+- A hearing keeps the notice period, quorum and votes needed that were in force when its date was set.
+
+**Voting**
+- The motion and the votes happen on the hearing's date, which ends at midnight, and only while its
+  notice is valid. The decision may be recorded later.
+- A motion names the members present, who have to make a quorum and can't include the applicant, and
+  the conditions. It can be replaced until the first vote.
+- Taking part means voting yes or no. A vote is final, and stands if its member later leaves the board.
+- A member may recuse until the decision is recorded. A vote that they've cast then stops counting.
+- Without a quorum there's no decision, and the case stays open.
+
+**Postponement and withdrawal**
+- A postponement ends the hearing date. The next one needs its own list of neighbors, notices and votes,
+  while recusals carry over. What happened on the old date stays in the history.
+- Once a vote is cast, a case can't be postponed or withdrawn, unless its notice proves invalid or
+  voting ends without a quorum.
+
+**Parcels**
+- A parcel number is 1 to 40 capitals, digits, dashes and dots, and starts with a capital or a digit.
+- A split is refused while the parcel has an open case. It retires the parcel's number, and registers
+  each lot under a number that isn't in use, so don't register the lots first. Each lot starts with the
+  parcel's owner and all of its conditions. Earlier cases stay under the old number.
+- A case shows the conditions that are on its parcel today, each with the approval that imposed it.
+
+**Sizes**
+- A name, an address or a venue is up to 200 bytes, and a request, a reason or a condition 2,000.
+- An account files up to 500 cases. A hearing has 1 to 2,000 neighbors, and a motion up to 100 members
+  and 50 conditions. A split makes 2 to 200 lots, and gets 413 if their copies of the conditions come to
+  over 64 MiB, in which case split the land in stages.
+- The notice period is 0 to 365 days, and the quorum and the votes needed are 1 to 100.
