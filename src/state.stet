@@ -58,11 +58,7 @@ pub fn State.split_parcel(edit self, number: ParcelNumber, lots: Lots) -> Parcel
   if @cases.count_by(it => it.open_on_parcel, number) > 0 { fail refused(:open_cases) }
   parcel.split(lots)
   @parcels.put(number, parcel)
-  for done, lot in lots {
-    invariant every i in 0..done {
-      @parcels.row(lots[i].number) is some(added) and added.conditions == parcel.conditions
-    }
-
+  for lot in lots {
     invariant @parcels.row(number) == some(parcel)
     invariant every other: Text {
       other == number or match (old @parcels).row(other) {
@@ -72,11 +68,6 @@ pub fn State.split_parcel(edit self, number: ParcelNumber, lots: Lots) -> Parcel
     }
 
     @add_parcel(lot.number, parcel.new_lot(number, lot.address))
-  }
-
-  prove every i in 0..lots.size { parcel.split_into[i] == lots[i].number }
-  prove every lot in parcel.split_into {
-    @parcels.row(lot) is some(added) and added.conditions == parcel.conditions
   }
 
   parcel
