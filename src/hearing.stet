@@ -15,6 +15,13 @@ pub data Hearing {
 }
 
 pub fn Hearing.new(schedule: Schedule, today: Date) -> Hearing {
+  claim succeeds == (today.day_number() + schedule.rules.notice_days <= schedule.date.day_number())
+  claim if succeeds {
+    result.quorum == schedule.rules.quorum
+      and result.votes_needed == schedule.rules.votes_needed
+      and result.notices.days_ahead == schedule.rules.notice_days
+  }
+
   Hearing {
     venue: schedule.venue,
     quorum: schedule.rules.quorum,

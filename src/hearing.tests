@@ -1,5 +1,5 @@
 import server/scenarios { day, wait }
-import ./town_hall { open_office, recuses, refusal, votes, with_server }
+import ./town_hall { open_office, recuses, refusal, votes, with_rules, with_server }
 
 test "a motion needs the hearing's day, valid notice and a quorum of the board" with scenarios {
   with_server(() => {
@@ -118,5 +118,31 @@ test "a neighbor who turns out to have been missed stops even a unanimous vote" 
     expect office.notify(case, ["7"], "2027-03-02").status() == 200
     expect refusal(office.decide(case)) == "409 invalid_notice"
     expect office.postpone(case).status() == 200
+  })
+}
+
+test "a decision goes by the town's own quorum and votes needed, whichever is larger"
+    with scenarios {
+  (quorum, votes_needed, ballots, answer) = each(
+    (3, 4, "yyynn", "denied"),
+    (3, 4, "yyy", "denied"),
+    (3, 4, "yyyyn", "approved"),
+    (4, 2, "yynn", "approved"),
+    (4, 2, "ynnn", "denied"),
+    (4, 2, "yyy", "no_quorum"),
+  )
+  with_rules(notice_days: 10, quorum, votes_needed, () => {
+    office = open_office()
+    (board, case) = (office.seat_board(), office.reach_hearing())
+    opened = office.put_motion(case)
+    expect opened.int_at("hearing.quorum") == quorum
+    expect opened.int_at("hearing.votes_needed") == votes_needed
+    for seat, ballot in ballots.bytes {
+      expect votes(board[seat], case, if ballot == 'y' { "yes" } else { "no" }).status() == 200
+    }
+
+    wait(day)
+    decision = office.decide(case)
+    expect decision.text_at(if decision.status() == 200 { "status" } else { "error" }) == answer
   })
 }
