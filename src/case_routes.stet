@@ -1,8 +1,8 @@
 // The routes that change a case. Each puts one event on its record, and answers with the case.
 import json { Json }
-import settings
 import time { Date }
 import server/http { Request, Response, SignedIn }
+import server/saved_state { Tx }
 import server/verbs { Verbs }
 import ./access
 import ./case_views
@@ -10,8 +10,8 @@ import ./cases { Case }
 import ./events { Ballot, Correction, Event, Mailing, MoreNeighbors, Proposal, Reason, Schedule }
 import ./notice { Neighbors }
 import ./parcel { ParcelNumber }
-import ./state { database }
-import ./town { Town }
+import ./state { State, database }
+import ./town
 import ./voting { Conditions }
 import ./words { Line, Paragraph }
 
@@ -32,9 +32,8 @@ pub fn add_routes(edit router: http.Router<Text>) {
 data Filing is Json { parcel: ParcelNumber, request: Paragraph }
 
 fn file(caller: SignedIn<Text>, request: Request, filing: Filing) -> Response {
-  here = settings.Given<Town>.get()
   database.write(request, caller, (state, tx) => {
-    today = here.date_at(tx.now)
+    today = town.date_at(tx.now)
     case = Case(filing.parcel, access.person_acting(tx), filing.request, today)
     id = state.file_case(edit tx, case)
     http.json_of(201, case_views.view(state, id, case, today))
@@ -44,13 +43,11 @@ fn file(caller: SignedIn<Text>, request: Request, filing: Filing) -> Response {
 data NewHearing is Json { date: Date, venue: Line, neighbors: Neighbors }
 
 fn schedule(caller: SignedIn<Text>, request: Request, id: Str, new: NewHearing) -> Response {
-  rules = settings.Given<Town>.get().rules
-  record(caller, request, id, :scheduled(Schedule {
-    date: new.date,
-    venue: new.venue,
-    neighbors: new.neighbors,
-    rules,
-  }))
+  database.write(request, caller, (state, tx) => {
+    rules = town.rules_in_force()
+    plan = Schedule { date: new.date, venue: new.venue, neighbors: new.neighbors, rules }
+    record_in(edit state, edit tx, id, :scheduled(plan))
+  })
 }
 
 fn add_neighbors(
@@ -85,14 +82,10 @@ type Roll = List<Line> where it.size <= 100, "can't have more than 100 names"
 data NewMotion is Json { present: Roll, conditions: Conditions }
 
 fn put_motion(caller: SignedIn<Text>, request: Request, id: Str, new: NewMotion) -> Response {
-  here = settings.Given<Town>.get()
   database.write(request, caller, (state, tx) => {
     access.permit_role(tx, :clerk)  // First, so that nobody else can use this to look up roles.
     present = new.present.map(name => access.board_member_named(tx, name))
-    today = here.date_at(tx.now)
-    case =
-      state.record(edit tx, id, :moved(Proposal { present, conditions: new.conditions }), today)
-    http.json_of(200, case_views.view(state, id, case, today))
+    record_in(edit state, edit tx, id, :moved(Proposal { present, conditions: new.conditions }))
   })
 }
 
@@ -112,11 +105,15 @@ fn withdraw(caller: SignedIn<Text>, request: Request, id: Str, reason: Reason) -
   record(caller, request, id, :withdrawn(reason))
 }
 
+// For an event that's just what the caller sent.
 fn record(caller: SignedIn<Text>, request: Request, id: Str, event: Event) -> Response {
-  here = settings.Given<Town>.get()
-  database.write(request, caller, (state, tx) => {
-    today = here.date_at(tx.now)
-    case = state.record(edit tx, id, event, today)
-    http.json_of(200, case_views.view(state, id, case, today))
-  })
+  require event is not :scheduled(_)  // The town supplies its rules.
+
+  database.write(request, caller, (state, tx) => record_in(edit state, edit tx, id, event))
+}
+
+fn record_in(edit state: State, edit tx: Tx, id: Str, event: Event) -> Response {
+  today = town.date_at(tx.now)
+  case = state.record(edit tx, id, event, today)
+  http.json_of(200, case_views.view(state, id, case, today))
 }

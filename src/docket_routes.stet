@@ -1,6 +1,5 @@
 // The routes that read cases. They need no sign-in.
 import error
-import settings
 import time { Date }
 import server/http { Anyone, Request }
 import server/verbs { Verbs }
@@ -9,7 +8,7 @@ import ./cases { Status }
 import ./events { Entry }
 import ./paging { Listing, PageSize, Wanted }
 import ./state { database }
-import ./town { Rules, Town }
+import ./town { Rules }
 
 pub fn add_routes(edit router: http.Router<Text>) {
   router.read("GET /cases", list)
@@ -95,6 +94,6 @@ fn calendar(_: Anyone, request: Request, wanted: HearingsWanted) -> Listing<Case
   })
 }
 
-fn show_rules(_: Anyone) -> Rules { settings.Given<Town>.get().rules }
+fn show_rules(_: Anyone) -> Rules { town.rules_in_force() }
 
-fn today() -> Date { settings.Given<Town>.get().date_at(Clock.now()) }
+fn today() -> Date { town.date_at(Clock.now()) }

@@ -4,6 +4,7 @@ import server/saved_state { Tx }
 import ./access { Role }
 import ./cases { Case }
 import ./state { State }
+import ./town
 import ./voting { Vote }
 
 // Conditions are only added at the end, so the earlier ones come first.
@@ -42,6 +43,30 @@ pub fn filing_stays(before: State, after: State) -> Bool {
       and later.parcel == earlier.parcel
       and later.applicant == earlier.applicant
       and later.request == earlier.request
+  })
+}
+
+pub fn hearings_follow_town(before: State, after: State, tx: Tx) -> Bool {
+  (rules, today) = (town.rules_in_force(), town.date_at(tx.now))
+  after.cases.all_changes(before.cases, (_, was, now) => {
+    (none, some(hearing)) = (was?.hearing(), now?.hearing()) else return true
+    hearing.quorum == rules.quorum
+      and hearing.votes_needed == rules.votes_needed
+      and hearing.notices.days_ahead == rules.notice_days
+      and hearing.notices.scheduled_on == today
+  })
+}
+
+// A new date takes a postponement, which is a change of its own.
+pub fn hearings_keep_terms(before: State, after: State) -> Bool {
+  after.cases.all_changes(before.cases, (_, was, now) => {
+    (some(earlier), some(later)) = (was?.hearing(), now?.hearing()) else return true
+    later.venue == earlier.venue
+      and later.quorum == earlier.quorum
+      and later.votes_needed == earlier.votes_needed
+      and later.notices.hearing_on == earlier.notices.hearing_on
+      and later.notices.scheduled_on == earlier.notices.scheduled_on
+      and later.notices.days_ahead == earlier.notices.days_ahead
   })
 }
 

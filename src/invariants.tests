@@ -1,13 +1,21 @@
 // These break each rule on purpose. The routes never do, so nothing else would notice if one were
 // weakened.
+import settings
 import time { Date }
+import zone { Zone }
 import server/saved_state
 import ./cases { Person }
 import ./events { Ballot, Entry, Event, Mailing, Proposal, Reason, Schedule }
 import ./parcel { Lot, Parcel }
-import ./town { Rules }
+import ./town { Rules, Town }
 
-fn today() -> Date { Date.of(2027, 3, 1) else panic("that's a date") }
+const town_rules = Rules { notice_days: 0, quorum: 1, votes_needed: 1 }
+
+with settings.Given = settings.give(Town(town_rules, Zone.new_utc()))
+
+fn today() -> Date { time.date(Moment.epoch()) }
+
+fn tomorrow() -> Date { time.date(Moment.epoch() + 24h) }
 
 fn person(id: Str) -> Person { Person { id, name: id } }
 
@@ -28,21 +36,35 @@ fn vote(edit state: State, by: Str) { apply(edit state, :voted(Ballot { vote: :y
 
 fn why() -> Reason { Reason { reason: "Because" } }
 
-// Ann's case is on parcel 1, which has an older condition. Bo is the only member who is to vote.
-fn at_hearing() -> State {
+const plan = Schedule { date: today(), venue: "Hall", neighbors: ["2"], rules: town_rules }
+
+// Ann's case is on parcel 1, which has an older condition.
+fn filed() -> State {
   var state = State {}, land = Parcel("1 Elm St", "Ann")
   land.impose(["A hedge"], "older", today())
   state.parcels.put("1", land)
   state.cases.put("case", Case("1", person("ann"), "A shed", today()))
-  rules = Rules { notice_days: 0, quorum: 1, votes_needed: 1 }
-  apply(
-    edit state,
-    :scheduled(Schedule { date: today(), venue: "Hall", neighbors: ["2"], rules }),
-    "cleo",
-  )
+  state
+}
+
+fn scheduled(schedule: Schedule = plan) -> State {
+  var state = filed()
+  apply(edit state, :scheduled(schedule), "cleo")
+  state
+}
+
+// Bo is the only member who is to vote.
+fn at_hearing() -> State {
+  var state = scheduled()
   apply(edit state, :notices_logged(Mailing { neighbors: ["2"], sent_on: today() }), "cleo")
   apply(edit state, :moved(Proposal { present: [person("bo")], conditions: ["A fence"] }), "cleo")
   state
+}
+
+// Makes a change that no event could, by swapping in the case that another State has.
+fn swap_case(edit state: State, other: State) {
+  state.cases.put("case", other.cases.get("case") else panic("it's filed"))
+  log(edit state)
 }
 
 // Returns the name of the rule that the change breaks, or "none".
@@ -116,4 +138,21 @@ test "nobody does another's job" {
     state.cases.put("case", Case("1", person("ann"), "A shed", today()))
     log(edit state)
   }) == "applicants file their own cases"
+}
+
+test "a hearing can't be set under other rules than the town's, or be given others later" {
+  fair = Schedule { ..plan, date: tomorrow() }
+  rules = each(
+    Rules { ..town_rules, notice_days: 1 },
+    Rules { ..town_rules, quorum: 2 },
+    Rules { ..town_rules, votes_needed: 2 },
+  )
+  bent = Schedule { ..fair, rules }
+  expect broken_by_clerk(filed(), state => apply(edit state, :scheduled(fair), "cleo")) == "none"
+  expect broken_by_clerk(filed(), state => apply(edit state, :scheduled(bent), "cleo"))
+    == "a hearing is set under the town's rules"
+  for other in [bent, plan, Schedule { ..fair, venue: "A back room" }] {
+    expect broken_by_clerk(scheduled(fair), state => swap_case(edit state, scheduled(other)))
+      == "a hearing keeps its date, its venue and its rules"
+  }
 }

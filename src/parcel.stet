@@ -48,6 +48,9 @@ pub fn Parcel.sell(edit self, buyer: Line) {
 }
 
 pub fn Parcel.impose(edit self, texts: [Paragraph], case: Str, today: Date) {
+  claim @conditions
+    == old @conditions + texts.map(text => Condition { text, case, imposed_on: today })
+
   if @is_split() { panic("a parcel isn't split while it has an open case") }
   for text in texts {
     @conditions.push(Condition { text, case, imposed_on: today })

@@ -145,6 +145,18 @@ pub State is saved_state.Stored {
       tx.keeps_rule("a case stays as it was filed", invariants.filing_stays(before, after))
     proved require filing_stays
 
+    hearings_follow_town = tx.keeps_rule(
+      "a hearing is set under the town's rules",
+      invariants.hearings_follow_town(before, after, tx),
+    )
+    proved require hearings_follow_town
+
+    hearings_keep_terms = tx.keeps_rule(
+      "a hearing keeps its date, its venue and its rules",
+      invariants.hearings_keep_terms(before, after),
+    )
+    proved require hearings_keep_terms
+
     recusals_stay = tx.keeps_rule("a recusal is for good", invariants.recusals_stay(before, after))
     proved require recusals_stay
 

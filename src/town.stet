@@ -10,7 +10,9 @@ import ./voting { Headcount }
 // A hearing keeps the rules that were in force when its date was set.
 pub data Rules is Json { notice_days: NoticeDays, quorum: Headcount, votes_needed: Headcount }
 
-pub type Town { pub readonly rules: Rules, zone: Zone }
+pub type Town { rules: Rules, zone: Zone }
+
+pub fn Town.new(rules: Rules, take zone: Zone) -> Town { Town { rules, zone } }
 
 // There are no defaults, since a guess at the law would pass unnoticed.
 pub fn from_settings() -> Town {
@@ -21,13 +23,17 @@ pub fn from_settings() -> Town {
   }
 
   local = settings.parsed("TIME_ZONE", name => tzdata.load(name), "a zone such as America/New_York")
-  Town { rules, zone: required("TIME_ZONE", local) }
+  Town(rules, required("TIME_ZONE", local))
 }
 
 fn required<T: Owned>(name: Literal, take value: T?) -> T {
   value else fail settings.invalid(name, "is required")
 }
 
+// In a change, call this and `date_at` inside `database.write`. A proof only knows that they agree
+// with what the stored rules read if they're called there.
+pub fn rules_in_force() -> Rules { settings.Given<Town>.get().rules }
+
 // Deadlines and hearing dates go by the town's calendar, since an evening meeting may fall on the
 // next day in UTC.
-pub fn Town.date_at(self, now: Moment) -> Date { @zone.to_local(now).date }
+pub fn date_at(now: Moment) -> Date { settings.Given<Town>.get().zone.to_local(now).date }
