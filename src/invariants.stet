@@ -70,6 +70,25 @@ pub fn hearings_keep_terms(before: State, after: State) -> Bool {
   })
 }
 
+pub fn neighbors_stay(before: State, after: State) -> Bool {
+  after.cases.all_changes(before.cases, (_, was, now) => {
+    (some(earlier), some(later)) = (was?.hearing(), now?.hearing()) else return true
+    later.notices.required.has_all(earlier.notices.required)
+  })
+}
+
+// So a notice can't be carried over from a postponed date, or be backdated to before this one.
+pub fn notices_are_possible(before: State, after: State, tx: Tx) -> Bool {
+  today = town.date_at(tx.now)
+  after.cases.all_changes(before.cases, (_, was, now) => {
+    notices = now?.hearing()?.notices else return true
+    earlier = was?.hearing()?.notices else return notices.sent.is_empty()
+    notices.sent.all((neighbor, sent_on) => {
+      earlier.sent.get(neighbor) == sent_on or notices.scheduled_on <= sent_on <= today
+    })
+  })
+}
+
 pub fn recusals_stay(before: State, after: State) -> Bool {
   after.cases.all_changes(before.cases, (_, was, now) => {
     earlier = was else return true

@@ -5,7 +5,7 @@ import time { Date }
 import zone { Zone }
 import server/saved_state
 import ./cases { Person }
-import ./events { Ballot, Entry, Event, Mailing, Proposal, Reason, Schedule }
+import ./events { Ballot, Entry, Event, Mailing, MoreNeighbors, Proposal, Reason, Schedule }
 import ./parcel { Lot, Parcel }
 import ./town { Rules, Town }
 
@@ -25,14 +25,16 @@ fn log(edit state: State) {
 }
 
 // Changes the case with no check of who is asking, and leaves the parcel alone.
-fn apply(edit state: State, event: Event, by: Str) {
+fn apply(edit state: State, event: Event, by: Str, on: Date = today()) {
   var case = state.cases.get("case") else panic("it's filed")
-  case.apply(event, person(by), today())
+  case.apply(event, person(by), on)
   state.cases.put("case", case)
   log(edit state)
 }
 
 fn vote(edit state: State, by: Str) { apply(edit state, :voted(Ballot { vote: :yes }), by) }
+
+fn mailed(sent_on: Date) -> Event { :notices_logged(Mailing { neighbors: ["2"], sent_on }) }
 
 fn why() -> Reason { Reason { reason: "Because" } }
 
@@ -56,7 +58,7 @@ fn scheduled(schedule: Schedule = plan) -> State {
 // Bo is the only member who is to vote.
 fn at_hearing() -> State {
   var state = scheduled()
-  apply(edit state, :notices_logged(Mailing { neighbors: ["2"], sent_on: today() }), "cleo")
+  apply(edit state, mailed(today()), "cleo")
   apply(edit state, :moved(Proposal { present: [person("bo")], conditions: ["A fence"] }), "cleo")
   state
 }
@@ -155,4 +157,24 @@ test "a hearing can't be set under other rules than the town's, or be given othe
     expect broken_by_clerk(scheduled(fair), state => swap_case(edit state, scheduled(other)))
       == "a hearing keeps its date, its venue and its rules"
   }
+}
+
+test "a neighbor can be added, but can't be dropped or swapped for another" {
+  more = Event.neighbors_added(MoreNeighbors { neighbors: ["3"] })
+  expect broken_by_clerk(scheduled(), state => apply(edit state, more, "cleo")) == "none"
+
+  start = scheduled(Schedule { ..plan, neighbors: ["2", "3"] })
+  other = each(plan, Schedule { ..plan, neighbors: ["2", "4"] })
+  expect broken_by_clerk(start, state => swap_case(edit state, scheduled(other)))
+    == "a neighbor is never taken off a hearing's list"
+}
+
+test "a notice can't be dated in the future, or come with a new hearing date" {
+  rule = "a notice is dated between its hearing's scheduling and today"
+  expect broken_by_clerk(scheduled(), state => apply(edit state, mailed(today()), "cleo")) == "none"
+  expect broken_by_clerk(scheduled(), state => {
+    apply(edit state, mailed(tomorrow()), "cleo", on: tomorrow())
+  }) == rule
+
+  expect broken_by_clerk(filed(), state => swap_case(edit state, at_hearing())) == rule
 }

@@ -55,6 +55,10 @@ pub fn Notices.new(
 
 // Nobody is ever taken off the list, or a missed notice could be hidden.
 pub fn Notices.add_neighbors(edit self, neighbors: Neighbors) {
+  claim every number: Text {
+    @required.has(number) == ((old @required).has(number) or neighbors.any(it => it == number))
+  }
+
   for neighbor in neighbors { @required.add(neighbor) }
   if @required.size > max_neighbors { fail refused(:too_many_neighbors) }
 }
@@ -62,8 +66,20 @@ pub fn Notices.add_neighbors(edit self, neighbors: Neighbors) {
 // A late notice is logged like any other. A second one is refused, so that a reminder can't take
 // the place of the first.
 pub fn Notices.log(edit self, neighbors: Neighbors, sent_on: Date, today: Date) {
+  claim if succeeds { @scheduled_on <= sent_on <= today }
+  claim if succeeds {
+    every number: Text {
+      @sent.get(number)
+        == if neighbors.any(it => it == number) { some(sent_on) } else { (old @sent).get(number) }
+    }
+  }
+
   if neighbors.any(neighbor => @sent.has(neighbor)) { fail refused(:already_logged) }
-  for neighbor in neighbors { @set(neighbor, sent_on, today) }
+  for done, neighbor in neighbors {
+    invariant done == 0 or @scheduled_on <= sent_on <= today
+
+    @set(neighbor, sent_on, today)
+  }
 }
 
 // Mends a wrong entry. With no date, the notice is missing again.

@@ -157,6 +157,18 @@ pub State is saved_state.Stored {
     )
     proved require hearings_keep_terms
 
+    neighbors_stay = tx.keeps_rule(
+      "a neighbor is never taken off a hearing's list",
+      invariants.neighbors_stay(before, after),
+    )
+    proved require neighbors_stay
+
+    notices_are_possible = tx.keeps_rule(
+      "a notice is dated between its hearing's scheduling and today",
+      invariants.notices_are_possible(before, after, tx),
+    )
+    proved require notices_are_possible
+
     recusals_stay = tx.keeps_rule("a recusal is for good", invariants.recusals_stay(before, after))
     proved require recusals_stay
 
