@@ -8,6 +8,7 @@ import ./cases { Person }
 import ./events { Ballot, Entry, Event, Mailing, MoreNeighbors, Proposal, Reason, Schedule }
 import ./parcel { Lot, Parcel }
 import ./town { Rules, Town }
+import ./words { Paragraph }
 
 const town_rules = Rules { notice_days: 0, quorum: 1, votes_needed: 1 }
 
@@ -32,7 +33,10 @@ fn apply(edit state: State, event: Event, by: Str, on: Date = today()) {
   log(edit state)
 }
 
-fn vote(edit state: State, by: Str) { apply(edit state, :voted(Ballot { vote: :yes }), by) }
+const yes = Event.voted(Ballot { vote: :yes })
+const no = Event.voted(Ballot { vote: :no })
+
+fn vote(edit state: State, by: Str) { apply(edit state, yes, by) }
 
 fn mailed(sent_on: Date) -> Event { :notices_logged(Mailing { neighbors: ["2"], sent_on }) }
 
@@ -55,11 +59,26 @@ fn scheduled(schedule: Schedule = plan) -> State {
   state
 }
 
-// Bo is the only member who is to vote.
-fn at_hearing() -> State {
+fn noticed() -> State {
   var state = scheduled()
   apply(edit state, mailed(today()), "cleo")
-  apply(edit state, :moved(Proposal { present: [person("bo")], conditions: ["A fence"] }), "cleo")
+  state
+}
+
+fn moved(present: [Text] = ["bo"], condition: Paragraph = "A fence") -> Event {
+  :moved(Proposal { present: present.map(id => person(id)), conditions: [condition] })
+}
+
+// By default, Bo is the only member who is to vote.
+fn at_hearing(motion: Event = moved()) -> State {
+  var state = noticed()
+  apply(edit state, motion, "cleo")
+  state
+}
+
+fn State.then(self, event: Event, by: Str) -> State {
+  var state = copy self
+  apply(edit state, event, by)
   state
 }
 
@@ -71,7 +90,11 @@ fn swap_case(edit state: State, other: State) {
 
 // Returns the name of the rule that the change breaks, or "none".
 fn broken(before: State, user_id: Str, role: Role, change: fn(edit State)) -> Text {
-  var after = copy before, tx = saved_state.fake_tx(user_id, Moment.epoch(), role.number)
+  broken_at(Moment.epoch(), before, user_id, role, change)
+}
+
+fn broken_at(now: Moment, before: State, user_id: Str, role: Role, change: fn(edit State)) -> Text {
+  var after = copy before, tx = saved_state.fake_tx(user_id, now, role.number)
   change(edit after)
   saved_state.run_rules(before, after, edit tx)
   tx.broken_rule.map(rule => "{rule.text()}") else "none"
@@ -177,4 +200,54 @@ test "a notice can't be dated in the future, or come with a new hearing date" {
   }) == rule
 
   expect broken_by_clerk(filed(), state => swap_case(edit state, at_hearing())) == rule
+}
+
+test "the board can't act on another day, without notice, or with someone who can't sit" {
+  motions = "a motion is put at a valid hearing, without the applicant"
+  votes = "a vote is cast at a valid hearing, by a member who is sitting"
+  late = Moment.epoch() + 24h
+  expect broken_by_clerk(noticed(), state => apply(edit state, moved(), "cleo")) == "none"
+  expect broken_at(late, noticed(), "cleo", :clerk, state => apply(edit state, moved(), "cleo"))
+    == motions
+  expect broken_at(late, at_hearing(), "bo", :board_member, state => vote(edit state, "bo"))
+    == votes
+
+  more = Event.neighbors_added(MoreNeighbors { neighbors: ["3"] })
+  for (start, event, rule) in [(noticed(), moved(), motions), (at_hearing(), yes, votes)] {
+    unnoticed = start.then(event, "bo").then(more, "cleo")
+    expect broken_by_clerk(start, state => swap_case(edit state, unnoticed)) == rule
+  }
+
+  recused = at_hearing().then(yes, "bo").then(:recused(why()), "bo")
+  expect broken(at_hearing(), "bo", :board_member, state => swap_case(edit state, recused)) == votes
+}
+
+test "a vote can't be dropped or changed, or be moved to another motion" {
+  start = at_hearing().then(yes, "bo")
+  other = each(
+    noticed(),
+    at_hearing(),
+    at_hearing().then(no, "bo"),
+    at_hearing(moved(["bo", "cy"])).then(yes, "bo"),
+    at_hearing(moved(condition: "No fence")).then(yes, "bo"),
+  )
+  expect broken_by_clerk(start, state => swap_case(edit state, other))
+    == "a vote stays, and so does the motion that it was cast on"
+}
+
+test "a vote can't be escaped or cut short" {
+  rule = "votes are only set aside if notice or quorum fails"
+  ended = each(filed(), filed().then(:withdrawn(why()), "ann"))
+  begun = at_hearing(moved(["bo", "cy"])).then(no, "bo")
+  without_bo = begun.then(:recused(why()), "bo")
+  for start in [copy begun, begun.then(no, "cy"), copy without_bo] {
+    expect broken_by_clerk(start, state => swap_case(edit state, ended)) == rule
+  }
+
+  expect broken_by_clerk(without_bo.then(:recused(why()), "cy"), state => {
+    apply(edit state, :postponed(why()), "cleo")
+  }) == "none"
+
+  expect broken_by_clerk(begun, state => apply(edit state, :decided, "cleo", on: tomorrow()))
+    == "a decision is dated today, after voting has ended"
 }

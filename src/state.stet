@@ -169,6 +169,36 @@ pub State is saved_state.Stored {
     )
     proved require notices_are_possible
 
+    motions_are_in_session = tx.keeps_rule(
+      "a motion is put at a valid hearing, without the applicant",
+      invariants.motions_are_in_session(before, after, tx),
+    )
+    proved require motions_are_in_session
+
+    votes_are_in_session = tx.keeps_rule(
+      "a vote is cast at a valid hearing, by a member who is sitting",
+      invariants.votes_are_in_session(before, after, tx),
+    )
+    proved require votes_are_in_session
+
+    votes_stay = tx.keeps_rule(
+      "a vote stays, and so does the motion that it was cast on",
+      invariants.votes_stay(before, after),
+    )
+    proved require votes_stay
+
+    votes_bind = tx.keeps_rule(
+      "votes are only set aside if notice or quorum fails",
+      invariants.votes_bind(before, after, tx),
+    )
+    proved require votes_bind
+
+    decisions_wait = tx.keeps_rule(
+      "a decision is dated today, after voting has ended",
+      invariants.decisions_wait(before, after, tx),
+    )
+    proved require decisions_wait
+
     recusals_stay = tx.keeps_rule("a recusal is for good", invariants.recusals_stay(before, after))
     proved require recusals_stay
 
