@@ -5,6 +5,7 @@ import server/saved_state { Tx }
 import ./access { Role }
 import ./cases { Case }
 import ./hearing { Hearing }
+import ./parcel { Condition }
 import ./state { State }
 import ./town
 import ./voting { Motion, Recusals, Vote }
@@ -36,6 +37,56 @@ pub fn conditions_attach(before: State, after: State) -> Bool {
     parcel = after.parcels.get(case.parcel) else return false
     motion.conditions.all(text => parcel.conditions.any(it => it.case == id and it.text == text))
   })
+}
+
+// A parcel gets a condition in the change that approves it, or else as a lot of one that has it.
+pub fn conditions_have_source(before: State, after: State) -> Bool {
+  after.parcels.all_changes(before.parcels, (number, was, now) => {
+    later = now else return true
+    if was is some(earlier) {
+      return every at in earlier.conditions.size..later.conditions.size {
+        is_imposed_now(later.conditions[at], number, before, after)
+      }
+    }
+
+    origin = later.split_from else return later.conditions.is_empty()
+    after.parcels.get(origin) is some(whole)
+      and whole.split_into.any(lot => lot == number)
+      and whole.conditions == later.conditions
+  })
+}
+
+fn is_imposed_now(condition: Condition, number: Str, before: State, after: State) -> Bool {
+  (some(earlier), some(case)) =
+    (before.cases.get(condition.case), after.cases.get(condition.case)) else return false
+  (:scheduled(_), :decided(decision)) = (earlier.stage, case.stage) else return false
+  decision.outcome is :approved
+    and case.parcel == number
+    and decision.decided_on == condition.imposed_on
+    and decision.hearing.motion is some(motion)
+    and motion.conditions.has(condition.text)
+}
+
+pub fn parcels_keep_past(before: State, after: State) -> Bool {
+  after.parcels.all_changes(before.parcels, (_, was, now) => {
+    (some(earlier), some(later)) = (was, now) else return true
+    is_unsold = later.owner == earlier.owner and later.former_owners == earlier.former_owners
+    earlier.split_into.is_empty()
+      and later.split_from == earlier.split_from
+      and (is_unsold or later.former_owners == earlier.former_owners + [earlier.owner])
+  })
+}
+
+// Otherwise the case's conditions would miss the lots. Either a filing or a split could break this.
+pub fn open_cases_have_land(before: State, after: State) -> Bool {
+  after.cases.all_changes(before.cases, (_, was, now) => {
+    (none, some(case)) = (was, now) else return true
+    after.parcels.get(case.parcel) is some(land) and land.split_into.is_empty()
+  })
+    and after.parcels.all_changes(before.parcels, (number, _, now) => {
+      land = now else return true
+      land.split_into.is_empty() or after.cases.count_by(it => it.open_on_parcel, number) == 0
+    })
 }
 
 pub fn filing_stays(before: State, after: State) -> Bool {

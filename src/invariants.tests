@@ -6,7 +6,7 @@ import zone { Zone }
 import server/saved_state
 import ./cases { Person }
 import ./events { Ballot, Entry, Event, Mailing, MoreNeighbors, Proposal, Reason, Schedule }
-import ./parcel { Lot, Parcel }
+import ./parcel { Lot, Lots, Parcel }
 import ./town { Rules, Town }
 import ./words { Paragraph }
 
@@ -44,11 +44,16 @@ fn why() -> Reason { Reason { reason: "Because" } }
 
 const plan = Schedule { date: today(), venue: "Hall", neighbors: ["2"], rules: town_rules }
 
-// Ann's case is on parcel 1, which has an older condition.
-fn filed() -> State {
+// Parcel 1 has an older condition.
+fn registered() -> State {
   var state = State {}, land = Parcel("1 Elm St", "Ann")
   land.impose(["A hedge"], "older", today())
   state.parcels.put("1", land)
+  state
+}
+
+fn filed() -> State {
+  var state = registered()
   state.cases.put("case", Case("1", person("ann"), "A shed", today()))
   state
 }
@@ -159,7 +164,7 @@ test "nobody does another's job" {
     == "only a clerk schedules, logs notices or records a decision"
   expect broken(start, "ann", :applicant, state => state.parcels.put("2", Parcel("a", "b")))
     == "only a clerk changes a parcel"
-  expect broken(State {}, "cy", :applicant, state => {
+  expect broken(registered(), "cy", :applicant, state => {
     state.cases.put("case", Case("1", person("ann"), "A shed", today()))
     log(edit state)
   }) == "applicants file their own cases"
@@ -250,4 +255,72 @@ test "a vote can't be escaped or cut short" {
 
   expect broken_by_clerk(begun, state => apply(edit state, :decided, "cleo", on: tomorrow()))
     == "a decision is dated today, after voting has ended"
+}
+
+fn impose(edit state: State, number: Str, text: Paragraph, on: Date = today()) {
+  expect state.parcels.update(number, land => land.impose([text], "case", on))
+}
+
+fn split(edit state: State) {
+  lots: Lots = [Lot { number: "A", address: "a" }, Lot { number: "B", address: "b" }]
+  var land = state.parcels.get("1") else panic("it's registered")
+  land.split(lots)
+  for lot in lots {
+    state.parcels.put(lot.number, land.new_lot("1", lot.address))
+  }
+
+  state.parcels.put("1", land)
+}
+
+test "a condition can't come from nowhere, from a denial, or from another parcel's case" {
+  rule = "a parcel only has conditions that an approval imposed"
+  var voted = at_hearing().then(yes, "bo")
+  voted.parcels.put("9", Parcel("9 Elm St", "Cy"))
+  var approved = voted.then(:decided, "cleo")
+  impose(edit approved, "1", "A fence")
+  expect broken_by_clerk(voted, state => state = copy approved) == "none"
+
+  for (number, text, on) in [
+    ("1", "A moat", today()),
+    ("9", "A fence", today()),
+    ("1", "A fence", tomorrow()),
+  ] {
+    expect broken_by_clerk(voted, state => {
+      state = copy approved
+      impose(edit state, number, text, on)
+    }) == rule
+  }
+
+  for start in [copy voted, copy approved] {
+    expect broken_by_clerk(start, state => impose(edit state, "1", "A fence")) == rule
+  }
+
+  expect broken_by_clerk(at_hearing().then(no, "bo"), state => {
+    apply(edit state, :decided, "cleo")
+    impose(edit state, "1", "A fence")
+  }) == rule
+
+  land = approved.parcels.get("1") else panic("it's registered")
+  for stray in [copy land, land.new_lot("1", "7 Elm St")] {
+    expect broken_by_clerk(approved, state => state.parcels.put("7", stray)) == rule
+  }
+}
+
+test "a sale or a split can't be undone, and a split can't strand an open case" {
+  past = "a parcel keeps its former owners, and a split is final"
+  stranded = "an open case is on a parcel that hasn't been split"
+  closed = filed().then(:withdrawn(why()), "ann")
+  land = closed.parcels.get("1") else panic("it's registered")
+  var sold = copy closed, divided = copy closed
+  expect sold.parcels.update("1", it => it.sell("Bo"))
+  split(edit divided)
+  for later in [copy sold, copy divided] {
+    expect broken_by_clerk(closed, state => state = copy later) == "none"
+    expect broken_by_clerk(later, state => state.parcels.put("1", land)) == past
+  }
+
+  expect broken_by_clerk(filed(), state => split(edit state)) == stranded
+  expect broken(divided, "ann", :applicant, state => {
+    state.cases.put("another", Case(each("1", "99"), person("ann"), "A shed", today()))
+  }) == stranded
 }

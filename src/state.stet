@@ -63,7 +63,12 @@ pub fn State.split_parcel(edit self, number: ParcelNumber, lots: Lots) -> Parcel
     invariant every other: Text {
       other == number or match (old @parcels).row(other) {
         some(untouched) => @parcels.row(other) == some(untouched)
-        none => @parcels.row(other)?.is_split() != true
+        none => if @parcels.row(other) is some(added) {
+          not added.is_split()
+            and added.split_from == number
+            and added.conditions == parcel.conditions
+            and parcel.split_into.any(listed => listed == other)
+        }
       }
     }
 
@@ -140,6 +145,24 @@ pub State is saved_state.Stored {
       invariants.conditions_attach(before, after),
     )
     proved require conditions_attach
+
+    conditions_have_source = tx.keeps_rule(
+      "a parcel only has conditions that an approval imposed",
+      invariants.conditions_have_source(before, after),
+    )
+    proved require conditions_have_source
+
+    parcels_keep_past = tx.keeps_rule(
+      "a parcel keeps its former owners, and a split is final",
+      invariants.parcels_keep_past(before, after),
+    )
+    proved require parcels_keep_past
+
+    open_cases_have_land = tx.keeps_rule(
+      "an open case is on a parcel that hasn't been split",
+      invariants.open_cases_have_land(before, after),
+    )
+    proved require open_cases_have_land
 
     filing_stays =
       tx.keeps_rule("a case stays as it was filed", invariants.filing_stays(before, after))
