@@ -105,9 +105,9 @@ fn withdraw(caller: SignedIn<Text>, request: Request, id: Str, reason: Reason) -
   record(caller, request, id, :withdrawn(reason))
 }
 
-// For an event that's just what the caller sent.
+// For an event that's just what the caller sent, on a case that's already filed.
 fn record(caller: SignedIn<Text>, request: Request, id: Str, event: Event) -> Response {
-  require event is not :scheduled(_)  // The town supplies its rules.
+  require event is not :filed | :scheduled(_)
 
   database.write(request, caller, (state, tx) => record_in(edit state, edit tx, id, event))
 }

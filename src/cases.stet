@@ -2,6 +2,7 @@
 import json { Json }
 import time { Date }
 import server/store
+import ./effects
 import ./events { Event }
 import ./hearing { Hearing }
 import ./parcel { ParcelNumber }
@@ -57,6 +58,24 @@ pub fn Case.hearing(self) -> read Hearing? {
 
 // This is the only way to change a case. access.stet says who may bring each event.
 pub fn Case.apply(edit self, event: Event, by: Person, today: Date) {
+  claim if succeeds and event is not :filed {
+    effects.tells_of(event, by.id, by.name, old self, self)
+  }
+
+  // Nobody votes or steps aside for someone else, and nobody votes twice.
+  claim every id: Text {
+    if @recusals.has(id) and not (old @recusals).has(id) { event is :recused(_) and id == by.id }
+  }
+
+  claim every id: Text {
+    if @hearing()?.motion is some(motion) and motion.votes.get(id) is some(vote) {
+      match (old self).hearing()?.motion?.votes.get(id) {
+        some(cast) => vote == cast
+        none => event is :voted(_) and id == by.id
+      }
+    }
+  }
+
   if not @is_open() { fail refused(:case_closed) }
 
   match event {

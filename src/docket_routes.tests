@@ -1,5 +1,5 @@
 import server/scenarios { anonymous }
-import ./town_hall { open_office, sign_up, with_server }
+import ./town_hall { open_office, recuses, sign_up, votes, with_server }
 
 test "anyone lists cases by status, parcel or applicant, oldest first" with scenarios {
   with_server(() => {
@@ -24,6 +24,63 @@ test "anyone lists cases by status, parcel or applicant, oldest first" with scen
     expect guest.get("/accounts/nobody/cases").int_at("items.size") == 0
     for path in ["/cases/1", "/cases/1/history", "/parcels/1/cases"] {
       expect guest.get(path).status() == 404
+    }
+  })
+}
+
+test "the history keeps all that happened on a postponed date, in order, and who did it"
+    with scenarios {
+  with_server(() => {
+    office = open_office()
+    (board, case) = (office.seat_board(), office.reach_hearing())
+    correction = `{"neighbor":"12-41","sent_on":"2027-03-02","reason":"Postmark"}`
+    for reply in [
+      office.put_motion(case, ["m0", "m1", "m2"]),
+      votes(board[0], case, "yes"),
+      votes(board[1], case, "no"),
+      recuses(board[2], case),
+      office.clerk.post("{case}/neighbors", `{"neighbors":["7"]}`),
+      office.clerk.post("{case}/notice-corrections", correction),
+      office.postpone(case),
+    ] {
+      expect reply.status() == 200
+    }
+
+    history = anonymous().get("{case}/history")
+    seats = List.filled_by<Text>(3, seat => {
+      "\{\"id\":{history.json_at("items.3.event.present.{seat}.id")},\"name\":\"m{seat}\"}"
+    })
+
+    expected: List<(Text, Text)> = [
+      ("ann applicant 03-01", `{"type":"filed"}`),
+      (
+        "cleo clerk 03-01",
+        `{"type":"scheduled","date":"2027-03-11","venue":"Town Hall, 7 pm",`
+          + `"neighbors":["12-39","12-41"],"rules":{"notice_days":10,"quorum":3,"votes_needed":3}}`,
+      ),
+      (
+        "cleo clerk 03-01",
+        `{"type":"notices_logged","neighbors":["12-39","12-41"],"sent_on":"2027-03-01"}`,
+      ),
+      (
+        "cleo clerk 03-11",
+        `{"type":"moved","present":[SEATS],"conditions":["No higher than 6 feet"]}`.replace(
+          "SEATS",
+          seats.join(","),
+        ),
+      ),
+      ("m0 board_member 03-11", `{"type":"voted","vote":"yes"}`),
+      ("m1 board_member 03-11", `{"type":"voted","vote":"no"}`),
+      ("m2 board_member 03-11", `{"type":"recused","reason":"The applicant is my cousin"}`),
+      ("cleo clerk 03-11", `{"type":"neighbors_added","neighbors":["7"]}`),
+      ("cleo clerk 03-11", `{"type":"notice_corrected",` + correction[1..]),
+      ("cleo clerk 03-11", `{"type":"postponed","reason":"Snow"}`),
+    ]
+    expect history.int_at("items.size") == expected.size
+    for at, (who_and_when, event) in expected {
+      (by, role) = (history.text_at("items.{at}.by"), history.text_at("items.{at}.role"))
+      expect "{by} {role} {history.text_at("items.{at}.at")[5..10]}" == who_and_when
+      expect history.json_at("items.{at}.event") == event
     }
   })
 }

@@ -3,7 +3,8 @@
 import time { Date }
 import server/saved_state { Tx }
 import ./access { Role }
-import ./cases { Case }
+import ./cases { Case, Person }
+import ./effects
 import ./hearing { Hearing }
 import ./parcel { Condition }
 import ./state { State }
@@ -216,6 +217,40 @@ pub fn changes_are_logged(before: State, after: State) -> Bool {
 
 pub fn history_is_fixed(before: State, after: State) -> Bool {
   after.history.all_old_rows(before.history, _ => false)
+}
+
+// With `changes_are_logged`, these three leave no change out of the history, and put none in that
+// didn't happen.
+pub fn entries_are_stamped(before: State, after: State, tx: Tx) -> Bool {
+  after.history.all_changes(before.history, ((id, _), _, now) => {
+    now is some(entry)
+      and entry.at == tx.now
+      and entry.role.number == tx.role
+      and after.history.count_under(id) == before.history.count_under(id) + 1
+  })
+}
+
+pub fn history_starts_with_filing(before: State, after: State, tx: Tx) -> Bool {
+  after.history.all_changes(before.history, ((id, _), _, now) => {
+    if before.cases.has(id) { return true }
+    (some(entry), some(case)) = (now, after.cases.get(id)) else return false
+    entry.event is :filed
+      and case.applicant == Person { id: tx.user_id, name: entry.by }
+      and case.filed_on == town.date_at(tx.now)
+      and case.stage is :unscheduled
+      and case.recusals.is_empty()
+  })
+}
+
+pub spec fn history_is_true(before: State, after: State, user_id: Str) -> Bool {
+  every key: (Text, Text) {
+    if before.history.row(key) is none
+        and after.history.row(key) is some(entry)
+        and before.cases.row(key.0) is some(earlier) {
+      after.cases.row(key.0) is some(later)
+        and effects.tells_of(entry.event, user_id, entry.by, earlier, later)
+    }
+  }
 }
 
 pub fn clerk_keeps_parcels(before: State, after: State, tx: Tx) -> Bool {

@@ -20,17 +20,28 @@ fn tomorrow() -> Date { time.date(Moment.epoch() + 24h) }
 
 fn person(id: Str) -> Person { Person { id, name: id } }
 
-fn log(edit state: State) {
-  entry = Entry { at: Moment.epoch(), by: "", role: :clerk, event: :filed }
+fn log(edit state: State, event: Event = :filed, by: Str = "cleo") {
+  role: Role = match by {
+    "ann" => :applicant
+    "cleo" => :clerk
+    else => :board_member
+  }
+
+  add_entry(edit state, Entry { at: Moment.epoch(), by, role, event })
+}
+
+fn add_entry(edit state: State, entry: Entry) {
   state.history.insert(("case", "{state.history.size()}"), entry)
 }
 
+fn case_in(state: State) -> Case { state.cases.get("case") else panic("it's filed") }
+
 // Changes the case with no check of who is asking, and leaves the parcel alone.
 fn apply(edit state: State, event: Event, by: Str, on: Date = today()) {
-  var case = state.cases.get("case") else panic("it's filed")
+  var case = case_in(state)
   case.apply(event, person(by), on)
   state.cases.put("case", case)
-  log(edit state)
+  log(edit state, event, by)
 }
 
 const yes = Event.voted(Ballot { vote: :yes })
@@ -89,7 +100,7 @@ fn State.then(self, event: Event, by: Str) -> State {
 
 // Makes a change that no event could, by swapping in the case that another State has.
 fn swap_case(edit state: State, other: State) {
-  state.cases.put("case", other.cases.get("case") else panic("it's filed"))
+  state.cases.put("case", case_in(other))
   log(edit state)
 }
 
@@ -323,4 +334,35 @@ test "a sale or a split can't be undone, and a split can't strand an open case" 
   expect broken(divided, "ann", :applicant, state => {
     state.cases.put("another", Case(each("1", "99"), person("ann"), "A shed", today()))
   }) == stranded
+}
+
+test "a change can't be logged twice, or with another time or role" {
+  rule = "a change adds one entry, with its time and its caller's role"
+  cast = case_in(at_hearing().then(yes, "bo"))
+  honest = Entry { at: Moment.epoch(), by: "bo", role: :board_member, event: yes }
+  (entries, expected) = each<(List<Entry>, Text)>(
+    ([honest], "none"),
+    ([Entry { ..honest, role: :clerk }], rule),
+    ([Entry { ..honest, at: Moment.epoch() + 1s }], rule),
+    ([honest, honest], rule),
+  )
+  expect broken(at_hearing(), "bo", :board_member, state => {
+    state.cases.put("case", cast)
+    for entry in entries { add_entry(edit state, entry) }
+  }) == expected
+}
+
+test "a case starts with nothing but its filing" {
+  rule = "a case starts with nothing but its filing"
+  for (start, event, expected) in [
+    (filed(), Event.filed, "none"),
+    (filed(), Event.decided, rule),
+    (scheduled(), Event.filed, rule),
+    (filed().then(:recused(why()), "bo"), Event.filed, rule),
+  ] {
+    expect broken(registered(), "ann", :applicant, state => {
+      state.cases.put("case", case_in(start))
+      log(edit state, event, "ann")
+    }) == expected
+  }
 }

@@ -4,7 +4,7 @@ import time { Date }
 import server/saved_state { Tx }
 import server/store
 import ./access
-import ./cases { Case }
+import ./cases { Case, Person }
 import ./events { Entry, Event }
 import ./invariants
 import ./parcel { Lots, Parcel, ParcelNumber }
@@ -93,15 +93,25 @@ pub fn State.file_case(edit self, edit tx: Tx, case: Case) -> Text {
 
   id = tx.new_id()
   @cases.insert(id, case)
-  @add_entry(edit tx, id, :filed)
+  @add_entry(edit tx, id, :filed, case.applicant)
   id
 }
 
 // Puts an event on a case's record, if its caller may, and returns the case as it now is.
 pub fn State.record(edit self, edit tx: Tx, id: Str, event: Event, today: Date) -> Case {
+  // The reasons for a postponement, a withdrawal and a correction are kept nowhere else.
+  claim if succeeds {
+    any key: Text {
+      (old @history).row((id, key)) is none
+        and @history.row((id, key)) is some(entry)
+        and entry.event == event
+    }
+  }
+
   var case = error.found(@cases.get(id))
   access.permit_event(tx, case, event)
-  case.apply(event, access.person_acting(tx), today)
+  by = access.person_acting(tx)
+  case.apply(event, by, today)
   @cases.put(id, case)
   if case.stage is :decided(decision) and decision.outcome is :approved {
     motion = decision.hearing.motion else panic("a decision has a motion")
@@ -110,17 +120,12 @@ pub fn State.record(edit self, edit tx: Tx, id: Str, event: Event, today: Date) 
     @parcels.put(case.parcel, parcel)
   }
 
-  @add_entry(edit tx, id, event)
+  @add_entry(edit tx, id, event, by)
   case
 }
 
-fn State.add_entry(edit self, edit tx: Tx, id: Str, event: Event) {
-  entry = Entry {
-    at: tx.now,
-    by: access.person_acting(tx).name,
-    role: access.role_of(tx.role),
-    event,
-  }
+fn State.add_entry(edit self, edit tx: Tx, id: Str, event: Event, by: Person) {
+  entry = Entry { at: tx.now, by: by.name, role: access.role_of(tx.role), event }
 
   @history.insert((id, tx.new_id()), entry)
 }
@@ -262,5 +267,22 @@ pub State is saved_state.Stored {
       invariants.members_act_for_themselves(before, after, tx),
     )
     proved require members_act_for_themselves
+
+    entries_are_stamped = tx.keeps_rule(
+      "a change adds one entry, with its time and its caller's role",
+      invariants.entries_are_stamped(before, after, tx),
+    )
+    proved require entries_are_stamped
+
+    history_starts_with_filing = tx.keeps_rule(
+      "a case starts with nothing but its filing",
+      invariants.history_starts_with_filing(before, after, tx),
+    )
+    proved require history_starts_with_filing
+
+    // This one is proved and never run, since it would compare the whole case at each change.
+    if not tx.skips_proof {
+      proved require invariants.history_is_true(before, after, tx.user_id)
+    }
   }
 }

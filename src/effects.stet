@@ -1,0 +1,106 @@
+// What each event says was done to a case, for the proof that the history is true. It calls none of
+// the code that changes a case, so that one slip can't be in both.
+import ./cases { Case }
+import ./events { Ballot, Event, Schedule }
+import ./hearing { Hearing }
+import ./notice { Neighbors, Notices }
+
+// Whether the case changed as the event says, and in no other way. `id` and `name` are those of
+// whoever brought it. What no event changes, such as a hearing's quorum, has its own stored rule.
+pub spec fn tells_of(event: Event, id: Str, name: Str, earlier: Case, later: Case) -> Bool {
+  // The proofs of the stored rules give up if they look inside, and `Case.apply` claims this.
+  opaque
+  if event is :recused(why) {
+    return later.stage == earlier.stage
+      and not earlier.recusals.has(id)
+      and later.recusals.get(id) is some(recusal)
+      and recusal.member == name
+      and recusal.reason == why.reason
+      and every other: Text {
+        other == id or later.recusals.get(other) == earlier.recusals.get(other)
+      }
+  }
+
+  later.recusals == earlier.recusals and match (event, earlier.stage, later.stage) {
+    (:scheduled(plan), :unscheduled, :scheduled(hearing)) => is_as_planned(hearing, plan)
+    (:postponed(_), :scheduled(_), :unscheduled) => true
+    (:withdrawn(_), :unscheduled | :scheduled(_), :withdrawn) => true
+    (:decided, :scheduled(hearing), :decided(decision)) => decision.hearing == hearing
+    (:moved(_) | :voted(_), :scheduled(was), :scheduled(now)) =>
+      now.notices == was.notices and tells_of_motion(event, id, was, now)
+    (_, :scheduled(was), :scheduled(now)) =>
+      now.motion == was.motion and tells_of_notices(event, was.notices, now.notices)
+    else => false
+  }
+}
+
+spec fn is_as_planned(hearing: Hearing, plan: Schedule) -> Bool {
+  hearing.venue == plan.venue
+    and hearing.quorum == plan.rules.quorum
+    and hearing.votes_needed == plan.rules.votes_needed
+    and hearing.motion is none
+    and hearing.notices.hearing_on == plan.date
+    and hearing.notices.days_ahead == plan.rules.notice_days
+    and hearing.notices.sent.is_empty()
+    and every number: Text {
+      hearing.notices.required.has(number) == lists(plan.neighbors, number)
+    }
+}
+
+spec fn tells_of_notices(event: Event, was: Notices, now: Notices) -> Bool {
+  match event {
+    :neighbors_added(more) => now.sent == was.sent and every number: Text {
+      now.required.has(number) == (was.required.has(number) or lists(more.neighbors, number))
+    }
+    :notices_logged(mailing) => now.required == was.required and every number: Text {
+      if lists(mailing.neighbors, number) {
+        not was.sent.has(number) and now.sent.get(number) == mailing.sent_on
+      } else {
+        now.sent.get(number) == was.sent.get(number)
+      }
+    }
+    :notice_corrected(correction) => now.required == was.required
+      and was.sent.has(correction.neighbor)
+      and now.sent.get(correction.neighbor) == correction.sent_on
+      and every number: Text {
+        number == correction.neighbor or now.sent.get(number) == was.sent.get(number)
+      }
+    else => false
+  }
+}
+
+spec fn tells_of_motion(event: Event, id: Str, was: Hearing, now: Hearing) -> Bool {
+  motion = now.motion else return false
+  match (event, was.motion) {
+    (:moved(proposal), _) => motion.conditions == proposal.conditions
+      and motion.votes.is_empty()
+      and proposal.present.all(member => motion.present.has(member.id))
+      and every seat, name in motion.present {
+        proposal.present.any(member => member.id == seat and member.name == name)
+      }
+    (:voted(ballot), some(earlier)) => motion.conditions == earlier.conditions
+      and motion.present == earlier.present
+      and not earlier.votes.has(id)
+      and motion.votes.get(id) == ballot.vote
+      and every other: Text {
+        other == id or motion.votes.get(other) == earlier.votes.get(other)
+      }
+    else => false
+  }
+}
+
+spec fn lists(neighbors: Neighbors, number: Str) -> Bool { neighbors.any(it => it == number) }
+
+// The history can't pass a vote off as anything else, even as the opposite vote or someone else's.
+pub proof fn a_vote_has_one_telling(
+  ballot: Ballot,
+  voter: Str,
+  told: Event,
+  id: Str,
+  name: Str,
+  earlier: Case,
+  later: Case,
+) {
+  require tells_of(:voted(ballot), voter, name, earlier, later)
+  claim tells_of(told, id, name, earlier, later) == (told == :voted(ballot) and id == voter)
+}
