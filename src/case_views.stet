@@ -50,6 +50,15 @@ pub CaseView is Json { writes_null = true }
 
 pub fn view(state: State, id: Str, case: Case, today: Date) -> CaseView {
   claim state.parcels.row(case.parcel) is some(land) and result.parcel_conditions == land.conditions
+  claim (result.status is :approved) == (case.stage is :decided(it) and it.outcome is :approved)
+  claim (result.status is :denied) == (case.stage is :decided(it) and it.outcome is :denied)
+  claim result.recusals == case.recusals.values()
+  claim match case.stage {
+    :scheduled(hearing) => result.hearing is some(shown) and shown.shows(hearing, case.recusals)
+    :decided(decision) =>
+      result.hearing is some(shown) and shown.shows(decision.hearing, case.recusals)
+    :unscheduled | :withdrawn => result.hearing is none
+  }
 
   CaseView {
     id,
@@ -83,7 +92,22 @@ pub HearingView is Json { writes_null = true }
 pub data NoticeView { neighbor: Text, sent_on: Date?, status: Timeliness }
 pub NoticeView is Json { writes_null = true }
 
+spec fn HearingView.shows(self, hearing: Hearing, recusals: Recusals) -> Bool {
+  @date == hearing.notices.hearing_on
+    and @quorum == hearing.quorum
+    and @votes_needed == hearing.votes_needed
+    and (@validity is :valid) == not hearing.notices.is_any_late_or_missing()
+    and @notices.map(notice => notice.neighbor) == hearing.notices.required.keys()
+    and @notices.all(notice => notice.sent_on == hearing.notices.sent.get(notice.neighbor))
+    and match hearing.motion {
+      some(motion) => @motion is some(shown) and shown.shows(motion, recusals)
+      none => @motion is none
+    }
+}
+
 fn hearing_view(hearing: Hearing, recusals: Recusals, today: Date) -> HearingView {
+  claim result.shows(hearing, recusals)
+
   notices = hearing.notices
   HearingView {
     date: hearing.date(),
@@ -108,7 +132,22 @@ pub data MotionView is Json { conditions: Conditions, roll: List<SeatView>, yes:
 pub data SeatView { member: Text, vote: Vote?, is_recused: Bool }
 pub SeatView is Json { writes_null = true }
 
+// The roll is how the public learns who voted which way.
+spec fn MotionView.shows(self, motion: Motion, recusals: Recusals) -> Bool {
+  @conditions == motion.conditions
+    and @yes == motion.yes_votes(recusals)
+    and @no == motion.votes.count((id, vote) => vote is :no and not recusals.has(id))
+    and @roll.size == motion.present.size
+    and every at, member in motion.present.entry_list() {
+      @roll[at].member == member.value
+        and @roll[at].vote == motion.votes.get(member.key)
+        and @roll[at].is_recused == recusals.has(member.key)
+    }
+}
+
 fn motion_view(motion: Motion, recusals: Recusals) -> MotionView {
+  claim result.shows(motion, recusals)
+
   tally = motion.tally(recusals)
   MotionView {
     conditions: motion.conditions,

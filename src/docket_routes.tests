@@ -84,3 +84,33 @@ test "the history keeps all that happened on a postponed date, in order, and who
     }
   })
 }
+
+test "the public sees who voted which way, and who stepped aside" with scenarios {
+  with_server(() => {
+    office = open_office()
+    (board, case) = (office.seat_board(), office.reach_hearing())
+    for reply in [
+      office.put_motion(case, ["m4", "m3", "m2", "m1", "m0"]),
+      votes(board[0], case, "yes"),
+      votes(board[1], case, "no"),
+      votes(board[2], case, "yes"),
+      recuses(board[2], case),
+      recuses(board[3], case),
+    ] {
+      expect reply.status() == 200
+    }
+
+    roll = [
+      `{"member":"m4","vote":null,"is_recused":false}`,
+      `{"member":"m3","vote":null,"is_recused":true}`,
+      `{"member":"m2","vote":"yes","is_recused":true}`,
+      `{"member":"m1","vote":"no","is_recused":false}`,
+      `{"member":"m0","vote":"yes","is_recused":false}`,
+    ]
+    shown = anonymous().get(case)
+    expect shown.json_at("hearing.motion.roll") == "[{roll.join(",")}]"
+    expect shown.int_at("hearing.motion.yes") == 1 and shown.int_at("hearing.motion.no") == 1
+    expect shown.json_at("hearing.is_voting_open") == "true"
+    expect shown.json_at("recusals.1") == `{"member":"m3","reason":"The applicant is my cousin"}`
+  })
+}

@@ -30,6 +30,8 @@ data ParcelView {
 ParcelView is Json { writes_null = true }
 
 fn view(number: Str, parcel: Parcel) -> ParcelView {
+  claim result.conditions == parcel.conditions
+
   ParcelView {
     number,
     address: parcel.address,
