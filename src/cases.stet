@@ -56,10 +56,35 @@ pub fn Case.hearing(self) -> read Hearing? {
   }
 }
 
+spec fn Case.awaits_vote(self, member_id: Str, today: Date) -> Bool {
+  @stage is :scheduled(hearing)
+    and today == hearing.notices.hearing_on
+    and not hearing.notices.is_any_late_or_missing()
+    and hearing.motion is some(motion)
+    and motion.present.has(member_id)
+    and not motion.votes.has(member_id)
+    and not @recusals.has(member_id)
+}
+
 // This is the only way to change a case. access.stet says who may bring each event.
 pub fn Case.apply(edit self, event: Event, by: Person, today: Date) {
   claim if succeeds and event is not :filed {
     effects.tells_of(event, by.id, by.name, old self, self)
+  }
+
+  // A docket that refused everything would keep every stored rule, so these say what's accepted.
+  claim if event is :voted(_) { succeeds == (old self).awaits_vote(by.id, today) }
+  claim if event is :recused(_) {
+    succeeds == (old @stage is :unscheduled | :scheduled(_) and not (old @recusals).has(by.id))
+  }
+
+  claim if event is :decided {
+    succeeds == (old @stage is :scheduled(hearing) and hearing.can_be_decided(old @recusals, today))
+  }
+
+  // Once a hearing's day is over, its case can be postponed exactly if it can't be decided.
+  claim if event is :postponed(_) and old @stage is :scheduled(hearing) and today > hearing.date() {
+    succeeds == not hearing.can_be_decided(old @recusals, today)
   }
 
   // Nobody votes or steps aside for someone else, and nobody votes twice.

@@ -80,14 +80,17 @@ spec fn Hearing.has_vote_ended(self, recusals: Recusals, today: Date) -> Bool {
   today > @date() or every id, _ in motion.present { motion.votes.has(id) or recusals.has(id) }
 }
 
+pub spec fn Hearing.can_be_decided(self, recusals: Recusals, today: Date) -> Bool {
+  @has_vote_ended(recusals, today)
+    and (@supports(:approved, recusals) or @supports(:denied, recusals))
+}
+
 // The outcome comes from the votes, and never from the clerk.
 pub fn Hearing.outcome(self, recusals: Recusals, today: Date) -> Outcome {
   claim if succeeds { @supports(result, recusals) }
 
   // Nobody's vote is cut off, and a sound vote that has ended is never refused its decision.
-  claim succeeds
-    == (@has_vote_ended(recusals, today)
-      and (@supports(:approved, recusals) or @supports(:denied, recusals)))
+  claim succeeds == @can_be_decided(recusals, today)
 
   if not @notices.are_in_order() { fail refused(:invalid_notice) }
   motion = @motion else fail refused(:no_motion)

@@ -287,6 +287,20 @@ pub fn members_act_for_themselves(before: State, after: State, tx: Tx) -> Bool {
   })
 }
 
+// The history is true, so this covers every change to a case. It repeats access.stet on purpose.
+pub fn events_fit_roles(before: State, after: State, tx: Tx) -> Bool {
+  after.history.all_changes(before.history, ((id, _), _, now) => {
+    entry = now else return true
+    match entry.event {
+      :filed => tx.role == Role.applicant.number
+      :voted(_) | :recused(_) => tx.role == Role.board_member.number
+      :withdrawn(_) =>
+        tx.role == Role.clerk.number or before.cases.get(id)?.applicant.id == tx.user_id
+      else => tx.role == Role.clerk.number
+    }
+  })
+}
+
 fn is_board_caller(tx: Tx, id: Str) -> Bool {
   id == tx.user_id and tx.role == Role.board_member.number
 }

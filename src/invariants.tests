@@ -24,6 +24,7 @@ fn log(edit state: State, event: Event = :filed, by: Str = "cleo") {
   role: Role = match by {
     "ann" => :applicant
     "cleo" => :clerk
+    "mayor" => :admin
     else => :board_member
   }
 
@@ -364,5 +365,13 @@ test "a case starts with nothing but its filing" {
       state.cases.put("case", case_in(start))
       log(edit state, event, "ann")
     }) == expected
+  }
+}
+
+test "only a clerk puts a motion, or replaces one" {
+  (by, role) = each(("ann", Role.applicant), ("bo", Role.board_member), ("mayor", Role.admin))
+  for start in [noticed(), at_hearing()] {
+    expect broken(start, by, role, state => apply(edit state, moved(condition: "No fence"), by))
+      == "each event comes from the role whose job it is"
   }
 }

@@ -280,6 +280,12 @@ pub State is saved_state.Stored {
     )
     proved require history_starts_with_filing
 
+    events_fit_roles = tx.keeps_rule(
+      "each event comes from the role whose job it is",
+      invariants.events_fit_roles(before, after, tx),
+    )
+    proved require events_fit_roles
+
     // This one is proved and never run, since it would compare the whole case at each change.
     if not tx.skips_proof {
       proved require invariants.history_is_true(before, after, tx.user_id)
