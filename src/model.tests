@@ -1,0 +1,271 @@
+// Walks cases through the server at random, and compares each answer with a plain model of
+// NOTES.md. The model calls none of the server's code.
+import json
+import random
+import time
+import server/scenarios { Reply, TestClient, anonymous, day, kill, start, wait }
+import ./town_hall { Office, board_names, open_office, recuses, votes, with_rules }
+
+const neighbor_numbers: List<Text> = ["12-39", "12-41", "7"]  // The third has to be added.
+const board_size = 5
+
+// Days count from the start of the scene, and neighbors and members are positions in their lists.
+type Step =
+  | schedule(date: Int)
+  | add_neighbor
+  | mail(neighbor: Int, sent_on: Int)
+  | correct(neighbor: Int, sent_on: Int?)
+  | move(present: Int)
+  | vote(member: Int, is_yes: Bool)
+  | recuse(member: Int)
+  | decide
+  | postpone
+  | withdraw
+
+data Law { notice_days: Int, quorum: Int, votes_needed: Int }
+
+data Sitting {
+  law: Law,
+  set_on: Int,
+  date: Int,
+  sent: List<Int?> = [none, none],
+  ballots: List<Bool?> = [],  // one for each member on the roll, once there's a motion
+}
+
+data Model {
+  law: Law,
+  today: Int = 0,
+  status: Text = "unscheduled",
+  sitting: Sitting? = none,
+  recused: Set<Int> = Set(),
+  entries: Int = 1,
+  conditions: Int = 0,
+}
+
+fn first_members(count: Int) -> List<Int> { List.filled_by(count, member => member) }
+
+fn Sitting.is_valid(self) -> Bool {
+  @sent.all(sent => sent is some(on) and @date - on >= @law.notice_days)
+}
+
+fn Model.count(self, ballot: Bool?) -> Int {
+  sitting = @sitting else return 0
+  first_members(sitting.ballots.size)
+    .count(member => sitting.ballots[member] == ballot and not @recused.has(member))
+}
+
+fn Model.is_voting_open(self) -> Bool {
+  @sitting is some(sitting) and @today <= sitting.date and @count(none) > 0
+}
+
+fn Model.has_quorum(self) -> Bool {
+  @sitting is some(sitting) and @count(true) + @count(false) >= sitting.law.quorum
+}
+
+fn Model.is_bound(self) -> Bool {
+  @sitting is some(sitting)
+    and sitting.ballots.any(ballot => ballot is not none)
+    and sitting.is_valid()
+    and (@is_voting_open() or @has_quorum())
+}
+
+// Returns false, and changes nothing, if the step should be refused.
+fn Model.accepts(edit self, step: Step) -> Bool {
+  if @status != "unscheduled" and @status != "scheduled" { return false }
+  match step {
+    :schedule(date) => {
+      if @sitting is not none or date - @today < @law.notice_days { return false }
+      @sitting = Sitting { law: @law, set_on: @today, date }
+      @status = "scheduled"
+    }
+    :recuse(member) => if not @recused.add(member) { return false }
+    :postpone | :withdraw => {
+      if @is_bound() or (step is :postpone and @sitting is none) { return false }
+      @sitting = none
+      @status = if step is :postpone { "unscheduled" } else { "withdrawn" }
+    }
+    :decide => {
+      sitting = @sitting else return false
+      if not sitting.is_valid() or @is_voting_open() or not @has_quorum() { return false }
+      @status = if @count(true) >= sitting.law.votes_needed { "approved" } else { "denied" }
+      if @status == "approved" { @conditions += 1 }
+    }
+    else => {
+      edit sitting = @sitting else return false
+      if not sitting.accepts(step, @recused, @today) { return false }
+    }
+  }
+
+  @entries += 1
+  true
+}
+
+fn Sitting.accepts(edit self, step: Step, recused: Set<Int>, today: Int) -> Bool {
+  is_in_session = today == @date and @is_valid()
+  match step {
+    :add_neighbor => @sent.grow_to(3, none)
+    :mail(neighbor, on) => {
+      if neighbor >= @sent.size or @sent[neighbor] is not none { return false }
+      if not (@set_on <= on <= today) { return false }
+      @sent[neighbor] = on
+    }
+    :correct(neighbor, sent_on) => {
+      if neighbor >= @sent.size or @sent[neighbor] is none { return false }
+      if sent_on is some(on) and not (@set_on <= on <= today) { return false }
+      @sent[neighbor] = sent_on
+    }
+    :move(present) => {
+      if not is_in_session or @ballots.any(ballot => ballot is not none) { return false }
+      if first_members(present).count(it => not recused.has(it)) < @law.quorum { return false }
+      @ballots = List.filled(present, none)
+    }
+    :vote(member, is_yes) => {
+      if not is_in_session or recused.has(member) { return false }
+      if member >= @ballots.size or @ballots[member] is not none { return false }
+      @ballots[member] = is_yes
+    }
+    else => panic("Model.accepts takes the other steps")
+  }
+
+  true
+}
+
+fn date_of(days: Int) -> Text {
+  "{time.Date.of(2027, 3, 1)?.plus_days(days) else panic("that's a date")}"
+}
+
+fn send(office: Office, board: [TestClient], case: Str, step: Step) -> Reply {
+  match step {
+    :schedule(date) => office.schedule(case, date_of(date))
+    :add_neighbor => office.clerk.post("{case}/neighbors", `{"neighbors":["7"]}`)
+    :mail(neighbor, on) => office.notify(case, [neighbor_numbers[neighbor]], date_of(on))
+    :correct(neighbor, sent_on) => {
+      var body = json.object().put("neighbor", neighbor_numbers[neighbor]).put("reason", "A slip")
+      if sent_on is some(on) { body = body.put("sent_on", date_of(on)) }
+      office.clerk.post("{case}/notice-corrections", body.finish())
+    }
+    :move(present) => office.put_motion(case, board_names[..present])
+    :vote(member, is_yes) => votes(board[member], case, if is_yes { "yes" } else { "no" })
+    :recuse(member) => recuses(board[member], case)
+    :decide => office.decide(case)
+    :postpone => office.postpone(case)
+    :withdraw => office.ann.post("{case}/withdrawal", `{"reason":"Moved away"}`)
+  }
+}
+
+fn expect_shown(model: Model, case: Str) {
+  (guest, shown) = (anonymous(), anonymous().get(case))
+  expect shown.text_at("status") == model.status
+  expect shown.int_at("recusals.size") == model.recused.size
+  expect shown.int_at("parcel_conditions.size") == model.conditions
+  expect guest.get("{case}/history?limit=200").int_at("items.size") == model.entries
+
+  id = shown.text_at("id")
+  expect guest.get("/cases?status={model.status}&limit=200").contains(id)
+  expect guest.get("/hearings?limit=200").contains(id)
+    == (model.sitting is some(it) and it.date >= model.today)
+
+  sitting = model.sitting else {
+    expect shown.json_at("hearing") == "null"
+    return
+  }
+
+  deadline = sitting.date - sitting.law.notice_days
+  unsent = if model.today <= deadline { "pending" } else { "invalid" }
+  expect shown.text_at("hearing.validity") == if sitting.is_valid() { "valid" } else { unsent }
+  expect shown.text_at("hearing.notice_deadline") == date_of(deadline)
+  expect shown.json_at("hearing.is_voting_open") == "{model.is_voting_open()}"
+  expect shown.int_at("hearing.notices.size") == sitting.sent.size
+  for neighbor, sent in sitting.sent {
+    expect shown.text_at("hearing.notices.{neighbor}.status") == match sent {
+      some(on) => if on <= deadline { "on_time" } else { "late" }
+      none => "missing"
+    }
+  }
+
+  if sitting.ballots.is_empty() { return }
+  expect shown.int_at("hearing.motion.yes") == model.count(true)
+  expect shown.int_at("hearing.motion.no") == model.count(false)
+}
+
+fn any_law(edit rng: random.Rng) -> Law {
+  Law { notice_days: rng.below(3), quorum: 1 + rng.below(4), votes_needed: 1 + rng.below(4) }
+}
+
+fn any_step(edit rng: random.Rng, today: Int) -> Step {
+  match rng.below(14) {
+    0 => :schedule(today - 1 + rng.below(5))
+    1 => :add_neighbor
+    2 => :mail(rng.below(3), today + 1 - rng.below(4))
+    3 => :correct(rng.below(3), if rng.below(3) == 0 { none } else { today + 1 - rng.below(4) })
+    4 => :move(rng.below(board_size + 1))
+    5 | 6 => :vote(rng.below(board_size), rng.below(2) == 0)
+    7 | 8 => :recuse(rng.below(board_size))
+    9 | 10 => :decide
+    11 | 12 => :postpone
+    else => :withdraw
+  }
+}
+
+// Steps that are all random would seldom reach a decision. Returns none to let a day pass.
+fn next_step(model: Model, edit rng: random.Rng) -> Step? {
+  sitting = model.sitting else return :schedule(model.today + model.law.notice_days + rng.below(2))
+  if sitting.sent.find(none) is some(neighbor) { return :mail(neighbor, model.today) }
+  if not sitting.is_valid() { return :postpone }
+  if model.today < sitting.date { return none }
+  if sitting.ballots.is_empty() and model.today == sitting.date {
+    if board_size - model.recused.size < sitting.law.quorum { return :withdraw }
+    return :move(board_size - rng.below(3))
+  }
+
+  if model.is_voting_open() {
+    return :vote(rng.below(sitting.ballots.size), rng.below(4) > 0)
+  }
+
+  if model.has_quorum() { :decide } else { :postpone }
+}
+
+test "the server agrees with a plain model of the docket" (seed: u32) with scenarios {
+  set_time_limit(120s)
+  var rng = random.new(seed)
+  var model = Model { law: any_law(edit rng) }
+  with_rules(model.law.notice_days, model.law.quorum, model.law.votes_needed, () => {
+    office = open_office()
+    board = office.seat_board()
+    var case = office.file("12-40")
+    for _ in 0..80 {
+      was_closed = model.status != "unscheduled" and model.status != "scheduled"
+      chosen: Step? = match rng.below(20) {
+        0 => none
+        1..=6 => any_step(edit rng, model.today)
+        else => next_step(model, edit rng)
+      }
+
+      if chosen is some(step) {
+        expect send(office, board, case, step).status()
+          == if model.accepts(step) { 200 } else { 409 }
+      } else {
+        wait(day)
+        model.today += 1
+      }
+
+      if rng.below(40) == 0 {
+        law = any_law(edit rng)
+        kill()
+        start([
+          "NOTICE_DAYS={law.notice_days}",
+          "QUORUM={law.quorum}",
+          "VOTES_NEEDED={law.votes_needed}",
+        ])
+        model.law = law
+      }
+
+      expect_shown(model, case)
+      if was_closed {
+        expect office.clerk.post("/parcels/12-40/sales", `{"buyer":"Bo"}`).status() == 200
+        case = office.file("12-40")
+        model = Model { law: model.law, today: model.today, conditions: model.conditions }
+      }
+    }
+  })
+}
