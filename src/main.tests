@@ -10,9 +10,9 @@ import ./town_hall {
 
 test "members who act at once are each counted once" with scenarios {
   set_time_limit(120s)
-  with_server(() => {
+  town_hall.with_rules(notice_days: 0, quorum: 3, votes_needed: 3, () => {
     office = open_office()
-    (board, case) = (office.seat_board(), office.reach_hearing())
+    (board, case) = (office.seat_board(), office.reach_hearing_today())
     expect office.put_motion(case, ["m0", "m1", "m2"]).status() == 200
     statuses =
       simulate(only: [], () => tasks.map_index(6, i => votes(board[i / 2], case, "yes").status()))
@@ -23,9 +23,9 @@ test "members who act at once are each counted once" with scenarios {
 
 test "a recusal that races the decision either counts or is refused" with scenarios {
   set_time_limit(120s)
-  with_server(() => {
+  town_hall.with_rules(notice_days: 0, quorum: 3, votes_needed: 3, () => {
     office = open_office()
-    (board, case) = (office.seat_board(), office.reach_hearing())
+    (board, case) = (office.seat_board(), office.reach_hearing_today())
     expect office.put_motion(case, ["m0", "m1", "m2"]).status() == 200
     for member in board[..3] { expect votes(member, case, "yes").status() == 200 }
     replies = simulate(only: [], () => tasks.map_index(2, i => if i == 0 {
@@ -101,6 +101,28 @@ test "the server won't start without the town's rules" with scenarios {
 // With no notice period, a set-up can take a case all the way to its decision on the first day.
 fn with_hasty_town(scenario: fn()) {
   town_hall.with_rules(notice_days: 0, quorum: 1, votes_needed: 1, scenario)
+}
+
+test "a first vote and a step that would undo it never both succeed" with scenarios {
+  set_time_limit(120s)
+  with_hasty_town(() => {
+    office = open_office()
+    (member, case) = (appoint(office.admin, "m0", "board_member"), office.reach_hearing_today())
+    expect office.put_motion(case, ["m0"]).status() == 200
+    replies = simulate(only: [], () => tasks.map_index(3, i => match i {
+      0 => votes(member, case, "no")
+      1 => office.postpone(case)
+      else => office.ann.post("{case}/withdrawal", `{"reason":"Losing"}`)
+    }))
+
+    if replies[0].status() == 200 {
+      for reply in replies[1..] { expect refusal(reply) == "409 vote_begun" }
+      expect office.decide(case).text_at("status") == "denied"
+    } else {
+      expect replies[0].status() == 409 and replies[2].status() == 200
+      expect not anonymous().get("{case}/history").contains("voted")
+    }
+  })
 }
 
 // Sends each kind of write, and leaves one case in the middle of its vote.

@@ -97,6 +97,15 @@ pub fn Office.reach_hearing(self) -> Text {
   case
 }
 
+// The same on the first day, in a town with no notice period. A simulation that doesn't have to
+// wait has time for more orders.
+pub fn Office.reach_hearing_today(self) -> Text {
+  case = @file("12-40")
+  expect @schedule(case, "2027-03-01").status() == 200
+  expect @notify(case, ["12-39", "12-41"], "2027-03-01").status() == 200
+  case
+}
+
 pub fn Office.put_motion(self, case: Str, present: [Text] = board_names) -> Reply {
   conditions: List<Text> = ["No higher than 6 feet"]
   @clerk.post(
