@@ -1,15 +1,14 @@
 // The rules that every change to the stored data has to pass, which `State.rules` applies. The rule
 // about decisions is a claim on Case.
-import time { Date }
 import server/saved_state { Tx }
 import ./access { Role }
 import ./cases { Case, Person }
 import ./effects
-import ./hearing { Hearing }
 import ./parcel { Condition }
+import ./procedure
 import ./state { State }
 import ./town
-import ./voting { Motion, Recusals, Vote }
+import ./voting { Vote }
 
 // Conditions are only added at the end, so the earlier ones come first.
 pub fn conditions_stay(before: State, after: State) -> Bool {
@@ -100,101 +99,11 @@ pub fn filing_stays(before: State, after: State) -> Bool {
   })
 }
 
-pub fn hearings_follow_town(before: State, after: State, tx: Tx) -> Bool {
+// These share one pass, since each pass copies a case with all of its notices.
+pub fn hearings_follow_procedure(before: State, after: State, tx: Tx) -> Bool {
   (rules, today) = (town.rules_in_force(), town.date_at(tx.now))
   after.cases.all_changes(before.cases, (_, was, now) => {
-    (none, some(hearing)) = (was?.hearing(), now?.hearing()) else return true
-    hearing.quorum == rules.quorum
-      and hearing.votes_needed == rules.votes_needed
-      and hearing.notices.days_ahead == rules.notice_days
-      and hearing.notices.scheduled_on == today
-  })
-}
-
-// A new date takes a postponement, which is a change of its own.
-pub fn hearings_keep_terms(before: State, after: State) -> Bool {
-  after.cases.all_changes(before.cases, (_, was, now) => {
-    (some(earlier), some(later)) = (was?.hearing(), now?.hearing()) else return true
-    later.venue == earlier.venue
-      and later.quorum == earlier.quorum
-      and later.votes_needed == earlier.votes_needed
-      and later.notices.hearing_on == earlier.notices.hearing_on
-      and later.notices.scheduled_on == earlier.notices.scheduled_on
-      and later.notices.days_ahead == earlier.notices.days_ahead
-  })
-}
-
-pub fn neighbors_stay(before: State, after: State) -> Bool {
-  after.cases.all_changes(before.cases, (_, was, now) => {
-    (some(earlier), some(later)) = (was?.hearing(), now?.hearing()) else return true
-    later.notices.required.has_all(earlier.notices.required)
-  })
-}
-
-// So a notice can't be carried over from a postponed date, or be backdated to before this one.
-pub fn notices_are_possible(before: State, after: State, tx: Tx) -> Bool {
-  today = town.date_at(tx.now)
-  after.cases.all_changes(before.cases, (_, was, now) => {
-    notices = now?.hearing()?.notices else return true
-    earlier = was?.hearing()?.notices else return notices.sent.is_empty()
-    notices.sent.all((neighbor, sent_on) => {
-      earlier.sent.get(neighbor) == sent_on or notices.scheduled_on <= sent_on <= today
-    })
-  })
-}
-
-pub fn motions_are_in_session(before: State, after: State, tx: Tx) -> Bool {
-  today = town.date_at(tx.now)
-  after.cases.all_changes(before.cases, (_, was, now) => {
-    (some(case), some(hearing)) = (now, now?.hearing()) else return true
-    motion = hearing.motion else return true
-    if was?.hearing()?.motion is some(earlier) and is_same_motion(earlier, motion) { return true }
-    is_in_session(hearing, today) and not motion.present.has(case.applicant.id)
-  })
-}
-
-pub fn votes_are_in_session(before: State, after: State, tx: Tx) -> Bool {
-  today = town.date_at(tx.now)
-  after.cases.all_changes(before.cases, (_, was, now) => {
-    (some(case), some(hearing)) = (now, now?.hearing()) else return true
-    motion = hearing.motion else return true
-    cast = was?.hearing()?.motion?.votes
-    motion.votes.all((id, _) => {
-      cast?.has(id) == true
-        or (is_in_session(hearing, today) and motion.present.has(id) and not case.recusals.has(id))
-    })
-  })
-}
-
-// `votes_bind` covers a change that ends the hearing date.
-pub fn votes_stay(before: State, after: State) -> Bool {
-  after.cases.all_changes(before.cases, (_, was, now) => {
-    (some(earlier), some(hearing)) = (was?.hearing()?.motion, now?.hearing()) else return true
-    if earlier.votes.is_empty() { return true }
-    hearing.motion is some(later)
-      and is_same_motion(earlier, later)
-      and earlier.votes.all((id, vote) => later.votes.get(id) == vote)
-  })
-}
-
-// Nobody escapes a vote by postponing or withdrawing the case.
-pub fn votes_bind(before: State, after: State, tx: Tx) -> Bool {
-  today = town.date_at(tx.now)
-  after.cases.all_changes(before.cases, (_, was, now) => {
-    (some(case), some(hearing), none) = (was, was?.hearing(), now?.hearing()) else return true
-    motion = hearing.motion else return true
-    if motion.votes.is_empty() or not hearing.notices.are_in_order() { return true }
-    has_voting_ended(hearing, case.recusals, today)
-      and motion.tally(case.recusals).taking_part < hearing.quorum
-  })
-}
-
-pub fn decisions_wait(before: State, after: State, tx: Tx) -> Bool {
-  today = town.date_at(tx.now)
-  after.cases.all_changes(before.cases, (_, _, now) => {
-    case = now else return true
-    :decided(decision) = case.stage else return true
-    decision.decided_on == today and has_voting_ended(decision.hearing, case.recusals, today)
+    procedure.breach(was, now, rules, today) is none
   })
 }
 
@@ -308,19 +217,4 @@ fn is_board_caller(tx: Tx, id: Str) -> Bool {
 fn vote_of(case: Case, member_id: Str) -> Vote? {
   motion = try case.hearing()?.motion
   motion.votes.get(member_id)
-}
-
-fn is_same_motion(one: Motion, other: Motion) -> Bool {
-  one.present == other.present and one.conditions == other.conditions
-}
-
-// These two repeat hearing.stet's tests on purpose, so that a slip there doesn't change a rule.
-fn is_in_session(hearing: Hearing, today: Date) -> Bool {
-  today == hearing.notices.hearing_on and hearing.notices.are_in_order()
-}
-
-fn has_voting_ended(hearing: Hearing, recusals: Recusals, today: Date) -> Bool {
-  motion = hearing.motion else return false
-  today > hearing.notices.hearing_on
-    or motion.present.all((id, _) => motion.votes.has(id) or recusals.has(id))
 }

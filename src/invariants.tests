@@ -114,7 +114,10 @@ fn broken_at(now: Moment, before: State, user_id: Str, role: Role, change: fn(ed
   var after = copy before, tx = saved_state.fake_tx(user_id, now, role.number)
   change(edit after)
   saved_state.run_rules(before, after, edit tx)
-  tx.broken_rule.map(rule => "{rule.text()}") else "none"
+  name = tx.broken_rule.map(rule => "{rule.text()}") else "none"
+  if name != "a hearing follows the town's procedure" { return name }
+  (was, later) = (before.cases.get("case"), after.cases.get("case"))
+  "{procedure.breach(was, later, town_rules, time.date(now)) else panic("it broke one")}"
 }
 
 fn broken_by_clerk(before: State, change: fn(edit State)) -> Text {

@@ -173,59 +173,11 @@ pub State is saved_state.Stored {
       tx.keeps_rule("a case stays as it was filed", invariants.filing_stays(before, after))
     proved require filing_stays
 
-    hearings_follow_town = tx.keeps_rule(
-      "a hearing is set under the town's rules",
-      invariants.hearings_follow_town(before, after, tx),
+    hearings_follow_procedure = tx.keeps_rule(
+      "a hearing follows the town's procedure",
+      invariants.hearings_follow_procedure(before, after, tx),
     )
-    proved require hearings_follow_town
-
-    hearings_keep_terms = tx.keeps_rule(
-      "a hearing keeps its date, its venue and its rules",
-      invariants.hearings_keep_terms(before, after),
-    )
-    proved require hearings_keep_terms
-
-    neighbors_stay = tx.keeps_rule(
-      "a neighbor is never taken off a hearing's list",
-      invariants.neighbors_stay(before, after),
-    )
-    proved require neighbors_stay
-
-    notices_are_possible = tx.keeps_rule(
-      "a notice is dated between its hearing's scheduling and today",
-      invariants.notices_are_possible(before, after, tx),
-    )
-    proved require notices_are_possible
-
-    motions_are_in_session = tx.keeps_rule(
-      "a motion is put at a valid hearing, without the applicant",
-      invariants.motions_are_in_session(before, after, tx),
-    )
-    proved require motions_are_in_session
-
-    votes_are_in_session = tx.keeps_rule(
-      "a vote is cast at a valid hearing, by a member who is sitting",
-      invariants.votes_are_in_session(before, after, tx),
-    )
-    proved require votes_are_in_session
-
-    votes_stay = tx.keeps_rule(
-      "a vote stays, and so does the motion that it was cast on",
-      invariants.votes_stay(before, after),
-    )
-    proved require votes_stay
-
-    votes_bind = tx.keeps_rule(
-      "votes are only set aside if notice or quorum fails",
-      invariants.votes_bind(before, after, tx),
-    )
-    proved require votes_bind
-
-    decisions_wait = tx.keeps_rule(
-      "a decision is dated today, after voting has ended",
-      invariants.decisions_wait(before, after, tx),
-    )
-    proved require decisions_wait
+    proved require hearings_follow_procedure
 
     recusals_stay = tx.keeps_rule("a recusal is for good", invariants.recusals_stay(before, after))
     proved require recusals_stay

@@ -1,0 +1,128 @@
+// The stored rules about hearings. Each looks at one case, as it was before a change and as it is
+// now, and either may be none.
+import time { Date }
+import ./cases { Case }
+import ./hearing { Hearing }
+import ./town { Rules }
+import ./voting { Motion, Recusals }
+
+// Returns the first rule that the change breaks.
+pub fn breach(was: Case?, now: Case?, rules: Rules, today: Date) -> Literal? {
+  if not hearings_follow_town(was, now, rules, today) {
+    return "a hearing is set under the town's rules"
+  }
+
+  if not hearings_keep_terms(was, now) {
+    return "a hearing keeps its date, its venue and its rules"
+  }
+
+  if not neighbors_stay(was, now) { return "a neighbor is never taken off a hearing's list" }
+  if not notices_are_possible(was, now, today) {
+    return "a notice is dated between its hearing's scheduling and today"
+  }
+
+  if not motions_are_in_session(was, now, today) {
+    return "a motion is put at a valid hearing, without the applicant"
+  }
+
+  if not votes_are_in_session(was, now, today) {
+    return "a vote is cast at a valid hearing, by a member who is sitting"
+  }
+
+  if not votes_stay(was, now) {
+    return "a vote stays, and so does the motion that it was cast on"
+  }
+
+  if not votes_bind(was, now, today) { return "votes are only set aside if notice or quorum fails" }
+  if not decisions_wait(now, today) { return "a decision is dated today, after voting has ended" }
+  none
+}
+
+fn hearings_follow_town(was: Case?, now: Case?, rules: Rules, today: Date) -> Bool {
+  (none, some(hearing)) = (was?.hearing(), now?.hearing()) else return true
+  hearing.quorum == rules.quorum
+    and hearing.votes_needed == rules.votes_needed
+    and hearing.notices.days_ahead == rules.notice_days
+    and hearing.notices.scheduled_on == today
+}
+
+// A new date takes a postponement, which is a change of its own.
+fn hearings_keep_terms(was: Case?, now: Case?) -> Bool {
+  (some(earlier), some(later)) = (was?.hearing(), now?.hearing()) else return true
+  later.venue == earlier.venue
+    and later.quorum == earlier.quorum
+    and later.votes_needed == earlier.votes_needed
+    and later.notices.hearing_on == earlier.notices.hearing_on
+    and later.notices.scheduled_on == earlier.notices.scheduled_on
+    and later.notices.days_ahead == earlier.notices.days_ahead
+}
+
+fn neighbors_stay(was: Case?, now: Case?) -> Bool {
+  (some(earlier), some(later)) = (was?.hearing(), now?.hearing()) else return true
+  later.notices.required.has_all(earlier.notices.required)
+}
+
+// So a notice can't be carried over from a postponed date, or be backdated to before this one.
+fn notices_are_possible(was: Case?, now: Case?, today: Date) -> Bool {
+  notices = now?.hearing()?.notices else return true
+  earlier = was?.hearing()?.notices else return notices.sent.is_empty()
+  notices.sent.all((neighbor, sent_on) => {
+    earlier.sent.get(neighbor) == sent_on or notices.scheduled_on <= sent_on <= today
+  })
+}
+
+fn motions_are_in_session(was: Case?, now: Case?, today: Date) -> Bool {
+  (some(case), some(hearing)) = (now, now?.hearing()) else return true
+  motion = hearing.motion else return true
+  if was?.hearing()?.motion is some(earlier) and is_same_motion(earlier, motion) { return true }
+  is_in_session(hearing, today) and not motion.present.has(case.applicant.id)
+}
+
+fn votes_are_in_session(was: Case?, now: Case?, today: Date) -> Bool {
+  (some(case), some(hearing)) = (now, now?.hearing()) else return true
+  motion = hearing.motion else return true
+  cast = was?.hearing()?.motion?.votes
+  motion.votes.all((id, _) => {
+    cast?.has(id) == true
+      or (is_in_session(hearing, today) and motion.present.has(id) and not case.recusals.has(id))
+  })
+}
+
+// `votes_bind` covers a change that ends the hearing date.
+fn votes_stay(was: Case?, now: Case?) -> Bool {
+  (some(earlier), some(hearing)) = (was?.hearing()?.motion, now?.hearing()) else return true
+  if earlier.votes.is_empty() { return true }
+  hearing.motion is some(later)
+    and is_same_motion(earlier, later)
+    and earlier.votes.all((id, vote) => later.votes.get(id) == vote)
+}
+
+// Nobody escapes a vote by postponing or withdrawing the case.
+fn votes_bind(was: Case?, now: Case?, today: Date) -> Bool {
+  (some(case), some(hearing), none) = (was, was?.hearing(), now?.hearing()) else return true
+  motion = hearing.motion else return true
+  if motion.votes.is_empty() or not hearing.notices.are_in_order() { return true }
+  has_voting_ended(hearing, case.recusals, today)
+    and motion.tally(case.recusals).taking_part < hearing.quorum
+}
+
+fn decisions_wait(now: Case?, today: Date) -> Bool {
+  case = now else return true
+  :decided(decision) = case.stage else return true
+  decision.decided_on == today and has_voting_ended(decision.hearing, case.recusals, today)
+}
+
+fn is_same_motion(one: Motion, other: Motion) -> Bool {
+  one.present == other.present and one.conditions == other.conditions
+}
+
+// These two repeat hearing.stet's tests on purpose, so that a slip there doesn't change a rule.
+fn is_in_session(hearing: Hearing, today: Date) -> Bool {
+  today == hearing.notices.hearing_on and hearing.notices.are_in_order()
+}
+
+fn has_voting_ended(hearing: Hearing, recusals: Recusals, today: Date) -> Bool {
+  motion = hearing.motion else return false
+  today > hearing.notices.hearing_on
+    or motion.present.all((id, _) => motion.votes.has(id) or recusals.has(id))
+}
