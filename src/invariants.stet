@@ -96,6 +96,7 @@ pub fn filing_stays(before: State, after: State) -> Bool {
       and later.parcel == earlier.parcel
       and later.applicant == earlier.applicant
       and later.request == earlier.request
+      and later.filed_on == earlier.filed_on
   })
 }
 

@@ -148,6 +148,16 @@ test "the record can't be rewritten" {
   fresh = Case("1", person("ann"), "A shed", today())
   expect broken_by_clerk(start, state => state.cases.remove("case"))
     == "a case stays as it was filed"
+  for refiled in [
+    Case("1", person("cy"), "A shed", today()),
+    Case("1", person("ann"), "A tower", today()),
+    Case("1", person("ann"), "A shed", tomorrow()),
+    Case("2", person("ann"), "A shed", today()),
+  ] {
+    expect broken_by_clerk(start, state => state.cases.put("case", refiled))
+      == "a case stays as it was filed"
+  }
+
   expect broken_by_clerk(start, state => state.cases.put("case", fresh))
     == "each change to a case is in its history"
   expect broken_by_clerk(start, state => state.history.remove(("case", "0")))

@@ -67,6 +67,7 @@ test "conditions pass down through two splits, and a lot's own don't reach its s
     expect anonymous().get(office.file("A2")).int_at("parcel_conditions.size") == 2
     sibling = anonymous().get("/parcels/B")
     expect sibling.int_at("conditions.size") == 1 and sibling.text_at("split_from") == "12-40"
+    expect sibling.text_at("owner") == "Ann" and sibling.text_at("address") == "Elm St"
   })
 }
 
