@@ -80,22 +80,47 @@ A write that's repeated with the same `Idempotency-Key` header is done once.
 
 ## What's proved, and what's only tested
 
-Proved, taking the server library's store and sign-in on trust:
-- In every decided case, each neighbor on the hearing's list has a notice logged as sent in time, a
-  quorum voted, and the case is approved exactly if it has the yes votes needed. Recused members count
-  toward neither. A recusal can never turn a denial into an approval.
-- A hearing gives no outcome on its day while a member on the roll has neither voted nor stepped aside.
-  Once voting ends, it gives one whenever its notice and quorum are in order.
-- An approval's conditions are on its parcel, no change takes one off, a split gives them all to each
-  lot, and a case's reply is built with all of its parcel's conditions.
-- A decided or withdrawn case never changes, a recusal is never taken back, each change to a case adds to
-  its history, and history is never edited.
-- Only a clerk changes parcels, hearing dates and notices, or records a decision, apart from an applicant
-  withdrawing their own case. Applicants file in their own name.
-- A vote or a recusal comes only from that board member, and a vote can't be overwritten.
+Proved of every change that any route can make, taking the server library's store and sign-in on trust:
+- **Hearings.** A hearing gets the notice period, quorum and votes needed that the server is running
+  with, and keeps them, along with its date and venue. No neighbor leaves its list. A new date starts
+  with no notices, and none can be dated in the future or before the date was set.
+- **Votes.** Motions and votes happen only on the hearing's day, while its notice is in order. The
+  applicant is never on the roll. A vote or a recusal comes only from that board member, and a vote only
+  from one who is on the roll and hasn't stepped aside. A recusal is never taken back.
+- **Once a vote is cast,** it and its motion stay as they are for that hearing date. The case can then be
+  postponed or withdrawn only if its notice fails, or voting ends without a quorum.
+- **Decisions.** In every decided case, each neighbor on the hearing's list has a notice logged as sent
+  in time, a quorum voted, and the case is approved exactly if it has the yes votes needed. Recused
+  members count toward neither. There's no decision on the hearing's day while a member on the roll has
+  neither voted nor stepped aside. A decided or withdrawn case never changes.
+- **Conditions.** An approval's conditions are on its parcel, no change takes one off, and a split gives
+  them all to each lot. A parcel gets a condition in no other way. A parcel with an open case isn't
+  split, a split is final, and a sale keeps the former owners.
+- **History.** Each change to a case adds one entry, with its time and the caller's role, and the case
+  changes just as that entry says. History is never edited.
+- **Roles.** Only a clerk changes parcels, hearing dates and notices, puts a motion or records a decision,
+  apart from an applicant withdrawing their own case. Applicants file in their own name.
 
-Only tested: that a hearing gets and keeps the town's settings and the clerk's list of neighbors; the
-town's calendar; who may put a motion; when a postponement, a withdrawal or a split is refused; accounts, lists
-and the JSON of replies; and requests that race, crashes and power cuts.
+Proved of the functions that the routes call, while it's only tested that each route passes them what
+was sent, and sends what they return:
+- A member who is on the roll, and has neither voted nor stepped aside, can vote on the day of a valid
+  hearing. Once voting ends, a decision can be recorded whenever notice and quorum are in order. After
+  the hearing's day, a case that can't be decided can be postponed.
+- A recusal can never turn a denial into an approval.
+- The history gets the whole event, including the reason for a postponement, a withdrawal or a correction.
+- A case's reply has its outcome, its recusals, each neighbor and the date of their notice, whether
+  notice is valid, each member's vote, the totals, and all of its parcel's conditions. A parcel's reply
+  has all of its conditions.
 
-Neither can tell whether what a clerk enters is true.
+The rules in the first list are also checked as each change is saved, except that a case changes as its
+entry says, which is only proved. They cover changes, so they say nothing of what older builds saved.
+
+Only tested: reading the settings, and working out the date in the town's time zone; that other valid
+requests are accepted, and which refusal a bad one gets; that a motion's roll is a quorum of board
+members; the account name in a history entry; `pending`, and whether a reply calls a notice late; accounts
+and who may assign roles; lists, the calendar and the JSON of replies; and requests that race, crashes and
+power cuts. One test takes cases through the server at random, in towns with different rules, and compares
+its answers with a plain model.
+
+Neither proofs nor tests can tell whether what a clerk enters is true. A clerk who adds a neighbor or
+strikes a notice after the vote makes that date invalid, and only the public history shows who did it.
