@@ -6,9 +6,7 @@ import ./effects
 import ./events { Event }
 import ./hearing { Hearing }
 import ./parcel { ParcelNumber }
-import ./procedure
 import ./refusals { refused }
-import ./town { Rules }
 import ./voting { Outcome, Recusal, Recusals }
 import ./words { Paragraph }
 
@@ -72,13 +70,6 @@ spec fn Case.awaits_vote(self, member_id: Str, today: Date) -> Bool {
 pub fn Case.apply(edit self, event: Event, by: Person, today: Date) {
   claim if succeeds and event is not :filed {
     effects.tells_of(event, by.id, by.name, old self, self)
-  }
-
-  // The proof of the stored rule about hearings rests on this.
-  claim every rules: Rules {
-    if succeeds and (if event is :scheduled(plan) { plan.rules == rules } else { true }) {
-      procedure.breach(old self, self, rules, today) is none
-    }
   }
 
   // A docket that refused everything would keep every stored rule, so these say what's accepted.

@@ -104,7 +104,7 @@ pub fn filing_stays(before: State, after: State) -> Bool {
 pub fn hearings_follow_procedure(before: State, after: State, tx: Tx) -> Bool {
   (rules, today) = (town.rules_in_force(), town.date_at(tx.now))
   after.cases.all_changes(before.cases, (_, was, now) => {
-    procedure.breach(was, now, rules, today) is none
+    procedure.is_followed(was, now, rules, today)
   })
 }
 

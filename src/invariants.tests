@@ -116,8 +116,36 @@ fn broken_at(now: Moment, before: State, user_id: Str, role: Role, change: fn(ed
   saved_state.run_rules(before, after, edit tx)
   name = tx.broken_rule.map(rule => "{rule.text()}") else "none"
   if name != "a hearing follows the town's procedure" { return name }
-  (was, later) = (before.cases.get("case"), after.cases.get("case"))
-  "{procedure.breach(was, later, town_rules, time.date(now)) else panic("it broke one")}"
+  broken_procedure(before.cases.get("case"), after.cases.get("case"), time.date(now))
+}
+
+// The rules about hearings share one name in the store, so this says which of them it was.
+fn broken_procedure(was: Case?, now: Case?, on: Date) -> Text {
+  rules: List<(Bool, Text)> = [
+    (
+      procedure.hearings_follow_town(was, now, town_rules, on),
+      "a hearing is set under the town's rules",
+    ),
+    (procedure.hearings_keep_terms(was, now), "a hearing keeps its date, its venue and its rules"),
+    (procedure.neighbors_stay(was, now), "a neighbor is never taken off a hearing's list"),
+    (
+      procedure.notices_are_possible(was, now, on),
+      "a notice is dated between its hearing's scheduling and today",
+    ),
+    (
+      procedure.motions_are_in_session(was, now, on),
+      "a motion is put at a valid hearing, without the applicant",
+    ),
+    (
+      procedure.votes_are_in_session(was, now, on),
+      "a vote is cast at a valid hearing, by a member who is sitting",
+    ),
+    (procedure.votes_stay(was, now), "a vote stays, and so does the motion that it was cast on"),
+    (procedure.votes_bind(was, now, on), "votes are only set aside if notice or quorum fails"),
+    (procedure.decisions_wait(now, on), "a decision is dated today, after voting has ended"),
+  ]
+  (_, name) = rules.first_where(((holds, _)) => not holds) else panic("it broke one")
+  name
 }
 
 fn broken_by_clerk(before: State, change: fn(edit State)) -> Text {

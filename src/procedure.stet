@@ -6,39 +6,20 @@ import ./hearing { Hearing }
 import ./town { Rules }
 import ./voting { Motion, Recusals }
 
-// Returns the first rule that the change breaks.
-pub fn breach(was: Case?, now: Case?, rules: Rules, today: Date) -> Literal? {
-  if not hearings_follow_town(was, now, rules, today) {
-    return "a hearing is set under the town's rules"
-  }
-
-  if not hearings_keep_terms(was, now) {
-    return "a hearing keeps its date, its venue and its rules"
-  }
-
-  if not neighbors_stay(was, now) { return "a neighbor is never taken off a hearing's list" }
-  if not notices_are_possible(was, now, today) {
-    return "a notice is dated between its hearing's scheduling and today"
-  }
-
-  if not motions_are_in_session(was, now, today) {
-    return "a motion is put at a valid hearing, without the applicant"
-  }
-
-  if not votes_are_in_session(was, now, today) {
-    return "a vote is cast at a valid hearing, by a member who is sitting"
-  }
-
-  if not votes_stay(was, now) {
-    return "a vote stays, and so does the motion that it was cast on"
-  }
-
-  if not votes_bind(was, now, today) { return "votes are only set aside if notice or quorum fails" }
-  if not decisions_wait(now, today) { return "a decision is dated today, after voting has ended" }
-  none
+// This is a plain `and`, so that the prover takes the rules one at a time.
+pub fn is_followed(was: Case?, now: Case?, rules: Rules, today: Date) -> Bool {
+  hearings_follow_town(was, now, rules, today)
+    and hearings_keep_terms(was, now)
+    and neighbors_stay(was, now)
+    and notices_are_possible(was, now, today)
+    and motions_are_in_session(was, now, today)
+    and votes_are_in_session(was, now, today)
+    and votes_stay(was, now)
+    and votes_bind(was, now, today)
+    and decisions_wait(now, today)
 }
 
-fn hearings_follow_town(was: Case?, now: Case?, rules: Rules, today: Date) -> Bool {
+pub fn hearings_follow_town(was: Case?, now: Case?, rules: Rules, today: Date) -> Bool {
   (none, some(hearing)) = (was?.hearing(), now?.hearing()) else return true
   hearing.quorum == rules.quorum
     and hearing.votes_needed == rules.votes_needed
@@ -47,7 +28,7 @@ fn hearings_follow_town(was: Case?, now: Case?, rules: Rules, today: Date) -> Bo
 }
 
 // A new date takes a postponement, which is a change of its own.
-fn hearings_keep_terms(was: Case?, now: Case?) -> Bool {
+pub fn hearings_keep_terms(was: Case?, now: Case?) -> Bool {
   (some(earlier), some(later)) = (was?.hearing(), now?.hearing()) else return true
   later.venue == earlier.venue
     and later.quorum == earlier.quorum
@@ -57,13 +38,13 @@ fn hearings_keep_terms(was: Case?, now: Case?) -> Bool {
     and later.notices.days_ahead == earlier.notices.days_ahead
 }
 
-fn neighbors_stay(was: Case?, now: Case?) -> Bool {
+pub fn neighbors_stay(was: Case?, now: Case?) -> Bool {
   (some(earlier), some(later)) = (was?.hearing(), now?.hearing()) else return true
   later.notices.required.has_all(earlier.notices.required)
 }
 
 // So a notice can't be carried over from a postponed date, or be backdated to before this one.
-fn notices_are_possible(was: Case?, now: Case?, today: Date) -> Bool {
+pub fn notices_are_possible(was: Case?, now: Case?, today: Date) -> Bool {
   notices = now?.hearing()?.notices else return true
   earlier = was?.hearing()?.notices else return notices.sent.is_empty()
   notices.sent.all((neighbor, sent_on) => {
@@ -71,14 +52,14 @@ fn notices_are_possible(was: Case?, now: Case?, today: Date) -> Bool {
   })
 }
 
-fn motions_are_in_session(was: Case?, now: Case?, today: Date) -> Bool {
+pub fn motions_are_in_session(was: Case?, now: Case?, today: Date) -> Bool {
   (some(case), some(hearing)) = (now, now?.hearing()) else return true
   motion = hearing.motion else return true
   if was?.hearing()?.motion is some(earlier) and is_same_motion(earlier, motion) { return true }
   is_in_session(hearing, today) and not motion.present.has(case.applicant.id)
 }
 
-fn votes_are_in_session(was: Case?, now: Case?, today: Date) -> Bool {
+pub fn votes_are_in_session(was: Case?, now: Case?, today: Date) -> Bool {
   (some(case), some(hearing)) = (now, now?.hearing()) else return true
   motion = hearing.motion else return true
   cast = was?.hearing()?.motion?.votes
@@ -89,7 +70,7 @@ fn votes_are_in_session(was: Case?, now: Case?, today: Date) -> Bool {
 }
 
 // `votes_bind` covers a change that ends the hearing date.
-fn votes_stay(was: Case?, now: Case?) -> Bool {
+pub fn votes_stay(was: Case?, now: Case?) -> Bool {
   (some(earlier), some(hearing)) = (was?.hearing()?.motion, now?.hearing()) else return true
   if earlier.votes.is_empty() { return true }
   hearing.motion is some(later)
@@ -98,7 +79,7 @@ fn votes_stay(was: Case?, now: Case?) -> Bool {
 }
 
 // Nobody escapes a vote by postponing or withdrawing the case.
-fn votes_bind(was: Case?, now: Case?, today: Date) -> Bool {
+pub fn votes_bind(was: Case?, now: Case?, today: Date) -> Bool {
   (some(case), some(hearing), none) = (was, was?.hearing(), now?.hearing()) else return true
   motion = hearing.motion else return true
   if motion.votes.is_empty() or not hearing.notices.are_in_order() { return true }
@@ -106,7 +87,7 @@ fn votes_bind(was: Case?, now: Case?, today: Date) -> Bool {
     and motion.tally(case.recusals).taking_part < hearing.quorum
 }
 
-fn decisions_wait(now: Case?, today: Date) -> Bool {
+pub fn decisions_wait(now: Case?, today: Date) -> Bool {
   case = now else return true
   :decided(decision) = case.stage else return true
   decision.decided_on == today and has_voting_ended(decision.hearing, case.recusals, today)
