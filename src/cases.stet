@@ -6,6 +6,7 @@ import ./effects
 import ./events { Event }
 import ./hearing { Hearing }
 import ./parcel { ParcelNumber }
+import ./procedure
 import ./refusals { refused }
 import ./voting { Outcome, Recusal, Recusals }
 import ./words { Paragraph }
@@ -71,6 +72,8 @@ pub fn Case.apply(edit self, event: Event, by: Person, today: Date) {
   claim if succeeds and event is not :filed {
     effects.tells_of(event, by.id, by.name, old self, self)
   }
+
+  claim if succeeds { procedure.allows(old self, self, today) }
 
   // A docket that refused everything would keep every stored rule, so these say what's accepted.
   claim if event is :voted(_) { succeeds == (old self).awaits_vote(by.id, today) }

@@ -1,5 +1,6 @@
 // The rules that every change to the stored data has to pass, which `State.rules` applies. The rule
 // about decisions is a claim on Case.
+import time { Date }
 import server/saved_state { Tx }
 import ./access { Role }
 import ./cases { Case, Person }
@@ -100,12 +101,31 @@ pub fn filing_stays(before: State, after: State) -> Bool {
   })
 }
 
-// These share one pass, since each pass copies a case with all of its notices.
-pub fn hearings_follow_procedure(before: State, after: State, tx: Tx) -> Bool {
-  (rules, today) = (town.rules_in_force(), town.date_at(tx.now))
-  after.cases.all_changes(before.cases, (_, was, now) => {
-    procedure.is_followed(was, now, rules, today)
+// The history is true, so every new hearing has such an entry.
+pub fn hearings_follow_town(before: State, after: State, tx: Tx) -> Bool {
+  rules = town.rules_in_force()
+  after.history.all_changes(before.history, ((id, _), _, now) => {
+    if now?.event is not some(:scheduled(_)) { return true }
+    case = after.cases.get(id) else return false
+    case.stage is :scheduled(hearing)
+      and hearing.quorum == rules.quorum
+      and hearing.votes_needed == rules.votes_needed
+      and hearing.notices.days_ahead == rules.notice_days
+      and hearing.notices.scheduled_on == town.date_at(tx.now)
   })
+}
+
+// These share one pass, since each pass copies a case with all of its notices.
+pub fn hearings_follow_procedure(before: State, after: State, today: Date) -> Bool {
+  after.cases.all_changes(before.cases, (_, was, now) => procedure.is_followed(was, now, today))
+}
+
+// The same, in the form that's proved.
+pub spec fn procedure_allows(before: State, after: State, today: Date) -> Bool {
+  every id: Text {
+    identical(before.cases.row(id), after.cases.row(id))
+      or procedure.allows(before.cases.row(id), after.cases.row(id), today)
+  }
 }
 
 pub fn recusals_stay(before: State, after: State) -> Bool {

@@ -122,10 +122,6 @@ fn broken_at(now: Moment, before: State, user_id: Str, role: Role, change: fn(ed
 // The rules about hearings share one name in the store, so this says which of them it was.
 fn broken_procedure(was: Case?, now: Case?, on: Date) -> Text {
   rules: List<(Bool, Text)> = [
-    (
-      procedure.hearings_follow_town(was, now, town_rules, on),
-      "a hearing is set under the town's rules",
-    ),
     (procedure.hearings_keep_terms(was, now), "a hearing keeps its date, its venue and its rules"),
     (procedure.neighbors_stay(was, now), "a neighbor is never taken off a hearing's list"),
     (

@@ -3,13 +3,17 @@
 import time { Date }
 import ./cases { Case }
 import ./hearing { Hearing }
-import ./town { Rules }
 import ./voting { Motion, Recusals }
 
-// This is a plain `and`, so that the prover takes the rules one at a time.
-pub fn is_followed(was: Case?, now: Case?, rules: Rules, today: Date) -> Bool {
-  hearings_follow_town(was, now, rules, today)
-    and hearings_keep_terms(was, now)
+// `Case.apply` claims this, and the store's proof takes its word. That proof comes and goes with
+// unrelated edits if it can look inside.
+pub spec fn allows(was: Case?, now: Case?, today: Date) -> Bool {
+  opaque
+  is_followed(was, now, today)
+}
+
+pub fn is_followed(was: Case?, now: Case?, today: Date) -> Bool {
+  hearings_keep_terms(was, now)
     and neighbors_stay(was, now)
     and notices_are_possible(was, now, today)
     and motions_are_in_session(was, now, today)
@@ -17,14 +21,6 @@ pub fn is_followed(was: Case?, now: Case?, rules: Rules, today: Date) -> Bool {
     and votes_stay(was, now)
     and votes_bind(was, now, today)
     and decisions_wait(now, today)
-}
-
-pub fn hearings_follow_town(was: Case?, now: Case?, rules: Rules, today: Date) -> Bool {
-  (none, some(hearing)) = (was?.hearing(), now?.hearing()) else return true
-  hearing.quorum == rules.quorum
-    and hearing.votes_needed == rules.votes_needed
-    and hearing.notices.days_ahead == rules.notice_days
-    and hearing.notices.scheduled_on == today
 }
 
 // A new date takes a postponement, which is a change of its own.

@@ -9,6 +9,7 @@ import ./events { Entry, Event }
 import ./invariants
 import ./parcel { Lots, Parcel, ParcelNumber }
 import ./refusals { refused }
+import ./town
 
 // Anyone may sign up and file, so one account mustn't be able to fill the server.
 const max_cases_per_applicant = 500
@@ -173,11 +174,20 @@ pub State is saved_state.Stored {
       tx.keeps_rule("a case stays as it was filed", invariants.filing_stays(before, after))
     proved require filing_stays
 
-    hearings_follow_procedure = tx.keeps_rule(
-      "a hearing follows the town's procedure",
-      invariants.hearings_follow_procedure(before, after, tx),
+    hearings_follow_town = tx.keeps_rule(
+      "a hearing is set under the town's rules",
+      invariants.hearings_follow_town(before, after, tx),
     )
-    proved require hearings_follow_procedure
+    proved require hearings_follow_town
+
+    today = town.date_at(tx.now)
+    tx.guard_rule(
+      "a hearing follows the town's procedure",
+      invariants.hearings_follow_procedure(before, after, today),
+    )
+    if not tx.skips_proof {
+      proved require invariants.procedure_allows(before, after, today)
+    }
 
     recusals_stay = tx.keeps_rule("a recusal is for good", invariants.recusals_stay(before, after))
     proved require recusals_stay
