@@ -112,8 +112,9 @@ was sent, and sends what they return:
   notice is valid, each member's vote, the totals, and all of its parcel's conditions. A parcel's reply
   has all of its conditions.
 
-The rules in the first list are also checked as each change is saved, except that a case changes as its
-entry says, which is only proved. They cover changes, so they say nothing of what older builds saved.
+The rules in the first list are also checked as each change is saved, apart from two that are only proved:
+a decision's notice, quorum and count, and that a case changes as its entry says. The proofs are about
+changes, so they say nothing of what an older build saved.
 
 Only tested: reading the settings, and working out the date in the town's time zone; that other valid
 requests are accepted, and which refusal a bad one gets; that a motion's roll is a quorum of board
