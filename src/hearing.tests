@@ -121,6 +121,23 @@ test "a neighbor who turns out to have been missed stops even a unanimous vote" 
   })
 }
 
+test "members finish their vote while the clerk looks for a notice" with scenarios {
+  with_server(() => {
+    office = open_office()
+    (board, case) = (office.seat_board(), office.reach_hearing())
+    expect office.put_motion(case).status() == 200
+    for seat, vote in ["yes", "yes", "no"] { expect votes(board[seat], case, vote).status() == 200 }
+    expect office.clerk.post("{case}/neighbors", `{"neighbors":["7"]}`).status() == 200
+    last_votes = board[3..].map(member => votes(member, case, "yes").status())
+
+    wait(day)
+    expect refusal(office.decide(case)) == "409 invalid_notice"
+    expect office.notify(case, ["7"], "2027-03-01").status() == 200
+    expect office.decide(case).text_at("status") == "approved"
+    expect last_votes == [200, 200]
+  })
+}
+
 test "a decision goes by the town's own quorum and votes needed, whichever is larger"
     with scenarios {
   (quorum, votes_needed, ballots, answer) = each(
