@@ -57,10 +57,11 @@ pub fn Case.hearing(self) -> read Hearing? {
   }
 }
 
+// A member in this state is left out of the decision if they don't vote today. So nothing else may
+// stand in their way, or whoever could set that up would choose whose votes count.
 spec fn Case.awaits_vote(self, member_id: Str, today: Date) -> Bool {
   @stage is :scheduled(hearing)
     and today == hearing.notices.hearing_on
-    and not hearing.notices.is_any_late_or_missing()
     and hearing.motion is some(motion)
     and motion.present.has(member_id)
     and not motion.votes.has(member_id)

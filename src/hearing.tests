@@ -138,6 +138,43 @@ test "members finish their vote while the clerk looks for a notice" with scenari
   })
 }
 
+test "however and whenever notice is put in doubt, once it's mended the whole board's vote decides"
+    with scenarios {
+  (votes_before, is_mended_next_day) = (each(0..5), each(false, true))
+  (route, doubt, mend_route, mend) = each(
+    ("neighbors", `{"neighbors":["7"]}`, "notices", `{"neighbors":["7"],"sent_on":"2027-03-01"}`),
+    (
+      "notice-corrections",
+      `{"neighbor":"12-39","reason":"No receipt"}`,
+      "notices",
+      `{"neighbors":["12-39"],"sent_on":"2027-03-01"}`,
+    ),
+    (
+      "notice-corrections",
+      `{"neighbor":"12-39","sent_on":"2027-03-02","reason":"Postmark"}`,
+      "notice-corrections",
+      `{"neighbor":"12-39","sent_on":"2027-03-01","reason":"Misread"}`,
+    ),
+  )
+  with_server(() => {
+    office = open_office()
+    (board, case) = (office.seat_board(), office.reach_hearing())
+    expect office.put_motion(case).status() == 200
+    for seat, vote in ["no", "yes", "no", "yes", "yes"] {
+      if seat == votes_before {
+        expect office.clerk.post("{case}/{route}", doubt).text_at("hearing.validity") == "invalid"
+      }
+
+      expect votes(board[seat], case, vote).status() == 200
+    }
+
+    if is_mended_next_day { wait(day) }
+    expect refusal(office.decide(case)) == "409 invalid_notice"
+    expect office.clerk.post("{case}/{mend_route}", mend).status() == 200
+    expect office.decide(case).text_at("status") == "approved"
+  })
+}
+
 test "a decision goes by the town's own quorum and votes needed, whichever is larger"
     with scenarios {
   (quorum, votes_needed, ballots, answer) = each(

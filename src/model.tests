@@ -101,7 +101,6 @@ fn Model.accepts(edit self, step: Step) -> Bool {
 }
 
 fn Sitting.accepts(edit self, step: Step, recused: Set<Int>, today: Int) -> Bool {
-  is_in_session = today == @date and @is_valid()
   match step {
     :add_neighbor => @sent.grow_to(3, none)
     :mail(neighbor, on) => {
@@ -115,12 +114,13 @@ fn Sitting.accepts(edit self, step: Step, recused: Set<Int>, today: Int) -> Bool
       @sent[neighbor] = sent_on
     }
     :move(present) => {
-      if not is_in_session or @ballots.any(ballot => ballot is not none) { return false }
+      if today != @date or not @is_valid() { return false }
+      if @ballots.any(ballot => ballot is not none) { return false }
       if first_members(present).count(it => not recused.has(it)) < @law.quorum { return false }
       @ballots = List.filled(present, none)
     }
     :vote(member, is_yes) => {
-      if not is_in_session or recused.has(member) { return false }
+      if today != @date or recused.has(member) { return false }
       if member >= @ballots.size or @ballots[member] is not none { return false }
       @ballots[member] = is_yes
     }
