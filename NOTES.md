@@ -43,8 +43,10 @@
 - A hearing keeps the notice period, quorum and votes needed that were in force when its date was set.
 
 **Voting**
-- The motion and the votes happen on the hearing's date, which ends at midnight, and only while its
-  notice is valid. The decision may be recorded later.
+- The motion and the votes happen on the hearing's date, which ends at midnight. The decision may be
+  recorded later.
+- A motion and a decision need valid notice. Once a motion is put, voting goes on even if notice falls
+  out of order, and the votes decide the case only if it's mended.
 - A motion names the members present, who have to make a quorum and can't include the applicant, and
   the conditions. It can be replaced until the first vote.
 - Taking part means voting yes or no. A vote is final, and stands if its member later leaves the board.

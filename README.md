@@ -84,9 +84,9 @@ Proved of every change that any route can make, taking the server library's stor
 - **Hearings.** A hearing gets the notice period, quorum and votes needed that the server is running
   with, and keeps them, along with its date and venue. No neighbor leaves its list. A new date starts
   with no notices, and none can be dated in the future or before the date was set.
-- **Votes.** Motions and votes happen only on the hearing's day, while its notice is in order. The
-  applicant is never on the roll. A vote or a recusal comes only from that board member, and a vote only
-  from one who is on the roll and hasn't stepped aside. A recusal is never taken back.
+- **Votes.** Motions and votes happen only on the hearing's day, and a motion only while its notice is in
+  order. The applicant is never on the roll. A vote or a recusal comes only from that board member, and a
+  vote only from one who is on the roll and hasn't stepped aside. A recusal is never taken back.
 - **Once a vote is cast,** it and its motion stay as they are for that hearing date. The case can then be
   postponed or withdrawn only if its notice fails, or voting ends without a quorum.
 - **Decisions.** In every decided case, each neighbor on the hearing's list has a notice logged as sent
@@ -103,9 +103,9 @@ Proved of every change that any route can make, taking the server library's stor
 
 Proved of the functions that the routes call, while it's only tested that each route passes them what
 was sent, and sends what they return:
-- A member who is on the roll, and has neither voted nor stepped aside, can vote on the day of a valid
-  hearing. Once voting ends, a decision can be recorded whenever notice and quorum are in order. After
-  the hearing's day, a case that can't be decided can be postponed.
+- A member who is on the roll, and has neither voted nor stepped aside, can vote all through the
+  hearing's day, whatever is done to its notices. Once voting ends, a decision can be recorded whenever
+  notice and quorum are in order. After the hearing's day, a case that can't be decided can be postponed.
 - A recusal can never turn a denial into an approval.
 - The history gets the whole event, including the reason for a postponement, a withdrawal or a correction.
 - A case's reply has its outcome, its recusals, each neighbor and the date of their notice, whether

@@ -32,22 +32,24 @@ pub fn Hearing.new(schedule: Schedule, today: Date) -> Hearing {
 
 pub fn Hearing.date(self) -> Date { @notices.hearing_on }
 
-fn Hearing.check_in_session(self, today: Date) {
+fn Hearing.check_day(self, today: Date) {
   if today != @date() { fail refused(:not_hearing_day) }
-  if not @notices.are_in_order() { fail refused(:invalid_notice) }
 }
 
 // A motion can be replaced until the first vote, so that everyone votes on the same conditions.
 pub fn Hearing.put_motion(edit self, proposal: Proposal, recusals: Recusals, today: Date) {
-  @check_in_session(today)
+  @check_day(today)
+  if not @notices.are_in_order() { fail refused(:invalid_notice) }
   if @motion is some(earlier) and not earlier.votes.is_empty() { fail refused(:vote_begun) }
   motion = Motion(proposal.present, proposal.conditions)
   if motion.awaited(recusals) < @quorum { fail refused(:no_quorum) }
   @motion = motion
 }
 
+// Voting goes on if notice falls out of order, since that can be mended after the day has ended.
+// It's the decision that waits for notice.
 pub fn Hearing.cast(edit self, member_id: Str, vote: Vote, recusals: Recusals, today: Date) {
-  @check_in_session(today)
+  @check_day(today)
   edit motion = @motion else fail refused(:no_motion)
   motion.cast(member_id, vote, recusals)
 }

@@ -134,7 +134,7 @@ fn broken_procedure(was: Case?, now: Case?, on: Date) -> Text {
     ),
     (
       procedure.votes_are_in_session(was, now, on),
-      "a vote is cast at a valid hearing, by a member who is sitting",
+      "a vote is cast on its hearing's day, by a member who is sitting",
     ),
     (procedure.votes_stay(was, now), "a vote stays, and so does the motion that it was cast on"),
     (procedure.votes_bind(was, now, on), "votes are only set aside if notice or quorum fails"),
@@ -256,9 +256,9 @@ test "a notice can't be dated in the future, or come with a new hearing date" {
   expect broken_by_clerk(filed(), state => swap_case(edit state, at_hearing())) == rule
 }
 
-test "the board can't act on another day, without notice, or with someone who can't sit" {
+test "the board can't act on another day, begin without notice, or seat someone who can't sit" {
   motions = "a motion is put at a valid hearing, without the applicant"
-  votes = "a vote is cast at a valid hearing, by a member who is sitting"
+  votes = "a vote is cast on its hearing's day, by a member who is sitting"
   late = Moment.epoch() + 24h
   expect broken_by_clerk(noticed(), state => apply(edit state, moved(), "cleo")) == "none"
   expect broken_at(late, noticed(), "cleo", :clerk, state => apply(edit state, moved(), "cleo"))
@@ -267,10 +267,9 @@ test "the board can't act on another day, without notice, or with someone who ca
     == votes
 
   more = Event.neighbors_added(MoreNeighbors { neighbors: ["3"] })
-  for (start, event, rule) in [(noticed(), moved(), motions), (at_hearing(), yes, votes)] {
-    unnoticed = start.then(event, "bo").then(more, "cleo")
-    expect broken_by_clerk(start, state => swap_case(edit state, unnoticed)) == rule
-  }
+  unnoticed = at_hearing().then(more, "cleo")
+  expect broken_by_clerk(noticed(), state => swap_case(edit state, unnoticed)) == motions
+  expect broken(unnoticed, "bo", :board_member, state => vote(edit state, "bo")) == "none"
 
   recused = at_hearing().then(yes, "bo").then(:recused(why()), "bo")
   expect broken(at_hearing(), "bo", :board_member, state => swap_case(edit state, recused)) == votes

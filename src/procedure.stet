@@ -52,7 +52,9 @@ pub fn motions_are_in_session(was: Case?, now: Case?, today: Date) -> Bool {
   (some(case), some(hearing)) = (now, now?.hearing()) else return true
   motion = hearing.motion else return true
   if was?.hearing()?.motion is some(earlier) and is_same_motion(earlier, motion) { return true }
-  is_in_session(hearing, today) and not motion.present.has(case.applicant.id)
+  today == hearing.notices.hearing_on
+    and hearing.notices.are_in_order()
+    and not motion.present.has(case.applicant.id)
 }
 
 pub fn votes_are_in_session(was: Case?, now: Case?, today: Date) -> Bool {
@@ -61,7 +63,9 @@ pub fn votes_are_in_session(was: Case?, now: Case?, today: Date) -> Bool {
   cast = was?.hearing()?.motion?.votes
   motion.votes.all((id, _) => {
     cast?.has(id) == true
-      or (is_in_session(hearing, today) and motion.present.has(id) and not case.recusals.has(id))
+      or (today == hearing.notices.hearing_on
+        and motion.present.has(id)
+        and not case.recusals.has(id))
   })
 }
 
@@ -93,11 +97,7 @@ fn is_same_motion(one: Motion, other: Motion) -> Bool {
   one.present == other.present and one.conditions == other.conditions
 }
 
-// These two repeat hearing.stet's tests on purpose, so that a slip there doesn't change a rule.
-fn is_in_session(hearing: Hearing, today: Date) -> Bool {
-  today == hearing.notices.hearing_on and hearing.notices.are_in_order()
-}
-
+// This repeats hearing.stet's test on purpose, so that a slip there doesn't change a rule.
 fn has_voting_ended(hearing: Hearing, recusals: Recusals, today: Date) -> Bool {
   motion = hearing.motion else return false
   today > hearing.notices.hearing_on
