@@ -35,3 +35,19 @@ test "a token stops working after a logout or a new password" with scenarios {
     expect anonymous().post("/login", `{"name":"ann","password":"ann password"}`).status() == 401
   })
 }
+
+test "someone who joins under an email address has their cases listed, and can sit on the board"
+    with scenarios {
+  with_server(() => {
+    (office, name) = (town_hall.open_office(), "bo@example.org")
+    bo = sign_up(name)
+    expect bo.post("/cases", `{"parcel":"12-40","request":"A shed"}`).status() == 201
+    expect anonymous().get("/accounts/{name}/cases").int_at("items.size") == 1
+
+    expect town_hall.set_role(office.admin, name, "board_member").status() == 200
+    _ = office.seat_board()
+    case = office.reach_hearing()
+    expect office.put_motion(case, ["m0", "m1", name]).status() == 200
+    expect town_hall.votes(bo, case, "yes").int_at("hearing.motion.yes") == 1
+  })
+}
