@@ -8,3 +8,5 @@ limits src/main.stet
   may edit ($DATA or data) including $MORE_DATA
   // So the stored rules are proved for every change.
   nobody may use saved_state.Tx.skip_proof
+  // It hides an account whose name looks like an email address, since none is ever confirmed here.
+  nobody may use members.Members.by_name

@@ -1,3 +1,5 @@
+import json
+import random
 import server/scenarios { anonymous }
 import ./town_hall { appoint, logged_in, refusal, sign_up, with_server }
 
@@ -49,5 +51,34 @@ test "someone who joins under an email address has their cases listed, and can s
     case = office.reach_hearing()
     expect office.put_motion(case, ["m0", "m1", name]).status() == 200
     expect town_hall.votes(bo, case, "yes").int_at("hearing.motion.yes") == 1
+  })
+}
+
+// Pieces that mean something to a path, a form, an address or a change of case.
+const name_pieces: List<Text> = [
+  "bo", "Lee", "@", ".", "org", " ", "+", "%2F", "/", "?", "#", "'", "é", "İ", "ß", "李",
+]
+
+test "any name that can join is found by every route that takes a name" (seed: u32) with scenarios {
+  var rng = random.new(seed)
+  town_hall.with_rules(notice_days: 0, quorum: 1, votes_needed: 1, () => {
+    office = town_hall.open_office()
+    case = office.reach_hearing_today()
+    for _ in 0..20 {
+      name =
+        List.filled_by(1 + rng.below(4), _ => name_pieces[rng.below(name_pieces.size)]).join("")
+      login = json.object().put("name", name).put("password", "a long password").finish()
+      joined = anonymous().post("/join", login)
+      if joined.status() != 201 {
+        expect refusal(joined) is "400 bad_name" | "409 taken"
+        continue
+      }
+
+      (client, in_path) = (scenarios.as_user("newcomer").with_login(joined), name.percent_encode())
+      expect client.post("/cases", `{"parcel":"12-40","request":"A shed"}`).status() == 201
+      expect anonymous().get("/accounts/{in_path}/cases").text_at("items.0.applicant") == name
+      expect town_hall.set_role(office.admin, in_path, "board_member").text_at("name") == name
+      expect office.put_motion(case, [name]).text_at("hearing.motion.roll.0.member") == name
+    }
   })
 }
