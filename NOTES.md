@@ -31,6 +31,8 @@
   accounts that acted. Neighbors appear only as parcel numbers.
 - Anyone may join, as an applicant, and file on any parcel, since a tenant or a buyer may apply. A parcel
   may have several open cases, so a stranger's can't block the owner's. A clerk withdraws improper ones.
+- An account's name is whatever its holder chose, up to 64 bytes, and case is ignored. Nobody checks it,
+  even if it's an email address, so the admin should ask a person for their account before giving a role.
 - An account has one role, and can't be renamed, deleted or have a lost password reset. The admin gives
   the role to a new account instead, and that member has to recuse again from any open case.
 
@@ -67,7 +69,7 @@
 - A case shows the conditions that are on its parcel today, each with the approval that imposed it.
 
 **Sizes**
-- A name, an address or a venue is up to 200 bytes, and a request, a reason or a condition 2,000.
+- An owner, an address or a venue is up to 200 bytes, and a request, a reason or a condition 2,000.
 - An account files up to 500 cases. A hearing has 1 to 2,000 neighbors, and a motion up to 100 members
   and 50 conditions. A split makes 2 to 200 lots, and gets 413 if their copies of the conditions come to
   over 64 MiB, in which case split the land in stages.

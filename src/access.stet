@@ -1,6 +1,7 @@
 // Who may do what. The docket is a public record, so this is only about changes.
 import error
 import json { Json }
+import server/members { Member, Members }
 import server/saved_state { Tx }
 import ./cases { Case, Person }
 import ./events { Event }
@@ -60,9 +61,13 @@ pub fn permit_event(tx: Tx, case: Case, event: Event) {
   }
 }
 
+// A name is only a label that its holder chose, even if it looks like an email address. Nothing is
+// granted by a name until the admin gives its account a role.
+pub fn account_named(accounts: Members, name: Str) -> Member? { accounts.any_by_name(name) }
+
 // Finds someone for a motion's roll.
 pub fn board_member_named(tx: Tx, name: Str) -> Person {
-  member = tx.members.by_name(name) else fail refused(:not_on_board)
+  member = account_named(tx.members, name) else fail refused(:not_on_board)
   if member.role != Role.board_member.number { fail refused(:not_on_board) }
   Person { id: member.id, name: member.name }
 }

@@ -75,7 +75,7 @@ fn set_role(admin: Staff<Text>, request: Request, name: Str, new: NewRole) -> Re
   }
 
   database.write(request, admin, (_, tx) => {
-    member = error.found(tx.members.by_name(name))
+    member = error.found(access.account_named(tx.members, name))
     members.set_role(edit tx, member.id, new.role.number, members.as_staff(admin), database)
     http.json_of(200, AccountView { name: member.name, role: new.role })
   })

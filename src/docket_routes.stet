@@ -3,6 +3,7 @@ import error
 import time { Date }
 import server/http { Anyone, Request }
 import server/verbs { Verbs }
+import ./access
 import ./case_views { CaseSummary, CaseView }
 import ./cases { Status }
 import ./events { Entry }
@@ -56,7 +57,8 @@ fn list_for_applicant(
   wanted: Wanted,
 ) -> Listing<CaseSummary> {
   // An unknown name has no cases, like an account that hasn't filed.
-  applicant = database.members().by_name(name) else return Listing { items: [], next: none }
+  applicant = access.account_named(database.members(), name)
+    else return Listing { items: [], next: none }
   database.read(request, state => {
     rows = state.cases.all_with_key(it => it.applicant, applicant.id)
     paging.listing(
