@@ -3,56 +3,12 @@
 import exec
 import json
 import settings
-import tasks
-import time
-import web
+import ./built { appoint, enter, post }
 
 const board_size = 100
 const neighbor_count = 2_000
 const condition_count = 50
 const lot_count = 200
-
-// With no notice period, a case can be heard on the day that it's filed.
-fn start() -> exec.Child {
-  program = settings.program("PROGRAM") else panic("PROGRAM isn't set")
-  options = exec.Start {
-    output: :pipe,
-    error: :inherit,
-    overrides: exec.any_environment(),
-    env: [
-      exec.Variable { name: "ADMIN_NAME", value: "mayor" },
-      exec.Variable { name: "ADMIN_PASSWORD", value: "a long password" },
-      exec.Variable { name: "TIME_ZONE", value: "UTC" },
-      exec.Variable { name: "NOTICE_DAYS", value: "0" },
-      exec.Variable { name: "QUORUM", value: "100" },
-      exec.Variable { name: "VOTES_NEEDED", value: "100" },
-    ],
-  }
-
-  :started(server) = exec.start(program, options) else panic("the server didn't start")
-  if Exec.stream(server, :output)?.next() is none { panic("the server didn't start") }
-  server
-}
-
-fn post(client: web.Client, path: Url, body: Str) -> json.Doc {
-  json.parse(client.post(path, :json(body)).body)
-}
-
-fn enter(url: Url, path: Url, name: Str) -> web.Client {
-  guest = web.Client { site: web.site(url) }
-  login = json.object().put("name", name).put("password", "a long password").finish()
-  web.Client {
-    ..guest,
-    auth: web.bearer_from_secret(post(guest, path, login).at("token").text(), url),
-  }
-}
-
-fn appoint(url: Url, admin: web.Client, name: Str, role: Str) -> web.Client {
-  client = enter(url, "/join", name)
-  body = json.object().put("role", role).finish()
-  _ = admin.request("/accounts/{name}/role", web.Request { method: "PUT", body: :json(body) })
-  client
-}
 
 fn long_number(n: Int) -> Text { n.zero_pad(40) }
 
@@ -60,7 +16,7 @@ data Lot is json.Json { number: Text, address: Text }
 
 fn main() {
   url = settings.url("URL") else panic("URL isn't set")
-  var server = start()
+  var server = built.start(quorum: board_size)
   (admin, ann) = (enter(url, "/login", "mayor"), enter(url, "/join", "ann"))
   clerk = appoint(url, admin, "cleo", "clerk")
   names = List.filled_by<Text>(board_size, i => "member{i}")
@@ -70,12 +26,7 @@ fn main() {
   filing = json.object().put("parcel", "1").put("request", "r".repeat(2_000)).finish()
   id = post(ann, "/cases", filing).at("id").text()
 
-  // The hearing has to fit in one day of the real clock.
-  while time.date(Clock.now() + 30s) != time.date(Clock.now()) {
-    if tasks.sleep(1s) is not :woke { panic("the script was stopped") }
-  }
-
-  today = time.date(Clock.now())
+  today = built.hearing_day()
   neighbors = List.filled_by<Text>(neighbor_count, i => long_number(i))
   conditions = List.filled<Text>(condition_count, "c".repeat(2_000))
   _ = post(
@@ -102,7 +53,7 @@ fn main() {
   _ = post(clerk, "/parcels/1/split", json.object().put("lots", lots).finish())
 
   _ = exec.stop(server, :kill, 0s)
-  server = start()
+  server = built.start(quorum: board_size)
   lot = json.parse(ann.get("/parcels/{long_number(lot_count - 1)}").body)
   if lot.at("conditions").items().count() != condition_count { panic("a lot lost its conditions") }
   history = json.parse(ann.get("/cases/{id}/history?limit=200").body)

@@ -1,0 +1,58 @@
+// How the scripts start the built server, and talk to it.
+import exec
+import json
+import settings
+import tasks
+import time { Date }
+import web
+
+// With no notice period, a case can be heard on the day that it's filed.
+pub fn start(quorum: Int) -> exec.Child {
+  program = settings.program("PROGRAM") else panic("PROGRAM isn't set")
+  options = exec.Start {
+    output: :pipe,
+    error: :inherit,
+    overrides: exec.any_environment(),
+    env: [
+      exec.Variable { name: "ADMIN_NAME", value: "mayor" },
+      exec.Variable { name: "ADMIN_PASSWORD", value: "a long password" },
+      exec.Variable { name: "TIME_ZONE", value: "UTC" },
+      exec.Variable { name: "NOTICE_DAYS", value: "0" },
+      exec.Variable { name: "QUORUM", value: "{quorum}" },
+      exec.Variable { name: "VOTES_NEEDED", value: "{quorum}" },
+    ],
+  }
+
+  :started(server) = exec.start(program, options) else panic("the server didn't start")
+  if Exec.stream(server, :output)?.next() is none { panic("the server didn't start") }
+  server
+}
+
+pub fn post(client: web.Client, path: Url, body: Str) -> json.Doc {
+  json.parse(client.post(path, :json(body)).body)
+}
+
+pub fn enter(url: Url, path: Url, name: Str) -> web.Client {
+  guest = web.Client { site: web.site(url) }
+  login = json.object().put("name", name).put("password", "a long password").finish()
+  web.Client {
+    ..guest,
+    auth: web.bearer_from_secret(post(guest, path, login).at("token").text(), url),
+  }
+}
+
+pub fn appoint(url: Url, admin: web.Client, name: Str, role: Str) -> web.Client {
+  client = enter(url, "/join", name)
+  body = json.object().put("role", role).finish()
+  _ = admin.request("/accounts/{name}/role", web.Request { method: "PUT", body: :json(body) })
+  client
+}
+
+// Returns today, once there's time left in it for a hearing on the real clock.
+pub fn hearing_day() -> Date {
+  while time.date(Clock.now() + 30s) != time.date(Clock.now()) {
+    if tasks.sleep(1s) is not :woke { panic("the script was stopped") }
+  }
+
+  time.date(Clock.now())
+}
