@@ -7,7 +7,7 @@ import time { Date }
 import web
 
 // With no notice period, a case can be heard on the day that it's filed.
-pub fn start(quorum: Int) -> exec.Child {
+pub fn start(quorum: Int, memory: Str = "2G") -> exec.Child {
   program = settings.program("PROGRAM") else panic("PROGRAM isn't set")
   options = exec.Start {
     output: :pipe,
@@ -20,6 +20,7 @@ pub fn start(quorum: Int) -> exec.Child {
       exec.Variable { name: "NOTICE_DAYS", value: "0" },
       exec.Variable { name: "QUORUM", value: "{quorum}" },
       exec.Variable { name: "VOTES_NEEDED", value: "{quorum}" },
+      exec.Variable { name: "STET_MEMORY", value: memory },
     ],
   }
 
@@ -50,7 +51,7 @@ pub fn appoint(url: Url, admin: web.Client, name: Str, role: Str) -> web.Client 
 
 // Returns today, once there's time left in it for a hearing on the real clock.
 pub fn hearing_day() -> Date {
-  while time.date(Clock.now() + 30s) != time.date(Clock.now()) {
+  while time.date(Clock.now() + 60s) != time.date(Clock.now()) {
     if tasks.sleep(1s) is not :woke { panic("the script was stopped") }
   }
 

@@ -1,0 +1,68 @@
+// Strangers file cases until the server's memory is full, in the middle of a vote. The clerk and
+// the board then take every step that a case has.
+import exec
+import json
+import settings
+import tasks
+import web
+import ./built { appoint, enter, post }
+
+const stranger_count = 40  // Their quotas come to more than fits.
+
+fn filing() -> Text {
+  json.object().put("parcel", "1").put("request", "r".repeat(2_000)).finish()
+}
+
+fn file(applicant: web.Client) -> Text { post(applicant, "/cases", filing()).at("id").text() }
+
+fn file_until_full(stranger: web.Client) {
+  loop {
+    sent = stranger.send("/cases", web.Request { method: "POST", body: :json(filing()) })
+    if sent.status() == 507 { return }
+    if sent.status() != 201 { panic("a filing got neither 201 nor 507") }
+  }
+}
+
+fn main() {
+  url = settings.url("URL") else panic("URL isn't set")
+  server = built.start(quorum: 2, memory: "64M")
+  (admin, ann) = (enter(url, "/login", "mayor"), enter(url, "/join", "ann"))
+  clerk = appoint(url, admin, "cleo", "clerk")
+  names: List<Text> = ["m0", "m1", "m2"]
+  board = names.map(name => appoint(url, admin, name, "board_member"))
+  strangers = List.filled_by(stranger_count, i => enter(url, "/join", "stranger{i}"))
+
+  _ = post(clerk, "/parcels", `{"number":"1","address":"1 Elm St","owner":"Ann"}`)
+  (heard, other, today) = (file(ann), file(ann), built.hearing_day())
+  hearing = `{"date":"DAY","venue":"Hall","neighbors":["2"]}`.replace("DAY", "{today}")
+  mailing = `{"neighbors":["2"],"sent_on":"DAY"}`.replace("DAY", "{today}")
+  motion = `{"present":["m0","m1","m2"],"conditions":["A hedge"]}`
+  why = `{"reason":"Because"}`
+  _ = post(clerk, "/cases/{heard}/hearing", hearing)
+  _ = post(clerk, "/cases/{heard}/notices", mailing)
+  _ = post(clerk, "/cases/{heard}/motion", motion)
+  _ = post(board[0], "/cases/{heard}/votes", `{"vote":"yes"}`)
+
+  steps: List<(read web.Client, Text, Text, Text)> = [
+    (board[1], heard, "votes", `{"vote":"yes"}`),
+    (board[2], heard, "recusals", why),
+    (clerk, heard, "decision", `{}`),
+    (clerk, other, "hearing", hearing),
+    (clerk, other, "notices", mailing),
+    (clerk, other, "motion", motion),
+    (clerk, other, "neighbors", `{"neighbors":["3"]}`),
+    (clerk, other, "notice-corrections", `{"neighbor":"2","reason":"Lost"}`),
+    (clerk, other, "postponement", why),
+    (clerk, other, "withdrawal", why),
+  ]
+  for (official, case, step, body) in steps {
+    _ = tasks.map_index(stranger_count, i => file_until_full(strangers[i]))
+    _ = post(official, "/cases/{case}/{step}", body)
+  }
+
+  if json.parse(ann.get("/cases/{heard}").body).at("status").text() != "approved" {
+    panic("it wasn't approved")
+  }
+
+  if exec.stop(server, :term, 10s) is not :exited(0) { panic("the server didn't stop cleanly") }
+}
