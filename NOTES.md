@@ -73,4 +73,6 @@
 - An account files up to 500 cases. A hearing has 1 to 2,000 neighbors, and a motion up to 100 members
   and 50 conditions. A split makes 2 to 200 lots, and gets 413 if their copies of the conditions come to
   over 64 MiB, in which case split the land in stages.
+- Once memory is nearly full, filings and most other writes get 507. A clerk's and a board member's
+  steps on a case go on, from a reserve, so that a flood of filings doesn't stop a vote.
 - The notice period is 0 to 365 days, and the quorum and the votes needed are 1 to 100.

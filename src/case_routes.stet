@@ -113,6 +113,9 @@ fn record(caller: SignedIn<Text>, request: Request, id: Str, event: Event) -> Re
 }
 
 fn record_in(edit state: State, edit tx: Tx, id: Str, event: Event) -> Response {
+  // Strangers' filings can fill the server, and a hearing can't wait for its operator.
+  if access.role_of(tx.role) is :clerk | :board_member { tx.allow_when_full() }
+
   today = town.date_at(tx.now)
   case = state.record(edit tx, id, event, today)
   http.json_of(200, case_views.view(state, id, case, today))
