@@ -49,6 +49,15 @@ pub fn State.add_parcel(edit self, number: ParcelNumber, parcel: Parcel) {
 
 // An open case blocks a split, or its approval's conditions would miss the lots.
 pub fn State.split_parcel(edit self, number: ParcelNumber, lots: Lots) -> Parcel {
+  // This looks at the cases themselves, so that a slip in their index can't hide one.
+  claim if succeeds {
+    every id: Text {
+      if @cases.row(id) is some(case) and case.parcel == number {
+        case.stage is :decided(_) | :withdrawn
+      }
+    }
+  }
+
   claim if succeeds {
     every lot in result.split_into {
       @parcels.row(lot) is some(added) and added.conditions == result.conditions
