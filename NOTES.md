@@ -8,9 +8,27 @@
   3 to 4 approves, so the town should ask for more than half of its board.
 - **Is a quorum that falls short of the yes votes a denial?** It is here, even if the vote is 3 to 0 with
   4 needed. A clerk who sees that coming can postpone before the first vote.
-- **Should one person be able to undo a vote before it's recorded?** Two can here. A clerk can strike a
-  notice or add a neighbor, which makes the date invalid. A member who has voted can step aside, which
-  may break the quorum. Either lets the case be postponed and heard again, and both show in the history.
+- **Should a clerk be able to undo a vote before it's recorded?** One can here, by striking a notice or
+  adding a neighbor, and the history shows it. Until the notice is mended, the case can be postponed, or
+  withdrawn by an applicant who is losing. The alternative is to need a second person's approval.
+- **Should a member be able to step aside after voting?** They can here, until the decision is recorded,
+  even days later. That can turn an approval of 3 to 2 into a denial, or break the quorum and so get a
+  denial heard again. The alternative is to close recusals when voting ends.
+- **Who decides which members get to vote?** The clerk writes the roll, and a member who is left off or
+  comes late can't be added after the first vote. The admin can take a member off the board during a vote,
+  which the history doesn't show. Either can turn an approval into a denial. The alternative is to let any
+  member vote, and to hold changes of role until voting ends.
+- **Should a vote name its motion?** It doesn't here, so if the clerk replaces the conditions just before
+  the first vote, a member may vote for ones that they haven't read.
+- **Should a postponed hearing's neighbors carry over?** They don't here, so the new date can be valid
+  without the very neighbor whose missed notice spoiled the old one.
+- **Should the service catch more conflicts of interest?** It knows accounts and not people. A member can
+  sit on a case that they filed from another account, or vote from a new account after recusing, and an
+  applicant who is made a clerk can run their own case.
+- **Should anyone be able to join and file?** They can here. A stranger's case blocks a split until a clerk
+  withdraws it. About 110 accounts' filings fill a server of 256 MB in a minute, and none can be removed,
+  so nobody can file, and sign-ins may fail, until it gets more memory. The alternative is to have a clerk
+  approve each applicant.
 - **Can a condition be lifted?** The spec gives no way, so there's none, even by a later approval.
   Merging parcels isn't supported either.
 
@@ -24,6 +42,7 @@
    cases. A parcel has no condition that an approval didn't impose.
 5. A decision is final, and nothing is ever taken off the record. The history says just what happened.
 6. Each role does only its own job, and nobody votes for someone else or votes twice.
+7. A board member whom a decision is waiting for can vote until the hearing's day ends.
 
 ## Other rules
 **Public access and accounts**
