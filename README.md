@@ -74,9 +74,10 @@ Bodies are JSON, and dates are written as 2027-03-01. A field with `?` may be le
 A case is `unscheduled`, `scheduled`, `approved`, `denied` or `withdrawn`. Its hearing's `validity` is
 `pending` while missing notices can still go out in time, and otherwise `valid` or `invalid`.
 
-A list is `{"items":[…],"next":…}`. Pass `next` as `?cursor=`, with a `limit` of up to 200. A refusal is
-`{"error":"no_quorum","message":"…"}`, and src/refusals.stet lists the docket's own, which are all 409s.
-A write that's repeated with the same `Idempotency-Key` header is done once.
+A list is `{"items":[…],"next":…}`. Pass `next` as `?cursor=`, with a `limit` of up to 200, until it's
+null, since a page of large items may be short. A refusal is `{"error":"no_quorum","message":"…"}`, and
+src/refusals.stet lists the docket's own, which are all 409s.
+A write that's repeated with the same `Idempotency-Key` header within a day is done once.
 
 ## What's proved, and what's only tested
 
@@ -103,10 +104,12 @@ Proved of every change that any route can make, taking the server library's stor
 
 Proved of the functions that the routes call, while it's only tested that each route passes them what
 was sent, and sends what they return:
-- A member who is on the roll, and has neither voted nor stepped aside, can vote all through the
-  hearing's day, whatever is done to its notices. Once voting ends, a decision can be recorded whenever
-  notice and quorum are in order. After the hearing's day, a case that can't be decided can be postponed.
-- A recusal can never turn a denial into an approval.
+- A member who is on the roll and still on the board, and has neither voted nor stepped aside, can vote
+  all through the hearing's day, whatever is done to its notices. Once voting ends, a decision can be
+  recorded whenever notice and quorum are in order. After the hearing's day, a case that can't be decided
+  can be postponed. That the check of their role lets the member or the clerk through is only tested.
+- A recusal can never turn the same votes from a denial into an approval. It can do the opposite, or
+  break the quorum so that the case is heard again.
 - The history gets the whole event, including the reason for a postponement, a withdrawal or a correction.
 - A case's reply has its outcome, its recusals, each neighbor and the date of their notice, whether
   notice is valid, each member's vote, the totals, and all of its parcel's conditions. A parcel's reply
@@ -119,9 +122,9 @@ changes, so they say nothing of what an older build saved.
 Only tested: reading the settings, and working out the date in the town's time zone; that other valid
 requests are accepted, and which refusal a bad one gets; that a motion's roll is a quorum of board
 members; the account name in a history entry; `pending`, and whether a reply calls a notice late; accounts
-and who may assign roles; lists, the calendar and the JSON of replies; and requests that race, crashes and
-power cuts. One test takes cases through the server at random, in towns with different rules, and compares
-its answers with a plain model.
+and who may assign roles; lists, the calendar and the JSON of replies; that the clerk and the board can go
+on with a case when memory is full; and requests that race, crashes and power cuts. One test takes cases
+through the server at random, in towns with different rules, and compares its answers with a plain model.
 
-Neither proofs nor tests can tell whether what a clerk enters is true. A clerk who adds a neighbor or
-strikes a notice after the vote makes that date invalid, and only the public history shows who did it.
+Neither proofs nor tests can tell whether what a clerk enters is true, or whether two accounts are the same
+person's. NOTES.md's open questions say how a clerk, a member or the admin can still sway a result.
