@@ -75,6 +75,13 @@ pub fn Case.apply(edit self, event: Event, by: Person, today: Date) {
   }
 
   claim if succeeds { procedure.allows(old self, self, today) }
+  claim if succeeds {
+    procedure.allows_caller(old self, self, by.id, is_on_board: true)
+  }
+
+  claim if succeeds and event is not :voted(_) | :recused(_) {
+    procedure.allows_caller(old self, self, by.id, is_on_board: false)
+  }
 
   // A docket that refused everything would keep every stored rule, so these say what's accepted.
   claim if event is :voted(_) { succeeds == (old self).awaits_vote(by.id, today) }

@@ -9,7 +9,6 @@ import ./parcel { Condition }
 import ./procedure
 import ./state { State }
 import ./town
-import ./voting { Vote }
 
 // Conditions are only added at the end, so the earlier ones come first.
 pub fn conditions_stay(before: State, after: State) -> Bool {
@@ -204,17 +203,21 @@ pub fn clerk_runs_cases(before: State, after: State, tx: Tx) -> Bool {
 
 pub fn members_act_for_themselves(before: State, after: State, tx: Tx) -> Bool {
   after.cases.all_changes(before.cases, (_, was, now) => {
-    (some(earlier), some(later)) = (was, now) else return true
-    if later.recusals.any((id, _) => not earlier.recusals.has(id) and not is_board_caller(tx, id)) {
-      return false
-    }
-
-    motion = later.hearing()?.motion else return true
-    motion.votes.all((id, vote) => match vote_of(earlier, id) {
-      some(cast) => vote == cast
-      none => is_board_caller(tx, id)
-    })
+    procedure.acts_for_self(was, now, tx.user_id, tx.role == Role.board_member.number)
   })
+}
+
+// The same, in the form that's proved.
+pub spec fn procedure_allows_caller(before: State, after: State, user_id: Str, role: Int) -> Bool {
+  every id: Text {
+    identical(before.cases.row(id), after.cases.row(id))
+      or procedure.allows_caller(
+        before.cases.row(id),
+        after.cases.row(id),
+        user_id,
+        role == Role.board_member.number,
+      )
+  }
 }
 
 // The history is true, so this covers every change to a case. It repeats access.stet on purpose.
@@ -229,13 +232,4 @@ pub fn events_fit_roles(before: State, after: State, tx: Tx) -> Bool {
       else => tx.role == Role.clerk.number
     }
   })
-}
-
-fn is_board_caller(tx: Tx, id: Str) -> Bool {
-  id == tx.user_id and tx.role == Role.board_member.number
-}
-
-fn vote_of(case: Case, member_id: Str) -> Vote? {
-  motion = try case.hearing()?.motion
-  motion.votes.get(member_id)
 }

@@ -93,6 +93,28 @@ pub fn decisions_wait(now: Case?, today: Date) -> Bool {
   decision.decided_on == today and has_voting_ended(decision.hearing, case.recusals, today)
 }
 
+// This is opaque for the same reason as `allows`.
+pub spec fn allows_caller(was: Case?, now: Case?, caller_id: Str, is_on_board: Bool) -> Bool {
+  opaque
+  acts_for_self(was, now, caller_id, is_on_board)
+}
+
+// A new vote or recusal is the caller's own, as a board member, and no vote changes.
+pub fn acts_for_self(was: Case?, now: Case?, caller_id: Str, is_on_board: Bool) -> Bool {
+  (some(earlier), some(later)) = (was, now) else return true
+  if later.recusals.any(
+    (id, _) => not earlier.recusals.has(id) and not (is_on_board and id == caller_id)
+  ) {
+    return false
+  }
+
+  motion = later.hearing()?.motion else return true
+  motion.votes.all((id, vote) => match earlier.hearing()?.motion?.votes.get(id) {
+    some(cast) => vote == cast
+    none => is_on_board and id == caller_id
+  })
+}
+
 fn is_same_motion(one: Motion, other: Motion) -> Bool {
   one.present == other.present and one.conditions == other.conditions
 }

@@ -233,11 +233,13 @@ pub State is saved_state.Stored {
     )
     proved require clerk_runs_cases
 
-    members_act_for_themselves = tx.keeps_rule(
+    tx.guard_rule(
       "members vote once and step aside, each for themselves",
       invariants.members_act_for_themselves(before, after, tx),
     )
-    proved require members_act_for_themselves
+    if not tx.skips_proof {
+      proved require invariants.procedure_allows_caller(before, after, tx.user_id, tx.role)
+    }
 
     entries_are_stamped = tx.keeps_rule(
       "a change adds one entry, with its time and its caller's role",
