@@ -1,5 +1,7 @@
-import server/scenarios { day, wait }
-import ./town_hall { open_office, recuses, refusal, votes, with_rules, with_server }
+import server/scenarios { anonymous, day, wait }
+import ./town_hall {
+  open_office, recuses, refusal, standing, votes, with_rules, with_same_day_hearings, with_server,
+}
 
 test "a motion needs the hearing's day, valid notice and a quorum of the board" with scenarios {
   with_server(() => {
@@ -198,5 +200,38 @@ test "a decision goes by the town's own quorum and votes needed, whichever is la
     wait(day)
     decision = office.decide(case)
     expect decision.text_at(if decision.status() == 200 { "status" } else { "error" }) == answer
+  })
+}
+
+test "a member can't undo an approval by stepping aside after their vote" with scenarios {
+  with_same_day_hearings(() => {
+    office = open_office()
+    (board, case) = (office.seat_board(), office.open_vote())
+    for member in board[..3] { expect votes(member, case, "yes").status() == 200 }
+    expect refusal(recuses(board[0], case)) == "409 already_voted"
+    for member in board[3..] { expect votes(member, case, "no").status() == 200 }
+
+    wait(day * 2)
+    expect refusal(recuses(board[0], case)) == "409 already_voted"
+    decided = office.decide(case)
+    expect standing(decided) == "approved 3 to 2" and decided.int_at("recusals.size") == 0
+    expect not anonymous().get("{case}/history").contains("recused")
+  })
+}
+
+test "a member who hasn't voted can break the quorum, and one who has waits for a postponement"
+    with scenarios {
+  with_same_day_hearings(() => {
+    office = open_office()
+    (board, case) = (office.seat_board(), office.open_vote(["m0", "m1", "m2"]))
+    for member in board[..2] { expect votes(member, case, "no").status() == 200 }
+    expect recuses(board[2], case).status() == 200
+    expect refusal(office.decide(case)) == "409 no_quorum"
+    expect refusal(recuses(board[0], case)) == "409 already_voted"
+
+    expect office.postpone(case).status() == 200
+    shown = recuses(board[0], case)
+    expect shown.int_at("recusals.size") == 2
+    expect shown.text_at("recusals.0.member") == "m2" and shown.text_at("recusals.1.member") == "m0"
   })
 }

@@ -9,6 +9,11 @@ pub fn with_server(scenario: fn()) {
   with_rules(notice_days: 10, quorum: 3, votes_needed: 3, scenario)
 }
 
+// With no notice period, a case can be heard on the scene's first day.
+pub fn with_same_day_hearings(scenario: fn()) {
+  with_rules(notice_days: 0, quorum: 3, votes_needed: 3, scenario)
+}
+
 pub fn with_rules(notice_days: Int, quorum: Int, votes_needed: Int, scenario: fn()) {
   scenarios.run(
     main.main,
@@ -112,6 +117,19 @@ pub fn Office.put_motion(self, case: Str, present: [Text] = board_names) -> Repl
     "{case}/motion",
     json.object().put("present", present).put("conditions", conditions).finish(),
   )
+}
+
+// Files a case, and takes it as far as a motion on the first day.
+pub fn Office.open_vote(self, present: [Text] = board_names) -> Text {
+  case = @reach_hearing_today()
+  expect @put_motion(case, present).status() == 200
+  case
+}
+
+// Returns a case's status and count, as in "approved 3 to 2".
+pub fn standing(case: Reply) -> Text {
+  (yes, no) = (case.int_at("hearing.motion.yes"), case.int_at("hearing.motion.no"))
+  "{case.text_at("status")} {yes} to {no}"
 }
 
 pub fn votes(member: TestClient, case: Str, vote: Str) -> Reply {
