@@ -3,7 +3,7 @@
 import time { Date }
 import ./cases { Case }
 import ./hearing { Hearing }
-import ./voting { Motion, Recusals }
+import ./voting { Motion, Recusals, Tally }
 
 // `Case.apply` claims this, and the store's proof takes its word. That proof comes and goes with
 // unrelated edits if it can look inside.
@@ -19,6 +19,7 @@ pub fn is_followed(was: Case?, now: Case?, today: Date) -> Bool {
     and motions_are_in_session(was, now, today)
     and votes_are_in_session(was, now, today)
     and votes_stay(was, now)
+    and counts_never_fall(was, now)
     and votes_bind(was, now, today)
     and decisions_wait(now, today)
 }
@@ -78,6 +79,12 @@ pub fn votes_stay(was: Case?, now: Case?) -> Bool {
     and earlier.votes.all((id, vote) => later.votes.get(id) == vote)
 }
 
+// A vote that stayed on the record could still be left out of the result.
+pub fn counts_never_fall(was: Case?, now: Case?) -> Bool {
+  (some(earlier), some(later)) = (tally_of(was), tally_of(now)) else return true
+  later.yes >= earlier.yes and later.taking_part - later.yes >= earlier.taking_part - earlier.yes
+}
+
 // Nobody escapes a vote by postponing or withdrawing the case.
 pub fn votes_bind(was: Case?, now: Case?, today: Date) -> Bool {
   (some(case), some(hearing), none) = (was, was?.hearing(), now?.hearing()) else return true
@@ -113,6 +120,11 @@ pub fn acts_for_self(was: Case?, now: Case?, caller_id: Str, is_on_board: Bool) 
     some(cast) => vote == cast
     none => is_on_board and id == caller_id
   })
+}
+
+fn tally_of(case: Case?) -> Tally? {
+  (some(filed), some(motion)) = (case, case?.hearing()?.motion) else return none
+  motion.tally(filed.recusals)
 }
 
 fn is_same_motion(one: Motion, other: Motion) -> Bool {
