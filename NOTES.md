@@ -11,9 +11,6 @@
 - **Should a clerk be able to undo a vote before it's recorded?** One can here, by striking a notice or
   adding a neighbor, and the history shows it. Until the notice is mended, the case can be postponed, or
   withdrawn by an applicant who is losing. The alternative is to need a second person's approval.
-- **Should a member be able to step aside after voting?** They can here, until the decision is recorded,
-  even days later. That can turn an approval of 3 to 2 into a denial, or break the quorum and so get a
-  denial heard again. The alternative is to close recusals when voting ends.
 - **Who decides which members get to vote?** The clerk writes the roll, and a member who is left off or
   comes late can't be added after the first vote. The admin can take a member off the board during a vote,
   which the history doesn't show. Either can turn an approval into a denial. The alternative is to let any
@@ -42,7 +39,8 @@
    cases. A parcel has no condition that an approval didn't impose.
 5. A decision is final, and nothing is ever taken off the record. The history says just what happened.
 6. Each role does only its own job, and nobody votes for someone else or votes twice.
-7. A board member whom a decision is waiting for can vote until the hearing's day ends.
+7. A board member whom a decision is waiting for can vote until the hearing's day ends, and no later
+   recusal takes their vote out of the count.
 
 ## Other rules
 **Public access and accounts**
@@ -71,7 +69,9 @@
 - A motion names the members present, who have to make a quorum and can't include the applicant, and
   the conditions. It can be replaced until the first vote.
 - Taking part means voting yes or no. A vote is final, and stands if its member later leaves the board.
-- A member may recuse until the decision is recorded. A vote that they've cast then stops counting.
+- A member may recuse until the decision is recorded, unless they've voted on the case's current hearing
+  date (409 `already_voted`). After a postponement they may. A recusal that an older build saved after a
+  vote still keeps that vote out of the count, and repeating it gets 409 `recused`.
 - Without a quorum there's no decision, and the case stays open.
 
 **Postponement and withdrawal**

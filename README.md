@@ -88,8 +88,9 @@ Proved of every change that any route can make, taking the server library's stor
 - **Votes.** Motions and votes happen only on the hearing's day, and a motion only while its notice is in
   order. The applicant is never on the roll. A vote or a recusal comes only from that board member, and a
   vote only from one who is on the roll and hasn't stepped aside. A recusal is never taken back.
-- **Once a vote is cast,** it and its motion stay as they are for that hearing date. The case can then be
-  postponed or withdrawn only if its notice fails, or voting ends without a quorum.
+- **Once a vote is cast,** it and its motion stay as they are for that hearing date, and it stays in the
+  count. The case can then be postponed or withdrawn only if its notice fails, or voting ends without a
+  quorum.
 - **Decisions.** In every decided case, each neighbor on the hearing's list has a notice logged as sent
   in time, a quorum voted, and the case is approved exactly if it has the yes votes needed. Recused
   members count toward neither. There's no decision on the hearing's day while a member on the roll has
@@ -108,8 +109,8 @@ was sent, and sends what they return:
   all through the hearing's day, whatever is done to its notices. Once voting ends, a decision can be
   recorded whenever notice and quorum are in order. After the hearing's day, a case that can't be decided
   can be postponed. That the check of their role lets the member or the clerk through is only tested.
-- A recusal can never turn the same votes from a denial into an approval. It can do the opposite, or
-  break the quorum so that the case is heard again.
+- A member can step aside from an open case exactly if they haven't yet, and haven't voted on its current
+  date. A recusal can never turn the same votes from a denial into an approval.
 - The history gets the whole event, including the reason for a postponement, a withdrawal or a correction.
 - A case's reply has its outcome, its recusals, each neighbor and the date of their notice, whether
   notice is valid, each member's vote, the totals, and all of its parcel's conditions. A parcel's reply

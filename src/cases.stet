@@ -86,7 +86,10 @@ pub fn Case.apply(edit self, event: Event, by: Person, today: Date) {
   // A docket that refused everything would keep every stored rule, so these say what's accepted.
   claim if event is :voted(_) { succeeds == (old self).awaits_vote(by.id, today) }
   claim if event is :recused(_) {
-    succeeds == (old @stage is :unscheduled | :scheduled(_) and not (old @recusals).has(by.id))
+    succeeds
+      == (old @stage is :unscheduled | :scheduled(_)
+        and not (old @recusals).has(by.id)
+        and (old self).hearing()?.motion?.votes.get(by.id) is none)
   }
 
   claim if event is :decided {
@@ -129,6 +132,10 @@ pub fn Case.apply(edit self, event: Event, by: Person, today: Date) {
     )
     :recused(why) => {
       if @recusals.has(by.id) { fail refused(:recused) }
+      if @hearing()?.motion is some(motion) and motion.votes.has(by.id) {
+        fail refused(:already_voted)
+      }
+
       @recusals[by.id] = Recusal { member: by.name, reason: why.reason }
     }
     :moved(proposal) => {

@@ -93,7 +93,6 @@ test "the public sees who voted which way, and who stepped aside" with scenarios
       office.put_motion(case, ["m4", "m3", "m2", "m1", "m0"]),
       votes(board[0], case, "yes"),
       votes(board[1], case, "no"),
-      votes(board[2], case, "yes"),
       recuses(board[2], case),
       recuses(board[3], case),
     ] {
@@ -103,7 +102,7 @@ test "the public sees who voted which way, and who stepped aside" with scenarios
     roll = [
       `{"member":"m4","vote":null,"is_recused":false}`,
       `{"member":"m3","vote":null,"is_recused":true}`,
-      `{"member":"m2","vote":"yes","is_recused":true}`,
+      `{"member":"m2","vote":null,"is_recused":true}`,
       `{"member":"m1","vote":"no","is_recused":false}`,
       `{"member":"m0","vote":"yes","is_recused":false}`,
     ]

@@ -56,17 +56,20 @@ test "a vote can't be dodged, but one without a quorum is postponed, keeping its
     office = open_office()
     (board, case) = (office.seat_board(), office.reach_hearing())
     expect office.put_motion(case, ["m0", "m1", "m2"]).status() == 200
-    for member in board[..3] {
+    voters = each(2, 3)
+    for member in board[..voters] {
       expect votes(member, case, "no").status() == 200
+      expect refusal(recuses(member, case)) == "409 already_voted"
       expect refusal(office.postpone(case)) == "409 vote_begun"
       expect refusal(office.ann.post("{case}/withdrawal", `{"reason":"Losing"}`))
         == "409 vote_begun"
     }
 
-    expect recuses(board[0], case).int_at("hearing.motion.no") == 2
+    if voters == 3 { return }
+    expect recuses(board[2], case).int_at("hearing.motion.no") == 2
     expect office.postpone(case).status() == 200
     again = office.schedule(case, "2027-03-21")
-    expect again.json_at("hearing.motion") == "null" and again.text_at("recusals.0.member") == "m0"
+    expect again.json_at("hearing.motion") == "null" and again.text_at("recusals.0.member") == "m2"
   })
 }
 

@@ -99,6 +99,12 @@ fn State.then(self, event: Event, by: Str) -> State {
   state
 }
 
+fn State.with_saved_recusal(self, by: Str) -> State {
+  var state = copy self
+  state.cases.put("case", cases.with_saved_recusal(case_in(state), person(by)))
+  state
+}
+
 // Makes a change that no event could, by swapping in the case that another State has.
 fn swap_case(edit state: State, other: State) {
   state.cases.put("case", case_in(other))
@@ -137,6 +143,7 @@ fn broken_procedure(was: Case?, now: Case?, on: Date) -> Text {
       "a vote is cast on its hearing's day, by a member who is sitting",
     ),
     (procedure.votes_stay(was, now), "a vote stays, and so does the motion that it was cast on"),
+    (procedure.counts_never_fall(was, now), "a vote is never taken out of the count"),
     (procedure.votes_bind(was, now, on), "votes are only set aside if notice or quorum fails"),
     (procedure.decisions_wait(now, on), "a decision is dated today, after voting has ended"),
   ]
@@ -271,7 +278,7 @@ test "the board can't act on another day, begin without notice, or seat someone 
   expect broken_by_clerk(noticed(), state => swap_case(edit state, unnoticed)) == motions
   expect broken(unnoticed, "bo", :board_member, state => vote(edit state, "bo")) == "none"
 
-  recused = at_hearing().then(yes, "bo").then(:recused(why()), "bo")
+  recused = at_hearing().then(yes, "bo").with_saved_recusal("bo")
   expect broken(at_hearing(), "bo", :board_member, state => swap_case(edit state, recused)) == votes
 }
 
@@ -288,11 +295,26 @@ test "a vote can't be dropped or changed, or be moved to another motion" {
     == "a vote stays, and so does the motion that it was cast on"
 }
 
+test "a vote can't be taken out of the count" {
+  start = at_hearing().then(each(yes, no), "bo")
+  later = start.with_saved_recusal("bo")
+  expect broken(start, "bo", :board_member, state => swap_case(edit state, later))
+    == "a vote is never taken out of the count"
+}
+
+test "a saved recusal that came after its member's vote still keeps that vote out" {
+  start = at_hearing(moved(["bo", "cy"])).then(yes, "bo").with_saved_recusal("bo")
+  expect broken(start, "cy", :board_member, state => apply(edit state, no, "cy")) == "none"
+  voted = start.then(no, "cy")
+  expect broken_by_clerk(voted, state => apply(edit state, :decided, "cleo")) == "none"
+  expect case_in(voted.then(:decided, "cleo")).status() == :denied
+}
+
 test "a vote can't be escaped or cut short" {
   rule = "votes are only set aside if notice or quorum fails"
   ended = each(filed(), filed().then(:withdrawn(why()), "ann"))
   begun = at_hearing(moved(["bo", "cy"])).then(no, "bo")
-  without_bo = begun.then(:recused(why()), "bo")
+  without_bo = begun.with_saved_recusal("bo")
   for start in [copy begun, begun.then(no, "cy"), copy without_bo] {
     expect broken_by_clerk(start, state => swap_case(edit state, ended)) == rule
   }

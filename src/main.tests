@@ -21,23 +21,30 @@ test "members who act at once are each counted once" with scenarios {
   })
 }
 
-test "a recusal that races the decision either counts or is refused" with scenarios {
+test "a recusal that races the decision is either recorded or refused, and never changes it"
+    with scenarios {
   set_time_limit(120s)
   town_hall.with_rules(notice_days: 0, quorum: 3, votes_needed: 3, () => {
     office = open_office()
     (board, case) = (office.seat_board(), office.reach_hearing_today())
     expect office.put_motion(case, ["m0", "m1", "m2"]).status() == 200
     for member in board[..3] { expect votes(member, case, "yes").status() == 200 }
+    has_voted = each(true, false)
     replies = simulate(only: [], () => tasks.map_index(2, i => if i == 0 {
       office.decide(case)
     } else {
-      recuses(board[0], case)
+      recuses(board[if has_voted { 0 } else { 3 }], case)
     }))
 
-    if replies[0].status() == 200 {
+    expect town_hall.standing(replies[0]) == "approved 3 to 0"
+    recusals = anonymous().get(case).int_at("recusals.size")
+    expect recusals == replies[0].int_at("recusals.size")
+    if has_voted {
+      expect recusals == 0 and refusal(replies[1]) is "409 already_voted" | "409 case_closed"
+    } else if recusals == 0 {
       expect refusal(replies[1]) == "409 case_closed"
     } else {
-      expect refusal(replies[0]) == "409 no_quorum" and replies[1].status() == 200
+      expect replies[1].status() == 200
     }
   })
 }

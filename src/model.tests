@@ -78,7 +78,10 @@ fn Model.accepts(edit self, step: Step) -> Bool {
       @sitting = Sitting { law: @law, set_on: @today, date }
       @status = "scheduled"
     }
-    :recuse(member) => if not @recused.add(member) { return false }
+    :recuse(member) => {
+      has_voted = @sitting is some(sitting) and sitting.ballots.get(member) is some(some(_))
+      if has_voted or not @recused.add(member) { return false }
+    }
     :postpone | :withdraw => {
       if @is_bound() or (step is :postpone and @sitting is none) { return false }
       @sitting = none

@@ -53,7 +53,7 @@ pub fn Motion.awaited(self, recusals: Recusals) -> Int {
 
 pub data Tally { taking_part: Size, yes: Size }
 
-// A member who voted and then stepped aside keeps their vote on the record, but it isn't counted.
+// Saved data may have a member who voted and then stepped aside, and that vote isn't counted.
 pub fn Motion.tally(self, recusals: Recusals) -> Tally {
   claim result.yes == @yes_votes(recusals)
   claim result.taking_part == @taking_part(recusals)
