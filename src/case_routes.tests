@@ -1,5 +1,5 @@
 import server/scenarios { anonymous, day, hour, wait }
-import ./town_hall { open_office, refusal, with_server }
+import ./town_hall { neighbors_in, open_office, refusal, with_same_day_hearings, with_server }
 
 const filing = `{"parcel":"12-40","request":"A taller fence"}`
 
@@ -97,5 +97,36 @@ test "a postponed case leaves the calendar, and its new date needs new notices" 
     expect anonymous().get("/hearings").int_at("items.size") == 1
     expect office.schedule(case, "2027-03-25").text_at("hearing.notices.0.status") == "missing"
     expect refusal(office.notify(case, ["12-39"], "2027-03-01")) == "409 sent_before_scheduling"
+  })
+}
+
+const first_day = "2027-03-01"
+
+fn last_entry_has(case: Str, fields: Str) -> Bool {
+  history = anonymous().get("{case}/history")
+  history.json_at("items.{history.int_at("items.size") - 1}.event").contains(fields)
+}
+
+test "a new date keeps the last one's neighbors, and each needs a new notice" with scenarios {
+  with_same_day_hearings(() => {
+    office = open_office()
+    (_, case) = (office.seat_board(), office.file("12-40"))
+    expect office.schedule(case, first_day, ["A"]).status() == 200
+    expect office.clerk.post("{case}/neighbors", `{"neighbors":["B"]}`).status() == 200
+    expect office.notify(case, ["A"], first_day).status() == 200
+    expect office.postpone(case).status() == 200
+
+    again = office.schedule(case, first_day, ["C", "A"])
+    expect neighbors_in(again) == ["A", "B", "C"]
+    for at in 0..3 {
+      expect again.text_at("hearing.notices.{at}.status") == "missing"
+    }
+
+    expect last_entry_has(case, `"neighbors":["A","B","C"]`)
+
+    expect office.notify(case, ["A", "C"], first_day).status() == 200
+    expect refusal(office.put_motion(case)) == "409 invalid_notice"
+    expect office.notify(case, ["B"], first_day).status() == 200
+    expect office.put_motion(case).status() == 200
   })
 }

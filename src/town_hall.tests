@@ -68,11 +68,17 @@ pub fn Office.file(self, parcel: Str) -> Text {
   "/cases/{@ann.post("/cases", filing).text_at("id")}"
 }
 
-// The neighbors are 12-39 and 12-41.
-pub fn Office.schedule(self, case: Str, date: Str) -> Reply {
-  @clerk.post(
-    "{case}/hearing",
-    `{"date":"DATE","venue":"Town Hall, 7 pm","neighbors":["12-39","12-41"]}`.replace("DATE", date),
+const usual_neighbors: List<Text> = ["12-39", "12-41"]
+
+pub fn Office.schedule(self, case: Str, date: Str, neighbors: [Text] = usual_neighbors) -> Reply {
+  body = json.object().put("date", date).put("venue", "Town Hall, 7 pm").put("neighbors", neighbors)
+  @clerk.post("{case}/hearing", body.finish())
+}
+
+pub fn neighbors_in(case: Reply) -> List<Text> {
+  List.filled_by(
+    case.int_at("hearing.notices.size"),
+    at => case.text_at("hearing.notices.{at}.neighbor"),
   )
 }
 
