@@ -6,13 +6,13 @@ import time
 import server/scenarios { Reply, TestClient, anonymous, day, kill, start, wait }
 import ./town_hall { Office, board_names, open_office, recuses, votes, with_rules }
 
-const neighbor_numbers: List<Text> = ["12-39", "12-41", "7"]  // The third has to be added.
+const neighbor_numbers: List<Text> = ["12-39", "12-41", "7"]
 const board_size = 5
 
 // Days count from the start of the scene, and neighbors and members are positions in their lists.
 type Step =
-  | schedule(date: Int)
-  | add_neighbor
+  | schedule(date: Int, neighbors: List<Int>)
+  | add_neighbor(neighbor: Int)
   | mail(neighbor: Int, sent_on: Int)
   | correct(neighbor: Int, sent_on: Int?)
   | move(present: Int)
@@ -28,7 +28,8 @@ data Sitting {
   law: Law,
   set_on: Int,
   date: Int,
-  sent: List<Int?> = [none, none],
+  neighbors: List<Int>,
+  sent: List<Int?> = [none, none, none],
   ballots: List<Bool?> = [],  // one for each member on the roll, once there's a motion
 }
 
@@ -37,6 +38,7 @@ data Model {
   today: Int = 0,
   status: Text = "unscheduled",
   sitting: Sitting? = none,
+  last_neighbors: List<Int> = [],
   recused: Set<Int> = Set(),
   entries: Int = 1,
   conditions: Int = 0,
@@ -45,7 +47,7 @@ data Model {
 fn first_members(count: Int) -> List<Int> { List.filled_by(count, member => member) }
 
 fn Sitting.is_valid(self) -> Bool {
-  @sent.all(sent => sent is some(on) and @date - on >= @law.notice_days)
+  @neighbors.all(neighbor => @sent[neighbor] is some(on) and @date - on >= @law.notice_days)
 }
 
 fn Model.count(self, ballot: Bool?) -> Int {
@@ -69,13 +71,28 @@ fn Model.is_bound(self) -> Bool {
     and (@is_voting_open() or @has_quorum())
 }
 
+fn Model.new_list(self, more: [Int]) -> List<Int> {
+  var neighbors = copy @last_neighbors
+  for neighbor in more { neighbors.push_unique(neighbor) }
+  neighbors
+}
+
+// Takes the step, and returns the status that it should get.
+fn Model.answer(edit self, step: Step) -> Int {
+  if step is :schedule(_, more) and @status == "unscheduled" and @new_list(more).is_empty() {
+    return 400
+  }
+
+  if @accepts(step) { 200 } else { 409 }
+}
+
 // Returns false, and changes nothing, if the step should be refused.
 fn Model.accepts(edit self, step: Step) -> Bool {
   if @status != "unscheduled" and @status != "scheduled" { return false }
   match step {
-    :schedule(date) => {
+    :schedule(date, more) => {
       if @sitting is not none or date - @today < @law.notice_days { return false }
-      @sitting = Sitting { law: @law, set_on: @today, date }
+      @sitting = Sitting { law: @law, set_on: @today, date, neighbors: @new_list(more) }
       @status = "scheduled"
     }
     :recuse(member) => {
@@ -84,6 +101,7 @@ fn Model.accepts(edit self, step: Step) -> Bool {
     }
     :postpone | :withdraw => {
       if @is_bound() or (step is :postpone and @sitting is none) { return false }
+      if @sitting is some(sitting) { @last_neighbors = sitting.neighbors }
       @sitting = none
       @status = if step is :postpone { "unscheduled" } else { "withdrawn" }
     }
@@ -105,14 +123,14 @@ fn Model.accepts(edit self, step: Step) -> Bool {
 
 fn Sitting.accepts(edit self, step: Step, recused: Set<Int>, today: Int) -> Bool {
   match step {
-    :add_neighbor => @sent.grow_to(3, none)
+    :add_neighbor(neighbor) => _ = @neighbors.push_unique(neighbor)
     :mail(neighbor, on) => {
-      if neighbor >= @sent.size or @sent[neighbor] is not none { return false }
+      if not @neighbors.has(neighbor) or @sent[neighbor] is not none { return false }
       if not (@set_on <= on <= today) { return false }
       @sent[neighbor] = on
     }
     :correct(neighbor, sent_on) => {
-      if neighbor >= @sent.size or @sent[neighbor] is none { return false }
+      if @sent[neighbor] is none { return false }
       if sent_on is some(on) and not (@set_on <= on <= today) { return false }
       @sent[neighbor] = sent_on
     }
@@ -137,10 +155,15 @@ fn date_of(days: Int) -> Text {
   "{time.Date.of(2027, 3, 1)?.plus_days(days) else panic("that's a date")}"
 }
 
+fn numbers_of(neighbors: [Int]) -> List<Text> { neighbors.map(it => neighbor_numbers[it]) }
+
 fn send(office: Office, board: [TestClient], case: Str, step: Step) -> Reply {
   match step {
-    :schedule(date) => office.schedule(case, date_of(date))
-    :add_neighbor => office.clerk.post("{case}/neighbors", `{"neighbors":["7"]}`)
+    :schedule(date, more) => office.schedule(case, date_of(date), numbers_of(more))
+    :add_neighbor(neighbor) => office.clerk.post(
+      "{case}/neighbors",
+      json.object().put("neighbors", numbers_of([neighbor])).finish(),
+    )
     :mail(neighbor, on) => office.notify(case, [neighbor_numbers[neighbor]], date_of(on))
     :correct(neighbor, sent_on) => {
       var body = json.object().put("neighbor", neighbor_numbers[neighbor]).put("reason", "A slip")
@@ -178,9 +201,9 @@ fn expect_shown(model: Model, case: Str) {
   expect shown.text_at("hearing.validity") == if sitting.is_valid() { "valid" } else { unsent }
   expect shown.text_at("hearing.notice_deadline") == date_of(deadline)
   expect shown.json_at("hearing.is_voting_open") == "{model.is_voting_open()}"
-  expect shown.int_at("hearing.notices.size") == sitting.sent.size
-  for neighbor, sent in sitting.sent {
-    expect shown.text_at("hearing.notices.{neighbor}.status") == match sent {
+  expect town_hall.neighbors_in(shown) == numbers_of(sitting.neighbors)
+  for at, neighbor in sitting.neighbors {
+    expect shown.text_at("hearing.notices.{at}.status") == match sitting.sent[neighbor] {
       some(on) => if on <= deadline { "on_time" } else { "late" }
       none => "missing"
     }
@@ -195,10 +218,14 @@ fn any_law(edit rng: random.Rng) -> Law {
   Law { notice_days: rng.below(3), quorum: 1 + rng.below(4), votes_needed: 1 + rng.below(4) }
 }
 
+fn any_date(edit rng: random.Rng, date: Int) -> Step {
+  :schedule(date, List.filled_by(1 + rng.below(3), _ => rng.below(3)))
+}
+
 fn any_step(edit rng: random.Rng, today: Int) -> Step {
   match rng.below(14) {
-    0 => :schedule(today - 1 + rng.below(5))
-    1 => :add_neighbor
+    0 => any_date(edit rng, today - 1 + rng.below(5))
+    1 => :add_neighbor(rng.below(3))
     2 => :mail(rng.below(3), today + 1 - rng.below(4))
     3 => :correct(rng.below(3), if rng.below(3) == 0 { none } else { today + 1 - rng.below(4) })
     4 => :move(rng.below(board_size + 1))
@@ -212,8 +239,12 @@ fn any_step(edit rng: random.Rng, today: Int) -> Step {
 
 // Steps that are all random would seldom reach a decision. Returns none to let a day pass.
 fn next_step(model: Model, edit rng: random.Rng) -> Step? {
-  sitting = model.sitting else return :schedule(model.today + model.law.notice_days + rng.below(2))
-  if sitting.sent.find(none) is some(neighbor) { return :mail(neighbor, model.today) }
+  sitting =
+    model.sitting else return any_date(edit rng, model.today + model.law.notice_days + rng.below(2))
+  if sitting.neighbors.first_where(it => sitting.sent[it] is none) is some(neighbor) {
+    return :mail(neighbor, model.today)
+  }
+
   if not sitting.is_valid() { return :postpone }
   if model.today < sitting.date { return none }
   if sitting.ballots.is_empty() and model.today == sitting.date {
@@ -245,8 +276,7 @@ test "the server agrees with a plain model of the docket" (seed: u32) with scena
       }
 
       if chosen is some(step) {
-        expect send(office, board, case, step).status()
-          == if model.accepts(step) { 200 } else { 409 }
+        expect send(office, board, case, step).status() == model.answer(step)
       } else {
         wait(day)
         model.today += 1
