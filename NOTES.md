@@ -17,8 +17,6 @@
   member vote, and to hold changes of role until voting ends.
 - **Should a vote name its motion?** It doesn't here, so if the clerk replaces the conditions just before
   the first vote, a member may vote for ones that they haven't read.
-- **Should a postponed hearing's neighbors carry over?** They don't here, so the new date can be valid
-  without the very neighbor whose missed notice spoiled the old one.
 - **Should the service catch more conflicts of interest?** It knows accounts and not people. A member can
   sit on a case that they filed from another account, or vote from a new account after recusing, and an
   applicant who is made a clerk can run their own case.
@@ -75,8 +73,9 @@
 - Without a quorum there's no decision, and the case stays open.
 
 **Postponement and withdrawal**
-- A postponement ends the hearing date. The next one needs its own list of neighbors, notices and votes,
-  while recusals carry over. What happened on the old date stays in the history.
+- A postponement ends the hearing date. The next one needs its own notices and votes, while neighbors and
+  recusals carry over. What happened on the old date stays in the history.
+- A case that an older build left unscheduled has no neighbors to carry over.
 - Once a vote is cast, a case can't be postponed or withdrawn, unless its notice proves invalid or
   voting ends without a quorum.
 

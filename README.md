@@ -74,6 +74,9 @@ Bodies are JSON, and dates are written as 2027-03-01. A field with `?` may be le
 A case is `unscheduled`, `scheduled`, `approved`, `denied` or `withdrawn`. Its hearing's `validity` is
 `pending` while missing notices can still go out in time, and otherwise `valid` or `invalid`.
 
+A new date starts with the neighbors that the case's last date ended with, in their order, followed by any
+new ones in `neighbors`, which may be empty. Each needs a new notice.
+
 A list is `{"items":[…],"next":…}`. Pass `next` as `?cursor=`, with a `limit` of up to 200, until it's
 null, since a page of large items may be short. A refusal is `{"error":"no_quorum","message":"…"}`, and
 src/refusals.stet lists the docket's own, which are all 409s.

@@ -1,4 +1,5 @@
 // The routes that change a case. Each puts one event on its record, and answers with the case.
+import error
 import json { Json }
 import time { Date }
 import server/http { Request, Response, SignedIn }
@@ -8,7 +9,7 @@ import ./access
 import ./case_views
 import ./cases { Case }
 import ./events { Ballot, Correction, Event, Mailing, MoreNeighbors, Proposal, Reason, Schedule }
-import ./notice { Neighbors }
+import ./notice
 import ./parcel { ParcelNumber }
 import ./state { State, database }
 import ./town
@@ -40,12 +41,18 @@ fn file(caller: SignedIn<Text>, request: Request, filing: Filing) -> Response {
   })
 }
 
-data NewHearing is Json { date: Date, venue: Line, neighbors: Neighbors }
+type NewNeighbors = List<ParcelNumber>
+  where it.size <= notice.max_neighbors, "can't list more than 2,000 parcels"
+
+data NewHearing is Json { date: Date, venue: Line, neighbors: NewNeighbors }
 
 fn schedule(caller: SignedIn<Text>, request: Request, id: Str, new: NewHearing) -> Response {
   database.write(request, caller, (state, tx) => {
+    case = error.found(state.cases.get(id))
+    access.permit_role(tx, :clerk)  // before any refusal of the list
+    neighbors = case.neighbors_for_new_date(new.neighbors)
     rules = town.rules_in_force()
-    plan = Schedule { date: new.date, venue: new.venue, neighbors: new.neighbors, rules }
+    plan = Schedule { date: new.date, venue: new.venue, neighbors, rules }
     record_in(edit state, edit tx, id, :scheduled(plan))
   })
 }

@@ -5,6 +5,7 @@ import server/store
 import ./effects
 import ./events { Event }
 import ./hearing { Hearing }
+import ./notice { Neighbors }
 import ./parcel { ParcelNumber }
 import ./procedure
 import ./refusals { refused }
@@ -25,6 +26,8 @@ pub type Case {
   pub readonly filed_on: Date,
   pub readonly stage: Stage = :unscheduled,
   pub readonly recusals: Recusals = Map(),  // These outlast a postponement.
+  // from a postponement until the next date is set
+  pub readonly carried_neighbors: Set<Text> = Set(),
 }
   // Every decision has timely notice and a quorum behind it, and is the one that the votes give.
   claim if @stage is :decided(decision) { decision.hearing.supports(decision.outcome, @recusals) }
@@ -55,6 +58,11 @@ pub fn Case.hearing(self) -> read Hearing? {
     :decided(decision) => decision.hearing
     :unscheduled | :withdrawn => none
   }
+}
+
+pub fn Case.neighbors_for_new_date(self, more: [ParcelNumber]) -> Neighbors {
+  @check_unscheduled()
+  notice.next_list(@carried_neighbors, more)
 }
 
 // A member in this state is left out of the decision if they don't vote today. So nothing else may
@@ -120,8 +128,9 @@ pub fn Case.apply(edit self, event: Event, by: Person, today: Date) {
   match event {
     :filed => {}
     :scheduled(schedule) => {
-      if @stage is :scheduled(_) { fail refused(:already_scheduled) }
+      @check_unscheduled()
       @stage = :scheduled(Hearing(schedule, today))
+      @carried_neighbors = Set()
     }
     :neighbors_added(more) =>
       @edit_hearing(hearing => hearing.notices.add_neighbors(more.neighbors))
@@ -153,8 +162,9 @@ pub fn Case.apply(edit self, event: Event, by: Person, today: Date) {
       @stage = :decided(Decision { hearing, outcome, decided_on: today })
     }
     :postponed(_) => {
-      if @stage is :unscheduled { fail refused(:not_scheduled) }
+      hearing = @hearing() else fail refused(:not_scheduled)
       @check_no_binding_votes(today)
+      @carried_neighbors = hearing.notices.required
       @stage = :unscheduled
     }
     :withdrawn(_) => {
@@ -162,6 +172,11 @@ pub fn Case.apply(edit self, event: Event, by: Person, today: Date) {
       @stage = :withdrawn
     }
   }
+}
+
+fn Case.check_unscheduled(self) {
+  if not @is_open() { fail refused(:case_closed) }
+  if @stage is :scheduled(_) { fail refused(:already_scheduled) }
 }
 
 fn Case.check_no_binding_votes(self, today: Date) {

@@ -10,6 +10,7 @@ import ./notice { Neighbors, Notices }
 pub spec fn tells_of(event: Event, id: Str, name: Str, earlier: Case, later: Case) -> Bool {
   // The proofs of the stored rules give up if they look inside, and `Case.apply` claims this.
   opaque
+  if not tells_of_carried(event, earlier, later) { return false }
   if event is :recused(why) {
     return later.stage == earlier.stage
       and not earlier.recusals.has(id)
@@ -31,6 +32,14 @@ pub spec fn tells_of(event: Event, id: Str, name: Str, earlier: Case, later: Cas
     (_, :scheduled(was), :scheduled(now)) =>
       now.motion == was.motion and tells_of_notices(event, was.notices, now.notices)
     else => false
+  }
+}
+
+spec fn tells_of_carried(event: Event, earlier: Case, later: Case) -> Bool {
+  match (event, earlier.stage) {
+    (:postponed(_), :scheduled(hearing)) => later.carried_neighbors == hearing.notices.required
+    (:scheduled(_), _) => later.carried_neighbors.is_empty()
+    else => later.carried_neighbors == earlier.carried_neighbors
   }
 }
 

@@ -26,7 +26,9 @@ pub Event is Json { tag = :member("type") }
 
 pub data Reason is Json { reason: Paragraph }
 
+// `neighbors` is the date's whole list, including those that it carries over.
 pub data Schedule is Json { date: Date, venue: Line, neighbors: Neighbors, rules: Rules }
+
 pub data MoreNeighbors is Json { neighbors: Neighbors }
 pub data Mailing is Json { neighbors: Neighbors, sent_on: Date }
 pub data Correction is Json { neighbor: ParcelNumber, sent_on: Date?, reason: Paragraph }

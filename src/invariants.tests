@@ -176,7 +176,7 @@ test "conditions can't be dropped, left unattached or kept from a lot" {
 
 test "the record can't be rewritten" {
   start = at_hearing()
-  fresh = Case("1", person("ann"), "A shed", today())
+  postponed = case_in(start.then(:postponed(why()), "cleo"))
   expect broken_by_clerk(start, state => state.cases.remove("case"))
     == "a case stays as it was filed"
   for refiled in [
@@ -189,7 +189,7 @@ test "the record can't be rewritten" {
       == "a case stays as it was filed"
   }
 
-  expect broken_by_clerk(start, state => state.cases.put("case", fresh))
+  expect broken_by_clerk(start, state => state.cases.put("case", postponed))
     == "each change to a case is in its history"
   expect broken_by_clerk(start, state => state.history.remove(("case", "0")))
     == "history is never rewritten"
@@ -201,7 +201,7 @@ test "the record can't be rewritten" {
   var later = copy start
   apply(edit later, event, "bo")
   expect broken_by_clerk(later, state => {
-    state.cases.put("case", fresh)
+    state.cases.put("case", postponed)
     log(edit state)
   }) == rule
 }
@@ -251,6 +251,22 @@ test "a neighbor can be added, but can't be dropped or swapped for another" {
   other = each(plan, Schedule { ..plan, neighbors: ["2", "4"] })
   expect broken_by_clerk(start, state => swap_case(edit state, scheduled(other)))
     == "a neighbor is never taken off a hearing's list"
+}
+
+test "a neighbor can't be lost at a postponement, or before or at the next date" {
+  rule = "a neighbor is never taken off a hearing's list"
+  start = scheduled(Schedule { ..plan, neighbors: ["2", "3"] })
+  postponed = start.then(:postponed(why()), "cleo")
+  shorter = scheduled().then(:postponed(why()), "cleo")
+  expect broken_by_clerk(start, state => swap_case(edit state, shorter)) == rule
+  expect broken_by_clerk(postponed, state => swap_case(edit state, shorter)) == rule
+
+  (next, expected) = each(
+    (Schedule { ..plan, neighbors: ["2", "3"] }, "none"),
+    (plan, "a new date accounts for each of the last date's neighbors"),
+  )
+  expect broken_by_clerk(postponed, state => apply(edit state, :scheduled(next), "cleo"))
+    == expected
 }
 
 test "a notice can't be dated in the future, or come with a new hearing date" {
@@ -312,7 +328,7 @@ test "a saved recusal that came after its member's vote still keeps that vote ou
 
 test "a vote can't be escaped or cut short" {
   rule = "votes are only set aside if notice or quorum fails"
-  ended = each(filed(), filed().then(:withdrawn(why()), "ann"))
+  ended = each(scheduled().then(:postponed(why()), "cleo"), filed().then(:withdrawn(why()), "ann"))
   begun = at_hearing(moved(["bo", "cy"])).then(no, "bo")
   without_bo = begun.with_saved_recusal("bo")
   for start in [copy begun, begun.then(no, "cy"), copy without_bo] {

@@ -219,7 +219,7 @@ fn any_law(edit rng: random.Rng) -> Law {
 }
 
 fn any_date(edit rng: random.Rng, date: Int) -> Step {
-  :schedule(date, List.filled_by(1 + rng.below(3), _ => rng.below(3)))
+  :schedule(date, List.filled_by(rng.below(4), _ => rng.below(3)))
 }
 
 fn any_step(edit rng: random.Rng, today: Int) -> Step {

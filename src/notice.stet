@@ -1,4 +1,5 @@
 // The notices that a hearing date needs, and whether they went out in time.
+import error
 import json { Json }
 import time { Date }
 import server/store
@@ -11,6 +12,18 @@ pub type NoticeDays = Int where 0 <= it <= 365
 
 pub type Neighbors = List<ParcelNumber>
   where 1 <= it.size <= max_neighbors, "must list 1 to 2,000 parcels"
+
+// Returns the whole list for a new date.
+pub fn next_list(carried: Set<Text>, more: [ParcelNumber]) -> Neighbors {
+  var listed = copy carried
+  for neighbor in more { listed.add(neighbor) }
+  if listed.is_empty() {
+    fail error.bad_request("a hearing needs at least one neighbor")
+  }
+
+  if listed.size > max_neighbors { fail refused(:too_many_neighbors) }
+  listed.map(number => ParcelNumber(number))
+}
 
 // Each hearing date has its own, since a notice of one date says nothing of another.
 pub type Notices {

@@ -35,9 +35,16 @@ pub fn hearings_keep_terms(was: Case?, now: Case?) -> Bool {
     and later.notices.days_ahead == earlier.notices.days_ahead
 }
 
+// `invariants.new_dates_keep_neighbors` covers the change that sets a date.
 pub fn neighbors_stay(was: Case?, now: Case?) -> Bool {
-  (some(earlier), some(later)) = (was?.hearing(), now?.hearing()) else return true
-  later.notices.required.has_all(earlier.notices.required)
+  (some(earlier), some(later)) = (was, now) else return true
+  match (earlier.hearing(), later.hearing()) {
+    (some(first), some(second)) => second.notices.required.has_all(first.notices.required)
+    (some(ended), none) =>
+      later.stage is :withdrawn or later.carried_neighbors.has_all(ended.notices.required)
+    (none, none) => later.carried_neighbors.has_all(earlier.carried_neighbors)
+    (none, some(_)) => true
+  }
 }
 
 // So a notice can't be carried over from a postponed date, or be backdated to before this one.

@@ -189,6 +189,12 @@ pub State is saved_state.Stored {
     )
     proved require hearings_follow_town
 
+    new_dates_keep_neighbors = tx.keeps_rule(
+      "a new date accounts for each of the last date's neighbors",
+      invariants.new_dates_keep_neighbors(before, after),
+    )
+    proved require new_dates_keep_neighbors
+
     today = town.date_at(tx.now)
     tx.guard_rule(
       "a hearing follows the town's procedure",
