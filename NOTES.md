@@ -39,6 +39,7 @@
 6. Each role does only its own job, and nobody votes for someone else or votes twice.
 7. A board member whom a decision is waiting for can vote until the hearing's day ends, and no later
    recusal takes their vote out of the count.
+8. A neighbor leaves a case's list only with a reason on the public record.
 
 ## Other rules
 **Public access and accounts**
@@ -56,7 +57,8 @@
   the town's time zone. A date that leaves no room for that is refused.
 - A notice may be logged after the fact, until the decision, but can't be dated in the future or before
   the hearing date was set. Each neighbor has one, and changing it takes a correction with a reason.
-- Neighbors can be added to a hearing but not removed, and needn't be registered parcels.
+- Neighbors can be added to a hearing, and needn't be registered parcels. One can be dropped only as a new
+  date is set, and stays off later dates unless the clerk lists it again.
 - A hearing keeps the notice period, quorum and votes needed that were in force when its date was set.
 
 **Voting**
@@ -91,6 +93,8 @@
 - An account files up to 500 cases. A hearing has 1 to 2,000 neighbors, and a motion up to 100 members
   and 50 conditions. A split makes 2 to 200 lots, and gets 413 if their copies of the conditions come to
   over 64 MiB, in which case split the land in stages.
+- A request that itself lists over 2,000 `neighbors` gets 400. It's 409 `too_many_neighbors` when they
+  pass 2,000 along with those that the case already has.
 - Once memory is nearly full, filings and most other writes get 507. A clerk's and a board member's
   steps on a case go on, from a reserve, so that a flood of filings doesn't stop a vote.
 - The notice period is 0 to 365 days, and the quorum and the votes needed are 1 to 100.

@@ -56,7 +56,7 @@ Bodies are JSON, and dates are written as 2027-03-01. A field with `?` may be le
 | Clerk | `POST /parcels/:number/sales` | `buyer` |
 | Clerk | `POST /parcels/:number/split` | `lots`, each with `number` and `address` |
 | Applicant | `POST /cases` | `parcel`, `request` |
-| Clerk | `POST /cases/:id/hearing` | `date`, `venue`, `neighbors` (parcel numbers) |
+| Clerk | `POST /cases/:id/hearing` | `date`, `venue`, `neighbors` (parcel numbers), `dropped?` |
 | Clerk | `POST /cases/:id/neighbors`, to add some | `neighbors` |
 | Clerk | `POST /cases/:id/notices` | `neighbors`, `sent_on` |
 | Clerk | `POST /cases/:id/notice-corrections` | `neighbor`, `reason`, `sent_on?` (none if never sent) |
@@ -75,7 +75,10 @@ A case is `unscheduled`, `scheduled`, `approved`, `denied` or `withdrawn`. Its h
 `pending` while missing notices can still go out in time, and otherwise `valid` or `invalid`.
 
 A new date starts with the neighbors that the case's last date ended with, in their order, followed by any
-new ones in `neighbors`, which may be empty. Each needs a new notice.
+new ones in `neighbors`, which may be empty. Each needs a new notice. To leave one off, give it in
+`dropped`, as in `[{"neighbor":"12-14","reason":"Mistyped"}]`. Dropping a parcel that wasn't on the last
+list gets 409 `not_a_neighbor`. Dropping one twice, naming one in both lists, or leaving the date with no
+neighbors gets 400. The history's `scheduled` entry has the whole list as `neighbors`, and has `dropped`.
 
 A list is `{"items":[…],"next":…}`. Pass `next` as `?cursor=`, with a `limit` of up to 200, until it's
 null, since a page of large items may be short. A refusal is `{"error":"no_quorum","message":"…"}`, and

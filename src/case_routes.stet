@@ -8,7 +8,9 @@ import server/verbs { Verbs }
 import ./access
 import ./case_views
 import ./cases { Case }
-import ./events { Ballot, Correction, Event, Mailing, MoreNeighbors, Proposal, Reason, Schedule }
+import ./events {
+  Ballot, Correction, Drop, Event, Mailing, MoreNeighbors, Proposal, Reason, Schedule,
+}
 import ./notice
 import ./parcel { ParcelNumber }
 import ./state { State, database }
@@ -44,15 +46,26 @@ fn file(caller: SignedIn<Text>, request: Request, filing: Filing) -> Response {
 type NewNeighbors = List<ParcelNumber>
   where it.size <= notice.max_neighbors, "can't list more than 2,000 parcels"
 
-data NewHearing is Json { date: Date, venue: Line, neighbors: NewNeighbors }
+data NewHearing is Json {
+  date: Date,
+  venue: Line,
+  neighbors: NewNeighbors,
+  dropped: List<Drop> = [],
+}
 
 fn schedule(caller: SignedIn<Text>, request: Request, id: Str, new: NewHearing) -> Response {
+  dropped = events.numbers_in(new.dropped)
+  if dropped.size < new.dropped.size { fail error.bad_request("a neighbor can't be dropped twice") }
+  if new.neighbors.any(number => dropped.has(number)) {
+    fail error.bad_request("a neighbor can't be both listed and dropped")
+  }
+
   database.write(request, caller, (state, tx) => {
     case = error.found(state.cases.get(id))
     access.permit_role(tx, :clerk)  // before any refusal of the list
-    neighbors = case.neighbors_for_new_date(new.neighbors)
+    neighbors = case.neighbors_for_new_date(new.dropped, new.neighbors)
     rules = town.rules_in_force()
-    plan = Schedule { date: new.date, venue: new.venue, neighbors, rules }
+    plan = Schedule { date: new.date, venue: new.venue, neighbors, dropped: new.dropped, rules }
     record_in(edit state, edit tx, id, :scheduled(plan))
   })
 }

@@ -1,4 +1,4 @@
-import server/scenarios { anonymous, day, hour, wait }
+import server/scenarios { anonymous, day, hour, kill, start, wait }
 import ./town_hall { neighbors_in, open_office, refusal, with_same_day_hearings, with_server }
 
 const filing = `{"parcel":"12-40","request":"A taller fence"}`
@@ -122,11 +122,71 @@ test "a new date keeps the last one's neighbors, and each needs a new notice" wi
       expect again.text_at("hearing.notices.{at}.status") == "missing"
     }
 
-    expect last_entry_has(case, `"neighbors":["A","B","C"]`)
+    expect last_entry_has(case, `"neighbors":["A","B","C"],"dropped":[]`)
 
     expect office.notify(case, ["A", "C"], first_day).status() == 200
     expect refusal(office.put_motion(case)) == "409 invalid_notice"
     expect office.notify(case, ["B"], first_day).status() == 200
     expect office.put_motion(case).status() == 200
+  })
+}
+
+fn postponed_with_a_and_b(office: town_hall.Office) -> Text {
+  case = office.file("12-40")
+  expect office.schedule(case, first_day, ["A", "B"]).status() == 200
+  expect office.postpone(case).status() == 200
+  case
+}
+
+test "a neighbor is dropped with a reason in the history, and stays off later dates"
+    with scenarios {
+  with_same_day_hearings(() => {
+    office = open_office()
+    case = postponed_with_a_and_b(office)
+    kill()
+    start([])
+    expect neighbors_in(office.schedule_dropping(case, first_day, [], ["B"])) == ["A"]
+    expect last_entry_has(
+      case,
+      `"neighbors":["A"],"dropped":[{"neighbor":"B","reason":"Mistyped"}]`,
+    )
+
+    expect office.postpone(case).status() == 200
+    expect neighbors_in(office.schedule(case, first_day, [])) == ["A"]
+  })
+}
+
+test "a new date drops only the last one's neighbors, once each, and ends up with 1 to 2,000"
+    with scenarios {
+  with_same_day_hearings(() => {
+    office = open_office()
+    case = postponed_with_a_and_b(office)
+    expect refusal(office.schedule_dropping(case, first_day, [], ["Z"])) == "409 not_a_neighbor"
+    for reply in [
+      office.schedule_dropping(case, first_day, [], ["A", "B"]),
+      office.schedule_dropping(case, first_day, [], ["B"], reason: " "),
+      office.schedule_dropping(case, first_day, [], ["B"], reason: "r".repeat(2_001)),
+      office.schedule_dropping(case, first_day, [], ["B", "B"]),
+      office.schedule_dropping(case, first_day, ["B"], ["B"]),
+    ] {
+      expect reply.status() == 400
+    }
+
+    many = List.filled_by<Text>(1_999, i => "{i}")
+    expect refusal(office.schedule(case, first_day, many)) == "409 too_many_neighbors"
+    expect anonymous().get(case).text_at("status") == "unscheduled"
+    expect office.schedule_dropping(case, first_day, many, ["B"]).int_at("hearing.notices.size")
+      == 2_000
+  })
+}
+
+test "a first date needs a neighbor, and has none to drop" with scenarios {
+  with_same_day_hearings(() => {
+    office = open_office()
+    case = office.file("12-40")
+    expect office.schedule(case, first_day, []).status() == 400
+    expect refusal(office.schedule_dropping(case, first_day, ["A"], ["B"])) == "409 not_a_neighbor"
+    expect office.schedule(case, first_day, ["A", "B"]).status() == 200
+    expect refusal(office.schedule_dropping(case, first_day, [], ["B"])) == "409 already_scheduled"
   })
 }

@@ -3,7 +3,7 @@ import json { Json }
 import time { Date }
 import server/store
 import ./effects
-import ./events { Event }
+import ./events { Drop, Event }
 import ./hearing { Hearing }
 import ./notice { Neighbors }
 import ./parcel { ParcelNumber }
@@ -60,9 +60,9 @@ pub fn Case.hearing(self) -> read Hearing? {
   }
 }
 
-pub fn Case.neighbors_for_new_date(self, more: [ParcelNumber]) -> Neighbors {
+pub fn Case.neighbors_for_new_date(self, dropped: [Drop], more: [ParcelNumber]) -> Neighbors {
   @check_unscheduled()
-  notice.next_list(@carried_neighbors, more)
+  notice.next_list(@carried_neighbors, events.numbers_in(dropped), more)
 }
 
 // A member in this state is left out of the decision if they don't vote today. So nothing else may

@@ -56,7 +56,8 @@ test "the history keeps all that happened on a postponed date, in order, and who
       (
         "cleo clerk 03-01",
         `{"type":"scheduled","date":"2027-03-11","venue":"Town Hall, 7 pm",`
-          + `"neighbors":["12-39","12-41"],"rules":{"notice_days":10,"quorum":3,"votes_needed":3}}`,
+          + `"neighbors":["12-39","12-41"],"dropped":[],`
+          + `"rules":{"notice_days":10,"quorum":3,"votes_needed":3}}`,
       ),
       (
         "cleo clerk 03-01",

@@ -27,7 +27,22 @@ pub Event is Json { tag = :member("type") }
 pub data Reason is Json { reason: Paragraph }
 
 // `neighbors` is the date's whole list, including those that it carries over.
-pub data Schedule is Json { date: Date, venue: Line, neighbors: Neighbors, rules: Rules }
+pub data Schedule is Json {
+  date: Date,
+  venue: Line,
+  neighbors: Neighbors,
+  dropped: List<Drop> = [],
+  rules: Rules,
+}
+
+// A neighbor of the last date who is left off the new one.
+pub data Drop is Json { neighbor: ParcelNumber, reason: Paragraph }
+
+pub fn numbers_in(drops: [Drop]) -> Set<Text> {
+  var numbers = Set<Text>()
+  for drop in drops { numbers.add(drop.neighbor) }
+  numbers
+}
 
 pub data MoreNeighbors is Json { neighbors: Neighbors }
 pub data Mailing is Json { neighbors: Neighbors, sent_on: Date }

@@ -114,11 +114,14 @@ pub fn hearings_follow_town(before: State, after: State, tx: Tx) -> Bool {
   })
 }
 
-// The history is true, so the entry's list is the hearing's.
+// Each is either listed or dropped with a reason. The history is true, so the entry's list is the
+// hearing's.
 pub fn new_dates_keep_neighbors(before: State, after: State) -> Bool {
   after.history.all_changes(before.history, ((id, _), _, now) => {
     (some(:scheduled(plan)), some(case)) = (now?.event, before.cases.get(id)) else return true
-    case.carried_neighbors.all(number => plan.neighbors.any(it => it == number))
+    case.carried_neighbors.all(number => {
+      plan.neighbors.any(it => it == number) != plan.dropped.any(it => it.neighbor == number)
+    })
   })
 }
 

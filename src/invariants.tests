@@ -5,7 +5,7 @@ import time { Date }
 import zone { Zone }
 import server/saved_state
 import ./cases { Person }
-import ./events { Ballot, Entry, Event, Mailing, MoreNeighbors, Proposal, Reason, Schedule }
+import ./events { Ballot, Drop, Entry, Event, Mailing, MoreNeighbors, Proposal, Reason, Schedule }
 import ./parcel { Lot, Lots, Parcel }
 import ./town { Rules, Town }
 import ./words { Paragraph }
@@ -261,9 +261,12 @@ test "a neighbor can't be lost at a postponement, or before or at the next date"
   expect broken_by_clerk(start, state => swap_case(edit state, shorter)) == rule
   expect broken_by_clerk(postponed, state => swap_case(edit state, shorter)) == rule
 
-  (next, expected) = each(
+  unaccounted = "a new date accounts for each of the last date's neighbors"
+  (next, expected) = each<(Schedule, Text)>(
     (Schedule { ..plan, neighbors: ["2", "3"] }, "none"),
-    (plan, "a new date accounts for each of the last date's neighbors"),
+    (Schedule { ..plan, dropped: [Drop { neighbor: "3", reason: "Mistyped" }] }, "none"),
+    (Schedule { ..plan, dropped: [Drop { neighbor: "2", reason: "Mistyped" }] }, unaccounted),
+    (plan, unaccounted),
   )
   expect broken_by_clerk(postponed, state => apply(edit state, :scheduled(next), "cleo"))
     == expected

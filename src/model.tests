@@ -11,7 +11,7 @@ const board_size = 5
 
 // Days count from the start of the scene, and neighbors and members are positions in their lists.
 type Step =
-  | schedule(date: Int, neighbors: List<Int>)
+  | schedule(date: Int, neighbors: List<Int>, dropped: List<Int>)
   | add_neighbor(neighbor: Int)
   | mail(neighbor: Int, sent_on: Int)
   | correct(neighbor: Int, sent_on: Int?)
@@ -71,16 +71,18 @@ fn Model.is_bound(self) -> Bool {
     and (@is_voting_open() or @has_quorum())
 }
 
-fn Model.new_list(self, more: [Int]) -> List<Int> {
-  var neighbors = copy @last_neighbors
+fn Model.new_list(self, more: [Int], dropped: [Int]) -> List<Int> {
+  var neighbors = @last_neighbors.filter(it => not dropped.has(it))
   for neighbor in more { neighbors.push_unique(neighbor) }
   neighbors
 }
 
 // Takes the step, and returns the status that it should get.
 fn Model.answer(edit self, step: Step) -> Int {
-  if step is :schedule(_, more) and @status == "unscheduled" and @new_list(more).is_empty() {
-    return 400
+  if step is :schedule(_, more, dropped) {
+    if dropped.any(it => more.has(it) or dropped.count(other => other == it) > 1) { return 400 }
+    if dropped.any(it => not @last_neighbors.has(it)) { return 409 }
+    if @status == "unscheduled" and @new_list(more, dropped).is_empty() { return 400 }
   }
 
   if @accepts(step) { 200 } else { 409 }
@@ -90,9 +92,9 @@ fn Model.answer(edit self, step: Step) -> Int {
 fn Model.accepts(edit self, step: Step) -> Bool {
   if @status != "unscheduled" and @status != "scheduled" { return false }
   match step {
-    :schedule(date, more) => {
+    :schedule(date, more, dropped) => {
       if @sitting is not none or date - @today < @law.notice_days { return false }
-      @sitting = Sitting { law: @law, set_on: @today, date, neighbors: @new_list(more) }
+      @sitting = Sitting { law: @law, set_on: @today, date, neighbors: @new_list(more, dropped) }
       @status = "scheduled"
     }
     :recuse(member) => {
@@ -159,7 +161,8 @@ fn numbers_of(neighbors: [Int]) -> List<Text> { neighbors.map(it => neighbor_num
 
 fn send(office: Office, board: [TestClient], case: Str, step: Step) -> Reply {
   match step {
-    :schedule(date, more) => office.schedule(case, date_of(date), numbers_of(more))
+    :schedule(date, more, dropped) =>
+      office.schedule_dropping(case, date_of(date), numbers_of(more), numbers_of(dropped))
     :add_neighbor(neighbor) => office.clerk.post(
       "{case}/neighbors",
       json.object().put("neighbors", numbers_of([neighbor])).finish(),
@@ -219,7 +222,9 @@ fn any_law(edit rng: random.Rng) -> Law {
 }
 
 fn any_date(edit rng: random.Rng, date: Int) -> Step {
-  :schedule(date, List.filled_by(rng.below(4), _ => rng.below(3)))
+  more = List.filled_by(rng.below(4), _ => rng.below(3))
+  drops = if rng.below(3) == 0 { 1 + rng.below(2) } else { 0 }
+  :schedule(date, more, List.filled_by(drops, _ => rng.below(3)))
 }
 
 fn any_step(edit rng: random.Rng, today: Int) -> Step {

@@ -14,8 +14,9 @@ pub type Neighbors = List<ParcelNumber>
   where 1 <= it.size <= max_neighbors, "must list 1 to 2,000 parcels"
 
 // Returns the whole list for a new date.
-pub fn next_list(carried: Set<Text>, more: [ParcelNumber]) -> Neighbors {
-  var listed = copy carried
+pub fn next_list(carried: Set<Text>, dropped: Set<Text>, more: [ParcelNumber]) -> Neighbors {
+  if not carried.has_all(dropped) { fail refused(:not_a_neighbor) }
+  var listed = carried.filter(number => not dropped.has(number))
   for neighbor in more { listed.add(neighbor) }
   if listed.is_empty() {
     fail error.bad_request("a hearing needs at least one neighbor")

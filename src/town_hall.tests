@@ -75,6 +75,21 @@ pub fn Office.schedule(self, case: Str, date: Str, neighbors: [Text] = usual_nei
   @clerk.post("{case}/hearing", body.finish())
 }
 
+data Drop is json.Json { neighbor: Text, reason: Text }
+
+pub fn Office.schedule_dropping(
+  self,
+  case: Str,
+  date: Str,
+  neighbors: [Text],
+  dropped: [Text],
+  reason: Str = "Mistyped",
+) -> Reply {
+  drops = dropped.map(neighbor => Drop { neighbor, reason })
+  body = json.object().put("date", date).put("venue", "Town Hall, 7 pm").put("neighbors", neighbors)
+  @clerk.post("{case}/hearing", body.put("dropped", drops).finish())
+}
+
 pub fn neighbors_in(case: Reply) -> List<Text> {
   List.filled_by(
     case.int_at("hearing.notices.size"),
