@@ -1,7 +1,10 @@
 import json
 import random
-import server/scenarios { anonymous }
-import ./town_hall { appoint, logged_in, refusal, sign_up, with_server }
+import server/scenarios { anonymous, hour, wait }
+import ./town_hall {
+  appoint, logged_in, open_office, refusal, sign_up, standing, votes, with_same_day_hearings,
+  with_server,
+}
 
 test "everyone joins as an applicant, and only the admin changes that" with scenarios {
   with_server(() => {
@@ -80,5 +83,39 @@ test "any name that can join is found by every route that takes a name" (seed: u
       expect town_hall.set_role(office.admin, in_path, "board_member").text_at("name") == name
       expect office.put_motion(case, [name]).text_at("hearing.motion.roll.0.member") == name
     }
+  })
+}
+
+test "the admin can't take the deciding member off the board until they've voted" with scenarios {
+  with_same_day_hearings(() => {
+    office = open_office()
+    (board, case) = (office.seat_board(), office.open_vote())
+    for seat, vote in ["yes", "yes", "no", "no"] {
+      expect votes(board[seat], case, vote).status() == 200
+    }
+
+    for role in ["applicant", "clerk"] {
+      expect refusal(town_hall.set_role(office.admin, "m4", role)) == "409 voting_open"
+    }
+
+    expect town_hall.set_role(office.admin, "m4", "board_member").status() == 200
+    expect town_hall.set_role(office.admin, "m0", "applicant").status() == 200
+    expect votes(board[4], case, "yes").status() == 200
+    expect standing(office.decide(case)) == "approved 3 to 2"
+    expect town_hall.set_role(office.admin, "m4", "applicant").status() == 200
+  })
+}
+
+test "any case that awaits a member keeps them on the board, until midnight in the town"
+    with scenarios {
+  with_same_day_hearings(() => {
+    office = open_office()
+    (board, cases) = (office.seat_board(), [office.open_vote(), office.open_vote()])
+    expect votes(board[4], cases[each(0, 1)], "yes").status() == 200
+    wait(hour * 19)
+    expect refusal(town_hall.set_role(office.admin, "m4", "applicant")) == "409 voting_open"
+
+    wait(hour * 2)
+    expect town_hall.set_role(office.admin, "m4", "applicant").status() == 200
   })
 }
