@@ -10,3 +10,5 @@ limits src/main.stet
   nobody may use saved_state.Tx.skip_proof
   // It hides an account whose name looks like an email address, since none is ever confirmed here.
   nobody may use members.Members.by_name
+  // A change of role could take a member off the board in the middle of a vote.
+  only src/seats may use members.set_role

@@ -7,7 +7,9 @@ import server/members
 import server/verbs { Verbs }
 import ./access { Role }
 import ./paging { Listing, Wanted }
+import ./seats
 import ./state { database }
+import ./town
 
 pub fn add_routes(edit router: http.Router<Text>) {
   router.write("POST /logout", log_out)
@@ -74,9 +76,9 @@ fn set_role(admin: Staff<Text>, request: Request, name: Str, new: NewRole) -> Re
     fail error.bad_request("an admin is only added by the server's settings")
   }
 
-  database.write(request, admin, (_, tx) => {
+  database.write(request, admin, (state, tx) => {
     member = error.found(access.account_named(tx.members, name))
-    members.set_role(edit tx, member.id, new.role.number, members.as_staff(admin), database)
+    seats.give_role(state, edit tx, member, new.role, members.as_staff(admin), town.date_at(tx.now))
     http.json_of(200, AccountView { name: member.name, role: new.role })
   })
 }

@@ -67,7 +67,7 @@ pub fn Case.neighbors_for_new_date(self, dropped: [Drop], more: [ParcelNumber]) 
 
 // A member in this state is left out of the decision if they don't vote today. So nothing else may
 // stand in their way, or whoever could set that up would choose whose votes count.
-spec fn Case.awaits_vote(self, member_id: Str, today: Date) -> Bool {
+pub spec fn Case.awaits_vote(self, member_id: Str, today: Date) -> Bool {
   @stage is :scheduled(hearing)
     and today == hearing.notices.hearing_on
     and hearing.motion is some(motion)
