@@ -11,10 +11,6 @@
 - **Should a clerk be able to undo a vote before it's recorded?** One can here, by striking a notice or
   adding a neighbor, and the history shows it. Until the notice is mended, the case can be postponed, or
   withdrawn by an applicant who is losing. The alternative is to need a second person's approval.
-- **Who decides which members get to vote?** The clerk writes the roll, and a member who is left off or
-  comes late can't be added after the first vote. The admin can take a member off the board during a vote,
-  which the history doesn't show. Either can turn an approval into a denial. The alternative is to let any
-  member vote, and to hold changes of role until voting ends.
 - **Should a vote name its motion?** It doesn't here, so if the clerk replaces the conditions just before
   the first vote, a member may vote for ones that they haven't read.
 - **Should the service catch more conflicts of interest?** It knows accounts and not people. A member can
@@ -38,7 +34,7 @@
 5. A decision is final, and nothing is ever taken off the record. The history says just what happened.
 6. Each role does only its own job, and nobody votes for someone else or votes twice.
 7. A board member whom a decision is waiting for can vote until the hearing's day ends, and no later
-   recusal takes their vote out of the count.
+   recusal or change of role takes their vote out of the count.
 8. A neighbor leaves a case's list only with a reason on the public record.
 
 ## Other rules
@@ -67,7 +63,10 @@
 - A motion and a decision need valid notice. Once a motion is put, voting goes on even if notice falls
   out of order, and the votes decide the case only if it's mended.
 - A motion names the members present, who have to make a quorum and can't include the applicant, and
-  the conditions. It can be replaced until the first vote.
+  the conditions. It can be replaced until the first vote. The clerk writes the roll, so a member who is
+  left off or comes late can't be added after that.
+- Taking a member off the board gets 409 `voting_open` while any case awaits their vote: it's the
+  hearing's day, they're on the motion's roll, and they've neither voted nor recused.
 - Taking part means voting yes or no. A vote is final, and stands if its member later leaves the board.
 - A member may recuse until the decision is recorded, unless they've voted on the case's current hearing
   date (409 `already_voted`). After a postponement they may. A recusal that an older build saved after a

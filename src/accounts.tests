@@ -119,3 +119,16 @@ test "any case that awaits a member keeps them on the board, until midnight in t
     expect town_hall.set_role(office.admin, "m4", "applicant").status() == 200
   })
 }
+
+test "a member who has stepped aside, or isn't on the roll, can leave the board during a vote"
+    with scenarios {
+  with_same_day_hearings(() => {
+    office = open_office()
+    (board, case) = (office.seat_board(), office.open_vote(["m0", "m1", "m2", "m3"]))
+    expect office.postpone(office.open_vote()).status() == 200
+    expect town_hall.recuses(board[3], case).status() == 200
+    for name in ["m3", "m4"] {
+      expect town_hall.set_role(office.admin, name, "clerk").status() == 200
+    }
+  })
+}

@@ -42,10 +42,10 @@ test "a member on the roll votes once, on the day, unless they've stepped aside"
     expect votes(board[0], case, "no").int_at("hearing.motion.no") == 1
     expect refusal(votes(board[0], case, "yes")) == "409 already_voted"
     expect refusal(office.put_motion(case)) == "409 vote_begun"
-    expect town_hall.set_role(office.admin, "m1", "applicant").status() == 200
-    expect refusal(votes(board[1], case, "yes")) == "403 wrong_role"
 
     wait(day)
+    expect town_hall.set_role(office.admin, "m1", "applicant").status() == 200
+    expect refusal(votes(board[1], case, "yes")) == "403 wrong_role"
     expect refusal(votes(board[2], case, "yes")) == "409 not_hearing_day"
   })
 }

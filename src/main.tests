@@ -49,6 +49,26 @@ test "a recusal that races the decision is either recorded or refused, and never
   })
 }
 
+test "a member whom the admin races to unseat is either kept off the roll or gets to vote"
+    with scenarios {
+  set_time_limit(120s)
+  with_hasty_town(() => {
+    office = open_office()
+    (member, case) = (appoint(office.admin, "m0", "board_member"), office.reach_hearing_today())
+    replies = simulate(only: [], () => tasks.map_index(2, i => if i == 0 {
+      town_hall.set_role(office.admin, "m0", "applicant")
+    } else {
+      office.put_motion(case, ["m0"])
+    }))
+
+    if replies[0].status() == 200 {
+      expect refusal(replies[1]) == "409 not_on_board"
+    } else {
+      expect refusal(replies[0]) == "409 voting_open" and votes(member, case, "yes").status() == 200
+    }
+  })
+}
+
 test "a filing and a split of the same parcel never both succeed" with scenarios {
   with_server(() => {
     office = open_office()

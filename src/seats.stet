@@ -3,6 +3,7 @@ import time { Date }
 import server/members { Member, Permission }
 import server/saved_state { Tx }
 import ./access { Role }
+import ./refusals { refused }
 import ./state { State, database }
 
 pub fn give_role(
@@ -16,16 +17,30 @@ pub fn give_role(
   // Only a board member can vote, so one whom any case is waiting for has to stay one.
   claim before members.set_role(_, id, given, _, _) {
     id == member.id
-      and if member.role == Role.board_member.number and is_needed(state, id, today) {
+      and if member.role == Role.board_member.number and any_case_awaits(state, id, today) {
         given == Role.board_member.number
       }
   }
 
+  leaves_board = member.role == Role.board_member.number and role is not :board_member
+  if leaves_board and is_awaited(state, member.id, today) { fail refused(:voting_open) }
   members.set_role(edit tx, member.id, role.number, permission, database)
 }
 
+fn is_awaited(state: State, member_id: Str, today: Date) -> Bool {
+  claim result == any_case_awaits(state, member_id, today)
+
+  for row in state.cases.all_with_key(it => it.hearing_date, today) {
+    case = row.value()
+    :scheduled(hearing) = case.stage else continue
+    if hearing.motion is some(motion) and motion.awaits(member_id, case.recusals) { return true }
+  }
+
+  false
+}
+
 // This looks at the cases themselves, so that a slip in their index can't hide one.
-spec fn is_needed(state: State, member_id: Str, today: Date) -> Bool {
+spec fn any_case_awaits(state: State, member_id: Str, today: Date) -> Bool {
   any id: Text {
     state.cases.row(id) is some(case) and case.awaits_vote(member_id, today)
   }

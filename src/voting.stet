@@ -46,6 +46,10 @@ pub fn Motion.cast(edit self, member_id: Str, vote: Vote, recusals: Recusals) {
   @votes[member_id] = vote
 }
 
+pub fn Motion.awaits(self, member_id: Str, recusals: Recusals) -> Bool {
+  @present.has(member_id) and not @votes.has(member_id) and not recusals.has(member_id)
+}
+
 // The members present who have neither voted nor stepped aside.
 pub fn Motion.awaited(self, recusals: Recusals) -> Int {
   @present.count((id, _) => not @votes.has(id) and not recusals.has(id))
