@@ -1,6 +1,7 @@
 import server/scenarios { anonymous, day, wait }
 import ./town_hall {
-  open_office, recuses, refusal, standing, votes, with_rules, with_same_day_hearings, with_server,
+  open_office, recuses, refusal, standing, votes, votes_on, with_rules, with_same_day_hearings,
+  with_server,
 }
 
 test "a motion needs the hearing's day, valid notice and a quorum of the board" with scenarios {
@@ -236,5 +237,29 @@ test "a member who hasn't voted can break the quorum, and one who has waits for 
     shown = recuses(board[0], case)
     expect shown.int_at("recusals.size") == 2
     expect shown.text_at("recusals.0.member") == "m2" and shown.text_at("recusals.1.member") == "m0"
+  })
+}
+
+test "a vote on conditions that were replaced is refused, and the member can vote again"
+    with scenarios {
+  with_same_day_hearings(() => {
+    office = open_office()
+    (board, case) = (office.seat_board(), office.open_vote())
+    expect office.put_motion(case, conditions: ["No higher than 8 feet"]).status() == 200
+    history = anonymous().get("{case}/history")
+    expect refusal(votes_on(board[0], case, "yes", ["No higher than 6 feet"]))
+      == "409 motion_changed"
+    expect refusal(votes_on(board[0], case, "yes", [])) == "409 motion_changed"
+    expect anonymous().get("{case}/history").body == history.body
+
+    expect votes_on(board[0], case, "yes", ["No higher than 8 feet"]).status() == 200
+    expect anonymous().get("{case}/history").json_at("items.{history.int_at("items.size")}.event")
+      == `{"type":"voted","vote":"yes"}`
+    for member in board[1..3] { expect votes(member, case, "yes").status() == 200 }
+    for member in board[3..] { expect votes(member, case, "no").status() == 200 }
+    expect standing(office.decide(case)) == "approved 3 to 2"
+    parcel = anonymous().get("/parcels/12-40")
+    expect parcel.int_at("conditions.size") == 1
+    expect parcel.text_at("conditions.0.text") == "No higher than 8 feet"
   })
 }

@@ -132,8 +132,14 @@ pub fn Office.reach_hearing_today(self) -> Text {
   case
 }
 
-pub fn Office.put_motion(self, case: Str, present: [Text] = board_names) -> Reply {
-  conditions: List<Text> = ["No higher than 6 feet"]
+const usual_conditions: List<Text> = ["No higher than 6 feet"]
+
+pub fn Office.put_motion(
+  self,
+  case: Str,
+  present: [Text] = board_names,
+  conditions: [Text] = usual_conditions,
+) -> Reply {
   @clerk.post(
     "{case}/motion",
     json.object().put("present", present).put("conditions", conditions).finish(),
@@ -155,6 +161,13 @@ pub fn standing(case: Reply) -> Text {
 
 pub fn votes(member: TestClient, case: Str, vote: Str) -> Reply {
   member.post("{case}/votes", json.object().put("vote", vote).finish())
+}
+
+pub fn votes_on(member: TestClient, case: Str, vote: Str, conditions: [Text]) -> Reply {
+  member.post(
+    "{case}/votes",
+    json.object().put("vote", vote).put("conditions", conditions).finish(),
+  )
 }
 
 pub fn recuses(member: TestClient, case: Str) -> Reply {
