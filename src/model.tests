@@ -15,8 +15,8 @@ type Step =
   | add_neighbor(neighbor: Int)
   | mail(neighbor: Int, sent_on: Int)
   | correct(neighbor: Int, sent_on: Int?)
-  | move(present: Int)
-  | vote(member: Int, is_yes: Bool)
+  | move(present: Int, conditions: List<Text>)
+  | vote(member: Int, is_yes: Bool, conditions: List<Text>?)
   | recuse(member: Int)
   | decide
   | postpone
@@ -31,6 +31,7 @@ data Sitting {
   neighbors: List<Int>,
   sent: List<Int?> = [none, none, none],
   ballots: List<Bool?> = [],  // one for each member on the roll, once there's a motion
+  conditions: List<Text> = [],
 }
 
 data Model {
@@ -111,7 +112,7 @@ fn Model.accepts(edit self, step: Step) -> Bool {
       sitting = @sitting else return false
       if not sitting.is_valid() or @is_voting_open() or not @has_quorum() { return false }
       @status = if @count(true) >= sitting.law.votes_needed { "approved" } else { "denied" }
-      if @status == "approved" { @conditions += 1 }
+      if @status == "approved" { @conditions += sitting.conditions.size }
     }
     else => {
       edit sitting = @sitting else return false
@@ -136,15 +137,17 @@ fn Sitting.accepts(edit self, step: Step, recused: Set<Int>, today: Int) -> Bool
       if sent_on is some(on) and not (@set_on <= on <= today) { return false }
       @sent[neighbor] = sent_on
     }
-    :move(present) => {
+    :move(present, conditions) => {
       if today != @date or not @is_valid() { return false }
       if @ballots.any(ballot => ballot is not none) { return false }
       if first_members(present).count(it => not recused.has(it)) < @law.quorum { return false }
       @ballots = List.filled(present, none)
+      @conditions = conditions
     }
-    :vote(member, is_yes) => {
+    :vote(member, is_yes, conditions) => {
       if today != @date or recused.has(member) { return false }
       if member >= @ballots.size or @ballots[member] is not none { return false }
+      if conditions is some(named) and named != @conditions { return false }
       @ballots[member] = is_yes
     }
     else => panic("Model.accepts takes the other steps")
@@ -173,8 +176,14 @@ fn send(office: Office, board: [TestClient], case: Str, step: Step) -> Reply {
       if sent_on is some(on) { body = body.put("sent_on", date_of(on)) }
       office.clerk.post("{case}/notice-corrections", body.finish())
     }
-    :move(present) => office.put_motion(case, board_names[..present])
-    :vote(member, is_yes) => votes(board[member], case, if is_yes { "yes" } else { "no" })
+    :move(present, conditions) => office.put_motion(case, board_names[..present], conditions)
+    :vote(member, is_yes, conditions) => {
+      vote = if is_yes { "yes" } else { "no" }
+      match conditions {
+        some(named) => town_hall.votes_on(board[member], case, vote, named)
+        none => votes(board[member], case, vote)
+      }
+    }
     :recuse(member) => recuses(board[member], case)
     :decide => office.decide(case)
     :postpone => office.postpone(case)
@@ -227,14 +236,26 @@ fn any_date(edit rng: random.Rng, date: Int) -> Step {
   :schedule(date, more, List.filled_by(drops, _ => rng.below(3)))
 }
 
+fn any_conditions(edit rng: random.Rng) -> List<Text> {
+  List.filled_by<Text>(rng.below(3), _ => if rng.below(2) == 0 { "A hedge" } else { "A gate" })
+}
+
+fn any_reading(edit rng: random.Rng, current: [Text]) -> List<Text>? {
+  match rng.below(3) {
+    0 => none
+    1 => copy current
+    else => any_conditions(edit rng)
+  }
+}
+
 fn any_step(edit rng: random.Rng, today: Int) -> Step {
   match rng.below(14) {
     0 => any_date(edit rng, today - 1 + rng.below(5))
     1 => :add_neighbor(rng.below(3))
     2 => :mail(rng.below(3), today + 1 - rng.below(4))
     3 => :correct(rng.below(3), if rng.below(3) == 0 { none } else { today + 1 - rng.below(4) })
-    4 => :move(rng.below(board_size + 1))
-    5 | 6 => :vote(rng.below(board_size), rng.below(2) == 0)
+    4 => :move(rng.below(board_size + 1), any_conditions(edit rng))
+    5 | 6 => :vote(rng.below(board_size), rng.below(2) == 0, any_reading(edit rng, []))
     7 | 8 => :recuse(rng.below(board_size))
     9 | 10 => :decide
     11 | 12 => :postpone
@@ -254,11 +275,15 @@ fn next_step(model: Model, edit rng: random.Rng) -> Step? {
   if model.today < sitting.date { return none }
   if sitting.ballots.is_empty() and model.today == sitting.date {
     if board_size - model.recused.size < sitting.law.quorum { return :withdraw }
-    return :move(board_size - rng.below(3))
+    return :move(board_size - rng.below(3), any_conditions(edit rng))
   }
 
   if model.is_voting_open() {
-    return :vote(rng.below(sitting.ballots.size), rng.below(4) > 0)
+    return :vote(
+      rng.below(sitting.ballots.size),
+      rng.below(4) > 0,
+      any_reading(edit rng, sitting.conditions),
+    )
   }
 
   if model.has_quorum() { :decide } else { :postpone }
