@@ -11,8 +11,6 @@
 - **Should a clerk be able to undo a vote before it's recorded?** One can here, by striking a notice or
   adding a neighbor, and the history shows it. Until the notice is mended, the case can be postponed, or
   withdrawn by an applicant who is losing. The alternative is to need a second person's approval.
-- **Should a vote name its motion?** It doesn't here, so if the clerk replaces the conditions just before
-  the first vote, a member may vote for ones that they haven't read.
 - **Should the service catch more conflicts of interest?** It knows accounts and not people. A member can
   sit on a case that they filed from another account, or vote from a new account after recusing, and an
   applicant who is made a clerk can run their own case.
@@ -36,6 +34,7 @@
 7. A board member whom a decision is waiting for can vote until the hearing's day ends, and no later
    recusal or change of role takes their vote out of the count.
 8. A neighbor leaves a case's list only with a reason on the public record.
+9. A vote that names conditions counts only toward a motion with just those conditions.
 
 ## Other rules
 **Public access and accounts**
@@ -67,6 +66,8 @@
   left off or comes late can't be added after that.
 - Taking a member off the board gets 409 `voting_open` while any case awaits their vote: it's the
   hearing's day, they're on the motion's roll, and they've neither voted nor recused.
+- A vote's `conditions` may be any list of texts, so one that no motion could have gets 409
+  `motion_changed` too. A null gets 400.
 - Taking part means voting yes or no. A vote is final, and stands if its member later leaves the board.
 - A member may recuse until the decision is recorded, unless they've voted on the case's current hearing
   date (409 `already_voted`). After a postponement they may. A recusal that an older build saved after a

@@ -36,7 +36,7 @@ id=$(send $ann /cases '{"parcel":"12-40","request":"A taller fence"}' | field id
 send $cleo /cases/$id/hearing '{"date":"'$today'","venue":"Town Hall, 7 pm","neighbors":["12-41"]}'
 send $cleo /cases/$id/notices '{"neighbors":["12-41"],"sent_on":"'$today'"}'
 send $cleo /cases/$id/motion '{"present":["bo"],"conditions":["No higher than 6 feet"]}'
-send $bo /cases/$id/votes '{"vote":"yes"}'
+send $bo /cases/$id/votes '{"vote":"yes","conditions":["No higher than 6 feet"]}'
 send $cleo /cases/$id/decision '{}'
 send $cleo /parcels/12-40/sales '{"buyer":"Dee"}'
 ```
@@ -62,7 +62,7 @@ Bodies are JSON, and dates are written as 2027-03-01. A field with `?` may be le
 | Clerk | `POST /cases/:id/notice-corrections` | `neighbor`, `reason`, `sent_on?` (none if never sent) |
 | Board member | `POST /cases/:id/recusals` | `reason` |
 | Clerk | `POST /cases/:id/motion`, which opens the vote | `present` (account names), `conditions` |
-| Board member | `POST /cases/:id/votes` | `vote`: `yes` or `no` |
+| Board member | `POST /cases/:id/votes` | `vote`: `yes` or `no`, `conditions?` |
 | Clerk | `POST /cases/:id/decision` | |
 | Clerk | `POST /cases/:id/postponement` | `reason` |
 | Its applicant, or a clerk | `POST /cases/:id/withdrawal` | `reason` |
@@ -79,6 +79,10 @@ new ones in `neighbors`, which may be empty. Each needs a new notice. To leave o
 `dropped`, as in `[{"neighbor":"12-14","reason":"Mistyped"}]`. Dropping a parcel that wasn't on the last
 list gets 409 `not_a_neighbor`. Dropping one twice, naming one in both lists, or leaving the date with no
 neighbors gets 400. The history's `scheduled` entry has the whole list as `neighbors`, and has `dropped`.
+
+A vote should give `conditions`, the list that the member read. Unless it has exactly the motion's texts in
+the same order, the vote gets 409 `motion_changed`, nothing is recorded, and the member can vote again. A
+vote without the field goes to whichever motion is before the board.
 
 A list is `{"items":[…],"next":…}`. Pass `next` as `?cursor=`, with a `limit` of up to 200, until it's
 null, since a page of large items may be short. A refusal is `{"error":"no_quorum","message":"…"}`, and

@@ -15,7 +15,7 @@ import ./notice
 import ./parcel { ParcelNumber }
 import ./state { State, database }
 import ./town
-import ./voting { Conditions }
+import ./voting { Conditions, Vote }
 import ./words { Line, Paragraph }
 
 pub fn add_routes(edit router: http.Router<Text>) {
@@ -109,8 +109,15 @@ fn put_motion(caller: SignedIn<Text>, request: Request, id: Str, new: NewMotion)
   })
 }
 
-fn vote(caller: SignedIn<Text>, request: Request, id: Str, ballot: Ballot) -> Response {
-  record(caller, request, id, :voted(ballot))
+data NewVote { vote: Vote, conditions: List<Text>? }
+
+// Some clients write an empty list as null, which mustn't pass for leaving the field out.
+NewVote is Json { null_is_none = false }
+
+fn vote(caller: SignedIn<Text>, request: Request, id: Str, new: NewVote) -> Response {
+  database.write(request, caller, (state, tx) => {
+    record_in(edit state, edit tx, id, :voted(Ballot { vote: new.vote }), new.conditions)
+  })
 }
 
 fn decide(caller: SignedIn<Text>, request: Request, id: Str) -> Response {
@@ -132,11 +139,17 @@ fn record(caller: SignedIn<Text>, request: Request, id: Str, event: Event) -> Re
   database.write(request, caller, (state, tx) => record_in(edit state, edit tx, id, event))
 }
 
-fn record_in(edit state: State, edit tx: Tx, id: Str, event: Event) -> Response {
+fn record_in(
+  edit state: State,
+  edit tx: Tx,
+  id: Str,
+  event: Event,
+  conditions_read: List<Text>? = none,
+) -> Response {
   // Strangers' filings can fill the server, and a hearing can't wait for its operator.
   if access.role_of(tx.role) is :clerk | :board_member { tx.allow_when_full() }
 
   today = town.date_at(tx.now)
-  case = state.record(edit tx, id, event, today)
+  case = state.record(edit tx, id, event, today, conditions_read)
   http.json_of(200, case_views.view(state, id, case, today))
 }

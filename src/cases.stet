@@ -77,7 +77,14 @@ pub spec fn Case.awaits_vote(self, member_id: Str, today: Date) -> Bool {
 }
 
 // This is the only way to change a case. access.stet says who may bring each event.
-pub fn Case.apply(edit self, event: Event, by: Person, today: Date) {
+// `conditions_read` is what a vote names, which is checked but isn't part of the record.
+pub fn Case.apply(
+  edit self,
+  event: Event,
+  by: Person,
+  today: Date,
+  conditions_read: List<Text>? = none,
+) {
   claim if succeeds and event is not :filed {
     effects.tells_of(event, by.id, by.name, old self, self)
   }
@@ -92,7 +99,13 @@ pub fn Case.apply(edit self, event: Event, by: Person, today: Date) {
   }
 
   // A docket that refused everything would keep every stored rule, so these say what's accepted.
-  claim if event is :voted(_) { succeeds == (old self).awaits_vote(by.id, today) }
+  claim if event is :voted(_) {
+    succeeds
+      == ((old self).awaits_vote(by.id, today)
+        and (old self).hearing()?.motion is some(motion)
+        and motion.is_as_read(conditions_read))
+  }
+
   claim if event is :recused(_) {
     succeeds
       == (old @stage is :unscheduled | :scheduled(_)
@@ -154,7 +167,7 @@ pub fn Case.apply(edit self, event: Event, by: Person, today: Date) {
     }
     :voted(ballot) => {
       recusals = copy @recusals
-      @edit_hearing(hearing => hearing.cast(by.id, ballot.vote, recusals, today))
+      @edit_hearing(hearing => hearing.cast(by.id, ballot.vote, recusals, today, conditions_read))
     }
     :decided => {
       hearing = @hearing() else fail refused(:not_scheduled)

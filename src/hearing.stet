@@ -48,10 +48,17 @@ pub fn Hearing.put_motion(edit self, proposal: Proposal, recusals: Recusals, tod
 
 // Voting goes on if notice falls out of order, since that can be mended after the day has ended.
 // It's the decision that waits for notice.
-pub fn Hearing.cast(edit self, member_id: Str, vote: Vote, recusals: Recusals, today: Date) {
+pub fn Hearing.cast(
+  edit self,
+  member_id: Str,
+  vote: Vote,
+  recusals: Recusals,
+  today: Date,
+  conditions_read: List<Text>?,
+) {
   @check_day(today)
   edit motion = @motion else fail refused(:no_motion)
-  motion.cast(member_id, vote, recusals)
+  motion.cast(member_id, vote, recusals, conditions_read)
 }
 
 // The clerk doesn't choose when voting ends, since stopping early could turn an approval into a

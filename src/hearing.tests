@@ -263,3 +263,27 @@ test "a vote on conditions that were replaced is refused, and the member can vot
     expect parcel.text_at("conditions.0.text") == "No higher than 8 feet"
   })
 }
+
+test "a vote's conditions have to match exactly, and any other refusal comes first" with scenarios {
+  with_same_day_hearings(() => {
+    office = open_office()
+    (board, case) = (office.seat_board(), office.reach_hearing_today())
+    expect refusal(votes_on(board[0], case, "no", [])) == "409 no_motion"
+    expect office.put_motion(case, ["m0", "m1", "m2", "m3"], ["A", "B"]).status() == 200
+    others: List<List<Text>> = [["B", "A"], ["A"], ["A", "B", "B"], ["a", "B"], ["A", "B "], [""]]
+    for other in others {
+      expect refusal(votes_on(board[0], case, "no", other)) == "409 motion_changed"
+    }
+
+    expect board[0].post("{case}/votes", `{"vote":"no","conditions":null}`).status() == 400
+    expect votes_on(board[0], case, "no", ["A", "B"]).status() == 200
+    expect recuses(board[1], case).status() == 200
+    expect refusal(votes_on(board[0], case, "no", [])) == "409 already_voted"
+    expect refusal(votes_on(board[1], case, "no", [])) == "409 recused"
+    expect refusal(votes_on(board[4], case, "no", [])) == "409 not_present"
+    expect refusal(votes_on(office.clerk, case, "no", [])) == "403 wrong_role"
+
+    wait(day)
+    expect refusal(votes_on(board[2], case, "no", [])) == "409 not_hearing_day"
+  })
+}

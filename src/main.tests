@@ -69,6 +69,26 @@ test "a member whom the admin races to unseat is either kept off the roll or get
   })
 }
 
+test "a vote that names conditions and a motion that replaces them never both succeed"
+    with scenarios {
+  set_time_limit(120s)
+  with_hasty_town(() => {
+    office = open_office()
+    (member, case) = (appoint(office.admin, "m0", "board_member"), office.open_vote(["m0"]))
+    replies = simulate(only: [], () => tasks.map_index(2, i => if i == 0 {
+      town_hall.votes_on(member, case, "yes", ["No higher than 6 feet"])
+    } else {
+      office.put_motion(case, ["m0"], conditions: [])
+    }))
+
+    if replies[0].status() == 200 {
+      expect refusal(replies[1]) == "409 vote_begun"
+    } else {
+      expect refusal(replies[0]) == "409 motion_changed" and replies[1].status() == 200
+    }
+  })
+}
+
 test "a filing and a split of the same parcel never both succeed" with scenarios {
   with_server(() => {
     office = open_office()

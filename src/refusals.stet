@@ -28,6 +28,7 @@ pub table Refusal        | message: Literal {
   not_present            | "only a member on the motion's roll can vote"
   recused                | "this member has stepped aside from the case"
   already_voted          | "this member has already voted"
+  motion_changed         | "the motion doesn't have just the conditions that this vote names"
   too_many_cases         | "this account has filed as many cases as one may"
 }
 

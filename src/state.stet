@@ -108,7 +108,14 @@ pub fn State.file_case(edit self, edit tx: Tx, case: Case) -> Text {
 }
 
 // Puts an event on a case's record, if its caller may, and returns the case as it now is.
-pub fn State.record(edit self, edit tx: Tx, id: Str, event: Event, today: Date) -> Case {
+pub fn State.record(
+  edit self,
+  edit tx: Tx,
+  id: Str,
+  event: Event,
+  today: Date,
+  conditions_read: List<Text>?,
+) -> Case {
   // The reasons for a postponement, a withdrawal and a correction are kept nowhere else.
   claim if succeeds {
     any key: Text {
@@ -118,10 +125,15 @@ pub fn State.record(edit self, edit tx: Tx, id: Str, event: Event, today: Date) 
     }
   }
 
+  // No vote is saved on conditions other than those that it names.
+  claim if succeeds and event is :voted(_) {
+    @cases.row(id)?.hearing()?.motion is some(motion) and motion.is_as_read(conditions_read)
+  }
+
   var case = error.found(@cases.get(id))
   access.permit_event(tx, case, event)
   by = access.person_acting(tx)
-  case.apply(event, by, today)
+  case.apply(event, by, today, conditions_read)
   @cases.put(id, case)
   if case.stage is :decided(decision) and decision.outcome is :approved {
     motion = decision.hearing.motion else panic("a decision has a motion")

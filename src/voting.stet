@@ -32,9 +32,18 @@ pub fn Motion.new(present: [Person], conditions: Conditions) -> Motion {
   Motion { conditions, present: Map.of(present, member => (member.id, member.name)) }
 }
 
-pub fn Motion.cast(edit self, member_id: Str, vote: Vote, recusals: Recusals) {
+pub fn Motion.cast(
+  edit self,
+  member_id: Str,
+  vote: Vote,
+  recusals: Recusals,
+  conditions_read: List<Text>? = none,
+) {
   claim succeeds
-    == (@present.has(member_id) and not recusals.has(member_id) and not (old @votes).has(member_id))
+    == (@present.has(member_id)
+      and not recusals.has(member_id)
+      and not (old @votes).has(member_id)
+      and @is_as_read(conditions_read))
   claim if succeeds { @votes.get(member_id) == some(vote) }
   claim every other: Text {
     if other != member_id { @votes.get(other) == (old @votes).get(other) }
@@ -43,7 +52,14 @@ pub fn Motion.cast(edit self, member_id: Str, vote: Vote, recusals: Recusals) {
   if recusals.has(member_id) { fail refused(:recused) }
   if not @present.has(member_id) { fail refused(:not_present) }
   if @votes.has(member_id) { fail refused(:already_voted) }
+  if conditions_read is some(texts) and texts != @conditions { fail refused(:motion_changed) }
   @votes[member_id] = vote
+}
+
+// A vote that doesn't say what its member read goes to whichever motion is before the board.
+pub spec fn Motion.is_as_read(self, conditions_read: List<Text>?) -> Bool {
+  texts = conditions_read else return true
+  texts.size == @conditions.size and every at in 0..texts.size { texts[at] == @conditions[at] }
 }
 
 pub fn Motion.awaits(self, member_id: Str, recusals: Recusals) -> Bool {
