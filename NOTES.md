@@ -95,6 +95,8 @@
   over 64 MiB, in which case split the land in stages.
 - A request that itself lists over 2,000 `neighbors` gets 400. It's 409 `too_many_neighbors` when they
   pass 2,000 along with those that the case already has.
+- A request's body is up to 1 MiB. A clerk's new date may be 24 MiB, memory allowing, so that it can drop
+  every neighbor with the longest reason.
 - Once memory is nearly full, filings and most other writes get 507. A clerk's and a board member's
   steps on a case go on, from a reserve, so that a flood of filings doesn't stop a vote.
 - The notice period is 0 to 365 days, and the quorum and the votes needed are 1 to 100.

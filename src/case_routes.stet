@@ -5,7 +5,7 @@ import time { Date }
 import server/http { Request, Response, SignedIn }
 import server/saved_state { Tx }
 import server/verbs { Verbs }
-import ./access
+import ./access { Role }
 import ./case_views
 import ./cases { Case }
 import ./events {
@@ -18,9 +18,11 @@ import ./town
 import ./voting { Conditions, Vote }
 import ./words { Line, Paragraph }
 
+// The largest motion fits, even if its text is all escapes.
+pub const usual_max_body = 1 << 20
+
 pub fn add_routes(edit router: http.Router<Text>) {
   router.write("POST /cases", file)
-  router.write("POST /cases/:id/hearing", schedule)
   router.write("POST /cases/:id/neighbors", add_neighbors)
   router.write("POST /cases/:id/notices", log_notices)
   router.write("POST /cases/:id/notice-corrections", correct_notice)
@@ -30,6 +32,11 @@ pub fn add_routes(edit router: http.Router<Text>) {
   router.write("POST /cases/:id/decision", decide)
   router.write("POST /cases/:id/postponement", postpone)
   router.write("POST /cases/:id/withdrawal", withdraw)
+
+  // A new date may drop every neighbor, each with the longest reason, even if that's all escapes.
+  router.with(http.Options { max_body: 24 << 20, cpu: 2s }, group => {
+    group.write("POST /cases/:id/hearing", schedule)
+  })
 }
 
 data Filing is Json { parcel: ParcelNumber, request: Paragraph }
@@ -53,13 +60,28 @@ data NewHearing is Json {
   dropped: List<Drop> = [],
 }
 
-fn schedule(caller: SignedIn<Text>, request: Request, id: Str, new: NewHearing) -> Response {
-  dropped = events.numbers_in(new.dropped)
-  if dropped.size < new.dropped.size { fail error.bad_request("a neighbor can't be dropped twice") }
-  if new.neighbors.any(number => dropped.has(number)) {
+fn NewHearing.check_drops(self) {
+  numbers = events.numbers_in(@dropped)
+  if numbers.size < @dropped.size { fail error.bad_request("a neighbor can't be dropped twice") }
+  if @neighbors.any(number => numbers.has(number)) {
     fail error.bad_request("a neighbor can't be both listed and dropped")
   }
+}
 
+fn schedule(
+  caller: SignedIn<Text>,
+  request: Request,
+  id: Str,
+  body: http.Body,
+  unread: http.Later<NewHearing>,
+) -> Response {
+  // Anyone may join, and parsing a body this large holds up other requests.
+  if caller.role != Role.clerk.number and body.bytes.size > usual_max_body {
+    fail error.new(413, "the request is too large", code: "too_large")
+  }
+
+  new = unread.read()
+  new.check_drops()
   database.write(request, caller, (state, tx) => {
     case = error.found(state.cases.get(id))
     access.permit_role(tx, :clerk)  // before any refusal of the list

@@ -190,3 +190,16 @@ test "a first date needs a neighbor, and has none to drop" with scenarios {
     expect refusal(office.schedule_dropping(case, first_day, [], ["B"])) == "409 already_scheduled"
   })
 }
+
+test "only a clerk may send a new date of over 1 MiB" with scenarios {
+  with_same_day_hearings(() => {
+    office = open_office()
+    (case, many) = (office.file("12-40"), List.filled_by<Text>(600, i => "{i}"))
+    expect office.schedule(case, first_day, many).status() == 200
+    expect office.postpone(case).status() == 200
+    (posing, reason) = (town_hall.Office { ..office, clerk: office.ann }, "r".repeat(2_000))
+    expect refusal(posing.schedule_dropping(case, first_day, ["A"], many, reason))
+      == "413 too_large"
+    expect neighbors_in(office.schedule_dropping(case, first_day, ["A"], many, reason)) == ["A"]
+  })
+}

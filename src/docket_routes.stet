@@ -14,11 +14,13 @@ import ./town { Rules }
 pub fn add_routes(edit router: http.Router<Text>) {
   router.read("GET /cases", list)
   router.read("GET /cases/:id", show)
-  router.read("GET /cases/:id/history", history)
   router.read("GET /parcels/:number/cases", list_for_parcel)
   router.read("GET /accounts/:name/cases", list_for_applicant)
   router.read("GET /hearings", calendar)
   router.read("GET /rules", show_rules)
+
+  // One entry can be as large as the request that set a new date.
+  router.with(http.Options { cpu: 1s }, group => group.read("GET /cases/:id/history", history))
 }
 
 data CasesWanted is http.Query { status: Status?, cursor: Text = "", limit: PageSize = 50 }

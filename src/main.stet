@@ -33,7 +33,7 @@ fn main() {
   port = settings.port("PORT") else 8080
   here = town.from_settings()
   http_config = http.Config {
-    max_body: 1 << 20,  // The largest motion fits, even if its text is all escapes.
+    max_body: case_routes.usual_max_body,
     staff_role: Role.admin.number,
     logged_params: ["id", "number"],
   }

@@ -3,6 +3,7 @@
 import exec
 import json
 import settings
+import web
 import ./built { appoint, enter, post }
 
 const board_size = 100
@@ -13,6 +14,20 @@ const lot_count = 200
 fn long_number(n: Int) -> Text { n.zero_pad(40) }
 
 data Lot is json.Json { number: Text, address: Text }
+data Drop is json.Json { neighbor: Text, reason: Text }
+
+fn history_size(client: web.Client, id: Str) -> Int {
+  var size = 0, cursor = ""
+  loop {
+    reply = client.request("/cases/{id}/history?limit=200&cursor={cursor}", web.Request {
+      max_body: 32 << 20,
+    })
+
+    page = json.parse(reply.body)
+    size += page.at("items").items().count()
+    cursor = page.at("next").opt_text() else return size
+  }
+}
 
 fn main() {
   url = settings.url("URL") else panic("URL isn't set")
@@ -29,11 +44,20 @@ fn main() {
   today = built.hearing_day()
   neighbors = List.filled_by<Text>(neighbor_count, i => long_number(i))
   conditions = List.filled<Text>(condition_count, "c".repeat(2_000))
-  _ = post(
-    clerk,
-    "/cases/{id}/hearing",
-    json.object().put("date", today).put("venue", "Hall").put("neighbors", neighbors).finish(),
-  )
+
+  // The second date replaces every neighbor, and the third carries them all over.
+  former = List.filled_by<Text>(neighbor_count, i => long_number(neighbor_count + i))
+  drops = former.map(neighbor => Drop { neighbor, reason: "\u{1}".repeat(2_000) })
+  dates: List<(List<Text>, List<Drop>)> = [(former, []), (neighbors, drops), ([], [])]
+  for at, (added, dropped) in dates {
+    if at > 0 {
+      _ = post(clerk, "/cases/{id}/postponement", `{"reason":"Snow"}`)
+    }
+
+    hearing = json.object().put("date", today).put("venue", "Hall").put("neighbors", added)
+    _ = post(clerk, "/cases/{id}/hearing", hearing.put("dropped", dropped).finish())
+  }
+
   _ = post(
     clerk,
     "/cases/{id}/notices",
@@ -44,7 +68,8 @@ fn main() {
     "/cases/{id}/motion",
     json.object().put("present", names).put("conditions", conditions).finish(),
   )
-  for member in board { _ = post(member, "/cases/{id}/votes", `{"vote":"yes"}`) }
+  ballot = json.object().put("vote", "yes").put("conditions", conditions).finish()
+  for member in board { _ = post(member, "/cases/{id}/votes", ballot) }
   if post(clerk, "/cases/{id}/decision", `{}`).at("status").text() != "approved" {
     panic("it wasn't approved")
   }
@@ -56,7 +81,6 @@ fn main() {
   server = built.start(quorum: board_size)
   lot = json.parse(ann.get("/parcels/{long_number(lot_count - 1)}").body)
   if lot.at("conditions").items().count() != condition_count { panic("a lot lost its conditions") }
-  history = json.parse(ann.get("/cases/{id}/history?limit=200").body)
-  if history.at("items").items().count() != board_size + 5 { panic("the history is incomplete") }
+  if history_size(ann, id) != board_size + 9 { panic("the history is incomplete") }
   if exec.stop(server, :term, 10s) is not :exited(0) { panic("the server didn't stop cleanly") }
 }
