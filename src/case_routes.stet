@@ -61,6 +61,12 @@ data NewHearing is Json {
 }
 
 fn NewHearing.check_drops(self) {
+  claim if succeeds {
+    every number: Text {
+      not (@neighbors.any(it => it == number) and @dropped.any(it => it.neighbor == number))
+    }
+  }
+
   numbers = events.numbers_in(@dropped)
   if numbers.size < @dropped.size { fail error.bad_request("a neighbor can't be dropped twice") }
   if @neighbors.any(number => numbers.has(number)) {
@@ -81,8 +87,8 @@ fn schedule(
   }
 
   new = unread.read()
-  new.check_drops()
   database.write(request, caller, (state, tx) => {
+    new.check_drops()
     case = error.found(state.cases.get(id))
     access.permit_role(tx, :clerk)  // before any refusal of the list
     neighbors = case.neighbors_for_new_date(new.dropped, new.neighbors)

@@ -61,6 +61,13 @@ pub fn Case.hearing(self) -> read Hearing? {
 }
 
 pub fn Case.neighbors_for_new_date(self, dropped: [Drop], more: [ParcelNumber]) -> Neighbors {
+  claim if succeeds {
+    every number in @carried_neighbors {
+      result.any(it => it == number)
+        == (more.any(it => it == number) or not dropped.any(it => it.neighbor == number))
+    }
+  }
+
   @check_unscheduled()
   notice.next_list(@carried_neighbors, events.numbers_in(dropped), more)
 }

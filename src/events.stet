@@ -39,6 +39,8 @@ pub data Schedule is Json {
 pub data Drop is Json { neighbor: ParcelNumber, reason: Paragraph }
 
 pub fn numbers_in(drops: [Drop]) -> Set<Text> {
+  claim every number: Text { result.has(number) == drops.any(it => it.neighbor == number) }
+
   var numbers = Set<Text>()
   for drop in drops { numbers.add(drop.neighbor) }
   numbers

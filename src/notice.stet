@@ -15,6 +15,13 @@ pub type Neighbors = List<ParcelNumber>
 
 // Returns the whole list for a new date.
 pub fn next_list(carried: Set<Text>, dropped: Set<Text>, more: [ParcelNumber]) -> Neighbors {
+  claim if succeeds {
+    every number: Text {
+      result.any(it => it == number)
+        == ((carried.has(number) and not dropped.has(number)) or more.any(it => it == number))
+    }
+  }
+
   if not carried.has_all(dropped) { fail refused(:not_a_neighbor) }
   var listed = carried.filter(number => not dropped.has(number))
   for neighbor in more { listed.add(neighbor) }
@@ -23,7 +30,17 @@ pub fn next_list(carried: Set<Text>, dropped: Set<Text>, more: [ParcelNumber]) -
   }
 
   if listed.size > max_neighbors { fail refused(:too_many_neighbors) }
-  listed.map(number => ParcelNumber(number))
+
+  var numbers = List<ParcelNumber>()
+  for next in listed {
+    invariant every number: Text {
+      numbers.any(it => it == number) == (listed.has(number) and not _rest.has(number))
+    }
+
+    numbers.push(ParcelNumber(next))
+  }
+
+  numbers
 }
 
 // Each hearing date has its own, since a notice of one date says nothing of another.
@@ -81,6 +98,12 @@ pub fn Notices.add_neighbors(edit self, neighbors: Neighbors) {
 // the place of the first.
 pub fn Notices.log(edit self, neighbors: Neighbors, sent_on: Date, today: Date) {
   claim if succeeds { @scheduled_on <= sent_on <= today }
+  claim if succeeds {
+    every number: Text {
+      if neighbors.any(it => it == number) { not (old @sent).has(number) }
+    }
+  }
+
   claim if succeeds {
     every number: Text {
       @sent.get(number)
