@@ -1,25 +1,7 @@
 # Notes
 
 ## Open questions for the owner
-- **Which notices are required?** The spec names only neighbors. The clerk lists their parcel numbers
-  when setting a date, and each one listed is required. The service has no map, so it can't tell that
-  a neighbor was left off. Newspaper notices and posted signs aren't tracked.
-- **Is the number of yes votes the whole test?** It is here. If a town asks for 3 and seats 7, a vote of
-  3 to 4 approves, so the town should ask for more than half of its board.
-- **Is a quorum that falls short of the yes votes a denial?** It is here, even if the vote is 3 to 0 with
-  4 needed. A clerk who sees that coming can postpone before the first vote.
-- **Should a clerk be able to undo a vote before it's recorded?** One can here, by striking a notice or
-  adding a neighbor, and the history shows it. Until the notice is mended, the case can be postponed, or
-  withdrawn by an applicant who is losing. The alternative is to need a second person's approval.
-- **Should the service catch more conflicts of interest?** It knows accounts and not people. A member can
-  sit on a case that they filed from another account, or vote from a new account after recusing, and an
-  applicant who is made a clerk can run their own case.
-- **Should anyone be able to join and file?** They can here. A stranger's case blocks a split until a clerk
-  withdraws it. About 110 accounts' filings fill a server of 256 MB in a minute, and none can be removed,
-  so nobody can file, and sign-ins may fail, until it gets more memory. The alternative is to have a clerk
-  approve each applicant.
-- **Can a condition be lifted?** The spec gives no way, so there's none, even by a later approval.
-  Merging parcels isn't supported either.
+None.
 
 ## Rules that must always hold
 1. No case is decided on a hearing date for which a neighbor's notice was late or missing.
@@ -41,13 +23,21 @@
 - Cases are public from filing, with their notices, votes, reasons for recusal and the names of the
   accounts that acted. Neighbors appear only as parcel numbers.
 - Anyone may join, as an applicant, and file on any parcel, since a tenant or a buyer may apply. A parcel
-  may have several open cases, so a stranger's can't block the owner's. A clerk withdraws improper ones.
+  may have several open cases, so a stranger's can't block the owner's. It does block a split, until a
+  clerk withdraws it.
 - An account's name is whatever its holder chose, up to 64 bytes, and case is ignored. Nobody checks it,
   even if it's an email address, so the admin should ask a person for their account before giving a role.
 - An account has one role, and can't be renamed, deleted or have a lost password reset. The admin gives
   the role to a new account instead, and that member has to recuse again from any open case.
+- The service knows accounts and not people, and catches no conflict of interest beyond a case's applicant
+  being on its roll. A member can sit on a case that they filed from another account, or vote from a new
+  account after recusing, and an applicant who is made a clerk can run their own case.
 
 **Notice**
+- The clerk's list of neighbors is the required notices. The service has no map, so it can't tell that a
+  neighbor was never listed. Newspaper notices and posted signs aren't tracked.
+- A defect in notice voids a date whenever it's found before the decision, even after the votes. Until
+  it's mended, the case can be postponed or withdrawn.
 - A notice is on time if it's sent at least the notice period before the hearing, in calendar days, in
   the town's time zone. A date that leaves no room for that is refused.
 - A notice may be logged after the fact, until the decision, but can't be dated in the future or before
@@ -73,6 +63,8 @@
   date (409 `already_voted`). After a postponement they may. A recusal that an older build saved after a
   vote still keeps that vote out of the count, and repeating it gets 409 `recused`.
 - Without a quorum there's no decision, and the case stays open.
+- With a quorum, the yes votes needed are the whole test. So 3 to 4 approves if 3 are needed, and 3 to 0
+  is a denial if 4 are.
 
 **Postponement and withdrawal**
 - A postponement ends the hearing date. The next one needs its own notices and votes, while neighbors and
@@ -87,6 +79,7 @@
   each lot under a number that isn't in use, so don't register the lots first. Each lot starts with the
   parcel's owner and all of its conditions. Earlier cases stay under the old number.
 - A case shows the conditions that are on its parcel today, each with the approval that imposed it.
+- A condition can't be lifted, even by a later approval, and parcels can't be merged.
 
 **Sizes**
 - An owner, an address or a venue is up to 200 bytes, and a request, a reason or a condition 2,000.
@@ -98,5 +91,7 @@
 - A request's body is up to 1 MiB. A clerk's new date may be 24 MiB, memory allowing, so that it can drop
   every neighbor with the longest reason.
 - Once memory is nearly full, filings and most other writes get 507. A clerk's and a board member's
-  steps on a case go on, from a reserve, so that a flood of filings doesn't stop a vote.
+  steps on a case go on, from a reserve, so that a flood of filings doesn't stop a vote. About 110
+  accounts' filings fill a server of 256 MB, and none can be removed, so nobody can file, and sign-ins may
+  fail, until it gets more memory.
 - The notice period is 0 to 365 days, and the quorum and the votes needed are 1 to 100.

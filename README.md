@@ -3,7 +3,7 @@
 An HTTP service that keeps a zoning board's docket. Applicants file cases, clerks schedule hearings and
 log notices to neighbors, and board members vote or recuse themselves. The service works out each
 decision from the votes, and keeps an approval's conditions with the land. Anyone can read the docket.
-NOTES.md has the open questions and the finer rules.
+NOTES.md has the finer rules and the limits.
 
 ## Running it
 
@@ -18,6 +18,9 @@ The first four settings are required. These values let you try a whole case in o
 town's are more like `NOTICE_DAYS=10 QUORUM=3 VOTES_NEEDED=3 TIME_ZONE=America/New_York`. The last two
 add the admin, who gives accounts their roles. It listens on `HOST` and `PORT` (127.0.0.1:8080) and
 saves in `DATA` (data/). To serve the public, put it behind TLS and list its names in `HOSTS`.
+
+**Set `VOTES_NEEDED` to more than half of the board.** The yes votes needed are the whole test, so if a
+town asks for 3 and seats 7, a vote of 3 to 4 approves.
 
 In another shell, take a case from filing to approval, and then sell the land:
 
@@ -95,6 +98,8 @@ Proved of every change that any route can make, taking the server library's stor
 - **Hearings.** A hearing gets the notice period, quorum and votes needed that the server is running
   with, and keeps them, along with its date and venue. No neighbor leaves its list. A new date starts
   with no notices, and none can be dated in the future or before the date was set.
+- **Neighbors.** A postponed case keeps its neighbors, and each is either on the next date's list, or is
+  dropped with a reason in that date's history entry.
 - **Votes.** Motions and votes happen only on the hearing's day, and a motion only while its notice is in
   order. The applicant is never on the roll. A vote or a recusal comes only from that board member, and a
   vote only from one who is on the roll and hasn't stepped aside. A recusal is never taken back.
@@ -116,9 +121,12 @@ Proved of every change that any route can make, taking the server library's stor
 Proved of the functions that the routes call, while it's only tested that each route passes them what
 was sent, and sends what they return:
 - A member who is on the roll and still on the board, and has neither voted nor stepped aside, can vote
-  all through the hearing's day, whatever is done to its notices. Once voting ends, a decision can be
-  recorded whenever notice and quorum are in order. After the hearing's day, a case that can't be decided
-  can be postponed. That the check of their role lets the member or the clerk through is only tested.
+  all through the hearing's day, whatever is done to its notices, so long as any conditions that they name
+  are the motion's. Once voting ends, a decision can be recorded whenever notice and quorum are in order.
+  After the hearing's day, a case that can't be decided can be postponed. That the check of their role lets
+  the member or the clerk through is only tested.
+- A member isn't taken off the board while any case awaits their vote.
+- A vote that names conditions is only saved on a motion with just those texts, in that order.
 - A member can step aside from an open case exactly if they haven't yet, and haven't voted on its current
   date. A recusal can never turn the same votes from a denial into an approval.
 - The history gets the whole event, including the reason for a postponement, a withdrawal or a correction.
@@ -132,10 +140,11 @@ changes, so they say nothing of what an older build saved.
 
 Only tested: reading the settings, and working out the date in the town's time zone; that other valid
 requests are accepted, and which refusal a bad one gets; that a motion's roll is a quorum of board
-members; the account name in a history entry; `pending`, and whether a reply calls a notice late; accounts
-and who may assign roles; lists, the calendar and the JSON of replies; that the clerk and the board can go
-on with a case when memory is full; and requests that race, crashes and power cuts. One test takes cases
-through the server at random, in towns with different rules, and compares its answers with a plain model.
+members; the order of a new date's neighbors, and that those it drops were on the last list; the account
+name in a history entry; `pending`, and whether a reply calls a notice late; accounts and who may assign
+roles; lists, the calendar and the JSON of replies; that the clerk and the board can go on with a case
+when memory is full; and requests that race, crashes and power cuts. One test takes cases through the
+server at random, in towns with different rules, and compares its answers with a plain model.
 
 Neither proofs nor tests can tell whether what a clerk enters is true, or whether two accounts are the same
-person's. NOTES.md's open questions say how a clerk, a member or the admin can still sway a result.
+person's. NOTES.md says what's left to the clerk, such as the roll and the list of neighbors.
