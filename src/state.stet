@@ -125,6 +125,10 @@ pub fn State.record(
     }
   }
 
+  claim if succeeds {
+    @history.count_under(id) == (old @history).count_under(id) + 1
+  }
+
   // No vote is saved on conditions other than those that it names.
   claim if succeeds and event is :voted(_) {
     @cases.row(id)?.hearing()?.motion is some(motion) and motion.is_as_read(conditions_read)

@@ -58,6 +58,7 @@ pub fn Motion.cast(
 
 // A vote that doesn't say what its member read goes to whichever motion is before the board.
 pub spec fn Motion.is_as_read(self, conditions_read: List<Text>?) -> Bool {
+  opaque  // The proofs of the stored rules have no use for this.
   texts = conditions_read else return true
   texts.size == @conditions.size and every at in 0..texts.size { texts[at] == @conditions[at] }
 }
