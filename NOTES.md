@@ -4,7 +4,8 @@
 None.
 
 ## Rules that must always hold
-1. No case is decided on a hearing date for which a neighbor's notice was late or missing.
+1. No case is decided unless every neighbor's notice was on time for its hearing's first date, and each
+   later date was set on the day of the one before.
 2. No case is decided without the town's quorum, and a recused member counts toward neither the quorum
    nor the result.
 3. A variance is approved exactly when it has the town's number of yes votes, however many members
@@ -17,6 +18,9 @@ None.
    recusal or change of role takes their vote out of the count.
 8. A neighbor leaves a case's list only with a reason on the public record.
 9. A vote that names conditions counts only toward a motion with just those conditions.
+10. A vote counts only from a member who attended, or personally certified reviewing, every sitting of
+    that hearing at which the case was heard.
+11. A continuance never discards a vote.
 
 ## Other rules
 **Public access and accounts**
@@ -38,13 +42,13 @@ None.
   neighbor was never listed. Newspaper notices and posted signs aren't tracked.
 - A defect in notice voids a date whenever it's found before the decision, even after the votes. Until
   it's mended, the case can be postponed or withdrawn.
-- A notice is on time if it's sent at least the notice period before the hearing, in calendar days, in
-  the town's time zone. A date that leaves no room for that is refused.
+- A notice is on time if it's sent at least the notice period before the hearing's first date, in calendar
+  days, in the town's time zone. A first date that leaves no room for that is refused.
 - A notice may be logged after the fact, until the decision, but can't be dated in the future or before
-  the hearing date was set. Each neighbor has one, and changing it takes a correction with a reason.
+  the first date was set. Each neighbor has one, and changing it takes a correction with a reason.
 - Neighbors can be added to a hearing, and needn't be registered parcels. One can be dropped only as a new
   date is set, and stays off later dates unless the clerk lists it again.
-- A hearing keeps the notice period, quorum and votes needed that were in force when its date was set.
+- A hearing keeps the notice period, quorum and votes needed that were in force when its first date was set.
 
 **Voting**
 - The motion and the votes happen on the hearing's date, which ends at midnight. The decision may be
@@ -66,9 +70,19 @@ None.
 - With a quorum, the yes votes needed are the whole test. So 3 to 4 approves if 3 are needed, and 3 to 0
   is a denial if 4 are.
 
+**Continuances**
+- A continuance has to give `present`, even if it's empty. Leaving it out, or a null, gets 400.
+- As on a motion's roll, a name that's given twice counts once, and a recused member is listed but isn't
+  counted. So a `present` of only recused members gets 409 `no_quorum`, and isn't an empty sitting.
+- The clerk's `present` is taken as true. It can't be corrected, and a review can't be taken back.
+- A case's applicant who is on the board may certify a review, but still can't be on its roll.
+- A review that comes after a motion doesn't put its member on the roll. That takes a new motion, before
+  the first vote.
+- If a hearing's day passes with no continuance and no vote, the case can only go on by a postponement.
+
 **Postponement and withdrawal**
-- A postponement ends the hearing date. The next one needs its own notices and votes, while neighbors and
-  recusals carry over. What happened on the old date stays in the history.
+- A postponement ends the hearing. The next one needs its own notices and votes, and has no sittings, while
+  neighbors and recusals carry over. What happened at the old one stays in the history.
 - A case that an older build left unscheduled has no neighbors to carry over.
 - Once a vote is cast, a case can't be postponed or withdrawn, unless its notice proves invalid or
   voting ends without a quorum.
