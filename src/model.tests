@@ -24,7 +24,7 @@ type Step =
 
 data Law { notice_days: Int, quorum: Int, votes_needed: Int }
 
-data Sitting {
+data Hearing {
   law: Law,
   set_on: Int,
   date: Int,
@@ -38,7 +38,7 @@ data Model {
   law: Law,
   today: Int = 0,
   status: Text = "unscheduled",
-  sitting: Sitting? = none,
+  hearing: Hearing? = none,
   last_neighbors: List<Int> = [],
   recused: Set<Int> = Set(),
   entries: Int = 1,
@@ -47,28 +47,28 @@ data Model {
 
 fn first_members(count: Int) -> List<Int> { List.filled_by(count, member => member) }
 
-fn Sitting.is_valid(self) -> Bool {
+fn Hearing.is_valid(self) -> Bool {
   @neighbors.all(neighbor => @sent[neighbor] is some(on) and @date - on >= @law.notice_days)
 }
 
 fn Model.count(self, ballot: Bool?) -> Int {
-  sitting = @sitting else return 0
-  first_members(sitting.ballots.size)
-    .count(member => sitting.ballots[member] == ballot and not @recused.has(member))
+  hearing = @hearing else return 0
+  first_members(hearing.ballots.size)
+    .count(member => hearing.ballots[member] == ballot and not @recused.has(member))
 }
 
 fn Model.is_voting_open(self) -> Bool {
-  @sitting is some(sitting) and @today <= sitting.date and @count(none) > 0
+  @hearing is some(hearing) and @today <= hearing.date and @count(none) > 0
 }
 
 fn Model.has_quorum(self) -> Bool {
-  @sitting is some(sitting) and @count(true) + @count(false) >= sitting.law.quorum
+  @hearing is some(hearing) and @count(true) + @count(false) >= hearing.law.quorum
 }
 
 fn Model.is_bound(self) -> Bool {
-  @sitting is some(sitting)
-    and sitting.ballots.any(ballot => ballot is not none)
-    and sitting.is_valid()
+  @hearing is some(hearing)
+    and hearing.ballots.any(ballot => ballot is not none)
+    and hearing.is_valid()
     and (@is_voting_open() or @has_quorum())
 }
 
@@ -94,29 +94,29 @@ fn Model.accepts(edit self, step: Step) -> Bool {
   if @status != "unscheduled" and @status != "scheduled" { return false }
   match step {
     :schedule(date, more, dropped) => {
-      if @sitting is not none or date - @today < @law.notice_days { return false }
-      @sitting = Sitting { law: @law, set_on: @today, date, neighbors: @new_list(more, dropped) }
+      if @hearing is not none or date - @today < @law.notice_days { return false }
+      @hearing = Hearing { law: @law, set_on: @today, date, neighbors: @new_list(more, dropped) }
       @status = "scheduled"
     }
     :recuse(member) => {
-      has_voted = @sitting is some(sitting) and sitting.ballots.get(member) is some(some(_))
+      has_voted = @hearing is some(hearing) and hearing.ballots.get(member) is some(some(_))
       if has_voted or not @recused.add(member) { return false }
     }
     :postpone | :withdraw => {
-      if @is_bound() or (step is :postpone and @sitting is none) { return false }
-      if @sitting is some(sitting) { @last_neighbors = sitting.neighbors }
-      @sitting = none
+      if @is_bound() or (step is :postpone and @hearing is none) { return false }
+      if @hearing is some(hearing) { @last_neighbors = hearing.neighbors }
+      @hearing = none
       @status = if step is :postpone { "unscheduled" } else { "withdrawn" }
     }
     :decide => {
-      sitting = @sitting else return false
-      if not sitting.is_valid() or @is_voting_open() or not @has_quorum() { return false }
-      @status = if @count(true) >= sitting.law.votes_needed { "approved" } else { "denied" }
-      if @status == "approved" { @conditions += sitting.conditions.size }
+      hearing = @hearing else return false
+      if not hearing.is_valid() or @is_voting_open() or not @has_quorum() { return false }
+      @status = if @count(true) >= hearing.law.votes_needed { "approved" } else { "denied" }
+      if @status == "approved" { @conditions += hearing.conditions.size }
     }
     else => {
-      edit sitting = @sitting else return false
-      if not sitting.accepts(step, @recused, @today) { return false }
+      edit hearing = @hearing else return false
+      if not hearing.accepts(step, @recused, @today) { return false }
     }
   }
 
@@ -124,7 +124,7 @@ fn Model.accepts(edit self, step: Step) -> Bool {
   true
 }
 
-fn Sitting.accepts(edit self, step: Step, recused: Set<Int>, today: Int) -> Bool {
+fn Hearing.accepts(edit self, step: Step, recused: Set<Int>, today: Int) -> Bool {
   match step {
     :add_neighbor(neighbor) => _ = @neighbors.push_unique(neighbor)
     :mail(neighbor, on) => {
@@ -201,27 +201,27 @@ fn expect_shown(model: Model, case: Str) {
   id = shown.text_at("id")
   expect guest.get("/cases?status={model.status}&limit=200").contains(id)
   expect guest.get("/hearings?limit=200").contains(id)
-    == (model.sitting is some(it) and it.date >= model.today)
+    == (model.hearing is some(it) and it.date >= model.today)
 
-  sitting = model.sitting else {
+  hearing = model.hearing else {
     expect shown.json_at("hearing") == "null"
     return
   }
 
-  deadline = sitting.date - sitting.law.notice_days
+  deadline = hearing.date - hearing.law.notice_days
   unsent = if model.today <= deadline { "pending" } else { "invalid" }
-  expect shown.text_at("hearing.validity") == if sitting.is_valid() { "valid" } else { unsent }
+  expect shown.text_at("hearing.validity") == if hearing.is_valid() { "valid" } else { unsent }
   expect shown.text_at("hearing.notice_deadline") == date_of(deadline)
   expect shown.json_at("hearing.is_voting_open") == "{model.is_voting_open()}"
-  expect town_hall.neighbors_in(shown) == numbers_of(sitting.neighbors)
-  for at, neighbor in sitting.neighbors {
-    expect shown.text_at("hearing.notices.{at}.status") == match sitting.sent[neighbor] {
+  expect town_hall.neighbors_in(shown) == numbers_of(hearing.neighbors)
+  for at, neighbor in hearing.neighbors {
+    expect shown.text_at("hearing.notices.{at}.status") == match hearing.sent[neighbor] {
       some(on) => if on <= deadline { "on_time" } else { "late" }
       none => "missing"
     }
   }
 
-  if sitting.ballots.is_empty() { return }
+  if hearing.ballots.is_empty() { return }
   expect shown.int_at("hearing.motion.yes") == model.count(true)
   expect shown.int_at("hearing.motion.no") == model.count(false)
 }
@@ -265,24 +265,24 @@ fn any_step(edit rng: random.Rng, today: Int) -> Step {
 
 // Steps that are all random would seldom reach a decision. Returns none to let a day pass.
 fn next_step(model: Model, edit rng: random.Rng) -> Step? {
-  sitting =
-    model.sitting else return any_date(edit rng, model.today + model.law.notice_days + rng.below(2))
-  if sitting.neighbors.first_where(it => sitting.sent[it] is none) is some(neighbor) {
+  hearing =
+    model.hearing else return any_date(edit rng, model.today + model.law.notice_days + rng.below(2))
+  if hearing.neighbors.first_where(it => hearing.sent[it] is none) is some(neighbor) {
     return :mail(neighbor, model.today)
   }
 
-  if not sitting.is_valid() { return :postpone }
-  if model.today < sitting.date { return none }
-  if sitting.ballots.is_empty() and model.today == sitting.date {
-    if board_size - model.recused.size < sitting.law.quorum { return :withdraw }
+  if not hearing.is_valid() { return :postpone }
+  if model.today < hearing.date { return none }
+  if hearing.ballots.is_empty() and model.today == hearing.date {
+    if board_size - model.recused.size < hearing.law.quorum { return :withdraw }
     return :move(board_size - rng.below(3), any_conditions(edit rng))
   }
 
   if model.is_voting_open() {
     return :vote(
-      rng.below(sitting.ballots.size),
+      rng.below(hearing.ballots.size),
       rng.below(4) > 0,
-      any_reading(edit rng, sitting.conditions),
+      any_reading(edit rng, hearing.conditions),
     )
   }
 
