@@ -52,6 +52,7 @@ pub fn permit_event(tx: Tx, case: Case, event: Event) {
       | :notices_logged(_)
       | :notice_corrected(_)
       | :moved(_)
+      | :continued(_)
       | :decided
       | :postponed(_) => permit_role(tx, :clerk)
     :recused(_) | :voted(_) => permit_role(tx, :board_member)
@@ -65,7 +66,7 @@ pub fn permit_event(tx: Tx, case: Case, event: Event) {
 // granted by a name until the admin gives its account a role.
 pub fn account_named(accounts: Members, name: Str) -> Member? { accounts.any_by_name(name) }
 
-// Finds someone for a motion's roll.
+// Finds someone for the roll of a motion or a sitting.
 pub fn board_member_named(tx: Tx, name: Str) -> Person {
   member = account_named(tx.members, name) else fail refused(:not_on_board)
   if member.role != Role.board_member.number { fail refused(:not_on_board) }

@@ -7,9 +7,9 @@ import server/saved_state { Tx }
 import server/verbs { Verbs }
 import ./access { Role }
 import ./case_views
-import ./cases { Case }
+import ./cases { Case, Person }
 import ./events {
-  Ballot, Correction, Drop, Event, Mailing, MoreNeighbors, Proposal, Reason, Schedule,
+  Ballot, Continuance, Correction, Drop, Event, Mailing, MoreNeighbors, Proposal, Reason, Schedule,
 }
 import ./notice
 import ./parcel { ParcelNumber }
@@ -29,6 +29,7 @@ pub fn add_routes(edit router: http.Router<Text>) {
   router.write("POST /cases/:id/recusals", recuse)
   router.write("POST /cases/:id/motion", put_motion)
   router.write("POST /cases/:id/votes", vote)
+  router.write("POST /cases/:id/continuance", continue_hearing)
   router.write("POST /cases/:id/decision", decide)
   router.write("POST /cases/:id/postponement", postpone)
   router.write("POST /cases/:id/withdrawal", withdraw)
@@ -126,13 +127,17 @@ fn recuse(caller: SignedIn<Text>, request: Request, id: Str, reason: Reason) -> 
 
 type Roll = List<Line> where it.size <= 100, "can't have more than 100 names"
 
+fn read_roll(tx: Tx, names: Roll) -> List<Person> {
+  access.permit_role(tx, :clerk)  // First, so that nobody else can use this to look up roles.
+  names.map(name => access.board_member_named(tx, name))
+}
+
 // `conditions` has no default, so that leaving them out can't approve a variance with none.
 data NewMotion is Json { present: Roll, conditions: Conditions }
 
 fn put_motion(caller: SignedIn<Text>, request: Request, id: Str, new: NewMotion) -> Response {
   database.write(request, caller, (state, tx) => {
-    access.permit_role(tx, :clerk)  // First, so that nobody else can use this to look up roles.
-    present = new.present.map(name => access.board_member_named(tx, name))
+    present = read_roll(tx, new.present)
     record_in(edit state, edit tx, id, :moved(Proposal { present, conditions: new.conditions }))
   })
 }
@@ -145,6 +150,22 @@ NewVote is Json { null_is_none = false }
 fn vote(caller: SignedIn<Text>, request: Request, id: Str, new: NewVote) -> Response {
   database.write(request, caller, (state, tx) => {
     record_in(edit state, edit tx, id, :voted(Ballot { vote: new.vote }), new.conditions)
+  })
+}
+
+// `present` has no default, so that leaving it out can't excuse the members who missed the night.
+data NewContinuance is Json { date: Date, venue: Line, reason: Paragraph, present: Roll }
+
+fn continue_hearing(
+  caller: SignedIn<Text>,
+  request: Request,
+  id: Str,
+  new: NewContinuance,
+) -> Response {
+  database.write(request, caller, (state, tx) => {
+    present = read_roll(tx, new.present)
+    continuance = Continuance { date: new.date, venue: new.venue, reason: new.reason, present }
+    record_in(edit state, edit tx, id, :continued(continuance))
   })
 }
 

@@ -2,7 +2,7 @@
 import json { Json }
 import time { Date }
 import ./cases { Case, Status }
-import ./hearing { Hearing }
+import ./hearing { Hearing, Sitting }
 import ./notice { Timeliness, Validity }
 import ./parcel { Condition }
 import ./state { State }
@@ -77,6 +77,7 @@ pub fn view(state: State, id: Str, case: Case, today: Date) -> CaseView {
 pub data HearingView {
   date: Date,
   venue: Text,
+  noticed_date: Date,
   notice_days: Int,
   notice_deadline: Date,
   validity: Validity,
@@ -85,6 +86,7 @@ pub data HearingView {
   votes_needed: Int,
   is_voting_open: Bool,
   motion: MotionView?,
+  sittings: List<SittingView>,
 }
 
 pub HearingView is Json { writes_null = true }
@@ -93,12 +95,16 @@ pub data NoticeView { neighbor: Text, sent_on: Date?, status: Timeliness }
 pub NoticeView is Json { writes_null = true }
 
 spec fn HearingView.shows(self, hearing: Hearing, recusals: Recusals) -> Bool {
-  @date == hearing.notices.hearing_on
+  @date == hearing.date()
+    and @venue == hearing.venue
+    and @noticed_date == hearing.notices.hearing_on
     and @quorum == hearing.quorum
     and @votes_needed == hearing.votes_needed
     and (@validity is :valid) == not hearing.notices.is_any_late_or_missing()
     and @notices.map(notice => notice.neighbor) == hearing.notices.required.keys()
     and @notices.all(notice => notice.sent_on == hearing.notices.sent.get(notice.neighbor))
+    and @sittings.size == hearing.sittings.size
+    and (every at, sitting in hearing.sittings { @sittings[at].shows(sitting) })
     and match hearing.motion {
       some(motion) => @motion is some(shown) and shown.shows(motion, recusals)
       none => @motion is none
@@ -112,6 +118,7 @@ fn hearing_view(hearing: Hearing, recusals: Recusals, today: Date) -> HearingVie
   HearingView {
     date: hearing.date(),
     venue: hearing.venue,
+    noticed_date: notices.hearing_on,
     notice_days: notices.days_ahead,
     notice_deadline: notices.deadline(),
     validity: notices.validity(today),
@@ -124,7 +131,18 @@ fn hearing_view(hearing: Hearing, recusals: Recusals, today: Date) -> HearingVie
     votes_needed: hearing.votes_needed,
     is_voting_open: hearing.is_voting_open(recusals, today),
     motion: hearing.motion.map(motion => motion_view(motion, recusals)),
+    sittings: hearing.sittings.map(sitting => sitting_view(sitting)),
   }
+}
+
+pub data SittingView is Json { date: Date, venue: Text, present: List<Text> }
+
+spec fn SittingView.shows(self, sitting: Sitting) -> Bool {
+  @date == sitting.date and @venue == sitting.venue and @present == sitting.present.values()
+}
+
+fn sitting_view(sitting: Sitting) -> SittingView {
+  SittingView { date: sitting.date, venue: sitting.venue, present: sitting.present.values() }
 }
 
 pub data MotionView is Json { conditions: Conditions, roll: List<SeatView>, yes: Int, no: Int }

@@ -76,7 +76,7 @@ pub fn Case.neighbors_for_new_date(self, dropped: [Drop], more: [ParcelNumber]) 
 // stand in their way, or whoever could set that up would choose whose votes count.
 pub spec fn Case.awaits_vote(self, member_id: Str, today: Date) -> Bool {
   @stage is :scheduled(hearing)
-    and today == hearing.notices.hearing_on
+    and today == hearing.date()
     and hearing.motion is some(motion)
     and motion.present.has(member_id)
     and not motion.votes.has(member_id)
@@ -168,13 +168,18 @@ pub fn Case.apply(
       @recusals[by.id] = Recusal { member: by.name, reason: why.reason }
     }
     :moved(proposal) => {
-      if proposal.present.any(member => member.id == @applicant.id) { fail refused(:own_case) }
+      @check_applicant_absent(proposal.present)
       recusals = copy @recusals
       @edit_hearing(hearing => hearing.put_motion(proposal, recusals, today))
     }
     :voted(ballot) => {
       recusals = copy @recusals
       @edit_hearing(hearing => hearing.cast(by.id, ballot.vote, recusals, today, conditions_read))
+    }
+    :continued(continuance) => {
+      @check_applicant_absent(continuance.present)
+      recusals = copy @recusals
+      @edit_hearing(hearing => hearing.adjourn(continuance, recusals, today))
     }
     :decided => {
       hearing = @hearing() else fail refused(:not_scheduled)
@@ -197,6 +202,10 @@ pub fn Case.apply(
 fn Case.check_unscheduled(self) {
   if not @is_open() { fail refused(:case_closed) }
   if @stage is :scheduled(_) { fail refused(:already_scheduled) }
+}
+
+fn Case.check_applicant_absent(self, present: [Person]) {
+  if present.any(member => member.id == @applicant.id) { fail refused(:own_case) }
 }
 
 fn Case.check_no_binding_votes(self, today: Date) {

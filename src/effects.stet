@@ -1,7 +1,7 @@
 // What each event says was done to a case, for the proof that the history is true. It calls none of
 // the code that changes a case, so that one slip can't be in both.
-import ./cases { Case }
-import ./events { Ballot, Event, Schedule }
+import ./cases { Case, Person }
+import ./events { Ballot, Continuance, Event, Schedule }
 import ./hearing { Hearing }
 import ./notice { Neighbors, Notices }
 
@@ -27,10 +27,16 @@ pub spec fn tells_of(event: Event, id: Str, name: Str, earlier: Case, later: Cas
     (:postponed(_), :scheduled(_), :unscheduled) => true
     (:withdrawn(_), :unscheduled | :scheduled(_), :withdrawn) => true
     (:decided, :scheduled(hearing), :decided(decision)) => decision.hearing == hearing
-    (:moved(_) | :voted(_), :scheduled(was), :scheduled(now)) =>
-      now.notices == was.notices and tells_of_motion(event, id, was, now)
-    (_, :scheduled(was), :scheduled(now)) =>
-      now.motion == was.motion and tells_of_notices(event, was.notices, now.notices)
+    (:continued(continuance), :scheduled(was), :scheduled(now)) =>
+      now.notices == was.notices and tells_of_continuance(continuance, was, now)
+    (:moved(_) | :voted(_), :scheduled(was), :scheduled(now)) => is_same_night(was, now)
+      and now.sittings == was.sittings
+      and now.notices == was.notices
+      and tells_of_motion(event, id, was, now)
+    (_, :scheduled(was), :scheduled(now)) => is_same_night(was, now)
+      and now.sittings == was.sittings
+      and now.motion == was.motion
+      and tells_of_notices(event, was.notices, now.notices)
     else => false
   }
 }
@@ -48,12 +54,29 @@ spec fn is_as_planned(hearing: Hearing, plan: Schedule) -> Bool {
     and hearing.quorum == plan.rules.quorum
     and hearing.votes_needed == plan.rules.votes_needed
     and hearing.motion is none
+    and hearing.sittings.is_empty()
+    and hearing.date() == plan.date
     and hearing.notices.hearing_on == plan.date
     and hearing.notices.days_ahead == plan.rules.notice_days
     and hearing.notices.sent.is_empty()
     and every number: Text {
       hearing.notices.required.has(number) == lists(plan.neighbors, number)
     }
+}
+
+spec fn is_same_night(was: Hearing, now: Hearing) -> Bool {
+  now.date() == was.date() and now.venue == was.venue
+}
+
+spec fn tells_of_continuance(continuance: Continuance, was: Hearing, now: Hearing) -> Bool {
+  ended = now.sittings.last() else return false
+  now.date() == continuance.date
+    and now.venue == continuance.venue
+    and now.motion is none
+    and now.sittings == was.sittings + [ended]
+    and ended.date == was.date()
+    and ended.venue == was.venue
+    and is_roll_of(continuance.present, ended.present)
 }
 
 spec fn tells_of_notices(event: Event, was: Notices, now: Notices) -> Bool {
@@ -83,10 +106,7 @@ spec fn tells_of_motion(event: Event, id: Str, was: Hearing, now: Hearing) -> Bo
   match (event, was.motion) {
     (:moved(proposal), _) => motion.conditions == proposal.conditions
       and motion.votes.is_empty()
-      and proposal.present.all(member => motion.present.has(member.id))
-      and every seat, name in motion.present {
-        proposal.present.any(member => member.id == seat and member.name == name)
-      }
+      and is_roll_of(proposal.present, motion.present)
     (:voted(ballot), some(earlier)) => motion.conditions == earlier.conditions
       and motion.present == earlier.present
       and not earlier.votes.has(id)
@@ -95,6 +115,12 @@ spec fn tells_of_motion(event: Event, id: Str, was: Hearing, now: Hearing) -> Bo
         other == id or motion.votes.get(other) == earlier.votes.get(other)
       }
     else => false
+  }
+}
+
+spec fn is_roll_of(members: [Person], roll: Map<Text, Text>) -> Bool {
+  members.all(member => roll.has(member.id)) and every seat, name in roll {
+    members.any(member => member.id == seat and member.name == name)
   }
 }
 

@@ -18,6 +18,7 @@ pub type Event =
   | recused(Reason)
   | moved(Proposal)
   | voted(Ballot)
+  | continued(Continuance)
   | decided
   | postponed(Reason)
   | withdrawn(Reason)
@@ -51,6 +52,9 @@ pub data Mailing is Json { neighbors: Neighbors, sent_on: Date }
 pub data Correction is Json { neighbor: ParcelNumber, sent_on: Date?, reason: Paragraph }
 pub data Proposal is Json { present: List<Person>, conditions: Conditions }
 pub data Ballot is Json { vote: Vote }
+
+// `date` and `venue` are the next sitting's, and `present` is who heard the one that ends.
+pub data Continuance is Json { date: Date, venue: Line, reason: Paragraph, present: List<Person> }
 
 // One line of a case's history. `by` is an account's name.
 pub data Entry is Json { at: Moment, by: Text, role: Role, event: Event }

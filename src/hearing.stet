@@ -1,10 +1,20 @@
-// One date on which a case is to be heard, and what the board does there.
+// A case's hearing, which may be continued over several nights, and what the board does there.
 import time { Date }
-import ./events { Proposal, Schedule }
+import ./events { Continuance, Proposal, Schedule }
 import ./notice { Notices }
-import ./refusals { refused }
+import ./refusals { refused, refused_saying }
 import ./voting { Headcount, Motion, Outcome, Recusals, Vote }
 import ./words { Line }
+
+const max_sittings = 20
+const max_days_continued = 90
+
+// A night that ended in a continuance. If nobody is `present`, nothing was heard.
+pub data Sitting {
+  date: Date,
+  venue: Line,
+  present: Map<Text, Text>,  // from account id to name
+}
 
 pub data Hearing {
   venue: Line,
@@ -12,6 +22,8 @@ pub data Hearing {
   votes_needed: Headcount,
   notices: Notices,
   motion: Motion? = none,
+  continued_to: Date? = none,
+  sittings: List<Sitting> = [],  // oldest first
 }
 
 pub fn Hearing.new(schedule: Schedule, today: Date) -> Hearing {
@@ -30,17 +42,43 @@ pub fn Hearing.new(schedule: Schedule, today: Date) -> Hearing {
   }
 }
 
-pub fn Hearing.date(self) -> Date { @notices.hearing_on }
+// The one day on which the board can act.
+pub fn Hearing.date(self) -> Date { @continued_to else @notices.hearing_on }
 
 fn Hearing.check_day(self, today: Date) {
   if today != @date() { fail refused(:not_hearing_day) }
 }
 
-// A motion can be replaced until the first vote, so that everyone votes on the same conditions.
-pub fn Hearing.put_motion(edit self, proposal: Proposal, recusals: Recusals, today: Date) {
+fn Hearing.check_still_deliberating(self, today: Date) {
   @check_day(today)
   if not @notices.are_in_order() { fail refused(:invalid_notice) }
-  if @motion is some(earlier) and not earlier.votes.is_empty() { fail refused(:vote_begun) }
+  if @motion is some(motion) and not motion.votes.is_empty() { fail refused(:vote_begun) }
+}
+
+// Ends today's sitting. A motion without votes lapses.
+pub fn Hearing.adjourn(edit self, continuance: Continuance, recusals: Recusals, today: Date) {
+  @check_still_deliberating(today)
+  days = time.days_between(today, continuance.date)
+  if days < 1 {
+    fail refused_saying(:too_soon, "a hearing can only be continued to a later day")
+  }
+
+  if days > max_days_continued { fail refused(:too_far) }
+  if @sittings.size >= max_sittings { fail refused(:too_many_sittings) }
+  present = voting.names_by_id(continuance.present)
+  if not present.is_empty() and present.count((id, _) => not recusals.has(id)) < @quorum {
+    fail refused(:no_quorum)
+  }
+
+  @sittings.push(Sitting { date: today, venue: @venue, present })
+  @continued_to = continuance.date
+  @venue = continuance.venue
+  @motion = none
+}
+
+// A motion can be replaced until the first vote, so that everyone votes on the same conditions.
+pub fn Hearing.put_motion(edit self, proposal: Proposal, recusals: Recusals, today: Date) {
+  @check_still_deliberating(today)
   motion = Motion(proposal.present, proposal.conditions)
   if motion.awaited(recusals) < @quorum { fail refused(:no_quorum) }
   @motion = motion

@@ -5,7 +5,9 @@ import time { Date }
 import zone { Zone }
 import server/saved_state
 import ./cases { Person }
-import ./events { Ballot, Drop, Entry, Event, Mailing, MoreNeighbors, Proposal, Reason, Schedule }
+import ./events {
+  Ballot, Continuance, Drop, Entry, Event, Mailing, MoreNeighbors, Proposal, Reason, Schedule,
+}
 import ./parcel { Lot, Lots, Parcel }
 import ./town { Rules, Town }
 import ./words { Paragraph }
@@ -128,7 +130,8 @@ fn broken_at(now: Moment, before: State, user_id: Str, role: Role, change: fn(ed
 // The rules about hearings share one name in the store, so this says which of them it was.
 fn broken_procedure(was: Case?, now: Case?, on: Date) -> Text {
   rules: List<(Bool, Text)> = [
-    (procedure.hearings_keep_terms(was, now), "a hearing keeps its date, its venue and its rules"),
+    (procedure.hearings_keep_terms(was, now), "a hearing keeps its first date and its rules"),
+    (procedure.only_continuances_move(was, now, on), "a hearing only moves by a continuance"),
     (procedure.neighbors_stay(was, now), "a neighbor is never taken off a hearing's list"),
     (
       procedure.notices_are_possible(was, now, on),
@@ -237,10 +240,38 @@ test "a hearing can't be set under other rules than the town's, or be given othe
   expect broken_by_clerk(filed(), state => apply(edit state, :scheduled(fair), "cleo")) == "none"
   expect broken_by_clerk(filed(), state => apply(edit state, :scheduled(bent), "cleo"))
     == "a hearing is set under the town's rules"
-  for other in [bent, plan, Schedule { ..fair, venue: "A back room" }] {
+  for other in [bent, plan] {
     expect broken_by_clerk(scheduled(fair), state => swap_case(edit state, scheduled(other)))
-      == "a hearing keeps its date, its venue and its rules"
+      == "a hearing keeps its first date and its rules"
   }
+
+  elsewhere = scheduled(Schedule { ..fair, venue: "A back room" })
+  expect broken_by_clerk(scheduled(fair), state => swap_case(edit state, elsewhere))
+    == "a hearing only moves by a continuance"
+}
+
+fn continued(present: [Text] = ["bo"]) -> Event {
+  roll = present.map(id => person(id))
+  :continued(Continuance { date: tomorrow(), venue: "Library", reason: "Late", present: roll })
+}
+
+test "a hearing can't be continued on another day, without notice or over a vote, or be moved back" {
+  rule = "a hearing only moves by a continuance"
+  later = noticed().then(continued(), "cleo")
+  expect broken_by_clerk(at_hearing(), state => apply(edit state, continued(), "cleo")) == "none"
+  expect broken_at(
+    Moment.epoch() + 24h,
+    noticed(),
+    "cleo",
+    :clerk,
+    state => swap_case(edit state, later),
+  ) == rule
+  expect broken_by_clerk(each(filed(), scheduled()), state => swap_case(edit state, later)) == rule
+  expect broken_by_clerk(later, state => swap_case(edit state, noticed())) == rule
+  expect broken_by_clerk(at_hearing().then(no, "bo"), state => swap_case(edit state, later))
+    == "a vote stays, and so does the motion that it was cast on"
+  expect broken(noticed(), "bo", :board_member, state => apply(edit state, continued(), "bo"))
+    == "each event comes from the role whose job it is"
 }
 
 test "a neighbor can be added, but can't be dropped or swapped for another" {

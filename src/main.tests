@@ -198,6 +198,7 @@ fn set_up(name: Str) -> Customer {
     expect office.clerk.post("{case}/notice-corrections", correction).status() == 200
     expect office.put_motion(case, names).status() == 200
     if ending == 0 {
+      expect office.continue_to(case, "2027-03-02", names[..1]).status() == 200
       expect office.postpone(case).status() == 200
       expect office.ann.post("{case}/withdrawal", `{"reason":"Moved"}`).status() == 200
       continue
@@ -239,6 +240,11 @@ test "each write to the record refuses a guest and every other role" with scenar
       ("cleo", "notices", `{"neighbors":["1"],"sent_on":"2027-03-01"}`),
       ("cleo", "notice-corrections", `{"neighbor":"12-39","reason":"Lost"}`),
       ("cleo", "motion", `{"present":["m0","m1","m2"],"conditions":[]}`),
+      (
+        "cleo",
+        "continuance",
+        `{"date":"2027-03-12","venue":"Hall","reason":"Late","present":["x"]}`,
+      ),
       ("cleo", "decision", ""),
       ("cleo", "postponement", why),
       ("m0", "recusals", why),

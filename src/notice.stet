@@ -43,9 +43,9 @@ pub fn next_list(carried: Set<Text>, dropped: Set<Text>, more: [ParcelNumber]) -
   numbers
 }
 
-// Each hearing date has its own, since a notice of one date says nothing of another.
+// Each hearing has its own, since a notice of one says nothing of another.
 pub type Notices {
-  pub readonly hearing_on: Date,
+  pub readonly hearing_on: Date,  // the first date, even once the hearing is continued
   pub readonly scheduled_on: Date,
   pub readonly days_ahead: NoticeDays,
   pub readonly required: Set<Text> = Set(),

@@ -14,6 +14,7 @@ pub spec fn allows(was: Case?, now: Case?, today: Date) -> Bool {
 
 pub fn is_followed(was: Case?, now: Case?, today: Date) -> Bool {
   hearings_keep_terms(was, now)
+    and only_continuances_move(was, now, today)
     and neighbors_stay(was, now)
     and notices_are_possible(was, now, today)
     and motions_are_in_session(was, now, today)
@@ -24,15 +25,32 @@ pub fn is_followed(was: Case?, now: Case?, today: Date) -> Bool {
     and decisions_wait(now, today)
 }
 
-// A new date takes a postponement, which is a change of its own.
+// New terms take a postponement, which is a change of its own.
 pub fn hearings_keep_terms(was: Case?, now: Case?) -> Bool {
   (some(earlier), some(later)) = (was?.hearing(), now?.hearing()) else return true
-  later.venue == earlier.venue
-    and later.quorum == earlier.quorum
+  later.quorum == earlier.quorum
     and later.votes_needed == earlier.votes_needed
     and later.notices.hearing_on == earlier.notices.hearing_on
     and later.notices.scheduled_on == earlier.notices.scheduled_on
     and later.notices.days_ahead == earlier.notices.days_ahead
+}
+
+// Nobody is mailed again, so a neighbor who comes on each date has to be able to learn the next
+// there.
+pub fn only_continuances_move(was: Case?, now: Case?, today: Date) -> Bool {
+  later = now?.hearing() else return true
+  earlier = was?.hearing()
+    else return later.date() == later.notices.hearing_on and later.sittings.is_empty()
+  if later.sittings.size == earlier.sittings.size {
+    return later.date() == earlier.date() and later.venue == earlier.venue
+  }
+
+  today == earlier.date()
+    and earlier.notices.are_in_order()
+    and 1 <= time.days_between(today, later.date()) <= 90
+    and later.sittings.size == earlier.sittings.size + 1
+    and later.sittings.size <= 20
+    and later.motion is none
 }
 
 // `invariants.new_dates_keep_neighbors` covers the change that sets a date.
@@ -60,7 +78,7 @@ pub fn motions_are_in_session(was: Case?, now: Case?, today: Date) -> Bool {
   (some(case), some(hearing)) = (now, now?.hearing()) else return true
   motion = hearing.motion else return true
   if was?.hearing()?.motion is some(earlier) and is_same_motion(earlier, motion) { return true }
-  today == hearing.notices.hearing_on
+  today == hearing.date()
     and hearing.notices.are_in_order()
     and not motion.present.has(case.applicant.id)
 }
@@ -71,13 +89,11 @@ pub fn votes_are_in_session(was: Case?, now: Case?, today: Date) -> Bool {
   cast = was?.hearing()?.motion?.votes
   motion.votes.all((id, _) => {
     cast?.has(id) == true
-      or (today == hearing.notices.hearing_on
-        and motion.present.has(id)
-        and not case.recusals.has(id))
+      or (today == hearing.date() and motion.present.has(id) and not case.recusals.has(id))
   })
 }
 
-// `votes_bind` covers a change that ends the hearing date.
+// This holds across a continuance too. `votes_bind` covers a change that ends the hearing.
 pub fn votes_stay(was: Case?, now: Case?) -> Bool {
   (some(earlier), some(hearing)) = (was?.hearing()?.motion, now?.hearing()) else return true
   if earlier.votes.is_empty() { return true }
@@ -141,6 +157,5 @@ fn is_same_motion(one: Motion, other: Motion) -> Bool {
 // This repeats hearing.stet's test on purpose, so that a slip there doesn't change a rule.
 fn has_voting_ended(hearing: Hearing, recusals: Recusals, today: Date) -> Bool {
   motion = hearing.motion else return false
-  today > hearing.notices.hearing_on
-    or motion.present.all((id, _) => motion.votes.has(id) or recusals.has(id))
+  today > hearing.date() or motion.present.all((id, _) => motion.votes.has(id) or recusals.has(id))
 }

@@ -29,7 +29,14 @@ pub table Refusal        | message: Literal {
   recused                | "this member has stepped aside from the case"
   already_voted          | "this member has already voted"
   motion_changed         | "the motion doesn't have just the conditions that this vote names"
+  too_far                | "a hearing can't be continued by more than 90 days"
+  too_many_sittings      | "a hearing can't be continued more than 20 times"
   too_many_cases         | "this account has filed as many cases as one may"
 }
 
-pub fn refused(why: Refusal) -> error.Error { error.conflict("{why.message}", code: "{why}") }
+pub fn refused(why: Refusal) -> error.Error { refused_saying(why, why.message) }
+
+// For where the usual message would mislead.
+pub fn refused_saying(why: Refusal, message: Literal) -> error.Error {
+  error.conflict("{message}", code: "{why}")
+}

@@ -174,6 +174,17 @@ pub fn recuses(member: TestClient, case: Str) -> Reply {
   member.post("{case}/recusals", `{"reason":"The applicant is my cousin"}`)
 }
 
+pub fn Office.continue_to(
+  self,
+  case: Str,
+  date: Str,
+  present: [Text],
+  venue: Str = "Library",
+) -> Reply {
+  body = json.object().put("date", date).put("venue", venue).put("reason", "It's late")
+  @clerk.post("{case}/continuance", body.put("present", present).finish())
+}
+
 pub fn Office.decide(self, case: Str) -> Reply { @clerk.post("{case}/decision", "") }
 
 // Has the whole board vote the same way on the day of a hearing, and records the decision.

@@ -29,7 +29,11 @@ pub type Motion {
 pub Motion is store.Row, Equal
 
 pub fn Motion.new(present: [Person], conditions: Conditions) -> Motion {
-  Motion { conditions, present: Map.of(present, member => (member.id, member.name)) }
+  Motion { conditions, present: names_by_id(present) }
+}
+
+pub fn names_by_id(members: [Person]) -> Map<Text, Text> {
+  Map.of(members, member => (member.id, member.name))
 }
 
 pub fn Motion.cast(

@@ -1,0 +1,242 @@
+// Hearings that take several nights.
+import json
+import time { Date }
+import server/scenarios { Reply, TestClient, anonymous, day, hour, kill, start, wait }
+import ./town_hall { Office, open_office, recuses, refusal, standing, votes, with_server }
+
+const everyone: List<Text> = ["m1", "m2", "m3", "m4", "m5"]
+
+// Runs a scene on 2027-03-15, the first date of a hearing whose notice is valid. It's given the
+// office, the members m1 to m5, and the case.
+fn on_first_night(scene: fn(Office, [TestClient], Str)) {
+  with_server(() => {
+    office = open_office()
+    board = everyone.map(name => town_hall.appoint(office.admin, name, "board_member"))
+    case = office.file("12-40")
+    plan = `{"date":"2027-03-15","venue":"Town Hall","neighbors":["A","B"]}`
+    expect office.clerk.post("{case}/hearing", plan).status() == 200
+    expect office.notify(case, ["A", "B"], "2027-03-01").status() == 200
+    wait(day * 14)
+    scene(office, board, case)
+  })
+}
+
+// A session lasts 30 days.
+fn signed_in_again(office: Office) -> Office {
+  Office { ..office, clerk: town_hall.logged_in("cleo") }
+}
+
+test "a continued hearing has a new date and venue, and keeps its notice and its rules"
+    with scenarios {
+  on_first_night((office, board, case) => {
+    shown = office.continue_to(case, "2027-03-22", everyone)
+    expect shown.status() == 200 and shown.text_at("status") == "scheduled"
+    expect shown.text_at("hearing.date") == "2027-03-22"
+    expect shown.text_at("hearing.venue") == "Library"
+    expect shown.text_at("hearing.noticed_date") == "2027-03-15"
+    expect shown.text_at("hearing.notice_deadline") == "2027-03-05"
+    expect shown.text_at("hearing.validity") == "valid"
+    sittings = `[{"date":"2027-03-15","venue":"Town Hall","present":["m1","m2","m3","m4","m5"]}]`
+    expect shown.json_at("hearing.sittings") == sittings
+    expect refusal(office.put_motion(case, everyone)) == "409 not_hearing_day"
+    expect refusal(office.continue_to(case, "2027-03-29", everyone)) == "409 not_hearing_day"
+
+    kill()
+    start(["QUORUM=5", "VOTES_NEEDED=5"])
+    wait(day * 7)
+    expect office.put_motion(case, everyone[..3]).status() == 200
+    for member in board[..3] { expect votes(member, case, "yes").status() == 200 }
+    decided = office.decide(case)
+    expect standing(decided) == "approved 3 to 0"
+    expect decided.json_at("hearing.sittings") == sittings
+  })
+}
+
+test "every list has a continued case once, at its new date and venue" with scenarios {
+  with_server(() => {
+    (office, guest) = (open_office(), anonymous())
+    (case, other) = (office.file("12-40"), office.file("12-40"))
+    expect office.schedule(case, "2027-03-15").json_at("hearing.sittings") == "[]"
+    expect office.schedule(other, "2027-03-20").text_at("hearing.noticed_date") == "2027-03-20"
+    expect office.notify(case, ["12-39", "12-41"], "2027-03-01").status() == 200
+    wait(day * 14)
+    expect office.continue_to(case, "2027-03-22", []).status() == 200
+
+    for (path, at) in [
+      ("/hearings", 1),
+      ("/cases", 0),
+      ("/cases?status=scheduled", 0),
+      ("/parcels/12-40/cases", 0),
+      ("/accounts/ann/cases", 0),
+    ] {
+      listed = guest.get(path)
+      expect listed.int_at("items.size") == 2
+      expect "/cases/{listed.text_at("items.{at}.id")}" == case
+      expect listed.text_at("items.{at}.hearing_on") == "2027-03-22"
+      expect listed.text_at("items.{at}.venue") == "Library"
+    }
+  })
+}
+
+test "a night without a quorum is continued with nobody present, by 1 to 90 days" with scenarios {
+  on_first_night((office, _, case) => {
+    expect refusal(office.continue_to(case, "2027-03-22", ["m1", "m2"])) == "409 no_quorum"
+    for date in ["2027-03-15", "2027-03-14", "0001-01-01"] {
+      expect refusal(office.continue_to(case, date, [])) == "409 too_soon"
+    }
+
+    for date in ["2027-06-14", "9999-12-31"] {
+      expect refusal(office.continue_to(case, date, [])) == "409 too_far"
+    }
+
+    expect office.continue_to(case, "2027-06-13", []).json_at("hearing.sittings.0.present") == "[]"
+
+    wait(day * 90)
+    in_june = signed_in_again(office)
+    expect in_june.put_motion(case, everyone).status() == 200
+  })
+}
+
+test "a sitting's roll is read as a motion's is, and goes in the history like one" with scenarios {
+  on_first_night((office, board, case) => {
+    expect recuses(board[4], case).status() == 200
+    expect town_hall.set_role(office.admin, "ann", "board_member").status() == 200
+    rolls: List<(List<Text>, Text)> = [
+      (["m1", "m2", "cleo"], "409 not_on_board"),
+      (["m1", "m2", "nobody"], "409 not_on_board"),
+      (["m1", "m2", "ann"], "409 own_case"),
+      (["m1", "m2", "M2"], "409 no_quorum"),
+      (["m1", "m2", "m5"], "409 no_quorum"),
+      (["m5"], "409 no_quorum"),
+    ]
+    for (present, answer) in rolls {
+      expect refusal(office.continue_to(case, "2027-03-22", present)) == answer
+    }
+
+    roll: List<Text> = ["m5", "M3", "m1", "m3", "m2"]
+    expect office.put_motion(case, roll).status() == 200
+    expect office.continue_to(case, "2027-03-22", roll).json_at("hearing.sittings.0.present")
+      == `["m5","m3","m1","m2"]`
+    history = anonymous().get("{case}/history")
+    entry = `{"type":"continued","date":"2027-03-22","venue":"Library","reason":"It's late","present":ROLL}`
+    expect history.json_at("items.5.event")
+      == entry.replace("ROLL", history.json_at("items.4.event.present"))
+  })
+}
+
+test "a continuance needs all four fields within their limits, and a scheduled case"
+    with scenarios {
+  on_first_night((office, _, case) => {
+    body = `{"date":"2027-03-22","venue":"Library","reason":"Late","present":[]}`
+    for bad in [
+      body.replace(`,"present":[]`, ""),
+      body.replace("[]", "null"),
+      body.replace("[]", json.encode(List.filled<Text>(101, "m1"))),
+      body.replace("03-22", "02-30"),
+      body.replace("Library", "v".repeat(201)),
+      body.replace("Late", " "),
+      body.replace("Late", "r".repeat(2_001)),
+    ] {
+      expect office.clerk.post("{case}/continuance", bad).status() == 400
+    }
+
+    expect office.postpone(case).status() == 200
+    expect refusal(office.clerk.post("{case}/continuance", body)) == "409 not_scheduled"
+    expect office.ann.post("{case}/withdrawal", `{"reason":"Moved"}`).status() == 200
+    expect refusal(office.clerk.post("{case}/continuance", body)) == "409 case_closed"
+  })
+}
+
+test "a motion without votes lapses, and a vote stops a continuance" with scenarios {
+  on_first_night((office, board, case) => {
+    expect office.put_motion(case, everyone).status() == 200
+    expect office.continue_to(case, "2027-03-22", everyone).json_at("hearing.motion") == "null"
+
+    wait(day * 7)
+    expect refusal(votes(board[0], case, "no")) == "409 no_motion"
+    expect office.put_motion(case, everyone).status() == 200
+    expect votes(board[0], case, "no").status() == 200
+    expect refusal(office.continue_to(case, "2027-03-29", everyone)) == "409 vote_begun"
+    expect refusal(town_hall.set_role(office.admin, "m5", "applicant")) == "409 voting_open"
+  })
+}
+
+fn correct_b(office: Office, case: Str, sent_on: Str) -> Reply {
+  body = json.object().put("neighbor", "B").put("sent_on", sent_on).put("reason", "Postmark")
+  office.clerk.post("{case}/notice-corrections", body.finish())
+}
+
+test "notice is judged against the first date, even if it's corrected or added later"
+    with scenarios {
+  on_first_night((office, _, case) => {
+    expect office.continue_to(case, "2027-03-22", everyone).status() == 200
+    wait(day)
+    corrected = correct_b(office, case, "2027-03-08")
+    expect corrected.text_at("hearing.notices.1.status") == "late"
+    expect corrected.text_at("hearing.validity") == "invalid"
+
+    wait(day * 6)
+    expect refusal(office.put_motion(case, everyone)) == "409 invalid_notice"
+    expect refusal(office.continue_to(case, "2027-03-29", everyone)) == "409 invalid_notice"
+    expect correct_b(office, case, "2027-03-05").status() == 200
+    expect office.put_motion(case, everyone).status() == 200
+
+    expect office.clerk.post("{case}/neighbors", `{"neighbors":["C"]}`).status() == 200
+    expect office.notify(case, ["C"], "2027-03-06").text_at("hearing.notices.2.status") == "late"
+  })
+}
+
+test "a date that passes takes a postponement, and the next is a new hearing" with scenarios {
+  on_first_night((office, _, case) => {
+    expect office.continue_to(case, "2027-03-22", everyone[..3]).status() == 200
+    wait(day * 8)
+    expect refusal(office.continue_to(case, "2027-03-29", everyone)) == "409 not_hearing_day"
+    expect office.postpone(case).status() == 200
+
+    again = office.schedule(case, "2027-04-05", [])
+    expect town_hall.neighbors_in(again) == ["A", "B"]
+    for at in 0..2 {
+      expect again.text_at("hearing.notices.{at}.status") == "missing"
+    }
+
+    expect again.text_at("hearing.noticed_date") == "2027-04-05"
+    expect again.json_at("hearing.sittings") == "[]"
+    expect office.notify(case, ["A", "B"], "2027-03-23").status() == 200
+
+    wait(day * 13)
+    in_april = signed_in_again(office)
+    expect in_april.put_motion(case, everyone).status() == 200
+    expect anonymous().get("{case}/history").text_at("items.3.event.type") == "continued"
+  })
+}
+
+fn after_first_night(days: Int) -> Text {
+  "{Date.of(2027, 3, 15)?.plus_days(days) else panic("that's a date")}"
+}
+
+test "a hearing is continued at most 20 times" with scenarios {
+  on_first_night((office, _, case) => {
+    late = signed_in_again(office)
+    for night in 1..=20 {
+      expect late.continue_to(case, after_first_night(night), []).int_at("hearing.sittings.size")
+        == night
+      wait(day)
+    }
+
+    expect refusal(late.continue_to(case, "2027-04-05", [])) == "409 too_many_sittings"
+    expect late.put_motion(case, everyone).status() == 200
+  })
+}
+
+test "a sitting can be continued until midnight in the town" with scenarios {
+  on_first_night((office, _, case) => {
+    is_past_midnight = each(false, true)
+    wait(hour * if is_past_midnight { 19 } else { 18 })  // from just after 5, in summer time
+    reply = office.continue_to(case, "2027-03-16", everyone)
+    if is_past_midnight {
+      expect refusal(reply) == "409 not_hearing_day"
+    } else {
+      expect reply.text_at("hearing.sittings.0.date") == "2027-03-15"
+    }
+  })
+}
