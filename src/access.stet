@@ -55,7 +55,7 @@ pub fn permit_event(tx: Tx, case: Case, event: Event) {
       | :continued(_)
       | :decided
       | :postponed(_) => permit_role(tx, :clerk)
-    :recused(_) | :voted(_) => permit_role(tx, :board_member)
+    :recused(_) | :voted(_) | :record_reviewed(_) => permit_role(tx, :board_member)
     :withdrawn(_) => if tx.user_id != case.applicant.id and tx.role != Role.clerk.number {
       fail error.forbidden("only its applicant or a clerk withdraws a case", code: "not_your_case")
     }

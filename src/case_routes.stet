@@ -9,7 +9,8 @@ import ./access { Role }
 import ./case_views
 import ./cases { Case, Person }
 import ./events {
-  Ballot, Continuance, Correction, Drop, Event, Mailing, MoreNeighbors, Proposal, Reason, Schedule,
+  Ballot, Continuance, Correction, Drop, Event, Mailing, MoreNeighbors, Proposal, Reason, Review,
+  Schedule,
 }
 import ./notice
 import ./parcel { ParcelNumber }
@@ -30,6 +31,7 @@ pub fn add_routes(edit router: http.Router<Text>) {
   router.write("POST /cases/:id/motion", put_motion)
   router.write("POST /cases/:id/votes", vote)
   router.write("POST /cases/:id/continuance", continue_hearing)
+  router.write("POST /cases/:id/record-reviews", certify_review)
   router.write("POST /cases/:id/decision", decide)
   router.write("POST /cases/:id/postponement", postpone)
   router.write("POST /cases/:id/withdrawal", withdraw)
@@ -167,6 +169,10 @@ fn continue_hearing(
     continuance = Continuance { date: new.date, venue: new.venue, reason: new.reason, present }
     record_in(edit state, edit tx, id, :continued(continuance))
   })
+}
+
+fn certify_review(caller: SignedIn<Text>, request: Request, id: Str, review: Review) -> Response {
+  record(caller, request, id, :record_reviewed(review))
 }
 
 fn decide(caller: SignedIn<Text>, request: Request, id: Str) -> Response {

@@ -135,14 +135,27 @@ fn hearing_view(hearing: Hearing, recusals: Recusals, today: Date) -> HearingVie
   }
 }
 
-pub data SittingView is Json { date: Date, venue: Text, present: List<Text> }
+pub data SittingView is Json {
+  date: Date,
+  venue: Text,
+  present: List<Text>,
+  reviewed_by: List<Text>,
+}
 
 spec fn SittingView.shows(self, sitting: Sitting) -> Bool {
-  @date == sitting.date and @venue == sitting.venue and @present == sitting.present.values()
+  @date == sitting.date
+    and @venue == sitting.venue
+    and @present == sitting.present.values()
+    and @reviewed_by == sitting.reviewed_by.values()
 }
 
 fn sitting_view(sitting: Sitting) -> SittingView {
-  SittingView { date: sitting.date, venue: sitting.venue, present: sitting.present.values() }
+  SittingView {
+    date: sitting.date,
+    venue: sitting.venue,
+    present: sitting.present.values(),
+    reviewed_by: sitting.reviewed_by.values(),
+  }
 }
 
 pub data MotionView is Json { conditions: Conditions, roll: List<SeatView>, yes: Int, no: Int }

@@ -101,7 +101,7 @@ pub fn Case.apply(
     procedure.allows_caller(old self, self, by.id, is_on_board: true)
   }
 
-  claim if succeeds and event is not :voted(_) | :recused(_) {
+  claim if succeeds and event is not :voted(_) | :recused(_) | :record_reviewed(_) {
     procedure.allows_caller(old self, self, by.id, is_on_board: false)
   }
 
@@ -180,6 +180,10 @@ pub fn Case.apply(
       @check_applicant_absent(continuance.present)
       recusals = copy @recusals
       @edit_hearing(hearing => hearing.adjourn(continuance, recusals, today))
+    }
+    :record_reviewed(review) => {
+      recusals = copy @recusals
+      @edit_hearing(hearing => hearing.certify_review(by, review.date, recusals))
     }
     :decided => {
       hearing = @hearing() else fail refused(:not_scheduled)

@@ -2,7 +2,7 @@
 import json
 import time { Date }
 import server/scenarios { Reply, TestClient, anonymous, day, hour, kill, start, wait }
-import ./town_hall { Office, open_office, recuses, refusal, standing, votes, with_server }
+import ./town_hall { Office, open_office, recuses, refusal, reviews, standing, votes, with_server }
 
 const everyone: List<Text> = ["m1", "m2", "m3", "m4", "m5"]
 
@@ -36,7 +36,8 @@ test "a continued hearing has a new date and venue, and keeps its notice and its
     expect shown.text_at("hearing.noticed_date") == "2027-03-15"
     expect shown.text_at("hearing.notice_deadline") == "2027-03-05"
     expect shown.text_at("hearing.validity") == "valid"
-    sittings = `[{"date":"2027-03-15","venue":"Town Hall","present":["m1","m2","m3","m4","m5"]}]`
+    sittings = `[{"date":"2027-03-15","venue":"Town Hall",`
+      + `"present":["m1","m2","m3","m4","m5"],"reviewed_by":[]}]`
     expect shown.json_at("hearing.sittings") == sittings
     expect refusal(office.put_motion(case, everyone)) == "409 not_hearing_day"
     expect refusal(office.continue_to(case, "2027-03-29", everyone)) == "409 not_hearing_day"
@@ -79,7 +80,7 @@ test "every list has a continued case once, at its new date and venue" with scen
 }
 
 test "a night without a quorum is continued with nobody present, by 1 to 90 days" with scenarios {
-  on_first_night((office, _, case) => {
+  on_first_night((office, board, case) => {
     expect refusal(office.continue_to(case, "2027-03-22", ["m1", "m2"])) == "409 no_quorum"
     for date in ["2027-03-15", "2027-03-14", "0001-01-01"] {
       expect refusal(office.continue_to(case, date, [])) == "409 too_soon"
@@ -90,6 +91,7 @@ test "a night without a quorum is continued with nobody present, by 1 to 90 days
     }
 
     expect office.continue_to(case, "2027-06-13", []).json_at("hearing.sittings.0.present") == "[]"
+    expect refusal(reviews(board[0], case, "2027-03-15")) == "409 no_such_sitting"
 
     wait(day * 90)
     in_june = signed_in_again(office)
@@ -238,5 +240,91 @@ test "a sitting can be continued until midnight in the town" with scenarios {
     } else {
       expect reply.text_at("hearing.sittings.0.date") == "2027-03-15"
     }
+  })
+}
+
+test "a member who missed a night votes once they've reviewed its record" with scenarios {
+  on_first_night((office, board, case) => {
+    expect office.continue_to(case, "2027-03-22", everyone[..4]).status() == 200
+    wait(day * 7)
+    expect refusal(office.put_motion(case, everyone)) == "409 missed_sitting"
+    expect refusal(reviews(office.clerk, case, "2027-03-15")) == "403 wrong_role"
+    expect refusal(reviews(board[0], case, "2027-03-15")) == "409 already_heard"
+    expect refusal(reviews(board[4], case, "2027-03-22")) == "409 no_such_sitting"
+
+    expect reviews(board[4], case, "2027-03-15").json_at("hearing.sittings.0.reviewed_by")
+      == `["m5"]`
+    history = anonymous().get("{case}/history")
+    expect history.json_at("items.4.event") == `{"type":"record_reviewed","date":"2027-03-15"}`
+    expect history.text_at("items.4.by") == "m5"
+    expect refusal(reviews(board[4], case, "2027-03-15")) == "409 already_heard"
+
+    expect office.put_motion(case, everyone).status() == 200
+    for seat, vote in ["yes", "yes", "no", "no", "yes"] {
+      expect votes(board[seat], case, vote).status() == 200
+    }
+
+    expect standing(office.decide(case)) == "approved 3 to 2"
+  })
+}
+
+test "each missed night needs its own review, and the votes needed don't drop without one"
+    with scenarios {
+  on_first_night((office, board, case) => {
+    expect office.continue_to(case, "2027-03-22", ["m1", "m2", "m3"]).status() == 200
+    wait(day * 7)
+    expect office.continue_to(case, "2027-03-29", ["m1", "m2", "m4"], venue: "School")
+        .json_at("hearing.sittings.1")
+      == `{"date":"2027-03-22","venue":"Library","present":["m1","m2","m4"],"reviewed_by":[]}`
+    expect reviews(board[4], case, "2027-03-15").status() == 200
+    expect reviews(board[3], case, "2027-03-15").json_at("hearing.sittings.0.reviewed_by")
+      == `["m5","m4"]`
+    expect recuses(board[2], case).status() == 200
+    expect refusal(reviews(board[2], case, "2027-03-22")) == "409 recused"
+
+    wait(day * 7)
+    expect refusal(office.put_motion(case, everyone)) == "409 missed_sitting"
+    expect office.put_motion(case, everyone[..4]).status() == 200
+    for (seat, vote) in [(0, "yes"), (1, "yes"), (3, "no")] {
+      expect votes(board[seat], case, vote).status() == 200
+    }
+
+    expect standing(office.decide(case)) == "denied 2 to 1"
+  })
+}
+
+test "a member who is appointed later has to review too, and a motion's other refusals come first"
+    with scenarios {
+  on_first_night((office, board, case) => {
+    expect office.continue_to(case, "2027-03-22", everyone).status() == 200
+    newcomer = town_hall.appoint(office.admin, "m6", "board_member")
+    roll: List<Text> = ["m1", "m2", "m6"]
+    expect refusal(office.put_motion(case, roll)) == "409 not_hearing_day"
+
+    wait(day * 7)
+    expect refusal(office.put_motion(case, roll)) == "409 missed_sitting"
+    expect refusal(office.put_motion(case, roll[1..])) == "409 no_quorum"
+    expect office.put_motion(case, everyone).status() == 200
+    expect votes(board[0], case, "yes").status() == 200
+    expect refusal(office.put_motion(case, roll)) == "409 vote_begun"
+    expect correct_b(office, case, "2027-03-08").status() == 200
+    expect refusal(office.put_motion(case, roll)) == "409 invalid_notice"
+
+    expect standing(reviews(newcomer, case, "2027-03-15")) == "scheduled 1 to 0"
+    expect refusal(votes(newcomer, case, "yes")) == "409 not_present"
+  })
+}
+
+test "a review is taken on any day, but only while the case is scheduled" with scenarios {
+  on_first_night((office, board, case) => {
+    expect office.continue_to(case, "2027-03-22", everyone[..3]).status() == 200
+    wait(day * each(0, 3, 8))
+    expect reviews(board[3], case, "2027-03-15").status() == 200
+    expect office.postpone(case).status() == 200
+    expect refusal(reviews(board[4], case, "2027-03-15")) == "409 not_scheduled"
+    expect office.schedule(case, "2027-04-05").status() == 200
+    expect refusal(reviews(board[4], case, "2027-03-15")) == "409 no_such_sitting"
+    expect office.ann.post("{case}/withdrawal", `{"reason":"Moved"}`).status() == 200
+    expect refusal(reviews(board[4], case, "2027-03-15")) == "409 case_closed"
   })
 }

@@ -1,8 +1,8 @@
 // What each event says was done to a case, for the proof that the history is true. It calls none of
 // the code that changes a case, so that one slip can't be in both.
 import ./cases { Case, Person }
-import ./events { Ballot, Continuance, Event, Schedule }
-import ./hearing { Hearing }
+import ./events { Ballot, Continuance, Event, Review, Schedule }
+import ./hearing { Hearing, Sitting }
 import ./notice { Neighbors, Notices }
 
 // Whether the case changed as the event says, and in no other way. `id` and `name` are those of
@@ -29,6 +29,10 @@ pub spec fn tells_of(event: Event, id: Str, name: Str, earlier: Case, later: Cas
     (:decided, :scheduled(hearing), :decided(decision)) => decision.hearing == hearing
     (:continued(continuance), :scheduled(was), :scheduled(now)) =>
       now.notices == was.notices and tells_of_continuance(continuance, was, now)
+    (:record_reviewed(review), :scheduled(was), :scheduled(now)) => is_same_night(was, now)
+      and now.notices == was.notices
+      and now.motion == was.motion
+      and tells_of_review(review, id, name, was.sittings, now.sittings)
     (:moved(_) | :voted(_), :scheduled(was), :scheduled(now)) => is_same_night(was, now)
       and now.sittings == was.sittings
       and now.notices == was.notices
@@ -77,6 +81,31 @@ spec fn tells_of_continuance(continuance: Continuance, was: Hearing, now: Hearin
     and ended.date == was.date()
     and ended.venue == was.venue
     and is_roll_of(continuance.present, ended.present)
+}
+
+spec fn tells_of_review(
+  review: Review,
+  id: Str,
+  name: Str,
+  was: [Sitting],
+  now: [Sitting],
+) -> Bool {
+  now.size == was.size and any at in 0..was.size {
+    was[at].date == review.date
+      and gains_reviewer(id, name, was[at], now[at])
+      and every other in 0..was.size { other == at or now[other] == was[other] }
+  }
+}
+
+spec fn gains_reviewer(id: Str, name: Str, was: Sitting, now: Sitting) -> Bool {
+  now.date == was.date
+    and now.venue == was.venue
+    and now.present == was.present
+    and not was.reviewed_by.has(id)
+    and now.reviewed_by.get(id) == name
+    and every other: Text {
+      other == id or now.reviewed_by.get(other) == was.reviewed_by.get(other)
+    }
 }
 
 spec fn tells_of_notices(event: Event, was: Notices, now: Notices) -> Bool {

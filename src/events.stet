@@ -19,6 +19,7 @@ pub type Event =
   | moved(Proposal)
   | voted(Ballot)
   | continued(Continuance)
+  | record_reviewed(Review)
   | decided
   | postponed(Reason)
   | withdrawn(Reason)
@@ -55,6 +56,9 @@ pub data Ballot is Json { vote: Vote }
 
 // `date` and `venue` are the next sitting's, and `present` is who heard the one that ends.
 pub data Continuance is Json { date: Date, venue: Line, reason: Paragraph, present: List<Person> }
+
+// `date` is that of the sitting whose record was reviewed.
+pub data Review is Json { date: Date }
 
 // One line of a case's history. `by` is an account's name.
 pub data Entry is Json { at: Moment, by: Text, role: Role, event: Event }

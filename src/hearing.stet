@@ -1,5 +1,6 @@
 // A case's hearing, which may be continued over several nights, and what the board does there.
 import time { Date }
+import ./cases { Person }
 import ./events { Continuance, Proposal, Schedule }
 import ./notice { Notices }
 import ./refusals { refused, refused_saying }
@@ -13,7 +14,12 @@ const max_days_continued = 90
 pub data Sitting {
   date: Date,
   venue: Line,
-  present: Map<Text, Text>,  // from account id to name
+  present: Map<Text, Text>,  // Both maps are from account id to name.
+  reviewed_by: Map<Text, Text> = Map(),
+}
+
+fn Sitting.needs_review_by(self, member_id: Str) -> Bool {
+  not (@present.is_empty() or @present.has(member_id) or @reviewed_by.has(member_id))
 }
 
 pub data Hearing {
@@ -76,11 +82,25 @@ pub fn Hearing.adjourn(edit self, continuance: Continuance, recusals: Recusals, 
   @motion = none
 }
 
+pub fn Hearing.certify_review(edit self, member: Person, date: Date, recusals: Recusals) {
+  if recusals.has(member.id) { fail refused(:recused) }
+  edit sitting = @sittings.first_where(it => it.date == date and not it.present.is_empty())
+    else fail refused(:no_such_sitting)
+  if not sitting.needs_review_by(member.id) { fail refused(:already_heard) }
+  sitting.reviewed_by[member.id] = member.name
+}
+
 // A motion can be replaced until the first vote, so that everyone votes on the same conditions.
 pub fn Hearing.put_motion(edit self, proposal: Proposal, recusals: Recusals, today: Date) {
   @check_still_deliberating(today)
   motion = Motion(proposal.present, proposal.conditions)
   if motion.awaited(recusals) < @quorum { fail refused(:no_quorum) }
+  if motion.present.any(
+    (id, _) => not recusals.has(id) and @sittings.any(it => it.needs_review_by(id))
+  ) {
+    fail refused(:missed_sitting)
+  }
+
   @motion = motion
 }
 

@@ -203,7 +203,7 @@ pub fn applicant_files(before: State, after: State, tx: Tx) -> Bool {
   })
 }
 
-// Anyone else can only withdraw a case of their own, vote or step aside.
+// Anyone else can only withdraw a case of their own, vote, step aside or certify a review.
 pub fn clerk_runs_cases(before: State, after: State, tx: Tx) -> Bool {
   tx.role == Role.clerk.number or after.cases.all_changes(before.cases, (_, was, now) => {
     (some(earlier), some(later)) = (was, now) else return true
@@ -237,7 +237,7 @@ pub fn events_fit_roles(before: State, after: State, tx: Tx) -> Bool {
     entry = now else return true
     match entry.event {
       :filed => tx.role == Role.applicant.number
-      :voted(_) | :recused(_) => tx.role == Role.board_member.number
+      :voted(_) | :recused(_) | :record_reviewed(_) => tx.role == Role.board_member.number
       :withdrawn(_) =>
         tx.role == Role.clerk.number or before.cases.get(id)?.applicant.id == tx.user_id
       else => tx.role == Role.clerk.number

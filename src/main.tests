@@ -199,6 +199,7 @@ fn set_up(name: Str) -> Customer {
     expect office.put_motion(case, names).status() == 200
     if ending == 0 {
       expect office.continue_to(case, "2027-03-02", names[..1]).status() == 200
+      expect town_hall.reviews(board[1], case, "2027-03-01").status() == 200
       expect office.postpone(case).status() == 200
       expect office.ann.post("{case}/withdrawal", `{"reason":"Moved"}`).status() == 200
       continue
@@ -248,6 +249,7 @@ test "each write to the record refuses a guest and every other role" with scenar
       ("cleo", "decision", ""),
       ("cleo", "postponement", why),
       ("m0", "recusals", why),
+      ("m0", "record-reviews", `{"date":"2027-03-11"}`),
       ("m0", "votes", `{"vote":"yes"}`),
     ]
     people = [

@@ -185,6 +185,10 @@ pub fn Office.continue_to(
   @clerk.post("{case}/continuance", body.put("present", present).finish())
 }
 
+pub fn reviews(member: TestClient, case: Str, date: Str) -> Reply {
+  member.post("{case}/record-reviews", json.object().put("date", date).finish())
+}
+
 pub fn Office.decide(self, case: Str) -> Reply { @clerk.post("{case}/decision", "") }
 
 // Has the whole board vote the same way on the day of a hearing, and records the decision.
