@@ -18,20 +18,26 @@ type Step =
   | move(present: Int, conditions: List<Text>)
   | vote(member: Int, is_yes: Bool, conditions: List<Text>?)
   | recuse(member: Int)
+  | continue_to(date: Int, present: List<Int>)
+  | review(member: Int, date: Int)
   | decide
   | postpone
   | withdraw
 
 data Law { notice_days: Int, quorum: Int, votes_needed: Int }
 
+data Sitting { date: Int, present: List<Int>, reviewed_by: List<Int> = [] }
+
 data Hearing {
   law: Law,
   set_on: Int,
+  first_date: Int,
   date: Int,
   neighbors: List<Int>,
   sent: List<Int?> = [none, none, none],
   ballots: List<Bool?> = [],  // one for each member on the roll, once there's a motion
   conditions: List<Text> = [],
+  sittings: List<Sitting> = [],
 }
 
 data Model {
@@ -48,7 +54,17 @@ data Model {
 fn first_members(count: Int) -> List<Int> { List.filled_by(count, member => member) }
 
 fn Hearing.is_valid(self) -> Bool {
-  @neighbors.all(neighbor => @sent[neighbor] is some(on) and @date - on >= @law.notice_days)
+  @neighbors.all(neighbor => @sent[neighbor] is some(on) and @first_date - on >= @law.notice_days)
+}
+
+// Returns the date of the first sitting that the member has yet to review.
+fn Hearing.missed_by(self, member: Int) -> Int? {
+  for sitting in @sittings {
+    heard_by = sitting.present + sitting.reviewed_by
+    if not heard_by.is_empty() and not heard_by.has(member) { return sitting.date }
+  }
+
+  none
 }
 
 fn Model.count(self, ballot: Bool?) -> Int {
@@ -95,7 +111,14 @@ fn Model.accepts(edit self, step: Step) -> Bool {
   match step {
     :schedule(date, more, dropped) => {
       if @hearing is not none or date - @today < @law.notice_days { return false }
-      @hearing = Hearing { law: @law, set_on: @today, date, neighbors: @new_list(more, dropped) }
+      @hearing = Hearing {
+        law: @law,
+        set_on: @today,
+        first_date: date,
+        date,
+        neighbors: @new_list(more, dropped),
+      }
+
       @status = "scheduled"
     }
     :recuse(member) => {
@@ -141,6 +164,10 @@ fn Hearing.accepts(edit self, step: Step, recused: Set<Int>, today: Int) -> Bool
       if today != @date or not @is_valid() { return false }
       if @ballots.any(ballot => ballot is not none) { return false }
       if first_members(present).count(it => not recused.has(it)) < @law.quorum { return false }
+      if first_members(present).any(it => not recused.has(it) and @missed_by(it) is not none) {
+        return false
+      }
+
       @ballots = List.filled(present, none)
       @conditions = conditions
     }
@@ -149,6 +176,24 @@ fn Hearing.accepts(edit self, step: Step, recused: Set<Int>, today: Int) -> Bool
       if member >= @ballots.size or @ballots[member] is not none { return false }
       if conditions is some(named) and named != @conditions { return false }
       @ballots[member] = is_yes
+    }
+    :continue_to(date, present) => {
+      if today != @date or not @is_valid() { return false }
+      if @ballots.any(ballot => ballot is not none) { return false }
+      if date - today is not 1..=90 or @sittings.size == 20 { return false }
+      if present.size > 0 and present.count(it => not recused.has(it)) < @law.quorum {
+        return false
+      }
+
+      @sittings.push(Sitting { date: today, present })
+      @date = date
+      @ballots = []
+    }
+    :review(member, date) => {
+      edit sitting = @sittings.first_where(it => it.date == date) else return false
+      if sitting.present.is_empty() or sitting.present.has(member) { return false }
+      if recused.has(member) or sitting.reviewed_by.has(member) { return false }
+      sitting.reviewed_by.push(member)
     }
     else => panic("Model.accepts takes the other steps")
   }
@@ -161,6 +206,8 @@ fn date_of(days: Int) -> Text {
 }
 
 fn numbers_of(neighbors: [Int]) -> List<Text> { neighbors.map(it => neighbor_numbers[it]) }
+
+fn names_of(members: [Int]) -> List<Text> { members.map(it => board_names[it]) }
 
 fn send(office: Office, board: [TestClient], case: Str, step: Step) -> Reply {
   match step {
@@ -185,6 +232,8 @@ fn send(office: Office, board: [TestClient], case: Str, step: Step) -> Reply {
       }
     }
     :recuse(member) => recuses(board[member], case)
+    :continue_to(date, present) => office.continue_to(case, date_of(date), names_of(present))
+    :review(member, date) => town_hall.reviews(board[member], case, date_of(date))
     :decide => office.decide(case)
     :postpone => office.postpone(case)
     :withdraw => office.ann.post("{case}/withdrawal", `{"reason":"Moved away"}`)
@@ -208,7 +257,17 @@ fn expect_shown(model: Model, case: Str) {
     return
   }
 
-  deadline = hearing.date - hearing.law.notice_days
+  expect shown.text_at("hearing.date") == date_of(hearing.date)
+  expect shown.text_at("hearing.noticed_date") == date_of(hearing.first_date)
+  expect shown.int_at("hearing.sittings.size") == hearing.sittings.size
+  for at, sitting in hearing.sittings {
+    item = "hearing.sittings.{at}"
+    expect shown.text_at("{item}.date") == date_of(sitting.date)
+    expect shown.json_at("{item}.present") == json.encode(names_of(sitting.present))
+    expect shown.json_at("{item}.reviewed_by") == json.encode(names_of(sitting.reviewed_by))
+  }
+
+  deadline = hearing.first_date - hearing.law.notice_days
   unsent = if model.today <= deadline { "pending" } else { "invalid" }
   expect shown.text_at("hearing.validity") == if hearing.is_valid() { "valid" } else { unsent }
   expect shown.text_at("hearing.notice_deadline") == date_of(deadline)
@@ -248,8 +307,15 @@ fn any_reading(edit rng: random.Rng, current: [Text]) -> List<Text>? {
   }
 }
 
+fn any_attendance(edit rng: random.Rng) -> List<Int> {
+  var members = first_members(board_size)
+  rng.shuffle(edit members)
+  members.truncate(rng.below(board_size + 1))
+  members
+}
+
 fn any_step(edit rng: random.Rng, today: Int) -> Step {
-  match rng.below(14) {
+  match rng.below(17) {
     0 => any_date(edit rng, today - 1 + rng.below(5))
     1 => :add_neighbor(rng.below(3))
     2 => :mail(rng.below(3), today + 1 - rng.below(4))
@@ -259,6 +325,8 @@ fn any_step(edit rng: random.Rng, today: Int) -> Step {
     7 | 8 => :recuse(rng.below(board_size))
     9 | 10 => :decide
     11 | 12 => :postpone
+    13 => :continue_to(today + rng.below(3), any_attendance(edit rng))
+    14 | 15 => :review(rng.below(board_size), today - rng.below(3))
     else => :withdraw
   }
 }
@@ -275,6 +343,12 @@ fn next_step(model: Model, edit rng: random.Rng) -> Step? {
   if model.today < hearing.date { return none }
   if hearing.ballots.is_empty() and model.today == hearing.date {
     if board_size - model.recused.size < hearing.law.quorum { return :withdraw }
+    if rng.below(3) == 0 {
+      return :continue_to(model.today + 1 + rng.below(2), any_attendance(edit rng))
+    }
+
+    member = rng.below(board_size)
+    if hearing.missed_by(member) is some(date) { return :review(member, date) }
     return :move(board_size - rng.below(3), any_conditions(edit rng))
   }
 
@@ -297,7 +371,7 @@ test "the server agrees with a plain model of the docket" (seed: u32) with scena
     office = open_office()
     board = office.seat_board()
     var case = office.file("12-40")
-    for _ in 0..80 {
+    for _ in 0..100 {
       was_closed = model.status != "unscheduled" and model.status != "scheduled"
       chosen: Step? = match rng.below(20) {
         0 => none
