@@ -172,6 +172,28 @@ test "a first vote and a step that would undo it never both succeed" with scenar
   })
 }
 
+test "of a first vote and two continuances that race, just one succeeds" with scenarios {
+  set_time_limit(120s)
+  with_hasty_town(() => {
+    office = open_office()
+    (member, case) = (appoint(office.admin, "m0", "board_member"), office.open_vote(["m0"]))
+    replies = simulate(only: [], () => tasks.map_index(3, i => if i == 0 {
+      votes(member, case, "no")
+    } else {
+      office.continue_to(case, "2027-03-0{i + 1}", ["m0"])
+    }))
+
+    refusals = replies.filter(reply => reply.status() != 200).map(reply => refusal(reply))
+    if replies[0].status() == 200 {
+      expect refusals == ["409 vote_begun", "409 vote_begun"]
+      expect town_hall.standing(office.decide(case)) == "denied 0 to 1"
+    } else {
+      expect refusals == ["409 not_hearing_day", "409 not_hearing_day"]
+      expect anonymous().get(case).int_at("hearing.sittings.size") == 1
+    }
+  })
+}
+
 // Sends each kind of write, and leaves one case in the middle of its vote.
 fn set_up(name: Str) -> Customer {
   admin = logged_in("mayor")

@@ -37,6 +37,11 @@ fn main() {
   hearing = `{"date":"DAY","venue":"Hall","neighbors":["2"]}`.replace("DAY", "{today}")
   mailing = `{"neighbors":["2"],"sent_on":"DAY"}`.replace("DAY", "{today}")
   motion = `{"present":["m0","m1","m2"],"conditions":["A hedge"]}`
+  tomorrow = today.plus_days(1) else panic("that's a date")
+  continuance = `{"date":"DAY","venue":"Hall","reason":"Late","present":["m0","m1"]}`.replace(
+    "DAY",
+    "{tomorrow}",
+  )
   why = `{"reason":"Because"}`
   _ = post(clerk, "/cases/{heard}/hearing", hearing)
   _ = post(clerk, "/cases/{heard}/notices", mailing)
@@ -50,6 +55,8 @@ fn main() {
     (clerk, other, "hearing", hearing),
     (clerk, other, "notices", mailing),
     (clerk, other, "motion", motion),
+    (clerk, other, "continuance", continuance),
+    (board[2], other, "record-reviews", json.object().put("date", today).finish()),
     (clerk, other, "neighbors", `{"neighbors":["3"]}`),
     (clerk, other, "notice-corrections", `{"neighbor":"2","reason":"Lost"}`),
     (clerk, other, "postponement", why),
