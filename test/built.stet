@@ -6,8 +6,12 @@ import tasks
 import time { Date }
 import web
 
+// These are 24 hours apart, so restarting in the second lets a day pass.
+const first_day_zone = "Etc/GMT+12"
+pub const next_day_zone = "Etc/GMT-12"
+
 // With no notice period, a case can be heard on the day that it's filed.
-pub fn start(quorum: Int, memory: Str = "2G") -> exec.Child {
+pub fn start(quorum: Int, memory: Str = "2G", zone: Str = first_day_zone) -> exec.Child {
   program = settings.program("PROGRAM") else panic("PROGRAM isn't set")
   options = exec.Start {
     output: :pipe,
@@ -16,7 +20,7 @@ pub fn start(quorum: Int, memory: Str = "2G") -> exec.Child {
     env: [
       exec.Variable { name: "ADMIN_NAME", value: "mayor" },
       exec.Variable { name: "ADMIN_PASSWORD", value: "a long password" },
-      exec.Variable { name: "TIME_ZONE", value: "UTC" },
+      exec.Variable { name: "TIME_ZONE", value: zone },
       exec.Variable { name: "NOTICE_DAYS", value: "0" },
       exec.Variable { name: "QUORUM", value: "{quorum}" },
       exec.Variable { name: "VOTES_NEEDED", value: "{quorum}" },
@@ -51,9 +55,11 @@ pub fn appoint(url: Url, admin: web.Client, name: Str, role: Str) -> web.Client 
 
 // Returns today, once there's time left in it for a hearing on the real clock.
 pub fn hearing_day() -> Date {
-  while time.date(Clock.now() + 60s) != time.date(Clock.now()) {
+  while first_day_at(Clock.now() + 60s) != first_day_at(Clock.now()) {
     if tasks.sleep(1s) is not :woke { panic("the script was stopped") }
   }
 
-  time.date(Clock.now())
+  first_day_at(Clock.now())
 }
+
+fn first_day_at(now: Moment) -> Date { time.date(now - 12h) }

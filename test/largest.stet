@@ -1,5 +1,5 @@
-// Takes the largest case that the limits allow through the built server, from filing to a split,
-// and checks that it's all still there after a kill.
+// Takes the largest case that the limits allow through the built server, from filing through a
+// continuance to a split, and checks that it's all still there after a kill.
 import exec
 import json
 import settings
@@ -63,11 +63,24 @@ fn main() {
     "/cases/{id}/notices",
     json.object().put("neighbors", neighbors).put("sent_on", today).finish(),
   )
-  _ = post(
-    clerk,
-    "/cases/{id}/motion",
-    json.object().put("present", names).put("conditions", conditions).finish(),
-  )
+  motion = json.object().put("present", names).put("conditions", conditions).finish()
+  _ = post(clerk, "/cases/{id}/motion", motion)
+
+  // An alternate sat for the first member, who has to review the record.
+  _ = appoint(url, admin, "alternate", "board_member")
+  var present = copy names
+  present[0] = "alternate"
+  tomorrow = today.plus_days(1) else panic("that's a date")
+  continuance = json.object()
+    .put("date", tomorrow)
+    .put("venue", "v".repeat(200))
+    .put("reason", "r".repeat(2_000))
+  _ = post(clerk, "/cases/{id}/continuance", continuance.put("present", present).finish())
+  _ = post(board[0], "/cases/{id}/record-reviews", json.object().put("date", today).finish())
+
+  _ = exec.stop(server, :kill, 0s)
+  server = built.start(quorum: board_size, zone: built.next_day_zone)
+  _ = post(clerk, "/cases/{id}/motion", motion)
   ballot = json.object().put("vote", "yes").put("conditions", conditions).finish()
   for member in board { _ = post(member, "/cases/{id}/votes", ballot) }
   if post(clerk, "/cases/{id}/decision", `{}`).at("status").text() != "approved" {
@@ -78,9 +91,9 @@ fn main() {
   _ = post(clerk, "/parcels/1/split", json.object().put("lots", lots).finish())
 
   _ = exec.stop(server, :kill, 0s)
-  server = built.start(quorum: board_size)
+  server = built.start(quorum: board_size, zone: built.next_day_zone)
   lot = json.parse(ann.get("/parcels/{long_number(lot_count - 1)}").body)
   if lot.at("conditions").items().count() != condition_count { panic("a lot lost its conditions") }
-  if history_size(ann, id) != board_size + 9 { panic("the history is incomplete") }
+  if history_size(ann, id) != board_size + 12 { panic("the history is incomplete") }
   if exec.stop(server, :term, 10s) is not :exited(0) { panic("the server didn't stop cleanly") }
 }
