@@ -31,6 +31,12 @@ pub type Case {
 }
   // Every decision has timely notice and a quorum behind it, and is the one that the votes give.
   claim if @stage is :decided(decision) { decision.hearing.supports(decision.outcome, @recusals) }
+  // Nobody votes on evidence that they didn't hear or review.
+  claim match @stage {
+    :scheduled(hearing) => hearing.was_heard_by_voters(@recusals)
+    :decided(decision) => decision.hearing.was_heard_by_voters(@recusals)
+    :unscheduled | :withdrawn => true
+  }
 
 pub Case is store.Row, Equal
 
@@ -101,7 +107,7 @@ pub fn Case.apply(
     procedure.allows_caller(old self, self, by.id, is_on_board: true)
   }
 
-  claim if succeeds and event is not :voted(_) | :recused(_) | :record_reviewed(_) {
+  claim if succeeds and event is not :voted(_) | :recused(_) {
     procedure.allows_caller(old self, self, by.id, is_on_board: false)
   }
 
@@ -140,6 +146,16 @@ pub fn Case.apply(
         some(cast) => vote == cast
         none => event is :voted(_) and id == by.id
       }
+    }
+  }
+
+  // Nothing but a member's own review makes up for a night that they missed.
+  claim every id: Text {
+    if (old self).hearing() is some(was)
+        and @hearing() is some(now)
+        and now.was_heard_by(id)
+        and not was.was_heard_by(id) {
+      event is :record_reviewed(_) and id == by.id
     }
   }
 

@@ -81,6 +81,7 @@ spec fn tells_of_continuance(continuance: Continuance, was: Hearing, now: Hearin
     and ended.date == was.date()
     and ended.venue == was.venue
     and is_roll_of(continuance.present, ended.present)
+    and ended.reviewed_by.is_empty()
 }
 
 spec fn tells_of_review(

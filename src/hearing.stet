@@ -63,6 +63,16 @@ fn Hearing.check_still_deliberating(self, today: Date) {
 
 // Ends today's sitting. A motion without votes lapses.
 pub fn Hearing.adjourn(edit self, continuance: Continuance, recusals: Recusals, today: Date) {
+  spec roll = voting.names_by_id(continuance.present)
+  claim succeeds
+    == (today == (old self).date()
+      and not @notices.is_any_late_or_missing()
+      and not (old @motion is some(motion) and motion.votes.size > 0)
+      and 1 <= continuance.date.day_number() - today.day_number() <= 90
+      and (old @sittings).size < 20
+      and (continuance.present.is_empty()
+        or roll.count((id, _) => not recusals.has(id)) >= @quorum))
+
   @check_still_deliberating(today)
   days = time.days_between(today, continuance.date)
   if days < 1 {
@@ -140,6 +150,22 @@ pub spec fn Hearing.supports(self, outcome: Outcome, recusals: Recusals) -> Bool
     and @motion is some(motion)
     and motion.taking_part(recusals) >= @quorum
     and (outcome is :approved) == (motion.yes_votes(recusals) >= @votes_needed)
+}
+
+// Whether the member attended, or certified reviewing, every sitting at which the case was heard.
+pub spec fn Hearing.was_heard_by(self, member_id: Str) -> Bool {
+  every sitting in @sittings {
+    if sitting.present.size > 0 {
+      sitting.present.has(member_id) or sitting.reviewed_by.has(member_id)
+    }
+  }
+}
+
+// This covers those who have voted, and those who still may.
+pub spec fn Hearing.was_heard_by_voters(self, recusals: Recusals) -> Bool {
+  motion = @motion else return true
+  (every id, _ in motion.votes { @was_heard_by(id) })
+    and every id, _ in motion.present { recusals.has(id) or @was_heard_by(id) }
 }
 
 spec fn Hearing.has_vote_ended(self, recusals: Recusals, today: Date) -> Bool {
