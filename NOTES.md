@@ -108,4 +108,7 @@ None.
   steps on a case go on, from a reserve, so that a flood of filings doesn't stop a vote. About 110
   accounts' filings fill a server of 256 MB, and none can be removed, so nobody can file, and sign-ins may
   fail, until it gets more memory.
+- That reserve is small, so on a full server any step on a very large case can still get 507 or 503. With
+  64 MB, a case of 500 neighbors and 20 sittings goes on, and one of 1,000 neighbors doesn't. The largest
+  case that the limits allow needs 512 MB, and even then a long run of its steps can use up the reserve.
 - The notice period is 0 to 365 days, and the quorum and the votes needed are 1 to 100.

@@ -66,6 +66,8 @@ Bodies are JSON, and dates are written as 2027-03-01. A field with `?` may be le
 | Board member | `POST /cases/:id/recusals` | `reason` |
 | Clerk | `POST /cases/:id/motion`, which opens the vote | `present` (account names), `conditions` |
 | Board member | `POST /cases/:id/votes` | `vote`: `yes` or `no`, `conditions?` |
+| Clerk | `POST /cases/:id/continuance` | `date`, `venue`, `reason`, `present` (account names) |
+| Board member | `POST /cases/:id/record-reviews` | `date`, of the sitting that they missed |
 | Clerk | `POST /cases/:id/decision` | |
 | Clerk | `POST /cases/:id/postponement` | `reason` |
 | Its applicant, or a clerk | `POST /cases/:id/withdrawal` | `reason` |
@@ -77,11 +79,26 @@ Bodies are JSON, and dates are written as 2027-03-01. A field with `?` may be le
 A case is `unscheduled`, `scheduled`, `approved`, `denied` or `withdrawn`. Its hearing's `validity` is
 `pending` while missing notices can still go out in time, and otherwise `valid` or `invalid`.
 
-A new date starts with the neighbors that the case's last date ended with, in their order, followed by any
-new ones in `neighbors`, which may be empty. Each needs a new notice. To leave one off, give it in
-`dropped`, as in `[{"neighbor":"12-14","reason":"Mistyped"}]`. Dropping a parcel that wasn't on the last
-list gets 409 `not_a_neighbor`. Dropping one twice, naming one in both lists, or leaving the date with no
-neighbors gets 400. The history's `scheduled` entry has the whole list as `neighbors`, and has `dropped`.
+After a postponement, a new date is a new hearing. It starts with the neighbors that the case's last date
+ended with, in their order, followed by any new ones in `neighbors`, which may be empty. Each needs a new
+notice. To leave one off, give it in `dropped`, as in `[{"neighbor":"12-14","reason":"Mistyped"}]`.
+Dropping a parcel that wasn't on the last list gets 409 `not_a_neighbor`. Dropping one twice, naming one
+in both lists, or leaving the date with no neighbors gets 400. The history's `scheduled` entry has the
+whole list as `neighbors`, and has `dropped`.
+
+A continuance ends today's *sitting*, and carries the same hearing on to another night with no new notices.
+- It needs the hearing's day, valid notice and no vote cast (409 `not_hearing_day`, `invalid_notice`,
+  `vote_begun`). A motion without votes lapses.
+- The date is 1 to 90 days away (`too_soon`, `too_far`), up to 20 times a hearing (`too_many_sittings`).
+- `present` names who heard the case today, and is read as a motion's roll is. If it's empty, nothing was
+  heard, and nobody missed anything.
+- The hearing's `date` and `venue` become the new ones. Notice is still judged against the first date, which
+  is its `noticed_date`. Its `sittings` list each night that ended, oldest first, as in
+  `{"date":"2027-03-15","venue":"Town Hall","present":["bo"],"reviewed_by":[]}`.
+- A member who missed a sitting certifies having reviewed its record, on any day while the case is scheduled
+  (`no_such_sitting`, `already_heard`, `recused`). Until they do or recuse, a motion with them on its roll
+  gets 409 `missed_sitting`. The votes needed don't drop if they're left off.
+- The history gets a `continued` or a `record_reviewed` entry.
 
 A vote should give `conditions`, the list that the member read. Unless it has exactly the motion's texts in
 the same order, the vote gets 409 `motion_changed`, nothing is recorded, and the member can vote again. A
@@ -96,8 +113,13 @@ A write that's repeated with the same `Idempotency-Key` header within a day is d
 
 Proved of every change that any route can make, taking the server library's store and sign-in on trust:
 - **Hearings.** A hearing gets the notice period, quorum and votes needed that the server is running
-  with, and keeps them, along with its date and venue. No neighbor leaves its list. A new date starts
-  with no notices, and none can be dated in the future or before the date was set.
+  with, and keeps them, along with its first date. No neighbor leaves its list. A new hearing starts with
+  no notices or sittings, and no notice can be dated in the future or before the first date was set.
+- **Continuances.** Only a continuance changes a hearing's date or venue. It happens on the hearing's day,
+  with notice in order and no vote cast, sets a date 1 to 90 days on, and leaves no motion. A hearing has
+  at most 20. A sitting never changes, except that a board member may add their own review.
+- **Hearing the evidence.** Whoever has voted, or is on a motion's roll and hasn't stepped aside, is recorded
+  as attending or reviewing every sitting of that hearing at which anyone was present.
 - **Neighbors.** A postponed case keeps its neighbors, and each is either on the next date's list, or is
   dropped with a reason in that date's history entry.
 - **Votes.** Motions and votes happen only on the hearing's day, and a motion only while its notice is in
@@ -107,9 +129,9 @@ Proved of every change that any route can make, taking the server library's stor
   count. The case can then be postponed or withdrawn only if its notice fails, or voting ends without a
   quorum.
 - **Decisions.** In every decided case, each neighbor on the hearing's list has a notice logged as sent
-  in time, a quorum voted, and the case is approved exactly if it has the yes votes needed. Recused
-  members count toward neither. There's no decision on the hearing's day while a member on the roll has
-  neither voted nor stepped aside. A decided or withdrawn case never changes.
+  in time for its first date, a quorum voted, and the case is approved exactly if it has the yes votes
+  needed. Recused members count toward neither. There's no decision on the hearing's day while a member on
+  the roll has neither voted nor stepped aside. A decided or withdrawn case never changes.
 - **Conditions.** An approval's conditions are on its parcel, no change takes one off, and a split gives
   them all to each lot. A parcel gets a condition in no other way. A parcel with an open case isn't
   split, a split is final, and a sale keeps the former owners.
@@ -125,26 +147,31 @@ was sent, and sends what they return:
   are the motion's. Once voting ends, a decision can be recorded whenever notice and quorum are in order.
   After the hearing's day, a case that can't be decided can be postponed. That the check of their role lets
   the member or the clerk through is only tested.
+- A scheduled hearing accepts a continuance exactly on the terms above, with either nobody or a quorum of
+  unrecused members present.
 - A member isn't taken off the board while any case awaits their vote.
 - A vote that names conditions is only saved on a motion with just those texts, in that order.
 - A member can step aside from an open case exactly if they haven't yet, and haven't voted on its current
   date. A recusal can never turn the same votes from a denial into an approval.
 - The history gets the whole event, including the reason for a postponement, a withdrawal or a correction.
 - A case's reply has its outcome, its recusals, each neighbor and the date of their notice, whether
-  notice is valid, each member's vote, the totals, and all of its parcel's conditions. A parcel's reply
-  has all of its conditions.
+  notice is valid, the hearing's dates, venue and sittings, each member's vote, the totals, and all of its
+  parcel's conditions. A parcel's reply has all of its conditions.
 
-The rules in the first list are also checked as each change is saved, apart from two that are only proved:
-a decision's notice, quorum and count, and that a case changes as its entry says. The proofs are about
-changes, so they say nothing of what an older build saved.
+The rules in the first list are also checked as each change is saved, apart from three that are only
+proved: a decision's notice, quorum and count; that its voters heard the evidence; and that a case changes
+as its entry says, which is what keeps a sitting's lists true. The proofs are about changes, so they say
+nothing of what an older build saved.
 
 Only tested: reading the settings, and working out the date in the town's time zone; that other valid
 requests are accepted, and which refusal a bad one gets; that a motion's roll is a quorum of board
-members; the order of a new date's neighbors, and that those it drops were on the last list; the account
-name in a history entry; `pending`, and whether a reply calls a notice late; accounts and who may assign
-roles; lists, the calendar and the JSON of replies; that the clerk and the board can go on with a case
-when memory is full; and requests that race, crashes and power cuts. One test takes cases through the
-server at random, in towns with different rules, and compares its answers with a plain model.
+members; that a sitting's `present` has only board members, and not the applicant; which reviews are
+accepted, and the order of a sitting's names; the order of a new date's neighbors, and that those it drops
+were on the last list; the account name in a history entry; `pending`, and whether a reply calls a notice
+late; accounts and who may assign roles; lists, the calendar and the JSON of replies; that the clerk and
+the board can go on with a case when memory is full; and requests that race, crashes and power cuts. One
+test takes cases through the server at random, in towns with different rules, and compares its answers
+with a plain model.
 
 Neither proofs nor tests can tell whether what a clerk enters is true, or whether two accounts are the same
 person's. NOTES.md says what's left to the clerk, such as the roll and the list of neighbors.
