@@ -1,7 +1,9 @@
 # Notes
 
 ## Open questions for the owner
-None.
+- May the clerk add a late member who missed an earlier sitting, and hasn't reviewed its record? The ticket
+  lists no such refusal, but their vote would break rule 10. So it gets 409 `missed_sitting`, as a motion
+  does, and they can be added once they certify their review.
 
 ## Rules that must always hold
 1. No case is decided unless every neighbor's notice was on time for its hearing's first date, and each
@@ -21,6 +23,8 @@ None.
 10. A vote counts only from a member who attended, or personally certified reviewing, every sitting of
     that hearing at which the case was heard.
 11. A continuance never discards a vote.
+12. Adding a member to the roll changes no vote or condition, and takes nobody off the roll.
+13. There's no decision on the hearing's day while an added member has neither voted nor recused.
 
 ## Other rules
 **Public access and accounts**
@@ -56,8 +60,11 @@ None.
 - A motion and a decision need valid notice. Once a motion is put, voting goes on even if notice falls
   out of order, and the votes decide the case only if it's mended.
 - A motion names the members present, who have to make a quorum and can't include the applicant, and
-  the conditions. It can be replaced until the first vote. The clerk writes the roll, so a member who is
-  left off or comes late can't be added after that.
+  the conditions. It can be replaced until the first vote, and the new one has only the roll that it names.
+- On the hearing's day, the clerk can add a member who came late or was left off, from the motion until the
+  decision. Nothing makes the clerk do so, and the decision doesn't wait for a member who isn't on the roll.
+- An added member's name is read as one on a motion's roll is, so a blank one, or one of over 200 bytes,
+  gets 400. Recused members on the roll count toward its limit of 100.
 - Taking a member off the board gets 409 `voting_open` while any case awaits their vote: it's the
   hearing's day, they're on the motion's roll, and they've neither voted nor recused.
 - A vote's `conditions` may be any list of texts, so one that no motion could have gets 409
@@ -76,8 +83,7 @@ None.
   counted. So a `present` of only recused members gets 409 `no_quorum`, and isn't an empty sitting.
 - The clerk's `present` is taken as true. It can't be corrected, and a review can't be taken back.
 - A case's applicant who is on the board may certify a review, but still can't be on its roll.
-- A review that comes after a motion doesn't put its member on the roll. That takes a new motion, before
-  the first vote.
+- A review that comes after a motion doesn't put its member on the roll. The clerk can then add them.
 - If a hearing's day passes with no continuance and no vote, the case can only go on by a postponement.
 
 **Postponement and withdrawal**
