@@ -15,7 +15,7 @@ type Step =
   | add_neighbor(neighbor: Int)
   | mail(neighbor: Int, sent_on: Int)
   | correct(neighbor: Int, sent_on: Int?)
-  | move(present: Int, conditions: List<Text>)
+  | move(present: List<Int>, conditions: List<Text>)
   | vote(member: Int, is_yes: Bool, conditions: List<Text>?)
   | recuse(member: Int)
   | continue_to(date: Int, present: List<Int>)
@@ -35,7 +35,8 @@ data Hearing {
   date: Int,
   neighbors: List<Int>,
   sent: List<Int?> = [none, none, none],
-  ballots: List<Bool?> = [],  // one for each member on the roll, once there's a motion
+  roll: List<Int> = [],  // empty until there's a motion
+  ballots: Map<Int, Bool> = Map(),
   conditions: List<Text> = [],
   sittings: List<Sitting> = [],
 }
@@ -50,8 +51,6 @@ data Model {
   entries: Int = 1,
   conditions: Int = 0,
 }
-
-fn first_members(count: Int) -> List<Int> { List.filled_by(count, member => member) }
 
 fn Hearing.is_valid(self) -> Bool {
   @neighbors.all(neighbor => @sent[neighbor] is some(on) and @first_date - on >= @law.notice_days)
@@ -69,8 +68,7 @@ fn Hearing.missed_by(self, member: Int) -> Int? {
 
 fn Model.count(self, ballot: Bool?) -> Int {
   hearing = @hearing else return 0
-  first_members(hearing.ballots.size)
-    .count(member => hearing.ballots[member] == ballot and not @recused.has(member))
+  hearing.roll.count(member => hearing.ballots.get(member) == ballot and not @recused.has(member))
 }
 
 fn Model.is_voting_open(self) -> Bool {
@@ -83,7 +81,7 @@ fn Model.has_quorum(self) -> Bool {
 
 fn Model.is_bound(self) -> Bool {
   @hearing is some(hearing)
-    and hearing.ballots.any(ballot => ballot is not none)
+    and not hearing.ballots.is_empty()
     and hearing.is_valid()
     and (@is_voting_open() or @has_quorum())
 }
@@ -122,7 +120,7 @@ fn Model.accepts(edit self, step: Step) -> Bool {
       @status = "scheduled"
     }
     :recuse(member) => {
-      has_voted = @hearing is some(hearing) and hearing.ballots.get(member) is some(some(_))
+      has_voted = @hearing is some(hearing) and hearing.ballots.has(member)
       if has_voted or not @recused.add(member) { return false }
     }
     :postpone | :withdraw => {
@@ -162,24 +160,22 @@ fn Hearing.accepts(edit self, step: Step, recused: Set<Int>, today: Int) -> Bool
     }
     :move(present, conditions) => {
       if today != @date or not @is_valid() { return false }
-      if @ballots.any(ballot => ballot is not none) { return false }
-      if first_members(present).count(it => not recused.has(it)) < @law.quorum { return false }
-      if first_members(present).any(it => not recused.has(it) and @missed_by(it) is not none) {
-        return false
-      }
+      if not @ballots.is_empty() { return false }
+      if present.count(it => not recused.has(it)) < @law.quorum { return false }
+      if present.any(it => not recused.has(it) and @missed_by(it) is not none) { return false }
 
-      @ballots = List.filled(present, none)
+      @roll = present
       @conditions = conditions
     }
     :vote(member, is_yes, conditions) => {
       if today != @date or recused.has(member) { return false }
-      if member >= @ballots.size or @ballots[member] is not none { return false }
+      if not @roll.has(member) or @ballots.has(member) { return false }
       if conditions is some(named) and named != @conditions { return false }
       @ballots[member] = is_yes
     }
     :continue_to(date, present) => {
       if today != @date or not @is_valid() { return false }
-      if @ballots.any(ballot => ballot is not none) { return false }
+      if not @ballots.is_empty() { return false }
       if date - today is not 1..=90 or @sittings.size == 20 { return false }
       if present.size > 0 and present.count(it => not recused.has(it)) < @law.quorum {
         return false
@@ -187,7 +183,7 @@ fn Hearing.accepts(edit self, step: Step, recused: Set<Int>, today: Int) -> Bool
 
       @sittings.push(Sitting { date: today, present })
       @date = date
-      @ballots = []
+      @roll = []
     }
     :review(member, date) => {
       edit sitting = @sittings.first_where(it => it.date == date) else return false
@@ -223,7 +219,7 @@ fn send(office: Office, board: [TestClient], case: Str, step: Step) -> Reply {
       if sent_on is some(on) { body = body.put("sent_on", date_of(on)) }
       office.clerk.post("{case}/notice-corrections", body.finish())
     }
-    :move(present, conditions) => office.put_motion(case, board_names[..present], conditions)
+    :move(present, conditions) => office.put_motion(case, names_of(present), conditions)
     :vote(member, is_yes, conditions) => {
       vote = if is_yes { "yes" } else { "no" }
       match conditions {
@@ -280,7 +276,8 @@ fn expect_shown(model: Model, case: Str) {
     }
   }
 
-  if hearing.ballots.is_empty() { return }
+  if hearing.roll.is_empty() { return }
+  expect town_hall.roll_in(shown) == names_of(hearing.roll)
   expect shown.int_at("hearing.motion.yes") == model.count(true)
   expect shown.int_at("hearing.motion.no") == model.count(false)
 }
@@ -307,10 +304,10 @@ fn any_reading(edit rng: random.Rng, current: [Text]) -> List<Text>? {
   }
 }
 
-fn any_attendance(edit rng: random.Rng) -> List<Int> {
-  var members = first_members(board_size)
+fn any_attendance(edit rng: random.Rng, most_absent: Int = board_size) -> List<Int> {
+  var members = List.filled_by(board_size, member => member)
   rng.shuffle(edit members)
-  members.truncate(rng.below(board_size + 1))
+  members.truncate(board_size - rng.below(most_absent + 1))
   members
 }
 
@@ -320,7 +317,7 @@ fn any_step(edit rng: random.Rng, today: Int) -> Step {
     1 => :add_neighbor(rng.below(3))
     2 => :mail(rng.below(3), today + 1 - rng.below(4))
     3 => :correct(rng.below(3), if rng.below(3) == 0 { none } else { today + 1 - rng.below(4) })
-    4 => :move(rng.below(board_size + 1), any_conditions(edit rng))
+    4 => :move(any_attendance(edit rng), any_conditions(edit rng))
     5 | 6 => :vote(rng.below(board_size), rng.below(2) == 0, any_reading(edit rng, []))
     7 | 8 => :recuse(rng.below(board_size))
     9 | 10 => :decide
@@ -341,7 +338,7 @@ fn next_step(model: Model, edit rng: random.Rng) -> Step? {
 
   if not hearing.is_valid() { return :postpone }
   if model.today < hearing.date { return none }
-  if hearing.ballots.is_empty() and model.today == hearing.date {
+  if hearing.roll.is_empty() and model.today == hearing.date {
     if board_size - model.recused.size < hearing.law.quorum { return :withdraw }
     if rng.below(3) == 0 {
       return :continue_to(model.today + 1 + rng.below(2), any_attendance(edit rng))
@@ -349,12 +346,12 @@ fn next_step(model: Model, edit rng: random.Rng) -> Step? {
 
     member = rng.below(board_size)
     if hearing.missed_by(member) is some(date) { return :review(member, date) }
-    return :move(board_size - rng.below(3), any_conditions(edit rng))
+    return :move(any_attendance(edit rng, most_absent: 2), any_conditions(edit rng))
   }
 
   if model.is_voting_open() {
     return :vote(
-      rng.below(hearing.ballots.size),
+      hearing.roll[rng.below(hearing.roll.size)],
       rng.below(4) > 0,
       any_reading(edit rng, hearing.conditions),
     )

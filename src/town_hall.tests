@@ -153,6 +153,13 @@ pub fn Office.open_vote(self, present: [Text] = board_names) -> Text {
   case
 }
 
+pub fn roll_in(case: Reply) -> List<Text> {
+  List.filled_by(
+    case.int_at("hearing.motion.roll.size"),
+    at => case.text_at("hearing.motion.roll.{at}.member"),
+  )
+}
+
 // Returns a case's status and count, as in "approved 3 to 2".
 pub fn standing(case: Reply) -> Text {
   (yes, no) = (case.int_at("hearing.motion.yes"), case.int_at("hearing.motion.no"))
