@@ -52,6 +52,7 @@ pub fn permit_event(tx: Tx, case: Case, event: Event) {
       | :notices_logged(_)
       | :notice_corrected(_)
       | :moved(_)
+      | :arrived(_)
       | :continued(_)
       | :decided
       | :postponed(_) => permit_role(tx, :clerk)

@@ -9,8 +9,8 @@ import ./access { Role }
 import ./case_views
 import ./cases { Case, Person }
 import ./events {
-  Ballot, Continuance, Correction, Drop, Event, Mailing, MoreNeighbors, Proposal, Reason, Review,
-  Schedule,
+  Arrival, Ballot, Continuance, Correction, Drop, Event, Mailing, MoreNeighbors, Proposal, Reason,
+  Review, Schedule,
 }
 import ./notice
 import ./parcel { ParcelNumber }
@@ -29,6 +29,7 @@ pub fn add_routes(edit router: http.Router<Text>) {
   router.write("POST /cases/:id/notice-corrections", correct_notice)
   router.write("POST /cases/:id/recusals", recuse)
   router.write("POST /cases/:id/motion", put_motion)
+  router.write("POST /cases/:id/arrivals", add_to_roll)
   router.write("POST /cases/:id/votes", vote)
   router.write("POST /cases/:id/continuance", continue_hearing)
   router.write("POST /cases/:id/record-reviews", certify_review)
@@ -127,7 +128,7 @@ fn recuse(caller: SignedIn<Text>, request: Request, id: Str, reason: Reason) -> 
   record(caller, request, id, :recused(reason))
 }
 
-type Roll = List<Line> where it.size <= 100, "can't have more than 100 names"
+type Roll = List<Line> where it.size <= voting.max_roll_size, "can't have more than 100 names"
 
 fn read_roll(tx: Tx, names: Roll) -> List<Person> {
   access.permit_role(tx, :clerk)  // First, so that nobody else can use this to look up roles.
@@ -141,6 +142,15 @@ fn put_motion(caller: SignedIn<Text>, request: Request, id: Str, new: NewMotion)
   database.write(request, caller, (state, tx) => {
     present = read_roll(tx, new.present)
     record_in(edit state, edit tx, id, :moved(Proposal { present, conditions: new.conditions }))
+  })
+}
+
+data NewArrival is Json { member: Line }
+
+fn add_to_roll(caller: SignedIn<Text>, request: Request, id: Str, new: NewArrival) -> Response {
+  database.write(request, caller, (state, tx) => {
+    member = read_roll(tx, [new.member])[0]
+    record_in(edit state, edit tx, id, :arrived(Arrival { member }))
   })
 }
 

@@ -188,6 +188,11 @@ pub fn Case.apply(
       recusals = copy @recusals
       @edit_hearing(hearing => hearing.put_motion(proposal, recusals, today))
     }
+    :arrived(arrival) => {
+      @check_applicant_absent([arrival.member])
+      recusals = copy @recusals
+      @edit_hearing(hearing => hearing.add_to_roll(arrival.member, recusals, today))
+    }
     :voted(ballot) => {
       recusals = copy @recusals
       @edit_hearing(hearing => hearing.cast(by.id, ballot.vote, recusals, today, conditions_read))

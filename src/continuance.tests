@@ -1,24 +1,10 @@
 // Hearings that take several nights.
 import json
 import time { Date }
-import server/scenarios { Reply, TestClient, anonymous, day, hour, kill, start, wait }
-import ./town_hall { Office, open_office, recuses, refusal, reviews, standing, votes, with_server }
-
-const everyone: List<Text> = ["m1", "m2", "m3", "m4", "m5"]
-
-// Runs a scene on 2027-03-15, the first date of a hearing whose notice is valid. It's given the
-// office, the members m1 to m5, and the case.
-fn on_first_night(scene: fn(Office, [TestClient], Str)) {
-  with_server(() => {
-    office = open_office()
-    board = everyone.map(name => town_hall.appoint(office.admin, name, "board_member"))
-    case = office.file("12-40")
-    plan = `{"date":"2027-03-15","venue":"Town Hall","neighbors":["A","B"]}`
-    expect office.clerk.post("{case}/hearing", plan).status() == 200
-    expect office.notify(case, ["A", "B"], "2027-03-01").status() == 200
-    wait(day * 14)
-    scene(office, board, case)
-  })
+import server/scenarios { anonymous, day, hour, kill, start, wait }
+import ./town_hall {
+  Office, correct_b, everyone, on_first_night, open_office, recuses, refusal, reviews, standing,
+  votes, with_server,
 }
 
 // A session lasts 30 days.
@@ -161,11 +147,6 @@ test "a motion without votes lapses, and a vote stops a continuance" with scenar
     expect refusal(office.continue_to(case, "2027-03-29", everyone)) == "409 vote_begun"
     expect refusal(town_hall.set_role(office.admin, "m5", "applicant")) == "409 voting_open"
   })
-}
-
-fn correct_b(office: Office, case: Str, sent_on: Str) -> Reply {
-  body = json.object().put("neighbor", "B").put("sent_on", sent_on).put("reason", "Postmark")
-  office.clerk.post("{case}/notice-corrections", body.finish())
 }
 
 test "notice is judged against the first date, even if it's corrected or added later"

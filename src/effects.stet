@@ -33,7 +33,9 @@ pub spec fn tells_of(event: Event, id: Str, name: Str, earlier: Case, later: Cas
       and now.notices == was.notices
       and now.motion == was.motion
       and tells_of_review(review, id, name, was.sittings, now.sittings)
-    (:moved(_) | :voted(_), :scheduled(was), :scheduled(now)) => is_same_night(was, now)
+    (:moved(_) | :arrived(_) | :voted(_), :scheduled(was), :scheduled(now)) => is_same_night(
+      was, now,
+    )
       and now.sittings == was.sittings
       and now.notices == was.notices
       and tells_of_motion(event, id, was, now)
@@ -137,6 +139,9 @@ spec fn tells_of_motion(event: Event, id: Str, was: Hearing, now: Hearing) -> Bo
     (:moved(proposal), _) => motion.conditions == proposal.conditions
       and motion.votes.is_empty()
       and is_roll_of(proposal.present, motion.present)
+    (:arrived(arrival), some(earlier)) => motion.conditions == earlier.conditions
+      and motion.votes == earlier.votes
+      and is_added_last(arrival.member, earlier.present, motion.present)
     (:voted(ballot), some(earlier)) => motion.conditions == earlier.conditions
       and motion.present == earlier.present
       and not earlier.votes.has(id)
@@ -152,6 +157,10 @@ spec fn is_roll_of(members: [Person], roll: Map<Text, Text>) -> Bool {
   members.all(member => roll.has(member.id)) and every seat, name in roll {
     members.any(member => member.id == seat and member.name == name)
   }
+}
+
+spec fn is_added_last(member: Person, was: Map<Text, Text>, now: Map<Text, Text>) -> Bool {
+  now.keys() == was.keys() + [member.id] and now.values() == was.values() + [member.name]
 }
 
 spec fn lists(neighbors: Neighbors, number: Str) -> Bool { neighbors.any(it => it == number) }

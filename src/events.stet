@@ -17,6 +17,7 @@ pub type Event =
   | notice_corrected(Correction)
   | recused(Reason)
   | moved(Proposal)
+  | arrived(Arrival)
   | voted(Ballot)
   | continued(Continuance)
   | record_reviewed(Review)
@@ -52,6 +53,7 @@ pub data MoreNeighbors is Json { neighbors: Neighbors }
 pub data Mailing is Json { neighbors: Neighbors, sent_on: Date }
 pub data Correction is Json { neighbor: ParcelNumber, sent_on: Date?, reason: Paragraph }
 pub data Proposal is Json { present: List<Person>, conditions: Conditions }
+pub data Arrival is Json { member: Person }
 pub data Ballot is Json { vote: Vote }
 
 // `date` and `venue` are the next sitting's, and `present` is who heard the one that ends.

@@ -114,6 +114,20 @@ pub fn Hearing.put_motion(edit self, proposal: Proposal, recusals: Recusals, tod
   @motion = motion
 }
 
+// Like a vote, this goes on if notice has fallen out of order.
+pub fn Hearing.add_to_roll(edit self, member: Person, recusals: Recusals, today: Date) {
+  @check_day(today)
+  edit motion = @motion else fail refused(:no_motion)
+  if not recusals.has(member.id) and @sittings.any(it => it.needs_review_by(member.id)) {
+    fail refused_saying(
+      :missed_sitting,
+      "this member missed a sitting, and hasn't reviewed its record",
+    )
+  }
+
+  motion.add_to_roll(member, recusals)
+}
+
 // Voting goes on if notice falls out of order, since that can be mended after the day has ended.
 // It's the decision that waits for notice.
 pub fn Hearing.cast(

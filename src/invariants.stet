@@ -125,6 +125,15 @@ pub fn new_dates_keep_neighbors(before: State, after: State) -> Bool {
   })
 }
 
+// Only its entry tells a new motion with one more member from an arrival, which needs no notice.
+pub fn motions_have_notice(before: State, after: State) -> Bool {
+  after.history.all_changes(before.history, ((id, _), _, now) => {
+    if now?.event is not some(:moved(_)) { return true }
+    case = after.cases.get(id) else return false
+    case.stage is :scheduled(hearing) and hearing.notices.are_in_order()
+  })
+}
+
 // These share one pass, since each pass copies a case with all of its notices.
 pub fn hearings_follow_procedure(before: State, after: State, today: Date) -> Bool {
   after.cases.all_changes(before.cases, (_, was, now) => procedure.is_followed(was, now, today))

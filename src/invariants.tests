@@ -6,7 +6,8 @@ import zone { Zone }
 import server/saved_state
 import ./cases { Person }
 import ./events {
-  Ballot, Continuance, Drop, Entry, Event, Mailing, MoreNeighbors, Proposal, Reason, Schedule,
+  Arrival, Ballot, Continuance, Drop, Entry, Event, Mailing, MoreNeighbors, Proposal, Reason,
+  Schedule,
 }
 import ./parcel { Lot, Lots, Parcel }
 import ./town { Rules, Town }
@@ -338,11 +339,42 @@ test "a vote can't be dropped or changed, or be moved to another motion" {
     noticed(),
     at_hearing(),
     at_hearing().then(no, "bo"),
-    at_hearing(moved(["bo", "cy"])).then(yes, "bo"),
+    at_hearing(moved(["bo", "cy", "di"])).then(yes, "bo"),
     at_hearing(moved(condition: "No fence")).then(yes, "bo"),
   )
   expect broken_by_clerk(start, state => swap_case(edit state, other))
     == "a vote stays, and so does the motion that it was cast on"
+}
+
+fn arrived(id: Str) -> Event { :arrived(Arrival { member: person(id) }) }
+
+test "an arrival can't change a vote or a condition, or take anyone off the roll" {
+  start = at_hearing(moved(["bo", "cy"])).then(yes, "bo")
+  expect broken_by_clerk(start, state => apply(edit state, arrived("di"), "cleo")) == "none"
+  other = each(
+    at_hearing(moved(["bo", "cy", "di"])),
+    at_hearing(moved(["bo", "cy", "di"])).then(no, "bo"),
+    at_hearing(moved(["bo", "cy", "di"], "No fence")).then(yes, "bo"),
+    at_hearing(moved(["bo", "di", "ed"])).then(yes, "bo"),
+    at_hearing(moved(["bo", "di"])).then(yes, "bo"),
+    at_hearing(moved(["bo"])).then(yes, "bo"),
+  )
+  expect broken_by_clerk(start, state => swap_case(edit state, other))
+    == "a vote stays, and so does the motion that it was cast on"
+}
+
+test "an arrival needs a clerk and the hearing's day, and a motion like it needs notice too" {
+  start = at_hearing().then(:neighbors_added(MoreNeighbors { neighbors: ["3"] }), "cleo")
+  joined = start.then(arrived("cy"), "cleo")
+  expect broken_by_clerk(start, state => state = copy joined) == "none"
+  expect broken(start, "cy", :board_member, state => apply(edit state, arrived("cy"), "cy"))
+    == "each event comes from the role whose job it is"
+  expect broken_at(Moment.epoch() + 24h, start, "cleo", :clerk, state => state = copy joined)
+    == "a motion is put at a valid hearing, without the applicant"
+  expect broken_by_clerk(start, state => {
+    state.cases.put("case", case_in(joined))
+    log(edit state, moved(["bo", "cy"]))
+  }) == "a motion is only put while notice is in order"
 }
 
 test "a vote can't be taken out of the count" {

@@ -218,7 +218,8 @@ fn set_up(name: Str) -> Customer {
     expect office.notify(case, ["12-39", "12-41", "7"], "2027-03-01").status() == 200
     correction = `{"neighbor":"7","sent_on":"2027-03-01","reason":"Checked"}`
     expect office.clerk.post("{case}/notice-corrections", correction).status() == 200
-    expect office.put_motion(case, names).status() == 200
+    expect office.put_motion(case, names[..1]).status() == 200
+    expect office.add_to_roll(case, names[1]).status() == 200
     if ending == 0 {
       expect office.continue_to(case, "2027-03-02", names[..1]).status() == 200
       expect town_hall.reviews(board[1], case, "2027-03-01").status() == 200
@@ -268,6 +269,7 @@ test "each write to the record refuses a guest and every other role" with scenar
         "continuance",
         `{"date":"2027-03-12","venue":"Hall","reason":"Late","present":["x"]}`,
       ),
+      ("cleo", "arrivals", `{"member":"x"}`),
       ("cleo", "decision", ""),
       ("cleo", "postponement", why),
       ("m0", "recusals", why),

@@ -74,12 +74,15 @@ pub fn notices_are_possible(was: Case?, now: Case?, today: Date) -> Bool {
   })
 }
 
+// An arrival needs no notice. `invariants.motions_have_notice` covers a new motion that looks like
+// one.
 pub fn motions_are_in_session(was: Case?, now: Case?, today: Date) -> Bool {
   (some(case), some(hearing)) = (now, now?.hearing()) else return true
   motion = hearing.motion else return true
   if was?.hearing()?.motion is some(earlier) and is_same_motion(earlier, motion) { return true }
+  is_arrival = was?.hearing()?.motion is some(earlier) and gains_one_member(earlier, motion)
   today == hearing.date()
-    and hearing.notices.are_in_order()
+    and (is_arrival or hearing.notices.are_in_order())
     and not motion.present.has(case.applicant.id)
 }
 
@@ -98,7 +101,7 @@ pub fn votes_stay(was: Case?, now: Case?) -> Bool {
   (some(earlier), some(hearing)) = (was?.hearing()?.motion, now?.hearing()) else return true
   if earlier.votes.is_empty() { return true }
   hearing.motion is some(later)
-    and is_same_motion(earlier, later)
+    and (is_same_motion(earlier, later) or gains_one_member(earlier, later))
     and earlier.votes.all((id, vote) => later.votes.get(id) == vote)
 }
 
@@ -152,6 +155,13 @@ fn tally_of(case: Case?) -> Tally? {
 
 fn is_same_motion(one: Motion, other: Motion) -> Bool {
   one.present == other.present and one.conditions == other.conditions
+}
+
+fn gains_one_member(earlier: Motion, later: Motion) -> Bool {
+  later.conditions == earlier.conditions
+    and later.votes == earlier.votes
+    and later.present.size == earlier.present.size + 1
+    and earlier.present.all((id, name) => later.present.get(id) == name)
 }
 
 // This repeats hearing.stet's test on purpose, so that a slip there doesn't change a rule.

@@ -26,6 +26,8 @@ pub table Refusal        | message: Literal {
   vote_begun             | "the board has begun to vote on this motion"
   voting_open            | "a member on the roll can still vote"
   not_present            | "only a member on the motion's roll can vote"
+  already_present        | "this member is already on the motion's roll"
+  roll_full              | "a motion's roll can't have more than 100 members"
   recused                | "this member has stepped aside from the case"
   already_voted          | "this member has already voted"
   motion_changed         | "the motion doesn't have just the conditions that this vote names"

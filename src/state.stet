@@ -211,6 +211,12 @@ pub State is saved_state.Stored {
     )
     proved require new_dates_keep_neighbors
 
+    motions_have_notice = tx.keeps_rule(
+      "a motion is only put while notice is in order",
+      invariants.motions_have_notice(before, after),
+    )
+    proved require motions_have_notice
+
     today = town.date_at(tx.now)
     tx.guard_rule(
       "a hearing follows the town's procedure",

@@ -153,6 +153,10 @@ pub fn Office.open_vote(self, present: [Text] = board_names) -> Text {
   case
 }
 
+pub fn Office.add_to_roll(self, case: Str, member: Str) -> Reply {
+  @clerk.post("{case}/arrivals", json.object().put("member", member).finish())
+}
+
 pub fn roll_in(case: Reply) -> List<Text> {
   List.filled_by(
     case.int_at("hearing.motion.roll.size"),
@@ -208,4 +212,26 @@ pub fn Office.hear(self, board: [TestClient], case: Str, vote: Str) -> Reply {
 pub fn Office.split(self, parcel: Str, numbers: [ParcelNumber]) -> Reply {
   lots = numbers.map(number => Lot { number, address: "Elm St" })
   @clerk.post("/parcels/{parcel}/split", json.object().put("lots", lots).finish())
+}
+
+pub const everyone: List<Text> = ["m1", "m2", "m3", "m4", "m5"]
+
+// Runs a scene on 2027-03-15, the first date of a hearing whose notice is valid. It's given the
+// office, the members m1 to m5, and the case.
+pub fn on_first_night(scene: fn(Office, [TestClient], Str)) {
+  with_server(() => {
+    office = open_office()
+    board = everyone.map(name => appoint(office.admin, name, "board_member"))
+    case = office.file("12-40")
+    plan = `{"date":"2027-03-15","venue":"Town Hall","neighbors":["A","B"]}`
+    expect office.clerk.post("{case}/hearing", plan).status() == 200
+    expect office.notify(case, ["A", "B"], "2027-03-01").status() == 200
+    wait(day * 14)
+    scene(office, board, case)
+  })
+}
+
+pub fn correct_b(office: Office, case: Str, sent_on: Str) -> Reply {
+  body = json.object().put("neighbor", "B").put("sent_on", sent_on).put("reason", "Postmark")
+  office.clerk.post("{case}/notice-corrections", body.finish())
 }

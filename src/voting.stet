@@ -5,6 +5,8 @@ import ./cases { Person }
 import ./refusals { refused }
 import ./words { Paragraph }
 
+pub const max_roll_size = 100
+
 pub type Headcount = Int where 1 <= it <= 100
 pub type Conditions = List<Paragraph> where it.size <= 50, "can't be more than 50"
 
@@ -34,6 +36,13 @@ pub fn Motion.new(present: [Person], conditions: Conditions) -> Motion {
 
 pub fn names_by_id(members: [Person]) -> Map<Text, Text> {
   Map.of(members, member => (member.id, member.name))
+}
+
+pub fn Motion.add_to_roll(edit self, member: Person, recusals: Recusals) {
+  if recusals.has(member.id) { fail refused(:recused) }
+  if @present.has(member.id) { fail refused(:already_present) }
+  if @present.size >= max_roll_size { fail refused(:roll_full) }
+  @present[member.id] = member.name
 }
 
 pub fn Motion.cast(

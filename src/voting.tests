@@ -1,3 +1,5 @@
+import error
+
 // Each letter is a member who is present. y and n vote, r steps aside, Y and N vote and then step
 // aside, and a dash does nothing.
 fn outcome_of(board: Str, quorum: Headcount, votes_needed: Headcount) -> Outcome? {
@@ -29,4 +31,13 @@ test "only members who vote and haven't stepped aside make a quorum" {
 
 test "a vote stops counting when its member steps aside" {
   expect outcome_of("yyYnn", 3, 3) == :denied
+}
+
+test "a roll is full at 100, counting those who have stepped aside" {
+  members = List.filled_by(101, seat => Person { id: "{seat}", name: "member {seat}" })
+  var motion = Motion(members[..99], []), recusals = Map<Text, Recusal>()
+  recusals["0"] = Recusal { member: "member 0", reason: "A cousin" }
+  motion.add_to_roll(members[99], recusals)
+  expect motion.add_to_roll(members[100], recusals) fails error.Error { status: 409, .. }
+  expect motion.present.size == 100
 }
