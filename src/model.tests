@@ -16,6 +16,7 @@ type Step =
   | mail(neighbor: Int, sent_on: Int)
   | correct(neighbor: Int, sent_on: Int?)
   | move(present: List<Int>, conditions: List<Text>)
+  | arrive(member: Int)
   | vote(member: Int, is_yes: Bool, conditions: List<Text>?)
   | recuse(member: Int)
   | continue_to(date: Int, present: List<Int>)
@@ -167,6 +168,12 @@ fn Hearing.accepts(edit self, step: Step, recused: Set<Int>, today: Int) -> Bool
       @roll = present
       @conditions = conditions
     }
+    :arrive(member) => {
+      if today != @date or @roll.is_empty() { return false }
+      if recused.has(member) or @roll.has(member) { return false }
+      if @missed_by(member) is not none { return false }
+      @roll.push(member)
+    }
     :vote(member, is_yes, conditions) => {
       if today != @date or recused.has(member) { return false }
       if not @roll.has(member) or @ballots.has(member) { return false }
@@ -220,6 +227,7 @@ fn send(office: Office, board: [TestClient], case: Str, step: Step) -> Reply {
       office.clerk.post("{case}/notice-corrections", body.finish())
     }
     :move(present, conditions) => office.put_motion(case, names_of(present), conditions)
+    :arrive(member) => office.add_to_roll(case, board_names[member])
     :vote(member, is_yes, conditions) => {
       vote = if is_yes { "yes" } else { "no" }
       match conditions {
@@ -312,7 +320,7 @@ fn any_attendance(edit rng: random.Rng, most_absent: Int = board_size) -> List<I
 }
 
 fn any_step(edit rng: random.Rng, today: Int) -> Step {
-  match rng.below(17) {
+  match rng.below(19) {
     0 => any_date(edit rng, today - 1 + rng.below(5))
     1 => :add_neighbor(rng.below(3))
     2 => :mail(rng.below(3), today + 1 - rng.below(4))
@@ -324,6 +332,7 @@ fn any_step(edit rng: random.Rng, today: Int) -> Step {
     11 | 12 => :postpone
     13 => :continue_to(today + rng.below(3), any_attendance(edit rng))
     14 | 15 => :review(rng.below(board_size), today - rng.below(3))
+    16 | 17 => :arrive(rng.below(board_size))
     else => :withdraw
   }
 }
@@ -347,6 +356,15 @@ fn next_step(model: Model, edit rng: random.Rng) -> Step? {
     member = rng.below(board_size)
     if hearing.missed_by(member) is some(date) { return :review(member, date) }
     return :move(any_attendance(edit rng, most_absent: 2), any_conditions(edit rng))
+  }
+
+  if rng.below(4) == 0 {
+    member = rng.below(board_size)
+    if hearing.missed_by(member) is some(date) and rng.below(2) == 0 {
+      return :review(member, date)
+    }
+
+    return :arrive(member)
   }
 
   if model.is_voting_open() {
