@@ -194,6 +194,53 @@ test "of a first vote and two continuances that race, just one succeeds" with sc
   })
 }
 
+test "of a decision and two arrivals of one member that race, just one succeeds" with scenarios {
+  set_time_limit(120s)
+  with_hasty_town(() => {
+    office = open_office()
+    board = ["m0", "m1"].map(name => appoint(office.admin, name, "board_member"))
+    case = office.open_vote(["m0"])
+    expect votes(board[0], case, "no").status() == 200
+    replies = simulate(only: [], () => tasks.map_index(3, i => if i == 0 {
+      office.decide(case)
+    } else {
+      office.add_to_roll(case, "m1")
+    }))
+
+    refusals = replies.filter(reply => reply.status() != 200).map(reply => refusal(reply))
+    if replies[0].status() == 200 {
+      expect refusals == ["409 case_closed", "409 case_closed"]
+      expect town_hall.roll_in(anonymous().get(case)) == ["m0"]
+    } else {
+      expect refusals == ["409 voting_open", "409 already_present"]
+      expect votes(board[1], case, "yes").status() == 200
+      expect town_hall.standing(office.decide(case)) == "approved 1 to 1"
+    }
+  })
+}
+
+test "a late member whom the admin races to unseat is either kept off the roll or gets to vote"
+    with scenarios {
+  set_time_limit(120s)
+  with_hasty_town(() => {
+    office = open_office()
+    board = ["m0", "m1"].map(name => appoint(office.admin, name, "board_member"))
+    case = office.open_vote(["m0"])
+    replies = simulate(only: [], () => tasks.map_index(2, i => if i == 0 {
+      town_hall.set_role(office.admin, "m1", "applicant")
+    } else {
+      office.add_to_roll(case, "m1")
+    }))
+
+    if replies[0].status() == 200 {
+      expect refusal(replies[1]) == "409 not_on_board"
+    } else {
+      expect refusal(replies[0]) == "409 voting_open"
+      expect votes(board[1], case, "yes").status() == 200
+    }
+  })
+}
+
 // Sends each kind of write, and leaves one case in the middle of its vote.
 fn set_up(name: Str) -> Customer {
   admin = logged_in("mayor")

@@ -28,7 +28,7 @@ fn main() {
   server = built.start(quorum: 2, memory: "64M")
   (admin, ann) = (enter(url, "/login", "mayor"), enter(url, "/join", "ann"))
   clerk = appoint(url, admin, "cleo", "clerk")
-  names: List<Text> = ["m0", "m1", "m2"]
+  names: List<Text> = ["m0", "m1", "m2", "m3"]
   board = names.map(name => appoint(url, admin, name, "board_member"))
   strangers = List.filled_by(stranger_count, i => enter(url, "/join", "stranger{i}"))
 
@@ -51,6 +51,8 @@ fn main() {
   steps: List<(read web.Client, Text, Text, Text)> = [
     (board[1], heard, "votes", `{"vote":"yes"}`),
     (board[2], heard, "recusals", why),
+    (clerk, heard, "arrivals", `{"member":"m3"}`),
+    (board[3], heard, "votes", `{"vote":"no"}`),
     (clerk, heard, "decision", `{}`),
     (clerk, other, "hearing", hearing),
     (clerk, other, "notices", mailing),
