@@ -1,5 +1,5 @@
 // Takes the largest case that the limits allow through the built server, from filing through a
-// continuance to a split, and checks that it's all still there after a kill.
+// continuance and an arrival to a split, and checks that it's all still there after a kill.
 import exec
 import json
 import settings
@@ -31,7 +31,7 @@ fn history_size(client: web.Client, id: Str) -> Int {
 
 fn main() {
   url = settings.url("URL") else panic("URL isn't set")
-  var server = built.start(quorum: board_size)
+  var server = built.start(quorum: board_size - 1)  // so that one member can come late
   (admin, ann) = (enter(url, "/login", "mayor"), enter(url, "/join", "ann"))
   clerk = appoint(url, admin, "cleo", "clerk")
   names = List.filled_by<Text>(board_size, i => "member{i}")
@@ -80,9 +80,21 @@ fn main() {
 
   _ = exec.stop(server, :kill, 0s)
   server = built.start(quorum: board_size, zone: built.next_day_zone)
-  _ = post(clerk, "/cases/{id}/motion", motion)
+
+  // The last member comes once the rest have voted, and fills the roll.
+  late = board_size - 1
+  without_last = json.object().put("present", names[..late]).put("conditions", conditions).finish()
+  _ = post(clerk, "/cases/{id}/motion", without_last)
   ballot = json.object().put("vote", "yes").put("conditions", conditions).finish()
-  for member in board { _ = post(member, "/cases/{id}/votes", ballot) }
+  for member in board[..late] { _ = post(member, "/cases/{id}/votes", ballot) }
+  _ = post(clerk, "/cases/{id}/arrivals", json.object().put("member", names[late]).finish())
+  one_more = web.Request { method: "POST", body: :json(`{"member":"alternate"}`) }
+  :response(refused) = clerk.send("/cases/{id}/arrivals", one_more) else panic("it didn't answer")
+  if refused.status != 409 or json.parse(refused.body).at("error").text() != "roll_full" {
+    panic("a full roll didn't get roll_full")
+  }
+
+  _ = post(board[late], "/cases/{id}/votes", ballot)
   if post(clerk, "/cases/{id}/decision", `{}`).at("status").text() != "approved" {
     panic("it wasn't approved")
   }
@@ -94,6 +106,6 @@ fn main() {
   server = built.start(quorum: board_size, zone: built.next_day_zone)
   lot = json.parse(ann.get("/parcels/{long_number(lot_count - 1)}").body)
   if lot.at("conditions").items().count() != condition_count { panic("a lot lost its conditions") }
-  if history_size(ann, id) != board_size + 12 { panic("the history is incomplete") }
+  if history_size(ann, id) != board_size + 13 { panic("the history is incomplete") }
   if exec.stop(server, :term, 10s) is not :exited(0) { panic("the server didn't stop cleanly") }
 }
