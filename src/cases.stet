@@ -89,6 +89,17 @@ pub spec fn Case.awaits_vote(self, member_id: Str, today: Date) -> Bool {
     and not @recusals.has(member_id)
 }
 
+spec fn Case.has_seat_for(self, member_id: Str, today: Date) -> Bool {
+  @stage is :scheduled(hearing)
+    and today == hearing.date()
+    and hearing.motion is some(motion)
+    and motion.present.size < 100
+    and not motion.present.has(member_id)
+    and not @recusals.has(member_id)
+    and member_id != @applicant.id
+    and hearing.was_heard_by(member_id)
+}
+
 // This is the only way to change a case. access.stet says who may bring each event.
 // `conditions_read` is what a vote names, which is checked but isn't part of the record.
 pub fn Case.apply(
@@ -126,6 +137,10 @@ pub fn Case.apply(
         and (old self).hearing()?.motion?.votes.get(by.id) is none)
   }
 
+  claim if event is :arrived(arrival) {
+    succeeds == (old self).has_seat_for(arrival.member.id, today)
+  }
+
   claim if event is :decided {
     succeeds == (old @stage is :scheduled(hearing) and hearing.can_be_decided(old @recusals, today))
   }
@@ -133,6 +148,17 @@ pub fn Case.apply(
   // Once a hearing's day is over, its case can be postponed exactly if it can't be decided.
   claim if event is :postponed(_) and old @stage is :scheduled(hearing) and today > hearing.date() {
     succeeds == not hearing.can_be_decided(old @recusals, today)
+  }
+
+  // An added member gets their vote, and no decision cuts off anyone's.
+  // `procedure.votes_are_in_session` rules out their having voted from off the roll.
+  claim if succeeds and event is :arrived(arrival) {
+    @awaits_vote(arrival.member.id, today)
+      == ((old self).hearing()?.motion?.votes.get(arrival.member.id) is none)
+  }
+
+  claim if succeeds and event is :decided {
+    every id: Text { not (old self).awaits_vote(id, today) }
   }
 
   // Nobody votes or steps aside for someone else, and nobody votes twice.

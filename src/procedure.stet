@@ -79,10 +79,16 @@ pub fn notices_are_possible(was: Case?, now: Case?, today: Date) -> Bool {
 pub fn motions_are_in_session(was: Case?, now: Case?, today: Date) -> Bool {
   (some(case), some(hearing)) = (now, now?.hearing()) else return true
   motion = hearing.motion else return true
-  if was?.hearing()?.motion is some(earlier) and is_same_motion(earlier, motion) { return true }
-  is_arrival = was?.hearing()?.motion is some(earlier) and gains_one_member(earlier, motion)
+  if was?.hearing()?.motion is some(earlier) {
+    if is_same_motion(earlier, motion) { return true }
+    if gains_one_member(earlier, motion) {
+      return today == hearing.date()
+        and motion.present.has(case.applicant.id) == earlier.present.has(case.applicant.id)
+    }
+  }
+
   today == hearing.date()
-    and (is_arrival or hearing.notices.are_in_order())
+    and hearing.notices.are_in_order()
     and not motion.present.has(case.applicant.id)
 }
 
