@@ -65,6 +65,7 @@ Bodies are JSON, and dates are written as 2027-03-01. A field with `?` may be le
 | Clerk | `POST /cases/:id/notice-corrections` | `neighbor`, `reason`, `sent_on?` (none if never sent) |
 | Board member | `POST /cases/:id/recusals` | `reason` |
 | Clerk | `POST /cases/:id/motion`, which opens the vote | `present` (account names), `conditions` |
+| Clerk | `POST /cases/:id/arrivals`, to add a member to the roll | `member` (an account name) |
 | Board member | `POST /cases/:id/votes` | `vote`: `yes` or `no`, `conditions?` |
 | Clerk | `POST /cases/:id/continuance` | `date`, `venue`, `reason`, `present` (account names) |
 | Board member | `POST /cases/:id/record-reviews` | `date`, of the sitting that they missed |
@@ -100,6 +101,15 @@ A continuance ends today's *sitting*, and carries the same hearing on to another
   gets 409 `missed_sitting`. The votes needed don't drop if they're left off.
 - The history gets a `continued` or a `record_reviewed` entry.
 
+An arrival puts a member who came late, or was left off, at the end of the motion's roll. They're then like
+anyone else on it, so if the rest have voted, voting opens again.
+- It needs the hearing's day and a motion (409 `not_hearing_day`, `no_motion`), and works until the decision,
+  even if notice has fallen out of order.
+- The member has to be on the board, and can't be the applicant, recused or already on the roll
+  (`not_on_board`, `own_case`, `recused`, `already_present`). A roll holds 100 (`roll_full`).
+- A member who missed a sitting has to review its record first (`missed_sitting`).
+- The history gets an entry with `{"type":"arrived","member":{"id":…,"name":"bo"}}`.
+
 A vote should give `conditions`, the list that the member read. Unless it has exactly the motion's texts in
 the same order, the vote gets 409 `motion_changed`, nothing is recorded, and the member can vote again. A
 vote without the field goes to whichever motion is before the board.
@@ -122,23 +132,26 @@ Proved of every change that any route can make, taking the server library's stor
   as attending or reviewing every sitting of that hearing at which anyone was present.
 - **Neighbors.** A postponed case keeps its neighbors, and each is either on the next date's list, or is
   dropped with a reason in that date's history entry.
-- **Votes.** Motions and votes happen only on the hearing's day, and a motion only while its notice is in
-  order. The applicant is never on the roll. A vote or a recusal comes only from that board member, and a
-  vote only from one who is on the roll and hasn't stepped aside. A recusal is never taken back.
-- **Once a vote is cast,** it and its motion stay as they are for that hearing date, and it stays in the
-  count. The case can then be postponed or withdrawn only if its notice fails, or voting ends without a
-  quorum.
+- **Votes.** Motions, arrivals and votes happen only on the hearing's day, and a motion only while its notice
+  is in order. The applicant is never on the roll. A vote or a recusal comes only from that board member, and
+  a vote only from one who is on the roll and hasn't stepped aside. A recusal is never taken back.
+- **Arrivals.** An arrival puts its member at the end of the roll. It takes nobody off, and changes no vote
+  or condition.
+- **Once a vote is cast,** it and its motion stay as they are for that hearing date, apart from arrivals, and
+  it stays in the count. The case can then be postponed or withdrawn only if its notice fails, or voting ends
+  without a quorum.
 - **Decisions.** In every decided case, each neighbor on the hearing's list has a notice logged as sent
   in time for its first date, a quorum voted, and the case is approved exactly if it has the yes votes
   needed. Recused members count toward neither. There's no decision on the hearing's day while a member on
-  the roll has neither voted nor stepped aside. A decided or withdrawn case never changes.
+  the roll, even one who was added, has neither voted nor stepped aside. A decided or withdrawn case never
+  changes.
 - **Conditions.** An approval's conditions are on its parcel, no change takes one off, and a split gives
   them all to each lot. A parcel gets a condition in no other way. A parcel with an open case isn't
   split, a split is final, and a sale keeps the former owners.
 - **History.** Each change to a case adds one entry, with its time and the caller's role, and the case
   changes just as that entry says. History is never edited.
-- **Roles.** Only a clerk changes parcels, hearing dates and notices, puts a motion or records a decision,
-  apart from an applicant withdrawing their own case. Applicants file in their own name.
+- **Roles.** Only a clerk changes parcels, hearing dates and notices, puts a motion, adds to its roll or
+  records a decision, apart from an applicant withdrawing their own case. Applicants file in their own name.
 
 Proved of the functions that the routes call, while it's only tested that each route passes them what
 was sent, and sends what they return:
@@ -149,6 +162,7 @@ was sent, and sends what they return:
   the member or the clerk through is only tested.
 - A scheduled hearing accepts a continuance exactly on the terms above, with either nobody or a quorum of
   unrecused members present.
+- A case accepts a board member's arrival exactly on the terms above.
 - A member isn't taken off the board while any case awaits their vote.
 - A vote that names conditions is only saved on a motion with just those texts, in that order.
 - A member can step aside from an open case exactly if they haven't yet, and haven't voted on its current
@@ -164,14 +178,14 @@ as its entry says, which is what keeps a sitting's lists true. The proofs are ab
 nothing of what an older build saved.
 
 Only tested: reading the settings, and working out the date in the town's time zone; that other valid
-requests are accepted, and which refusal a bad one gets; that a motion's roll is a quorum of board
-members; that a sitting's `present` has only board members, and not the applicant; which reviews are
-accepted, and the order of a sitting's names; the order of a new date's neighbors, and that those it drops
-were on the last list; the account name in a history entry; `pending`, and whether a reply calls a notice
-late; accounts and who may assign roles; lists, the calendar and the JSON of replies; that the clerk and
-the board can go on with a case when memory is full; and requests that race, crashes and power cuts. One
-test takes cases through the server at random, in towns with different rules, and compares its answers
-with a plain model.
+requests are accepted, and which refusal a bad one gets; that a motion's roll is a quorum of board members,
+and that an added member is on the board; that a sitting's `present` has only board members, and not the
+applicant; which reviews are accepted, and the order of a sitting's names; the order of a new date's
+neighbors, and that those it drops were on the last list; the account name in a history entry; `pending`,
+and whether a reply calls a notice late; accounts and who may assign roles; lists, the calendar and the JSON
+of replies; that the clerk and the board can go on with a case when memory is full; and requests that race,
+crashes and power cuts. One test takes cases through the server at random, in towns with different rules,
+and compares its answers with a plain model.
 
 Neither proofs nor tests can tell whether what a clerk enters is true, or whether two accounts are the same
 person's. NOTES.md says what's left to the clerk, such as the roll and the list of neighbors.
