@@ -4,7 +4,7 @@ import json
 import random
 import time
 import server/scenarios { Reply, TestClient, anonymous, day, kill, start, wait }
-import ./town_hall { Office, board_names, open_office, recuses, votes, with_rules }
+import ./town_hall { Office, board_names, logged_in, open_office, recuses, votes, with_rules }
 
 const neighbor_numbers: List<Text> = ["12-39", "12-41", "7"]
 const board_size = 5
@@ -383,8 +383,8 @@ test "the server agrees with a plain model of the docket" (seed: u32) with scena
   var rng = random.new(seed)
   var model = Model { law: any_law(edit rng) }
   with_rules(model.law.notice_days, model.law.quorum, model.law.votes_needed, () => {
-    office = open_office()
-    board = office.seat_board()
+    var office = open_office()
+    var board = office.seat_board()
     var case = office.file("12-40")
     for _ in 0..100 {
       was_closed = model.status != "unscheduled" and model.status != "scheduled"
@@ -399,6 +399,12 @@ test "the server agrees with a plain model of the docket" (seed: u32) with scena
       } else {
         wait(day)
         model.today += 1
+
+        // A session lasts 30 days.
+        if model.today % 25 == 0 {
+          (office.clerk, office.ann) = (logged_in("cleo"), logged_in("ann"))
+          board = board_names.map(name => logged_in(name))
+        }
       }
 
       if rng.below(40) == 0 {
