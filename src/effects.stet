@@ -33,12 +33,12 @@ pub spec fn tells_of(event: Event, id: Str, name: Str, earlier: Case, later: Cas
       and now.notices == was.notices
       and now.motion == was.motion
       and tells_of_review(review, id, name, was.sittings, now.sittings)
-    (:moved(_) | :arrived(_) | :voted(_), :scheduled(was), :scheduled(now)) => is_same_night(
-      was, now,
-    )
-      and now.sittings == was.sittings
-      and now.notices == was.notices
-      and tells_of_motion(event, id, was, now)
+    (:moved(_) | :arrived(_) | :voted(_), :scheduled(was), :scheduled(now)) => {
+      is_same_night(was, now)
+        and now.sittings == was.sittings
+        and now.notices == was.notices
+        and tells_of_motion(event, id, was, now)
+    }
     (_, :scheduled(was), :scheduled(now)) => is_same_night(was, now)
       and now.sittings == was.sittings
       and now.motion == was.motion
