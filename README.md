@@ -174,8 +174,8 @@ was sent, and sends what they return:
 
 The rules in the first list are also checked as each change is saved, apart from three that are only
 proved: a decision's notice, quorum and count; that its voters heard the evidence; and that a case changes
-as its entry says, which is what keeps a sitting's lists true. The proofs are about changes, so they say
-nothing of what an older build saved.
+as its entry says, which is what keeps a sitting's lists true, and has an arrival add just its member, at
+the end of the roll. The proofs are about changes, so they say nothing of what an older build saved.
 
 Only tested: reading the settings, and working out the date in the town's time zone; that other valid
 requests are accepted, and which refusal a bad one gets; that a motion's roll is a quorum of board members,
