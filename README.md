@@ -121,7 +121,11 @@ A write that's repeated with the same `Idempotency-Key` header within a day is d
 
 ## What's proved, and what's only tested
 
-Proved of every change that any route can make, taking the server library's store and sign-in on trust:
+The proofs take the server library's store and sign-in on trust, and say nothing of what an older build
+saved. It's only tested that a route passes on just what was sent, such as a yes or a list of conditions,
+and sends back the answer that it gets.
+
+**Proved of every change that any route can make:**
 - **Hearings.** A hearing gets the notice period, quorum and votes needed that the server is running
   with, and keeps them, along with its first date. No neighbor leaves its list. A new hearing starts with
   no notices or sittings, and no notice can be dated in the future or before the first date was set.
@@ -129,17 +133,18 @@ Proved of every change that any route can make, taking the server library's stor
   with notice in order and no vote cast, sets a date 1 to 90 days on, and leaves no motion. A hearing has
   at most 20. A sitting never changes, except that a board member may add their own review.
 - **Hearing the evidence.** Whoever has voted, or is on a motion's roll and hasn't stepped aside, is recorded
-  as attending or reviewing every sitting of that hearing at which anyone was present.
+  as attending or reviewing each earlier sitting of that hearing at which the clerk listed anyone as present.
 - **Neighbors.** A postponed case keeps its neighbors, and each is either on the next date's list, or is
   dropped with a reason in that date's history entry.
 - **Votes.** Motions, arrivals and votes happen only on the hearing's day, and a motion only while its notice
-  is in order. The applicant is never on the roll. A vote or a recusal comes only from that board member, and
-  a vote only from one who is on the roll and hasn't stepped aside. A recusal is never taken back.
+  is in order. The applicant is never on the roll. Board members vote and step aside only for themselves,
+  and vote only if they're on the roll and haven't stepped aside. A recusal is never taken back.
 - **Arrivals.** An arrival puts its member at the end of the roll. It takes nobody off, and changes no vote
   or condition.
-- **Once a vote is cast,** it and its motion stay as they are for that hearing date, apart from arrivals, and
-  it stays in the count. The case can then be postponed or withdrawn only if its notice fails, or voting ends
-  without a quorum.
+- **Once a vote is cast,** it stays in that hearing's count, and the motion changes only by arrivals. The
+  case can then be postponed or withdrawn only while its notice is out of order, or if voting has ended
+  without a quorum. A clerk can put notice out of order until the decision, just by adding a neighbor, so
+  even a finished vote isn't final before then.
 - **Decisions.** In every decided case, each neighbor on the hearing's list has a notice logged as sent
   in time for its first date, a quorum voted, and the case is approved exactly if it has the yes votes
   needed. Recused members count toward neither. There's no decision on the hearing's day while a member on
@@ -151,41 +156,51 @@ Proved of every change that any route can make, taking the server library's stor
 - **History.** Each change to a case adds one entry, with its time and the caller's role, and the case
   changes just as that entry says. History is never edited.
 - **Roles.** Only a clerk changes parcels, hearing dates and notices, puts a motion, adds to its roll or
-  records a decision, apart from an applicant withdrawing their own case. Applicants file in their own name.
+  records a decision. Only a clerk or its applicant withdraws a case. Applicants file in their own name.
 
-Proved of the functions that the routes call, while it's only tested that each route passes them what
-was sent, and sends what they return:
-- A member who is on the roll and still on the board, and has neither voted nor stepped aside, can vote
-  all through the hearing's day, whatever is done to its notices, so long as any conditions that they name
-  are the motion's. Once voting ends, a decision can be recorded whenever notice and quorum are in order.
-  After the hearing's day, a case that can't be decided can be postponed. That the check of their role lets
-  the member or the clerk through is only tested.
-- A scheduled hearing accepts a continuance exactly on the terms above, with either nobody or a quorum of
-  unrecused members present.
-- A case accepts a board member's arrival exactly on the terms above.
+Most of these are also checked as each change is saved. Three are only proved: a decision's notice, quorum
+and count; that its voters heard the evidence; and that a case changes as its entry says, which covers a
+sitting's lists and an arrival's place on the roll.
+
+**Proved of the code that decides which steps a case accepts.** It's only tested that a request gets that
+far, past sign-in and the check of its role, and is then saved. On a full server it may not be.
+- A member who is on the roll, and has neither voted nor stepped aside, can vote on the hearing's day, even
+  if notice is out of order. Any conditions that they name have to be the motion's.
+- A member can step aside from an open case exactly if they haven't yet, and haven't voted at its current
+  hearing.
+- An arrival is accepted exactly if it's the hearing's day, there's a motion with room on its roll, and the
+  member isn't the applicant, recused, on the roll already or yet to review a sitting that they missed.
+- A continuance is accepted on the terms under Continuances, if nobody or a quorum of unrecused members was
+  present. That's proved of the hearing's own check, and the case's use of that check is only tested.
+- Once voting ends, a decision can be recorded whenever notice and quorum are in order. After the hearing's
+  day, a case that can't be decided can be postponed.
+
+**Proved of other functions that the routes call:**
 - A member isn't taken off the board while any case awaits their vote.
 - A vote that names conditions is only saved on a motion with just those texts, in that order.
-- A member can step aside from an open case exactly if they haven't yet, and haven't voted on its current
-  date. A recusal can never turn the same votes from a denial into an approval.
+- A recusal never turns the same votes from a denial into an approval. It can leave them without a quorum.
 - The history gets the whole event, including the reason for a postponement, a withdrawal or a correction.
-- A case's reply has its outcome, its recusals, each neighbor and the date of their notice, whether
-  notice is valid, the hearing's dates, venue and sittings, each member's vote, the totals, and all of its
-  parcel's conditions. A parcel's reply has all of its conditions.
+- A parcel's reply has all of its conditions. A case's reply has those too, with its outcome and recusals.
+- A scheduled or decided case's reply has its hearing's date, first date, venue and sittings, each neighbor
+  and the date of their notice, whether notice is valid, each member's vote and the totals. After a
+  postponement or a withdrawal, that hearing's notices and votes are only in the history.
 
-The rules in the first list are also checked as each change is saved, apart from three that are only
-proved: a decision's notice, quorum and count; that its voters heard the evidence; and that a case changes
-as its entry says, which is what keeps a sitting's lists true, and has an arrival add just its member, at
-the end of the roll. The proofs are about changes, so they say nothing of what an older build saved.
+**Only tested:**
+- Reading the settings, and working out the date in the town's time zone.
+- That other valid requests are accepted, such as a motion or a review, and which refusal a bad one gets.
+- That a motion's roll makes a quorum, that everyone on it or in a sitting's `present` is a board member,
+  and that the applicant isn't in `present`.
+- The order of a sitting's names and of a new date's neighbors, and that those it drops were on the last list.
+- A reply's `notice_deadline` and `is_voting_open`, whether notice is `pending` or `invalid`, and which
+  notices are late.
+- Accounts, who may assign roles, and that the names on the record are those of the right accounts.
+- Lists, the calendar and the JSON of replies.
+- That a clerk and members who are already signed in can go on with a case when memory is full. Signing in
+  may fail then, and so may a step on a very large case.
+- Requests that race, crashes and power cuts.
 
-Only tested: reading the settings, and working out the date in the town's time zone; that other valid
-requests are accepted, and which refusal a bad one gets; that a motion's roll is a quorum of board members,
-and that an added member is on the board; that a sitting's `present` has only board members, and not the
-applicant; which reviews are accepted, and the order of a sitting's names; the order of a new date's
-neighbors, and that those it drops were on the last list; the account name in a history entry; `pending`,
-and whether a reply calls a notice late; accounts and who may assign roles; lists, the calendar and the JSON
-of replies; that the clerk and the board can go on with a case when memory is full; and requests that race,
-crashes and power cuts. One test takes cases through the server at random, in towns with different rules,
-and compares its answers with a plain model.
+One test takes cases through the server at random, in towns with different rules, and compares its answers
+with a plain model.
 
 Neither proofs nor tests can tell whether what a clerk enters is true, or whether two accounts are the same
 person's. NOTES.md says what's left to the clerk, such as the roll and the list of neighbors.
