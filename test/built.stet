@@ -1,4 +1,5 @@
 // How the scripts start the built server, and talk to it.
+import codec
 import exec
 import json
 import settings
@@ -11,7 +12,12 @@ const first_day_zone = "Etc/GMT+12"
 pub const next_day_zone = "Etc/GMT-12"
 
 // With no notice period, a case can be heard on the day that it's filed.
-pub fn start(quorum: Int, memory: Str = "2G", zone: Str = first_day_zone) -> exec.Child {
+pub fn start(
+  quorum: Int,
+  memory: Str = "2G",
+  zone: Str = first_day_zone,
+  data: Str = "data",
+) -> exec.Child {
   program = settings.program("PROGRAM") else panic("PROGRAM isn't set")
   options = exec.Start {
     output: :pipe,
@@ -25,6 +31,7 @@ pub fn start(quorum: Int, memory: Str = "2G", zone: Str = first_day_zone) -> exe
       exec.Variable { name: "QUORUM", value: "{quorum}" },
       exec.Variable { name: "VOTES_NEEDED", value: "{quorum}" },
       exec.Variable { name: "STET_MEMORY", value: memory },
+      exec.Variable { name: "DATA", value: data },
     ],
   }
 
@@ -35,6 +42,20 @@ pub fn start(quorum: Int, memory: Str = "2G", zone: Str = first_day_zone) -> exe
 
 pub fn post(client: web.Client, path: Url, body: Str) -> json.Doc {
   json.parse(client.post(path, :json(body)).body)
+}
+
+// The same client, for one write with a new idempotency key.
+pub fn with_key(client: web.Client) -> web.Client {
+  web.Client { ..client, headers: [("idempotency-key", codec.hex(Random.bytes(16)))] }
+}
+
+// Files the longest request on parcel 1, and returns the case's id.
+pub fn file(applicant: web.Client) -> Text {
+  post(applicant, "/cases", filing("r".repeat(2_000))).at("id").text()
+}
+
+pub fn filing(request: Str) -> Text {
+  json.object().put("parcel", "1").put("request", request).finish()
 }
 
 pub fn enter(url: Url, path: Url, name: Str) -> web.Client {

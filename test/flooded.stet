@@ -3,25 +3,9 @@
 import exec
 import json
 import settings
-import tasks
 import web
-import ./built { appoint, enter, post }
-
-const stranger_count = 40  // Their quotas come to more than fits.
-
-fn filing() -> Text {
-  json.object().put("parcel", "1").put("request", "r".repeat(2_000)).finish()
-}
-
-fn file(applicant: web.Client) -> Text { post(applicant, "/cases", filing()).at("id").text() }
-
-fn file_until_full(stranger: web.Client) {
-  loop {
-    sent = stranger.send("/cases", web.Request { method: "POST", body: :json(filing()) })
-    if sent.status() == 507 { return }
-    if sent.status() != 201 { panic("a filing got neither 201 nor 507") }
-  }
-}
+import ./built { appoint, enter, file, post }
+import ./strangers
 
 fn main() {
   url = settings.url("URL") else panic("URL isn't set")
@@ -30,7 +14,7 @@ fn main() {
   clerk = appoint(url, admin, "cleo", "clerk")
   names: List<Text> = ["m0", "m1", "m2", "m3"]
   board = names.map(name => appoint(url, admin, name, "board_member"))
-  strangers = List.filled_by(stranger_count, i => enter(url, "/join", "stranger{i}"))
+  crowd = strangers.join(url, 40)
 
   _ = post(clerk, "/parcels", `{"number":"1","address":"1 Elm St","owner":"Ann"}`)
   (heard, other, today) = (file(ann), file(ann), built.hearing_day())
@@ -65,7 +49,7 @@ fn main() {
     (clerk, other, "withdrawal", why),
   ]
   for (official, case, step, body) in steps {
-    _ = tasks.map_index(stranger_count, i => file_until_full(strangers[i]))
+    strangers.file_until_full(crowd)
     _ = post(official, "/cases/{case}/{step}", body)
   }
 

@@ -1,0 +1,28 @@
+// Applicants who try to fill the server.
+import json
+import tasks
+import web
+import ./built
+
+// Each may file 500 cases, so there have to be enough of them to fill it.
+pub fn join(url: Url, count: Int) -> List<web.Client> {
+  List.filled_by(count, i => built.enter(url, "/join", "stranger{i}"))
+}
+
+// Returns none if the server has no room for it.
+pub fn try_post(stranger: web.Client, path: Url, body: Str) -> json.Doc? {
+  :response(reply) = stranger.send(path, web.Request { method: "POST", body: :json(body) })
+    else panic("a stranger got no answer")
+  match reply.status {
+    200 | 201 => json.parse(reply.body)
+    507 => none
+    else => panic("a stranger's write got {reply.status}")
+  }
+}
+
+pub fn file_until_full(strangers: [web.Client]) {
+  body = built.filing("r".repeat(2_000))
+  tasks.each_index(strangers.size, i => {
+    while try_post(strangers[i], "/cases", body) is not none {}
+  })
+}
