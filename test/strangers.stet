@@ -4,6 +4,9 @@ import tasks
 import web
 import ./built
 
+// A small server answers 503 to some of a hundred requests at once, once it's half full.
+pub const max_at_once = 16
+
 // Each may file 500 cases, so there have to be enough of them to fill it.
 pub fn join(url: Url, count: Int) -> List<web.Client> {
   List.filled_by(count, i => built.enter(url, "/join", "stranger{i}"))
@@ -22,7 +25,8 @@ pub fn try_post(stranger: web.Client, path: Url, body: Str) -> json.Doc? {
 
 pub fn file_until_full(strangers: [web.Client]) {
   body = built.filing("r".repeat(2_000))
-  tasks.each_index(strangers.size, i => {
-    while try_post(strangers[i], "/cases", body) is not none {}
-  })
+  loop {
+    filed = tasks.map(strangers, max_at_once, stranger => try_post(stranger, "/cases", body))
+    if filed.all(case => case is none) { return }
+  }
 }

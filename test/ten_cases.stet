@@ -1,13 +1,14 @@
-// Strangers file and withdraw all that they can. Officials then sign in, and take ten cases from
-// date to decision.
+// Whatever strangers file and withdraw on the smallest server, officials can then sign in, and take
+// ten cases from date to decision.
 import exec
 import json
+import random
 import settings
 import tasks
 import time { Date }
 import web
 import ./built { appoint, enter, post, with_key }
-import ./strangers { try_post }
+import ./strangers { max_at_once, try_post }
 
 const names: List<Text> = ["m1", "m2", "m3", "m4", "m5"]
 
@@ -32,37 +33,84 @@ fn decide(clerk: web.Client, board: [web.Client], id: Str, today: Date) {
   }
 }
 
-fn flood(stranger: web.Client) {
-  text = "r".repeat(2_000)
-  var ids = List<Text>()
-  while try_post(with_key(stranger), "/cases", built.filing(text)) is some(case) {
-    ids.push(case.at("id").text())
-  }
+// What each stranger sends. `text` is both their request and their reason for withdrawing.
+data Flood { text: Text, has_keys: Bool, withdraws: Withdraws }
 
-  why = json.object().put("reason", text).finish()
-  for id in ids {
-    _ = try_post(with_key(stranger), "/cases/{id}/withdrawal", why)
+type Withdraws = nothing | at_once | when_full
+
+// A control character takes six bytes in the reply that's kept for a key.
+fn any_flood(edit rng: random.Rng) -> Flood {
+  size = [1, 1 + rng.below(2_000), 2_000][rng.below(3)]
+  Flood {
+    text: ["r", "\u{1}"][rng.below(2)].repeat(size),
+    has_keys: rng.below(2) == 0,
+    withdraws: Withdraws.all[rng.below(3)],
   }
 }
 
-fn main() {
-  url = settings.url("URL") else panic("URL isn't set")
-  var server = built.start(quorum: 3, memory: "64M")
+fn Flood.post(self, stranger: web.Client, path: Url, body: Str) -> json.Doc? {
+  if @has_keys { try_post(with_key(stranger), path, body) } else { try_post(stranger, path, body) }
+}
+
+fn Flood.withdraw(self, stranger: web.Client, id: Str) {
+  _ = @post(stranger, "/cases/{id}/withdrawal", json.object().put("reason", @text).finish())
+}
+
+fn Flood.file(self, stranger: web.Client) -> Text? {
+  id = (try @post(stranger, "/cases", built.filing(@text))).at("id").text()
+  if @withdraws is :at_once { @withdraw(stranger, id) }
+  id
+}
+
+fn Flood.send(self, crowd: [web.Client]) {
+  var rounds = List<List<Text?>>()
+  loop {
+    ids = tasks.map(crowd, max_at_once, stranger => @file(stranger))
+    if ids.all(id => id is none) { break }
+    rounds.push(ids)
+  }
+
+  if @withdraws is not :when_full { return }
+  for ids in rounds {
+    tasks.each_index(crowd.size, max_at_once, i => {
+      if ids[i] is some(id) { @withdraw(crowd[i], id) }
+    })
+  }
+}
+
+fn try_flood(url: Url, flood: Flood, data: Str) {
+  var server = built.start(quorum: 3, memory: "64M", data: data)
   (admin, ann) = (enter(url, "/login", "mayor"), enter(url, "/join", "ann"))
   registrar = appoint(url, admin, "cleo", "clerk")
   for name in names { _ = appoint(url, admin, name, "board_member") }
   _ = post(registrar, "/parcels", `{"number":"1","address":"1 Elm St","owner":"Ann"}`)
   ids = List.filled_by(10, _ => built.file(ann))
 
-  crowd = strangers.join(url, 40)
-  tasks.each_index(crowd.size, i => flood(crowd[i]))
+  flood.send(strangers.join(url, 100))
 
   _ = enter(url, "/login", "mayor")
   (clerk, board) = (enter(url, "/login", "cleo"), names.map(name => enter(url, "/login", name)))
   for id in ids { decide(clerk, board, id, built.hearing_day()) }
 
   _ = exec.stop(server, :kill, 0s)
-  server = built.start(quorum: 3, memory: "64M")
+  server = built.start(quorum: 3, memory: "64M", data: data)
   _ = enter(url, "/login", "m1")
   if exec.stop(server, :term, 10s) is not :exited(0) { panic("the server didn't stop cleanly") }
+}
+
+fn main() {
+  url = settings.url("URL") else panic("URL isn't set")
+
+  // Between them, these draw each kind of size, text, key and withdrawal.
+  for seed in 4..8 {
+    var rng = random.new(seed)
+    flood = any_flood(edit rng)
+    Log.line(
+      "seed {seed}: {flood.text.size} bytes, keys {flood.has_keys}, withdraws {flood.withdraws}"
+    )
+    try_flood(url, flood, data: "drawn{seed}")
+  }
+
+  longest = Flood { text: "r".repeat(2_000), has_keys: true, withdraws: :when_full }
+  try_flood(url, longest, data: "longest")
 }
