@@ -25,6 +25,7 @@
 11. A continuance never discards a vote.
 12. Adding a member to the roll changes no vote or condition, and takes nobody off the roll.
 13. There's no decision on the hearing's day while an added member has neither voted nor recused.
+14. Nothing that applicants file or withdraw keeps the board from signing in and deciding an ordinary case.
 
 ## Other rules
 **Public access and accounts**
@@ -110,11 +111,6 @@
   pass 2,000 along with those that the case already has.
 - A request's body is up to 1 MiB. A clerk's new date may be 24 MiB, memory allowing, so that it can drop
   every neighbor with the longest reason.
-- Once memory is nearly full, filings and most other writes get 507. A clerk's and a board member's
-  steps on a case go on, from a reserve, so that a flood of filings doesn't stop a vote. About 110
-  accounts' filings fill a server of 256 MB, and none can be removed, so nobody can file, and sign-ins may
-  fail, until it gets more memory.
-- That reserve is small, so on a full server any step on a very large case can still get 507 or 503. With
-  64 MB, a case of 500 neighbors and 20 sittings goes on, and one of 1,000 neighbors doesn't. The largest
-  case that the limits allow needs 512 MB, and even then a long run of its steps can use up the reserve.
+- When applicants' share of memory is full, a filing's or a withdrawal's other refusals come before its 507.
+  An applicant who is on the board gets that 507 too, and one who is a clerk doesn't.
 - The notice period is 0 to 365 days, and the quorum and the votes needed are 1 to 100.

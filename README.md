@@ -44,6 +44,27 @@ send $cleo /cases/$id/decision '{}'
 send $cleo /parcels/12-40/sales '{"buyer":"Dee"}'
 ```
 
+### Memory
+
+The docket is kept in memory, up to `STET_MEMORY` (as in `STET_MEMORY=256M`), or else the container's or the
+machine's. Give it 64 MB or more. Once 40% is in use, filings and applicants' withdrawals get 507 `memory`,
+and the rest is the board's. So whatever applicants have filed or withdrawn, officials can sign in and take
+at least ten ordinary cases from date to decision, with or without idempotency keys. An ordinary case has
+up to 200 neighbors, and 20 conditions of 500 bytes. These limits remain:
+
+- **Strangers can still stop all filing.** About 6,500 of the longest filings fill the share at 64 MB, and
+  25,000 at 256 MB. The board's own records count toward it too. No case can be removed, so restart with
+  more memory. Until then, a clerk can withdraw a case for its applicant.
+- **The board's room runs out too,** so don't leave it there for long. Past half of memory, a repeated write
+  is still done once, but may get 409 `already_done` in place of its first reply. With 64 MB, sign-ins get
+  503 from about 65%. From 75%, only small steps on small cases go on, and a vote may get 507 or 503.
+- **A server that's already been filled,** by an older build or before its memory was lowered, has no room
+  kept. Restart it with at least twice the memory that it was filled with.
+- **Very large cases need more.** The largest that the limits allow needs 512 MB.
+- **Accounts and sessions aren't held to the share.** They're small, and an address gets 600 new accounts an
+  hour, but enough of them would fill the server. Limit those, and floods of requests, at the proxy.
+- **No disk is kept for the board.** Give `DATA` five times as much space as the server has memory.
+
 ## Routes
 
 Bodies are JSON, and dates are written as 2027-03-01. A field with `?` may be left out.
@@ -195,8 +216,7 @@ far, past sign-in and the check of its role, and is then saved. On a full server
   notices are late.
 - Accounts, who may assign roles, and that the names on the record are those of the right accounts.
 - Lists, the calendar and the JSON of replies.
-- That a clerk and members who are already signed in can go on with a case when memory is full. Signing in
-  may fail then, and so may a step on a very large case.
+- That officials can sign in and decide ordinary cases after applicants have filled their share of memory.
 - Requests that race, crashes and power cuts.
 
 One test takes cases through the server at random, in towns with different rules, and compares its answers

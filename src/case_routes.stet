@@ -14,6 +14,7 @@ import ./events {
 }
 import ./notice
 import ./parcel { ParcelNumber }
+import ./room
 import ./state { State, database }
 import ./town
 import ./voting { Conditions, Vote }
@@ -46,10 +47,12 @@ pub fn add_routes(edit router: http.Router<Text>) {
 data Filing is Json { parcel: ParcelNumber, request: Paragraph }
 
 fn file(caller: SignedIn<Text>, request: Request, filing: Filing) -> Response {
+  space = room.for_applicants()
   database.write(request, caller, (state, tx) => {
     today = town.date_at(tx.now)
     case = Case(filing.parcel, access.person_acting(tx), filing.request, today)
     id = state.file_case(edit tx, case)
+    space.check()
     http.json_of(201, case_views.view(state, id, case, today))
   })
 }
@@ -194,7 +197,12 @@ fn postpone(caller: SignedIn<Text>, request: Request, id: Str, reason: Reason) -
 }
 
 fn withdraw(caller: SignedIn<Text>, request: Request, id: Str, reason: Reason) -> Response {
-  record(caller, request, id, :withdrawn(reason))
+  space = room.for_applicants()
+  database.write(request, caller, (state, tx) => {
+    response = record_in(edit state, edit tx, id, :withdrawn(reason))
+    if tx.role != Role.clerk.number { space.check() }
+    response
+  })
 }
 
 // For an event that's just what the caller sent, on a case that's already filed.
@@ -211,7 +219,7 @@ fn record_in(
   event: Event,
   conditions_read: List<Text>? = none,
 ) -> Response {
-  // Strangers' filings can fill the server, and a hearing can't wait for its operator.
+  // If the board's own room runs out, a hearing can't wait for the server's operator.
   if access.role_of(tx.role) is :clerk | :board_member { tx.allow_when_full() }
 
   today = town.date_at(tx.now)

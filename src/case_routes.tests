@@ -1,5 +1,8 @@
+import runtime
 import server/scenarios { anonymous, day, hour, kill, start, wait }
-import ./town_hall { neighbors_in, open_office, refusal, with_same_day_hearings, with_server }
+import ./town_hall {
+  neighbors_in, open_office, refusal, with_same_day_hearings, with_server, withdraws,
+}
 
 const filing = `{"parcel":"12-40","request":"A taller fence"}`
 
@@ -39,6 +42,26 @@ test "a case is withdrawn for good by its applicant or a clerk, and its history 
     history = anonymous().get("{case}/history")
     expect history.int_at("items.size") == 2 and history.text_at("items.1.by") == by
     expect history.json_at("items.1.event") == `{"type":"withdrawn","reason":"No longer needed"}`
+  })
+}
+
+test "when memory is short, other refusals and a repeat's first reply come before a 507"
+    with scenarios {
+  with_server(() => {
+    office = open_office()
+    (open, closed) = (office.file("12-40"), office.file("12-40"))
+    expect withdraws(office.ann, closed).status() == 200
+    keyed = office.ann.with_header("idempotency-key", "first")
+    first = keyed.post("/cases", filing)
+
+    runtime.simulate_memory_shortage(true)
+    expect refusal(office.ann.post("/cases", filing)) == "507 memory"
+    expect refusal(withdraws(office.ann, open)) == "507 memory"
+    expect anonymous().get("/cases?status=unscheduled").int_at("items.size") == 2
+
+    expect keyed.post("/cases", filing).body == first.body
+    expect refusal(office.clerk.post("/cases", filing)) == "403 wrong_role"
+    expect refusal(withdraws(office.ann, closed)) == "409 case_closed"
   })
 }
 

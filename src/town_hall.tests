@@ -108,6 +108,10 @@ pub fn Office.postpone(self, case: Str) -> Reply {
   @clerk.post("{case}/postponement", `{"reason":"Snow"}`)
 }
 
+pub fn withdraws(client: TestClient, case: Str) -> Reply {
+  client.post("{case}/withdrawal", `{"reason":"Moved away"}`)
+}
+
 pub const board_names: List<Text> = ["m0", "m1", "m2", "m3", "m4"]
 
 pub fn Office.seat_board(self) -> List<TestClient> {

@@ -69,9 +69,13 @@ pub fn enter(url: Url, path: Url, name: Str) -> web.Client {
 
 pub fn appoint(url: Url, admin: web.Client, name: Str, role: Str) -> web.Client {
   client = enter(url, "/join", name)
+  set_role(admin, name, role)
+  client
+}
+
+pub fn set_role(admin: web.Client, name: Str, role: Str) {
   body = json.object().put("role", role).finish()
   _ = admin.request("/accounts/{name}/role", web.Request { method: "PUT", body: :json(body) })
-  client
 }
 
 // Returns today, once there's time left in it for a hearing on the real clock.

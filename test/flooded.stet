@@ -1,11 +1,24 @@
-// Strangers file cases until the server's memory is full, in the middle of a vote. The clerk and
-// the board then take every step that a case has.
+// Strangers fill their share of memory, and the clerk's parcels fill the rest, in the middle of a
+// vote. The clerk and the board then take every step that a case has, from the store's reserve.
+import codec
 import exec
 import json
 import settings
+import tasks
 import web
 import ./built { appoint, enter, file, post }
 import ./strangers
+
+fn register_until_full(clerk: web.Client) {
+  line = "a".repeat(200)
+  tasks.each_index(strangers.max_at_once, _ => {
+    loop {
+      number = codec.hex(Random.bytes(20)).upper_ascii()
+      parcel = json.object().put("number", number).put("address", line).put("owner", line)
+      if strangers.try_post(clerk, "/parcels", parcel.finish()) is none { return }
+    }
+  })
+}
 
 fn main() {
   url = settings.url("URL") else panic("URL isn't set")
@@ -32,6 +45,14 @@ fn main() {
   _ = post(clerk, "/cases/{heard}/motion", motion)
   _ = post(board[0], "/cases/{heard}/votes", `{"vote":"yes"}`)
 
+  // A seat on the board doesn't give an applicant the board's room.
+  built.set_role(admin, "ann", "board_member")
+  strangers.file_until_full(crowd)
+  register_until_full(clerk)
+  if strangers.try_post(ann, "/cases/{other}/withdrawal", why) is not none {
+    panic("an applicant's withdrawal didn't get 507")
+  }
+
   steps: List<(read web.Client, Text, Text, Text)> = [
     (board[1], heard, "votes", `{"vote":"yes"}`),
     (board[2], heard, "recusals", why),
@@ -50,6 +71,7 @@ fn main() {
   ]
   for (official, case, step, body) in steps {
     strangers.file_until_full(crowd)
+    register_until_full(clerk)
     _ = post(official, "/cases/{case}/{step}", body)
   }
 

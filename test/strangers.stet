@@ -13,13 +13,13 @@ pub fn join(url: Url, count: Int) -> List<web.Client> {
 }
 
 // Returns none if the server has no room for it.
-pub fn try_post(stranger: web.Client, path: Url, body: Str) -> json.Doc? {
-  :response(reply) = stranger.send(path, web.Request { method: "POST", body: :json(body) })
-    else panic("a stranger got no answer")
+pub fn try_post(client: web.Client, path: Url, body: Str) -> json.Doc? {
+  :response(reply) = client.send(path, web.Request { method: "POST", body: :json(body) })
+    else panic("a write got no answer")
   match reply.status {
     200 | 201 => json.parse(reply.body)
     507 => none
-    else => panic("a stranger's write got {reply.status}")
+    else => panic("a write got {reply.status}")
   }
 }
 

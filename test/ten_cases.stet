@@ -1,8 +1,7 @@
-// Whatever strangers file and withdraw on the smallest server, officials can then sign in, and take
-// ten cases from date to decision.
+// Strangers file and withdraw all that they can on the smallest server. Officials then sign in, and
+// take ten cases from date to decision.
 import exec
 import json
-import random
 import settings
 import tasks
 import time { Date }
@@ -34,19 +33,9 @@ fn decide(clerk: web.Client, board: [web.Client], id: Str, today: Date) {
 }
 
 // What each stranger sends. `text` is both their request and their reason for withdrawing.
-data Flood { text: Text, has_keys: Bool, withdraws: Withdraws }
+pub data Flood { text: Text, has_keys: Bool, withdraws: Withdraws }
 
-type Withdraws = nothing | at_once | when_full
-
-// A control character takes six bytes in the reply that's kept for a key.
-fn any_flood(edit rng: random.Rng) -> Flood {
-  size = [1, 1 + rng.below(2_000), 2_000][rng.below(3)]
-  Flood {
-    text: ["r", "\u{1}"][rng.below(2)].repeat(size),
-    has_keys: rng.below(2) == 0,
-    withdraws: Withdraws.all[rng.below(3)],
-  }
-}
+pub type Withdraws = nothing | at_once | when_full
 
 fn Flood.post(self, stranger: web.Client, path: Url, body: Str) -> json.Doc? {
   if @has_keys { try_post(with_key(stranger), path, body) } else { try_post(stranger, path, body) }
@@ -78,7 +67,7 @@ fn Flood.send(self, crowd: [web.Client]) {
   }
 }
 
-fn try_flood(url: Url, flood: Flood, data: Str) {
+pub fn try_flood(url: Url, flood: Flood, data: Str) {
   var server = built.start(quorum: 3, memory: "64M", data: data)
   (admin, ann) = (enter(url, "/login", "mayor"), enter(url, "/join", "ann"))
   registrar = appoint(url, admin, "cleo", "clerk")
@@ -86,7 +75,7 @@ fn try_flood(url: Url, flood: Flood, data: Str) {
   _ = post(registrar, "/parcels", `{"number":"1","address":"1 Elm St","owner":"Ann"}`)
   ids = List.filled_by(10, _ => built.file(ann))
 
-  flood.send(strangers.join(url, 100))
+  flood.send(strangers.join(url, 50))
 
   _ = enter(url, "/login", "mayor")
   (clerk, board) = (enter(url, "/login", "cleo"), names.map(name => enter(url, "/login", name)))
@@ -100,17 +89,6 @@ fn try_flood(url: Url, flood: Flood, data: Str) {
 
 fn main() {
   url = settings.url("URL") else panic("URL isn't set")
-
-  // Between them, these draw each kind of size, text, key and withdrawal.
-  for seed in 4..8 {
-    var rng = random.new(seed)
-    flood = any_flood(edit rng)
-    Log.line(
-      "seed {seed}: {flood.text.size} bytes, keys {flood.has_keys}, withdraws {flood.withdraws}"
-    )
-    try_flood(url, flood, data: "drawn{seed}")
-  }
-
   longest = Flood { text: "r".repeat(2_000), has_keys: true, withdraws: :when_full }
   try_flood(url, longest, data: "longest")
 }

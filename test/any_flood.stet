@@ -1,0 +1,28 @@
+// The board decides its ten cases whatever kind of flood came first.
+import random
+import settings
+import ./ten_cases { Flood, Withdraws, try_flood }
+
+// A control character takes six bytes in the reply that's kept for a key.
+fn any_flood(edit rng: random.Rng) -> Flood {
+  size = [1, 1 + rng.below(2_000), 2_000][rng.below(3)]
+  Flood {
+    text: ["r", "\u{1}"][rng.below(2)].repeat(size),
+    has_keys: rng.below(2) == 0,
+    withdraws: Withdraws.all[rng.below(3)],
+  }
+}
+
+fn main() {
+  url = settings.url("URL") else panic("URL isn't set")
+
+  // Between them, these draw each kind of size, text, key and withdrawal.
+  for seed in 4..8 {
+    var rng = random.new(seed)
+    flood = any_flood(edit rng)
+    Log.line(
+      "seed {seed}: {flood.text.size} bytes, keys {flood.has_keys}, withdraws {flood.withdraws}"
+    )
+    try_flood(url, flood, data: "drawn{seed}")
+  }
+}
