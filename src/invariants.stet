@@ -212,11 +212,16 @@ pub fn applicant_files(before: State, after: State, tx: Tx) -> Bool {
   })
 }
 
-// Anyone else can only withdraw a case of their own, vote, step aside or certify a review.
+// Anyone else can only vote, step aside, certify a review, or withdraw a case of their own that has
+// no votes. So only a clerk ends a hearing at which a vote was cast.
 pub fn clerk_runs_cases(before: State, after: State, tx: Tx) -> Bool {
   tx.role == Role.clerk.number or after.cases.all_changes(before.cases, (_, was, now) => {
     (some(earlier), some(later)) = (was, now) else return true
-    if later.stage is :withdrawn { return tx.user_id == earlier.applicant.id }
+    if later.stage is :withdrawn {
+      if earlier.hearing()?.motion is some(motion) and motion.votes.size > 0 { return false }
+      return tx.user_id == earlier.applicant.id
+    }
+
     later.status() == earlier.status() and later.hearing()?.notices == earlier.hearing()?.notices
   })
 }

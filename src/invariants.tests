@@ -221,7 +221,7 @@ test "nobody does another's job" {
   event = each(Event.postponed(why()), Event.withdrawn(why()))
   expect broken_by_clerk(start, state => apply(edit state, event, "cleo")) == "none"
   expect broken(start, "cy", :applicant, state => apply(edit state, event, "cy"))
-    == "only a clerk schedules, logs notices or records a decision"
+    == "only a clerk schedules, logs notices or ends a hearing that has votes"
   expect broken(start, "ann", :applicant, state => state.parcels.put("2", Parcel("a", "b")))
     == "only a clerk changes a parcel"
   expect broken(registered(), "cy", :applicant, state => {
@@ -407,6 +407,20 @@ test "a vote can't be escaped or cut short" {
 
   expect broken_by_clerk(begun, state => apply(edit state, :decided, "cleo", on: tomorrow()))
     == "a decision is dated today, after voting has ended"
+}
+
+test "only a clerk ends a hearing at which a vote was cast, even one that can't be decided" {
+  withdrawn = Event.withdrawn(why())
+  more = Event.neighbors_added(MoreNeighbors { neighbors: ["3"] })
+  expect broken(at_hearing(), "ann", :applicant, state => apply(edit state, withdrawn, "ann"))
+    == "none"
+
+  voted = at_hearing().then(no, "bo")
+  start = each(voted.then(more, "cleo"), voted.with_saved_recusal("bo"))
+  ending = each(withdrawn, Event.postponed(why()))
+  expect broken_by_clerk(start, state => apply(edit state, ending, "cleo")) == "none"
+  expect broken(start, "ann", :applicant, state => apply(edit state, ending, "ann"))
+    == "only a clerk schedules, logs notices or ends a hearing that has votes"
 }
 
 fn impose(edit state: State, number: Str, text: Paragraph, on: Date = today()) {

@@ -23,7 +23,7 @@ type Step =
   | review(member: Int, date: Int)
   | decide
   | postpone
-  | withdraw
+  | withdraw(is_by_clerk: Bool)
 
 data Law { notice_days: Int, quorum: Int, votes_needed: Int }
 
@@ -124,7 +124,8 @@ fn Model.accepts(edit self, step: Step) -> Bool {
       has_voted = @hearing is some(hearing) and hearing.ballots.has(member)
       if has_voted or not @recused.add(member) { return false }
     }
-    :postpone | :withdraw => {
+    :postpone | :withdraw(_) => {
+      if step is :withdraw(false) and @hearing is some(it) and it.ballots.size > 0 { return false }
       if @is_bound() or (step is :postpone and @hearing is none) { return false }
       if @hearing is some(hearing) { @last_neighbors = hearing.neighbors }
       @hearing = none
@@ -240,7 +241,8 @@ fn send(office: Office, board: [TestClient], case: Str, step: Step) -> Reply {
     :review(member, date) => town_hall.reviews(board[member], case, date_of(date))
     :decide => office.decide(case)
     :postpone => office.postpone(case)
-    :withdraw => office.ann.post("{case}/withdrawal", `{"reason":"Moved away"}`)
+    :withdraw(true) => town_hall.withdraws(office.clerk, case)
+    :withdraw(false) => town_hall.withdraws(office.ann, case)
   }
 }
 
@@ -333,7 +335,7 @@ fn any_step(edit rng: random.Rng, today: Int) -> Step {
     13 => :continue_to(today + rng.below(3), any_attendance(edit rng))
     14 | 15 => :review(rng.below(board_size), today - rng.below(3))
     16 | 17 => :arrive(rng.below(board_size))
-    else => :withdraw
+    else => :withdraw(rng.below(2) == 0)
   }
 }
 
@@ -345,10 +347,11 @@ fn next_step(model: Model, edit rng: random.Rng) -> Step? {
     return :mail(neighbor, model.today)
   }
 
+  if not hearing.ballots.is_empty() and rng.below(8) == 0 { return :withdraw(false) }
   if not hearing.is_valid() { return :postpone }
   if model.today < hearing.date { return none }
   if hearing.roll.is_empty() and model.today == hearing.date {
-    if board_size - model.recused.size < hearing.law.quorum { return :withdraw }
+    if board_size - model.recused.size < hearing.law.quorum { return :withdraw(false) }
     if rng.below(3) == 0 {
       return :continue_to(model.today + 1 + rng.below(2), any_attendance(edit rng))
     }

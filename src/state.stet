@@ -256,7 +256,7 @@ pub State is saved_state.Stored {
     proved require applicant_files
 
     clerk_runs_cases = tx.keeps_rule(
-      "only a clerk schedules, logs notices or records a decision",
+      "only a clerk schedules, logs notices or ends a hearing that has votes",
       invariants.clerk_runs_cases(before, after, tx),
     )
     proved require clerk_runs_cases
