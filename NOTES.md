@@ -26,6 +26,7 @@
 12. Adding a member to the roll changes no vote or condition, and takes nobody off the roll.
 13. There's no decision on the hearing's day while an added member has neither voted nor recused.
 14. Nothing that applicants file or withdraw keeps the board from signing in and deciding an ordinary case.
+15. Only a clerk ends a hearing at which a vote was cast.
 
 ## Other rules
 **Public access and accounts**
@@ -91,7 +92,7 @@
 - A postponement ends the hearing. The next one needs its own notices and votes, and has no sittings, while
   neighbors and recusals carry over. What happened at the old one stays in the history.
 - A case that an older build left unscheduled has no neighbors to carry over.
-- Once a vote is cast, a case can't be postponed or withdrawn, unless its notice proves invalid or
+- Once a vote is cast, a clerk can't postpone or withdraw the case, unless its notice proves invalid or
   voting ends without a quorum.
 
 **Parcels**

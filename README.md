@@ -131,6 +131,9 @@ anyone else on it, so if the rest have voted, voting opens again.
 - A member who missed a sitting has to review its record first (`missed_sitting`).
 - The history gets an entry with `{"type":"arrived","member":{"id":…,"name":"bo"}}`.
 
+Once a vote is cast at a case's current hearing, only a clerk can withdraw it. Its applicant gets 409
+`vote_begun`, whatever the notice, the quorum or the day, until the case is postponed.
+
 A vote should give `conditions`, the list that the member read. Unless it has exactly the motion's texts in
 the same order, the vote gets 409 `motion_changed`, nothing is recorded, and the member can vote again. A
 vote without the field goes to whichever motion is before the board.
@@ -162,10 +165,10 @@ and sends back the answer that it gets.
   and vote only if they're on the roll and haven't stepped aside. A recusal is never taken back.
 - **Arrivals.** An arrival puts its member at the end of the roll. It takes nobody off, and changes no vote
   or condition.
-- **Once a vote is cast,** it stays in that hearing's count, and the motion changes only by arrivals. The
-  case can then be postponed or withdrawn only while its notice is out of order, or if voting has ended
-  without a quorum. A clerk can put notice out of order until the decision, just by adding a neighbor, so
-  even a finished vote isn't final before then.
+- **Once a vote is cast,** it stays in that hearing's count, and the motion changes only by arrivals. Only
+  a clerk can then end the hearing. They can postpone or withdraw the case only while its notice is out of
+  order, or if voting has ended without a quorum. A clerk can put notice out of order until the decision,
+  just by adding a neighbor, so even a finished vote isn't final before then.
 - **Decisions.** In every decided case, each neighbor on the hearing's list has a notice logged as sent
   in time for its first date, a quorum voted, and the case is approved exactly if it has the yes votes
   needed. Recused members count toward neither. There's no decision on the hearing's day while a member on

@@ -57,10 +57,17 @@ pub fn permit_event(tx: Tx, case: Case, event: Event) {
       | :decided
       | :postponed(_) => permit_role(tx, :clerk)
     :recused(_) | :voted(_) | :record_reviewed(_) => permit_role(tx, :board_member)
-    :withdrawn(_) => if tx.user_id != case.applicant.id and tx.role != Role.clerk.number {
-      fail error.forbidden("only its applicant or a clerk withdraws a case", code: "not_your_case")
-    }
+    :withdrawn(_) => if tx.role != Role.clerk.number { permit_own_withdrawal(tx, case) }
   }
+}
+
+fn permit_own_withdrawal(tx: Tx, case: Case) {
+  if tx.user_id != case.applicant.id {
+    fail error.forbidden("only its applicant or a clerk withdraws a case", code: "not_your_case")
+  }
+
+  // Even votes that can't decide the case now may once the clerk mends notice or adds a member.
+  if case.stage is :scheduled(hearing) and hearing.has_vote_begun() { fail refused(:vote_begun) }
 }
 
 // A name is only a label that its holder chose, even if it looks like an email address. Nothing is

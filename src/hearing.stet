@@ -58,7 +58,11 @@ fn Hearing.check_day(self, today: Date) {
 fn Hearing.check_still_deliberating(self, today: Date) {
   @check_day(today)
   if not @notices.are_in_order() { fail refused(:invalid_notice) }
-  if @motion is some(motion) and not motion.votes.is_empty() { fail refused(:vote_begun) }
+  if @has_vote_begun() { fail refused(:vote_begun) }
+}
+
+pub fn Hearing.has_vote_begun(self) -> Bool {
+  @motion is some(motion) and not motion.votes.is_empty()
 }
 
 // Ends today's sitting. A motion without votes lapses.
