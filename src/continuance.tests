@@ -149,6 +149,34 @@ test "a motion without votes lapses, and a vote stops a continuance" with scenar
   })
 }
 
+test "a night with a motion standing can't be continued with nobody present" with scenarios {
+  on_first_night((office, _, case) => {
+    _ = town_hall.appoint(office.admin, "m6", "board_member")
+    shown = office.put_motion(case, everyone[..3]).body
+    history = anonymous().get("{case}/history").body
+    expect refusal(office.continue_to(case, "2027-03-15", [])) == "409 too_soon"
+    expect refusal(office.continue_to(case, "2027-06-14", [])) == "409 too_far"
+    expect refusal(office.continue_to(case, "2027-03-16", [])) == "409 case_was_heard"
+    expect anonymous().get(case).body == shown
+    expect anonymous().get("{case}/history").body == history
+    expect office.continue_to(case, "2027-03-16", everyone[..3]).status() == 200
+
+    wait(day)
+    expect refusal(office.put_motion(case, ["m4", "m5", "m6"])) == "409 missed_sitting"
+    expect office.continue_to(case, "2027-03-17", []).status() == 200
+  })
+}
+
+test "if recusals leave a motion no quorum to list, the clerk can still postpone" with scenarios {
+  on_first_night((office, board, case) => {
+    expect office.put_motion(case, everyone[..3]).status() == 200
+    for member in board[..each(1, 3)] { expect recuses(member, case).status() == 200 }
+    expect refusal(office.continue_to(case, "2027-03-16", everyone[..3])) == "409 no_quorum"
+    expect refusal(office.continue_to(case, "2027-03-16", [])) == "409 case_was_heard"
+    expect office.postpone(case).status() == 200
+  })
+}
+
 test "notice is judged against the first date, even if it's corrected or added later"
     with scenarios {
   on_first_night((office, _, case) => {
@@ -208,6 +236,7 @@ test "a hearing is continued at most 20 times" with scenarios {
 
     expect refusal(late.continue_to(case, "2027-04-05", [])) == "409 too_many_sittings"
     expect late.put_motion(case, everyone).status() == 200
+    expect refusal(late.continue_to(case, "2027-04-05", [])) == "409 too_many_sittings"
   })
 }
 
