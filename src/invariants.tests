@@ -133,6 +133,10 @@ fn broken_procedure(was: Case?, now: Case?, on: Date) -> Text {
   rules: List<(Bool, Text)> = [
     (procedure.hearings_keep_terms(was, now), "a hearing keeps its first date and its rules"),
     (procedure.only_continuances_move(was, now, on), "a hearing only moves by a continuance"),
+    (
+      procedure.heard_nights_are_recorded(was, now),
+      "a night with a motion standing is recorded as heard",
+    ),
     (procedure.neighbors_stay(was, now), "a neighbor is never taken off a hearing's list"),
     (
       procedure.notices_are_possible(was, now, on),
@@ -273,6 +277,13 @@ test "a hearing can't be continued on another day, without notice or over a vote
     == "a vote stays, and so does the motion that it was cast on"
   expect broken(noticed(), "bo", :board_member, state => apply(edit state, continued(), "bo"))
     == "each event comes from the role whose job it is"
+}
+
+test "only a night with no motion standing can be recorded with nobody present" {
+  expect broken_by_clerk(noticed(), state => apply(edit state, continued([]), "cleo")) == "none"
+  unheard = noticed().then(continued([]), "cleo")
+  expect broken_by_clerk(at_hearing(), state => swap_case(edit state, unheard))
+    == "a night with a motion standing is recorded as heard"
 }
 
 test "a neighbor can be added, but can't be dropped or swapped for another" {

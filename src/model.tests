@@ -189,6 +189,7 @@ fn Hearing.accepts(edit self, step: Step, recused: Set<Int>, today: Int) -> Bool
         return false
       }
 
+      if present.is_empty() and not @roll.is_empty() { return false }
       @sittings.push(Sitting { date: today, present })
       @date = date
       @roll = []
@@ -359,6 +360,11 @@ fn next_step(model: Model, edit rng: random.Rng) -> Step? {
     member = rng.below(board_size)
     if hearing.missed_by(member) is some(date) { return :review(member, date) }
     return :move(any_attendance(edit rng, most_absent: 2), any_conditions(edit rng))
+  }
+
+  if hearing.ballots.is_empty() and rng.below(6) == 0 {
+    present: List<Int> = if rng.below(2) == 0 { [] } else { copy hearing.roll }
+    return :continue_to(model.today + 1, present)
   }
 
   if rng.below(4) == 0 {

@@ -15,6 +15,7 @@ pub spec fn allows(was: Case?, now: Case?, today: Date) -> Bool {
 pub fn is_followed(was: Case?, now: Case?, today: Date) -> Bool {
   hearings_keep_terms(was, now)
     and only_continuances_move(was, now, today)
+    and heard_nights_are_recorded(was, now)
     and neighbors_stay(was, now)
     and notices_are_possible(was, now, today)
     and motions_are_in_session(was, now, today)
@@ -51,6 +52,13 @@ pub fn only_continuances_move(was: Case?, now: Case?, today: Date) -> Bool {
     and later.sittings.size == earlier.sittings.size + 1
     and later.sittings.size <= 20
     and later.motion is none
+}
+
+// A motion shows that the case was heard, and a sitting with nobody present needs no review.
+pub fn heard_nights_are_recorded(was: Case?, now: Case?) -> Bool {
+  (some(earlier), some(later)) = (was?.hearing(), now?.hearing()) else return true
+  if earlier.motion is none or later.sittings.size == earlier.sittings.size { return true }
+  later.sittings.last() is some(ended) and not ended.present.is_empty()
 }
 
 // `invariants.new_dates_keep_neighbors` covers the change that sets a date.
