@@ -27,6 +27,7 @@
 13. There's no decision on the hearing's day while an added member has neither voted nor recused.
 14. Nothing that applicants file or withdraw keeps the board from signing in and deciding an ordinary case.
 15. Only a clerk ends a hearing at which a vote was cast.
+16. A night that ends with a motion standing is never recorded as one at which nothing was heard.
 
 ## Other rules
 **Public access and accounts**
@@ -83,7 +84,9 @@
 - A continuance has to give `present`, even if it's empty. Leaving it out, or a null, gets 400.
 - As on a motion's roll, a name that's given twice counts once, and a recused member is listed but isn't
   counted. So a `present` of only recused members gets 409 `no_quorum`, and isn't an empty sitting.
-- The clerk's `present` is taken as true. It can't be corrected, and a review can't be taken back.
+- The clerk's `present` is taken as true, and needn't match the roll of a motion that was standing. It can't
+  be corrected, and a review can't be taken back.
+- An empty sitting that an older build saved over a motion stays empty, and needs no review.
 - A case's applicant who is on the board may certify a review, but still can't be on its roll.
 - A review that comes after a motion doesn't put its member on the roll. The clerk can then add them.
 - If a hearing's day passes with no continuance and no vote, the case can only go on by a postponement.

@@ -113,7 +113,8 @@ A continuance ends today's *sitting*, and carries the same hearing on to another
   `vote_begun`). A motion without votes lapses.
 - The date is 1 to 90 days away (`too_soon`, `too_far`), up to 20 times a hearing (`too_many_sittings`).
 - `present` names who heard the case today, and is read as a motion's roll is. If it's empty, nothing was
-  heard, and nobody missed anything.
+  heard, and nobody missed anything. So it can't be empty while a motion stands (`case_was_heard`, after the
+  refusals above). If recusals leave no quorum to list, the clerk can postpone.
 - The hearing's `date` and `venue` become the new ones. Notice is still judged against the first date, which
   is its `noticed_date`. Its `sittings` list each night that ended, oldest first, as in
   `{"date":"2027-03-15","venue":"Town Hall","present":["bo"],"reviewed_by":[]}`.
@@ -154,8 +155,9 @@ and sends back the answer that it gets.
   with, and keeps them, along with its first date. No neighbor leaves its list. A new hearing starts with
   no notices or sittings, and no notice can be dated in the future or before the first date was set.
 - **Continuances.** Only a continuance changes a hearing's date or venue. It happens on the hearing's day,
-  with notice in order and no vote cast, sets a date 1 to 90 days on, and leaves no motion. A hearing has
-  at most 20. A sitting never changes, except that a board member may add their own review.
+  with notice in order and no vote cast, sets a date 1 to 90 days on, and leaves no motion. If a motion
+  was standing, its sitting lists someone as present. A hearing has at most 20. A sitting never changes,
+  except that a board member may add their own review.
 - **Hearing the evidence.** Whoever has voted, or is on a motion's roll and hasn't stepped aside, is recorded
   as attending or reviewing each earlier sitting of that hearing at which the clerk listed anyone as present.
 - **Neighbors.** A postponed case keeps its neighbors, and each is either on the next date's list, or is
@@ -194,8 +196,9 @@ far, past sign-in and the check of its role, and is then saved. On a full server
   hearing.
 - An arrival is accepted exactly if it's the hearing's day, there's a motion with room on its roll, and the
   member isn't the applicant, recused, on the roll already or yet to review a sitting that they missed.
-- A continuance is accepted on the terms under Continuances, if nobody or a quorum of unrecused members was
-  present. That's proved of the hearing's own check, and the case's use of that check is only tested.
+- A continuance is accepted on the terms under Continuances, if a quorum of unrecused members was present, or
+  nobody was and no motion stands. That's proved of the hearing's own check, and the case's use of that check
+  is only tested.
 - Once voting ends, a decision can be recorded whenever notice and quorum are in order. After the hearing's
   day, a case that can't be decided can be postponed.
 

@@ -74,7 +74,7 @@ pub fn Hearing.adjourn(edit self, continuance: Continuance, recusals: Recusals, 
       and not (old @motion is some(motion) and motion.votes.size > 0)
       and 1 <= continuance.date.day_number() - today.day_number() <= 90
       and (old @sittings).size < 20
-      and (continuance.present.is_empty()
+      and ((continuance.present.is_empty() and old @motion is none)
         or roll.count((id, _) => not recusals.has(id)) >= @quorum))
 
   @check_still_deliberating(today)
@@ -86,6 +86,7 @@ pub fn Hearing.adjourn(edit self, continuance: Continuance, recusals: Recusals, 
   if days > max_days_continued { fail refused(:too_far) }
   if @sittings.size >= max_sittings { fail refused(:too_many_sittings) }
   present = voting.names_by_id(continuance.present)
+  if present.is_empty() and @motion is not none { fail refused(:case_was_heard) }
   if not present.is_empty() and present.count((id, _) => not recusals.has(id)) < @quorum {
     fail refused(:no_quorum)
   }

@@ -33,6 +33,7 @@ pub table Refusal        | message: Literal {
   motion_changed         | "the motion doesn't have just the conditions that this vote names"
   too_far                | "a hearing can't be continued by more than 90 days"
   too_many_sittings      | "a hearing can't be continued more than 20 times"
+  case_was_heard         | "a motion stands, so the case was heard, and those present have to be listed"
   no_such_sitting        | "this hearing has no sitting on that date at which the case was heard"
   already_heard          | "this member attended that sitting, or has already reviewed its record"
   missed_sitting         | "a member on the roll missed a sitting, and hasn't reviewed its record"
