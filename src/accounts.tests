@@ -1,6 +1,6 @@
 import json
 import random
-import server/scenarios { anonymous, hour, wait }
+import server/scenarios { anonymous, hour, start, wait }
 import ./town_hall {
   appoint, logged_in, open_office, refusal, sign_up, standing, votes, with_same_day_hearings,
   with_server,
@@ -130,5 +130,31 @@ test "a member who has stepped aside, or isn't on the roll, can leave the board 
     for name in ["m3", "m4"] {
       expect town_hall.set_role(office.admin, name, "clerk").status() == 200
     }
+  })
+}
+
+fn restart_with_admin(name: Str) {
+  start(["ADMIN_NAME={name}", "ADMIN_PASSWORD={name.lower_ascii()} password"])
+}
+
+test "a new admin removes the old one for good" with scenarios {
+  with_server(() => {
+    mayor = logged_in("mayor")
+    _ = sign_up("cleo")
+    restart_with_admin("deputy")
+    deputy = logged_in("deputy")
+    for admin in [mayor, deputy] {
+      expect refusal(town_hall.set_role(admin, "deputy", "applicant")) == "403 outranked"
+    }
+
+    expect town_hall.set_role(deputy, "mayor", "applicant").text_at("role") == "applicant"
+    expect mayor.get("/accounts").status() == 403
+    expect town_hall.set_role(mayor, "cleo", "clerk").status() == 403
+
+    restart_with_admin("mayor")
+    login = `{"name":"mayor","password":"mayor password"}`
+    expect anonymous().post("/login", login).text_at("role") == "applicant"
+    expect town_hall.set_role(logged_in("mayor"), "deputy", "applicant").status() == 403
+    expect town_hall.set_role(deputy, "cleo", "clerk").status() == 200
   })
 }
