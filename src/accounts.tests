@@ -1,6 +1,6 @@
 import json
 import random
-import server/scenarios { anonymous, hour, start, wait }
+import server/scenarios { TestClient, anonymous, hour, start, wait }
 import ./town_hall {
   appoint, logged_in, open_office, refusal, sign_up, standing, votes, with_same_day_hearings,
   with_server,
@@ -156,5 +156,57 @@ test "a new admin removes the old one for good" with scenarios {
     expect anonymous().post("/login", login).text_at("role") == "applicant"
     expect town_hall.set_role(logged_in("mayor"), "deputy", "applicant").status() == 403
     expect town_hall.set_role(deputy, "cleo", "clerk").status() == 200
+  })
+}
+
+// Ann joins for herself, and each of the others is added by the first start that names them.
+const account_names: List<Text> = ["mayor", "ann", "deputy", "émile", "third@example.org"]
+const lesser_roles: List<Text> = ["applicant", "board_member", "clerk"]
+
+data Account { name: Text, role: Text, client: TestClient }
+
+test "through any restarts, only the admin in the settings changes another admin's role" (seed: u32)
+    with scenarios {
+  set_time_limit(120s)
+  var rng = random.new(seed)
+  with_server(() => {
+    var named = "mayor"
+    var accounts: List<Account> = [
+      Account { name: "mayor", role: "admin", client: logged_in("mayor") },
+      Account { name: "ann", role: "applicant", client: sign_up("ann") },
+    ]
+    for _ in 0..8 {
+      if rng.below(6) == 0 {
+        named = ""
+        start(["ADMIN_NAME="])
+      } else {
+        named = copy account_names[rng.below(account_names.size)]
+        restart_with_admin(if rng.below(2) == 0 { named.upper_ascii() } else { copy named })
+        if not accounts.any(it => it.name == named) {
+          accounts.push(Account { name: named, role: "admin", client: logged_in(named) })
+        }
+      }
+
+      for _ in 0..6 {
+        (caller, at) = (copy accounts[rng.below(accounts.size)], rng.below(accounts.size))
+        (name, role) = (copy accounts[at].name, lesser_roles[rng.below(3)])
+        reply = town_hall.set_role(caller.client, name.percent_encode(), role)
+        if caller.role != "admin" {
+          expect reply.status() == 403
+        } else if accounts[at].role == "admin" and (caller.name != named or name == named) {
+          expect refusal(reply) == "403 outranked"
+        } else {
+          expect reply.text_at("role") == role
+          accounts[at].role = role
+        }
+      }
+
+      // The town is never left without an admin, and nobody else has an admin's rights.
+      expect accounts.any(it => it.role == "admin")
+      for account in accounts {
+        expect account.client.get("/accounts").status()
+          == if account.role == "admin" { 200 } else { 403 }
+      }
+    }
   })
 }
