@@ -44,6 +44,17 @@ send $cleo /cases/$id/decision '{}'
 send $cleo /parcels/12-40/sales '{"buyer":"Dee"}'
 ```
 
+### Replacing an admin
+
+1. Restart with a new `ADMIN_NAME` and `ADMIN_PASSWORD`, and sign in with them. The name can't be in use, since
+   the setting gives nothing to an existing account that isn't an admin, even one that used to be.
+2. Give the old admin another role, with `PUT /accounts/:name/role`. It applies from their next request, and a
+   restart doesn't undo it, even under their name. Until then they're still an admin.
+3. Look through `GET /accounts` for roles that they shouldn't have given.
+
+Only the admin whom `ADMIN_NAME` names at the current start, ignoring case, can change another admin's role.
+Any other change to an admin's role, including their own, gets 403 `outranked`.
+
 ### Memory
 
 The docket is kept in memory, up to `STET_MEMORY` (as in `STET_MEMORY=256M`), or else the container's or the
@@ -220,7 +231,8 @@ far, past sign-in and the check of its role, and is then saved. On a full server
 - The order of a sitting's names and of a new date's neighbors, and that those it drops were on the last list.
 - A reply's `notice_deadline` and `is_voting_open`, whether notice is `pending` or `invalid`, and which
   notices are late.
-- Accounts, who may assign roles, and that the names on the record are those of the right accounts.
+- Accounts, who may assign roles or remove an admin, and that the names on the record are those of the right
+  accounts.
 - Lists, the calendar and the JSON of replies.
 - That officials can sign in and decide ordinary cases after applicants have filled their share of memory.
 - Requests that race, crashes and power cuts.

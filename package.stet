@@ -12,3 +12,5 @@ limits src/main.stet
   nobody may use members.Members.by_name
   // A change of role could take a member off the board in the middle of a vote.
   only src/seats may use members.set_role
+  // It lets an admin change another's role, which only the one in the settings may.
+  only src/seats may use members.allowed_by_app

@@ -71,14 +71,14 @@ fn list(_: Staff<Text>, wanted: Wanted) -> Listing<AccountView> {
 data NewRole is Json { role: Role }
 
 fn set_role(admin: Staff<Text>, request: Request, name: Str, new: NewRole) -> Response {
-  // The library lets no admin demote another, so a slip here couldn't be undone.
   if new.role is :admin {
     fail error.bad_request("an admin is only added by the server's settings")
   }
 
   database.write(request, admin, (state, tx) => {
     member = error.found(access.account_named(tx.members, name))
-    seats.give_role(state, edit tx, member, new.role, members.as_staff(admin), town.date_at(tx.now))
+    permission = seats.permission_over(tx, member, admin)
+    seats.give_role(state, edit tx, member, new.role, permission, town.date_at(tx.now))
     http.json_of(200, AccountView { name: member.name, role: new.role })
   })
 }

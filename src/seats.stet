@@ -1,10 +1,24 @@
 // The one place where an account's role changes, since that can take a member off the board.
 import time { Date }
+import server/http { Staff }
 import server/members { Member, Permission }
 import server/saved_state { Tx }
 import ./access { Role }
 import ./refusals { refused }
 import ./state { State, database }
+import ./town
+
+// The library lets no admin change an admin's role. The one in the settings may change any but
+// their own, so the town can replace an admin and is never left without one.
+pub fn permission_over(tx: Tx, member: Member, admin: Staff<Text>) -> Permission {
+  is_named =
+    town.admin_name() is some(name) and access.account_named(tx.members, name)?.id == admin.id
+  if is_named and member.id != admin.id {
+    members.allowed_by_app()
+  } else {
+    members.as_staff(admin)
+  }
+}
 
 pub fn give_role(
   state: State,

@@ -10,9 +10,11 @@ import ./voting { Headcount }
 // A hearing keeps the rules that were in force when its date was set.
 pub data Rules is Json { notice_days: NoticeDays, quorum: Headcount, votes_needed: Headcount }
 
-pub type Town { rules: Rules, zone: Zone }
+pub type Town { rules: Rules, zone: Zone, admin_name: Text? }
 
-pub fn Town.new(rules: Rules, take zone: Zone) -> Town { Town { rules, zone } }
+pub fn Town.new(rules: Rules, take zone: Zone, take admin_name: Text? = none) -> Town {
+  Town { rules, zone, admin_name }
+}
 
 // There are no defaults, since a guess at the law would pass unnoticed.
 pub fn from_settings() -> Town {
@@ -23,7 +25,7 @@ pub fn from_settings() -> Town {
   }
 
   local = settings.parsed("TIME_ZONE", name => tzdata.load(name), "a zone such as America/New_York")
-  Town(rules, required("TIME_ZONE", local))
+  Town(rules, required("TIME_ZONE", local), settings.text("ADMIN_NAME").map(name => "{name}"))
 }
 
 fn required<T: Owned>(name: Literal, take value: T?) -> T {
@@ -33,6 +35,9 @@ fn required<T: Owned>(name: Literal, take value: T?) -> T {
 // In a change, call this and `date_at` inside `database.write`. A proof only knows that they agree
 // with what the stored rules read if they're called there.
 pub fn rules_in_force() -> Rules { settings.Given<Town>.get().rules }
+
+// This may name an account that isn't an admin, or none at all.
+pub fn admin_name() -> Text? { settings.Given<Town>.get().admin_name }
 
 // Deadlines and hearing dates go by the town's calendar, since an evening meeting may fall on the
 // next day in UTC.
