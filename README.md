@@ -17,7 +17,7 @@ NOTICE_DAYS=0 QUORUM=1 VOTES_NEEDED=1 TIME_ZONE=UTC \
 The first four settings are required. These values let you try a whole case in one sitting, and a real
 town's are more like `NOTICE_DAYS=10 QUORUM=3 VOTES_NEEDED=3 TIME_ZONE=America/New_York`. The last two
 add the admin, who gives accounts their roles. It listens on `HOST` and `PORT` (127.0.0.1:8080) and
-saves in `DATA` (data/). To serve the public, put it behind TLS and list its names in `HOSTS`.
+saves in `DATA` (data/).
 
 **Set `VOTES_NEEDED` to more than half of the board.** The yes votes needed are the whole test, so if a
 town asks for 3 and seats 7, a vote of 3 to 4 approves.
@@ -43,6 +43,26 @@ send $bo /cases/$id/votes '{"vote":"yes","conditions":["No higher than 6 feet"]}
 send $cleo /cases/$id/decision '{}'
 send $cleo /parcels/12-40/sales '{"buyer":"Dee"}'
 ```
+
+### Serving the public
+
+To serve the public, put it behind a proxy that handles TLS, and start it with these settings too:
+
+```sh
+export HOSTS=docket.example.gov STET_BEHIND_PROXY=https
+```
+
+1. List the site's names in `HOSTS`.
+2. Set `STET_BEHIND_PROXY` as above. Without it, every client has the proxy's address, so a stranger who keeps
+   guessing a member's password keeps that member from signing in.
+3. Have the proxy add each client's address to the end of `X-Forwarded-For`, as nginx does with
+   `proxy_set_header X-Forwarded-For $proxy_add_x_forwarded_for`.
+4. Run the proxy on this machine or at a private address, and let nothing else reach the port. If there are
+   two proxies in a row, the setting is `https,2`.
+
+A guesser still holds up a member who shares their address or network. Guessers at many addresses can use up a
+name's 15,000 wrong tries a day, and its member then only gets in from an address that they've signed in from.
+A session lasts 30 days, so members should sign in before a hearing.
 
 ### Replacing an admin
 
@@ -233,6 +253,7 @@ far, past sign-in and the check of its role, and is then saved. On a full server
   notices are late.
 - Accounts, who may assign roles or remove an admin, and that the names on the record are those of the right
   accounts.
+- That behind a proxy, set up as above, a guesser at one address doesn't hold up a member at another.
 - Lists, the calendar and the JSON of replies.
 - That officials can sign in and decide ordinary cases after applicants have filled their share of memory.
 - Requests that race, crashes and power cuts.
