@@ -1,9 +1,7 @@
 # Notes
 
 ## Open questions for the owner
-- May the clerk add a late member who missed an earlier sitting, and hasn't reviewed its record? The ticket
-  lists no such refusal, but their vote would break rule 10. So it gets 409 `missed_sitting`, as a motion
-  does, and they can be added once they certify their review.
+None.
 
 ## Rules that must always hold
 1. No case is decided unless every neighbor's notice was on time for its hearing's first date, and each
@@ -36,8 +34,11 @@
 - Anyone may join, as an applicant, and file on any parcel, since a tenant or a buyer may apply. A parcel
   may have several open cases, so a stranger's can't block the owner's. It does block a split, until a
   clerk withdraws it.
+- A sale doesn't move an open case. The seller is still its applicant and can withdraw it, and nobody can
+  hand it to the buyer.
 - An account's name is whatever its holder chose, up to 64 bytes, and case is ignored. Nobody checks it,
-  even if it's an email address, so the admin should ask a person for their account before giving a role.
+  even if it's an email address or looks just like another, as `mayor` does with a Cyrillic о. So the admin
+  should ask a person for their account before giving a role.
 - An account has one role, and can't be renamed, deleted or have a lost password reset. The admin gives
   the role to a new account instead, and that member has to recuse again from any open case.
 - The service knows accounts and not people, and catches no conflict of interest beyond a case's applicant
@@ -66,6 +67,8 @@
   the conditions. It can be replaced until the first vote, and the new one has only the roll that it names.
 - On the hearing's day, the clerk can add a member who came late or was left off, from the motion until the
   decision. Nothing makes the clerk do so, and the decision doesn't wait for a member who isn't on the roll.
+- A member can't put themselves on the roll, and one who was seated after the motion can be added. So the
+  clerk's choice of roll can settle the result.
 - An added member's name is read as one on a motion's roll is, so a blank one, or one of over 200 bytes,
   gets 400. Recused members on the roll count toward its limit of 100.
 - Taking a member off the board gets 409 `voting_open` while any case awaits their vote: it's the
@@ -94,20 +97,26 @@
 **Postponement and withdrawal**
 - A postponement ends the hearing. The next one needs its own notices and votes, and has no sittings, while
   neighbors and recusals carry over. What happened at the old one stays in the history.
-- A case that an older build left unscheduled has no neighbors to carry over.
+- A case that an older build left unscheduled has no neighbors to carry over, so its next date needs no
+  reason to leave one off.
 - Once a vote is cast, a clerk can't postpone or withdraw the case, unless its notice proves invalid or
   voting ends without a quorum.
+- That takes no second person. A clerk can void a finished vote by adding a neighbor and postponing, and
+  the votes are then only in the history.
 
 **Parcels**
 - A parcel number is 1 to 40 capitals, digits, dashes and dots, and starts with a capital or a digit.
 - A split is refused while the parcel has an open case. It retires the parcel's number, and registers
   each lot under a number that isn't in use, so don't register the lots first. Each lot starts with the
   parcel's owner and all of its conditions. Earlier cases stay under the old number.
+- A lot that's registered before its split has none of the land's conditions, and the split gets 409
+  `parcel_exists`. Nothing can remove that lot, or link it to its parcel.
 - A case shows the conditions that are on its parcel today, each with the approval that imposed it.
 - A condition can't be lifted, even by a later approval, and parcels can't be merged.
 
 **Sizes**
 - An owner, an address or a venue is up to 200 bytes, and a request, a reason or a condition 2,000.
+  None may be blank, but one of only invisible characters, such as a zero-width space, is accepted.
 - An account files up to 500 cases. A hearing has 1 to 2,000 neighbors, and a motion up to 100 members
   and 50 conditions. A split makes 2 to 200 lots, and gets 413 if their copies of the conditions come to
   over 64 MiB, in which case split the land in stages.

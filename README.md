@@ -75,6 +75,12 @@ A session lasts 30 days, so members should sign in before a hearing.
 Only the admin whom `ADMIN_NAME` names at the current start, ignoring case, can change another admin's role.
 Any other change to an admin's role, including their own, gets 403 `outranked`.
 
+### Backups
+
+**Stop the server before copying or restoring its data,** and copy or replace the whole `DATA` folder. If the
+folder is swapped under a running server, a vote can get 200 and be saved only in the old one. A restore loses
+all that came after its copy, so it also brings back old passwords and roles, including a removed admin's.
+
 ### Memory
 
 The docket is kept in memory, up to `STET_MEMORY` (as in `STET_MEMORY=256M`), or else the container's or the
@@ -168,7 +174,7 @@ Once a vote is cast at a case's current hearing, only a clerk can withdraw it. I
 
 A vote should give `conditions`, the list that the member read. Unless it has exactly the motion's texts in
 the same order, the vote gets 409 `motion_changed`, nothing is recorded, and the member can vote again. A
-vote without the field goes to whichever motion is before the board.
+vote without the field goes to whichever motion is before the board, even one that its member never saw.
 
 A list is `{"items":[…],"next":…}`. Pass `next` as `?cursor=`, with a `limit` of up to 200, until it's
 null, since a page of large items may be short. A refusal is `{"error":"no_quorum","message":"…"}`, and
