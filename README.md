@@ -96,8 +96,8 @@ up to 200 neighbors, and 20 conditions of 500 bytes. These limits remain:
   is still done once, but may get 409 `already_done` in place of its first reply. With 64 MB, sign-ins get
   503 from about 65%. From 75%, only small steps on small cases go on, and a vote may get 507 or 503.
 - **A server that's already been filled,** by an older build or before its memory was lowered, has no room
-  kept. Restart it with at least twice the memory that it was filled with.
-- **Very large cases need more.** The largest that the limits allow needs 512 MB.
+  kept. Restart it with twice the memory that it was filled with, or three times to open filing again too.
+- **Larger cases aren't promised room.** The largest that the limits allow needs at least 512 MB.
 - **Accounts and sessions aren't held to the share.** They're small, and an address gets 600 new accounts an
   hour, but enough of them would fill the server. Limit those, and floods of requests, at the proxy.
 - **No disk is kept for the board.** Give `DATA` five times as much space as the server has memory.
