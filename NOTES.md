@@ -1,31 +1,25 @@
 # Notes
 
-## Open questions for the owner
-None.
-
 ## Rules that must always hold
 1. No case is decided unless every neighbor's notice was on time for its hearing's first date, and each
-   later date was set on the day of the one before.
-2. No case is decided without the town's quorum, and a recused member counts toward neither the quorum
-   nor the result.
-3. A variance is approved exactly when it has the town's number of yes votes, however many members
-   stepped aside.
-4. An approval's conditions stay with the land through every sale and split, and show on its later
+   later date was set on the day of the one before. A neighbor leaves a case's list only with a reason on
+   the public record.
+2. No case is decided without the town's quorum. With one, a variance is approved exactly when it has the
+   town's number of yes votes, however many members stepped aside. A recused member counts toward neither
+   the quorum nor the result.
+3. A board member on the roll, even one who was added to it, can vote until the hearing's day ends. There's
+   no decision that day until they've voted or recused.
+4. A vote stays as it was cast, and in the count, through any later recusal, change of role, continuance or
+   arrival. An arrival also changes no condition, and takes nobody off the roll. Only a clerk ends a
+   hearing at which a vote was cast.
+5. A vote counts only from a member who attended, or personally certified reviewing, every sitting of that
+   hearing at which the case was heard. A night that ends with a motion standing is always such a sitting.
+6. A vote that names conditions counts only toward a motion with just those conditions.
+7. An approval's conditions stay with the land through every sale and split, and show on its later
    cases. A parcel has no condition that an approval didn't impose.
-5. A decision is final, and nothing is ever taken off the record. The history says just what happened.
-6. Each role does only its own job, and nobody votes for someone else or votes twice.
-7. A board member whom a decision is waiting for can vote until the hearing's day ends, and no later
-   recusal or change of role takes their vote out of the count.
-8. A neighbor leaves a case's list only with a reason on the public record.
-9. A vote that names conditions counts only toward a motion with just those conditions.
-10. A vote counts only from a member who attended, or personally certified reviewing, every sitting of
-    that hearing at which the case was heard.
-11. A continuance never discards a vote.
-12. Adding a member to the roll changes no vote or condition, and takes nobody off the roll.
-13. There's no decision on the hearing's day while an added member has neither voted nor recused.
-14. Nothing that applicants file or withdraw keeps the board from signing in and deciding an ordinary case.
-15. Only a clerk ends a hearing at which a vote was cast.
-16. A night that ends with a motion standing is never recorded as one at which nothing was heard.
+8. A decision is final, and nothing is ever taken off the record. The history says just what happened.
+9. Each role does only its own job, and nobody votes for someone else or votes twice.
+10. Nothing that applicants file or withdraw keeps the board from signing in and deciding an ordinary case.
 
 ## Other rules
 **Public access and accounts**
