@@ -2,8 +2,8 @@ import json
 import random
 import server/scenarios { TestClient, anonymous, hour, start, wait }
 import ./town_hall {
-  appoint, logged_in, open_office, refusal, sign_up, standing, votes, with_same_day_hearings,
-  with_server,
+  appoint, cast_votes, logged_in, open_office, refusal, sign_up, standing, votes,
+  with_same_day_hearings, with_server,
 }
 
 test "everyone joins as an applicant, and only the admin changes that" with scenarios {
@@ -52,7 +52,7 @@ test "someone who joins under an email address has their cases listed, and can s
     expect town_hall.set_role(office.admin, name, "board_member").status() == 200
     _ = office.seat_board()
     case = office.reach_hearing()
-    expect office.put_motion(case, ["m0", "m1", name]).status() == 200
+    expect office.put_motion(case, ["m1", "m2", name]).status() == 200
     expect town_hall.votes(bo, case, "yes").int_at("hearing.motion.yes") == 1
   })
 }
@@ -90,19 +90,16 @@ test "the admin can't take the deciding member off the board until they've voted
   with_same_day_hearings(() => {
     office = open_office()
     (board, case) = (office.seat_board(), office.open_vote())
-    for seat, vote in ["yes", "yes", "no", "no"] {
-      expect votes(board[seat], case, vote).status() == 200
-    }
-
+    cast_votes(board, case, yes: ["m1", "m2"], no: ["m3", "m4"])
     for role in ["applicant", "clerk"] {
-      expect refusal(town_hall.set_role(office.admin, "m4", role)) == "409 voting_open"
+      expect refusal(town_hall.set_role(office.admin, "m5", role)) == "409 voting_open"
     }
 
-    expect town_hall.set_role(office.admin, "m4", "board_member").status() == 200
-    expect town_hall.set_role(office.admin, "m0", "applicant").status() == 200
-    expect votes(board[4], case, "yes").status() == 200
+    expect town_hall.set_role(office.admin, "m5", "board_member").status() == 200
+    expect town_hall.set_role(office.admin, "m1", "applicant").status() == 200
+    expect votes(board["m5"], case, "yes").status() == 200
     expect standing(office.decide(case)) == "approved 3 to 2"
-    expect town_hall.set_role(office.admin, "m4", "applicant").status() == 200
+    expect town_hall.set_role(office.admin, "m5", "applicant").status() == 200
   })
 }
 
@@ -111,12 +108,12 @@ test "any case that awaits a member keeps them on the board, until midnight in t
   with_same_day_hearings(() => {
     office = open_office()
     (board, cases) = (office.seat_board(), [office.open_vote(), office.open_vote()])
-    expect votes(board[4], cases[each(0, 1)], "yes").status() == 200
+    expect votes(board["m5"], cases[each(0, 1)], "yes").status() == 200
     wait(hour * 19)
-    expect refusal(town_hall.set_role(office.admin, "m4", "applicant")) == "409 voting_open"
+    expect refusal(town_hall.set_role(office.admin, "m5", "applicant")) == "409 voting_open"
 
     wait(hour * 2)
-    expect town_hall.set_role(office.admin, "m4", "applicant").status() == 200
+    expect town_hall.set_role(office.admin, "m5", "applicant").status() == 200
   })
 }
 
@@ -124,10 +121,10 @@ test "a member who has stepped aside, or isn't on the roll, can leave the board 
     with scenarios {
   with_same_day_hearings(() => {
     office = open_office()
-    (board, case) = (office.seat_board(), office.open_vote(["m0", "m1", "m2", "m3"]))
+    (board, case) = (office.seat_board(), office.open_vote(["m1", "m2", "m3", "m4"]))
     expect office.postpone(office.open_vote()).status() == 200
-    expect town_hall.recuses(board[3], case).status() == 200
-    for name in ["m3", "m4"] {
+    expect town_hall.recuses(board["m4"], case).status() == 200
+    for name in ["m4", "m5"] {
       expect town_hall.set_role(office.admin, name, "clerk").status() == 200
     }
   })

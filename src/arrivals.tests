@@ -1,15 +1,15 @@
 // Members who come late, or were left off the roll.
 import server/scenarios { anonymous, day, kill, start, wait }
 import ./town_hall {
-  correct_b, everyone, on_first_night, recuses, refusal, reviews, roll_in, set_role, standing,
-  votes,
+  cast_votes, correct_b, everyone, on_first_night, recuses, refusal, reviews, roll_in, set_role,
+  standing, votes,
 }
 
 test "a member who comes after the first vote is added, and their vote decides" with scenarios {
   on_first_night((office, board, case) => {
     expect office.put_motion(case, everyone[..4]).status() == 200
-    expect votes(board[0], case, "yes").status() == 200
-    expect refusal(votes(board[4], case, "yes")) == "409 not_present"
+    expect votes(board["m1"], case, "yes").status() == 200
+    expect refusal(votes(board["m5"], case, "yes")) == "409 not_present"
 
     shown = office.add_to_roll(case, "m5")
     expect shown.status() == 200 and roll_in(shown) == everyone
@@ -25,10 +25,7 @@ test "a member who comes after the first vote is added, and their vote decides" 
     expect history.json_at("items.5.event")
       == entry.replace("ID", history.text_at("items.5.event.member.id"))
 
-    for (seat, vote) in [(1, "yes"), (4, "yes"), (2, "no"), (3, "no")] {
-      expect votes(board[seat], case, vote).status() == 200
-    }
-
+    cast_votes(board, case, yes: ["m2", "m5"], no: ["m3", "m4"])
     expect standing(office.decide(case)) == "approved 3 to 2"
     expect anonymous().get("/parcels/12-40").text_at("conditions.0.text") == "No higher than 6 feet"
   })
@@ -37,8 +34,8 @@ test "a member who comes after the first vote is added, and their vote decides" 
 test "an arrival opens the vote again, until the day ends" with scenarios {
   on_first_night((office, board, case) => {
     expect office.put_motion(case, ["m2", "m3", "m4"]).status() == 200
-    for member in board[1..3] { expect votes(member, case, "yes").status() == 200 }
-    expect votes(board[3], case, "no").json_at("hearing.is_voting_open") == "false"
+    cast_votes(board, case, yes: ["m2", "m3"])
+    expect votes(board["m4"], case, "no").json_at("hearing.is_voting_open") == "false"
 
     shown = office.add_to_roll(case, "m1")
     expect roll_in(shown) == ["m2", "m3", "m4", "m1"]
@@ -60,8 +57,8 @@ test "only a member who could sit is added, and a refusal leaves no trace" with 
   on_first_night((office, board, case) => {
     expect refusal(office.add_to_roll(case, "m4")) == "409 no_motion"
     expect office.put_motion(case, everyone[..3]).status() == 200
-    shown = recuses(board[4], case)
-    expect refusal(board[3].post("{case}/arrivals", `{"member":"m4"}`)) == "403 wrong_role"
+    shown = recuses(board["m5"], case)
+    expect refusal(board["m4"].post("{case}/arrivals", `{"member":"m4"}`)) == "403 wrong_role"
 
     expect set_role(office.admin, "ann", "board_member").status() == 200
     for (name, answer) in [
@@ -89,13 +86,13 @@ test "only a member who could sit is added, and a refusal leaves no trace" with 
 test "an arrival can mend a broken quorum, and then the votes bind" with scenarios {
   on_first_night((office, board, case) => {
     expect office.put_motion(case, everyone[..3]).status() == 200
-    for member in board[..2] { expect votes(member, case, "yes").status() == 200 }
-    expect recuses(board[2], case).status() == 200
+    cast_votes(board, case, yes: ["m1", "m2"])
+    expect recuses(board["m3"], case).status() == 200
     expect refusal(office.decide(case)) == "409 no_quorum"
 
     expect office.add_to_roll(case, "m4").status() == 200
     expect refusal(office.postpone(case)) == "409 vote_begun"
-    expect votes(board[3], case, "yes").status() == 200
+    expect votes(board["m4"], case, "yes").status() == 200
     expect standing(office.decide(case)) == "approved 3 to 0"
     expect refusal(office.add_to_roll(case, "m5")) == "409 case_closed"
   })
@@ -106,7 +103,7 @@ test "a new motion has only the roll that it names" with scenarios {
     expect office.put_motion(case, everyone[..3]).status() == 200
     expect office.add_to_roll(case, "m4").status() == 200
     expect office.put_motion(case, everyone[..3]).status() == 200
-    expect refusal(votes(board[3], case, "yes")) == "409 not_present"
+    expect refusal(votes(board["m4"], case, "yes")) == "409 not_present"
     expect office.add_to_roll(case, "m4").status() == 200
   })
 }
@@ -124,11 +121,11 @@ test "the history shows an added member as it does one on a motion's roll" with 
 test "a member is added while notice is out of order, and the decision waits" with scenarios {
   on_first_night((office, board, case) => {
     expect office.put_motion(case, everyone[..3]).status() == 200
-    for member in board[..3] { expect votes(member, case, "yes").status() == 200 }
+    cast_votes(board, case, yes: ["m1", "m2", "m3"])
     expect correct_b(office, case, "2027-03-08").text_at("hearing.validity") == "invalid"
 
     expect office.add_to_roll(case, "m4").status() == 200
-    expect votes(board[3], case, "no").status() == 200
+    expect votes(board["m4"], case, "no").status() == 200
     expect refusal(office.decide(case)) == "409 invalid_notice"
     expect correct_b(office, case, "2027-03-05").status() == 200
     expect standing(office.decide(case)) == "approved 3 to 1"
@@ -140,15 +137,15 @@ test "a member who missed a night is only added once they've reviewed its record
     expect office.continue_to(case, "2027-03-22", everyone[..3]).status() == 200
     wait(day * 7)
     expect office.put_motion(case, everyone[..3]).status() == 200
-    for seat, vote in ["yes", "yes", "no"] { expect votes(board[seat], case, vote).status() == 200 }
-    expect recuses(board[4], case).status() == 200
+    cast_votes(board, case, yes: ["m1", "m2"], no: ["m3"])
+    expect recuses(board["m5"], case).status() == 200
     expect refusal(office.add_to_roll(case, "m5")) == "409 recused"
     expect refusal(office.add_to_roll(case, "m4")) == "409 missed_sitting"
-    expect refusal(votes(board[3], case, "yes")) == "409 not_present"
+    expect refusal(votes(board["m4"], case, "yes")) == "409 not_present"
 
-    expect reviews(board[3], case, "2027-03-15").status() == 200
+    expect reviews(board["m4"], case, "2027-03-15").status() == 200
     expect office.add_to_roll(case, "m4").status() == 200
-    expect votes(board[3], case, "yes").status() == 200
+    expect votes(board["m4"], case, "yes").status() == 200
     expect standing(office.decide(case)) == "approved 3 to 1"
   })
 }

@@ -3,8 +3,8 @@ import json
 import time { Date }
 import server/scenarios { anonymous, day, hour, kill, start, wait }
 import ./town_hall {
-  Office, correct_b, everyone, on_first_night, open_office, recuses, refusal, reviews, standing,
-  votes, with_server,
+  Office, cast_votes, correct_b, everyone, on_first_night, open_office, recuses, refusal, reviews,
+  standing, votes, with_server,
 }
 
 // A session lasts 30 days.
@@ -32,7 +32,7 @@ test "a continued hearing has a new date and venue, and keeps its notice and its
     start(["QUORUM=5", "VOTES_NEEDED=5"])
     wait(day * 7)
     expect office.put_motion(case, everyone[..3]).status() == 200
-    for member in board[..3] { expect votes(member, case, "yes").status() == 200 }
+    cast_votes(board, case, yes: ["m1", "m2", "m3"])
     decided = office.decide(case)
     expect standing(decided) == "approved 3 to 0"
     expect decided.json_at("hearing.sittings") == sittings
@@ -77,7 +77,7 @@ test "a night without a quorum is continued with nobody present, by 1 to 90 days
     }
 
     expect office.continue_to(case, "2027-06-13", []).json_at("hearing.sittings.0.present") == "[]"
-    expect refusal(reviews(board[0], case, "2027-03-15")) == "409 no_such_sitting"
+    expect refusal(reviews(board["m1"], case, "2027-03-15")) == "409 no_such_sitting"
 
     wait(day * 90)
     in_june = signed_in_again(office)
@@ -87,7 +87,7 @@ test "a night without a quorum is continued with nobody present, by 1 to 90 days
 
 test "a sitting's roll is read as a motion's is, and goes in the history like one" with scenarios {
   on_first_night((office, board, case) => {
-    expect recuses(board[4], case).status() == 200
+    expect recuses(board["m5"], case).status() == 200
     expect town_hall.set_role(office.admin, "ann", "board_member").status() == 200
     rolls: List<(List<Text>, Text)> = [
       (["m1", "m2", "cleo"], "409 not_on_board"),
@@ -141,9 +141,9 @@ test "a motion without votes lapses, and a vote stops a continuance" with scenar
     expect office.continue_to(case, "2027-03-22", everyone).json_at("hearing.motion") == "null"
 
     wait(day * 7)
-    expect refusal(votes(board[0], case, "no")) == "409 no_motion"
+    expect refusal(votes(board["m1"], case, "no")) == "409 no_motion"
     expect office.put_motion(case, everyone).status() == 200
-    expect votes(board[0], case, "no").status() == 200
+    expect votes(board["m1"], case, "no").status() == 200
     expect refusal(office.continue_to(case, "2027-03-29", everyone)) == "409 vote_begun"
     expect refusal(town_hall.set_role(office.admin, "m5", "applicant")) == "409 voting_open"
   })
@@ -170,7 +170,7 @@ test "a night with a motion standing can't be continued with nobody present" wit
 test "if recusals leave a motion no quorum to list, the clerk can still postpone" with scenarios {
   on_first_night((office, board, case) => {
     expect office.put_motion(case, everyone[..3]).status() == 200
-    for member in board[..each(1, 3)] { expect recuses(member, case).status() == 200 }
+    for name in everyone[..each(1, 3)] { expect recuses(board[name], case).status() == 200 }
     expect refusal(office.continue_to(case, "2027-03-16", everyone[..3])) == "409 no_quorum"
     expect refusal(office.continue_to(case, "2027-03-16", [])) == "409 case_was_heard"
     expect office.postpone(case).status() == 200
@@ -259,21 +259,19 @@ test "a member who missed a night votes once they've reviewed its record" with s
     wait(day * 7)
     expect refusal(office.put_motion(case, everyone)) == "409 missed_sitting"
     expect refusal(reviews(office.clerk, case, "2027-03-15")) == "403 wrong_role"
-    expect refusal(reviews(board[0], case, "2027-03-15")) == "409 already_heard"
-    expect refusal(reviews(board[4], case, "2027-03-22")) == "409 no_such_sitting"
+    expect refusal(reviews(board["m1"], case, "2027-03-15")) == "409 already_heard"
+    expect refusal(reviews(board["m5"], case, "2027-03-22")) == "409 no_such_sitting"
 
-    expect reviews(board[4], case, "2027-03-15").json_at("hearing.sittings.0.reviewed_by")
+    expect reviews(board["m5"], case, "2027-03-15").json_at("hearing.sittings.0.reviewed_by")
       == `["m5"]`
     history = anonymous().get("{case}/history")
     expect history.json_at("items.4.event") == `{"type":"record_reviewed","date":"2027-03-15"}`
     expect history.text_at("items.4.by") == "m5"
-    expect refusal(reviews(board[4], case, "2027-03-15")) == "409 already_heard"
+    expect refusal(reviews(board["m5"], case, "2027-03-15")) == "409 already_heard"
 
     expect office.put_motion(case, everyone).status() == 200
-    for seat, vote in ["yes", "yes", "no", "no", "yes"] {
-      expect votes(board[seat], case, vote).status() == 200
-    }
-
+    cast_votes(board, case, yes: ["m1", "m2"], no: ["m3", "m4"])
+    expect votes(board["m5"], case, "yes").status() == 200
     expect standing(office.decide(case)) == "approved 3 to 2"
   })
 }
@@ -286,19 +284,16 @@ test "each missed night needs its own review, and the votes needed don't drop wi
     expect office.continue_to(case, "2027-03-29", ["m1", "m2", "m4"], venue: "School")
         .json_at("hearing.sittings.1")
       == `{"date":"2027-03-22","venue":"Library","present":["m1","m2","m4"],"reviewed_by":[]}`
-    expect reviews(board[4], case, "2027-03-15").status() == 200
-    expect reviews(board[3], case, "2027-03-15").json_at("hearing.sittings.0.reviewed_by")
+    expect reviews(board["m5"], case, "2027-03-15").status() == 200
+    expect reviews(board["m4"], case, "2027-03-15").json_at("hearing.sittings.0.reviewed_by")
       == `["m5","m4"]`
-    expect recuses(board[2], case).status() == 200
-    expect refusal(reviews(board[2], case, "2027-03-22")) == "409 recused"
+    expect recuses(board["m3"], case).status() == 200
+    expect refusal(reviews(board["m3"], case, "2027-03-22")) == "409 recused"
 
     wait(day * 7)
     expect refusal(office.put_motion(case, everyone)) == "409 missed_sitting"
     expect office.put_motion(case, everyone[..4]).status() == 200
-    for (seat, vote) in [(0, "yes"), (1, "yes"), (3, "no")] {
-      expect votes(board[seat], case, vote).status() == 200
-    }
-
+    cast_votes(board, case, yes: ["m1", "m2"], no: ["m4"])
     expect standing(office.decide(case)) == "denied 2 to 1"
   })
 }
@@ -315,7 +310,7 @@ test "a member who is appointed later has to review too, and a motion's other re
     expect refusal(office.put_motion(case, roll)) == "409 missed_sitting"
     expect refusal(office.put_motion(case, roll[1..])) == "409 no_quorum"
     expect office.put_motion(case, everyone).status() == 200
-    expect votes(board[0], case, "yes").status() == 200
+    expect votes(board["m1"], case, "yes").status() == 200
     expect refusal(office.put_motion(case, roll)) == "409 vote_begun"
     expect correct_b(office, case, "2027-03-08").status() == 200
     expect refusal(office.put_motion(case, roll)) == "409 invalid_notice"
@@ -329,12 +324,12 @@ test "a review is taken on any day, but only while the case is scheduled" with s
   on_first_night((office, board, case) => {
     expect office.continue_to(case, "2027-03-22", everyone[..3]).status() == 200
     wait(day * each(0, 3, 8))
-    expect reviews(board[3], case, "2027-03-15").status() == 200
+    expect reviews(board["m4"], case, "2027-03-15").status() == 200
     expect office.postpone(case).status() == 200
-    expect refusal(reviews(board[4], case, "2027-03-15")) == "409 not_scheduled"
+    expect refusal(reviews(board["m5"], case, "2027-03-15")) == "409 not_scheduled"
     expect office.schedule(case, "2027-04-05").status() == 200
-    expect refusal(reviews(board[4], case, "2027-03-15")) == "409 no_such_sitting"
+    expect refusal(reviews(board["m5"], case, "2027-03-15")) == "409 no_such_sitting"
     expect office.ann.post("{case}/withdrawal", `{"reason":"Moved"}`).status() == 200
-    expect refusal(reviews(board[4], case, "2027-03-15")) == "409 case_closed"
+    expect refusal(reviews(board["m5"], case, "2027-03-15")) == "409 case_closed"
   })
 }

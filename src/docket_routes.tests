@@ -35,10 +35,10 @@ test "the history keeps all that happened on a postponed date, in order, and who
     (board, case) = (office.seat_board(), office.reach_hearing())
     correction = `{"neighbor":"12-41","sent_on":"2027-03-02","reason":"Postmark"}`
     for reply in [
-      office.put_motion(case, ["m0", "m1", "m2"]),
-      votes(board[0], case, "yes"),
-      votes(board[1], case, "no"),
-      recuses(board[2], case),
+      office.put_motion(case, ["m1", "m2", "m3"]),
+      votes(board["m1"], case, "yes"),
+      votes(board["m2"], case, "no"),
+      recuses(board["m3"], case),
       office.clerk.post("{case}/neighbors", `{"neighbors":["7"]}`),
       office.clerk.post("{case}/notice-corrections", correction),
       office.postpone(case),
@@ -48,7 +48,7 @@ test "the history keeps all that happened on a postponed date, in order, and who
 
     history = anonymous().get("{case}/history")
     seats = List.filled_by<Text>(3, seat => {
-      "\{\"id\":{history.json_at("items.3.event.present.{seat}.id")},\"name\":\"m{seat}\"}"
+      "\{\"id\":{history.json_at("items.3.event.present.{seat}.id")},\"name\":\"m{seat + 1}\"}"
     })
 
     expected: List<(Text, Text)> = [
@@ -70,9 +70,9 @@ test "the history keeps all that happened on a postponed date, in order, and who
           seats.join(","),
         ),
       ),
-      ("m0 board_member 03-11", `{"type":"voted","vote":"yes"}`),
-      ("m1 board_member 03-11", `{"type":"voted","vote":"no"}`),
-      ("m2 board_member 03-11", `{"type":"recused","reason":"The applicant is my cousin"}`),
+      ("m1 board_member 03-11", `{"type":"voted","vote":"yes"}`),
+      ("m2 board_member 03-11", `{"type":"voted","vote":"no"}`),
+      ("m3 board_member 03-11", `{"type":"recused","reason":"The applicant is my cousin"}`),
       ("cleo clerk 03-11", `{"type":"neighbors_added","neighbors":["7"]}`),
       ("cleo clerk 03-11", `{"type":"notice_corrected",` + correction[1..]),
       ("cleo clerk 03-11", `{"type":"postponed","reason":"Snow"}`),
@@ -91,26 +91,26 @@ test "the public sees who voted which way, and who stepped aside" with scenarios
     office = open_office()
     (board, case) = (office.seat_board(), office.reach_hearing())
     for reply in [
-      office.put_motion(case, ["m4", "m3", "m2", "m1", "m0"]),
-      votes(board[0], case, "yes"),
-      votes(board[1], case, "no"),
-      recuses(board[2], case),
-      recuses(board[3], case),
+      office.put_motion(case, ["m5", "m4", "m3", "m2", "m1"]),
+      votes(board["m1"], case, "yes"),
+      votes(board["m2"], case, "no"),
+      recuses(board["m3"], case),
+      recuses(board["m4"], case),
     ] {
       expect reply.status() == 200
     }
 
     roll = [
-      `{"member":"m4","vote":null,"is_recused":false}`,
+      `{"member":"m5","vote":null,"is_recused":false}`,
+      `{"member":"m4","vote":null,"is_recused":true}`,
       `{"member":"m3","vote":null,"is_recused":true}`,
-      `{"member":"m2","vote":null,"is_recused":true}`,
-      `{"member":"m1","vote":"no","is_recused":false}`,
-      `{"member":"m0","vote":"yes","is_recused":false}`,
+      `{"member":"m2","vote":"no","is_recused":false}`,
+      `{"member":"m1","vote":"yes","is_recused":false}`,
     ]
     shown = anonymous().get(case)
     expect shown.json_at("hearing.motion.roll") == "[{roll.join(",")}]"
     expect shown.int_at("hearing.motion.yes") == 1 and shown.int_at("hearing.motion.no") == 1
     expect shown.json_at("hearing.is_voting_open") == "true"
-    expect shown.json_at("recusals.1") == `{"member":"m3","reason":"The applicant is my cousin"}`
+    expect shown.json_at("recusals.1") == `{"member":"m4","reason":"The applicant is my cousin"}`
   })
 }

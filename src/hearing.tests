@@ -1,7 +1,7 @@
 import server/scenarios { anonymous, day, wait }
 import ./town_hall {
-  open_office, recuses, refusal, standing, votes, votes_on, with_rules, with_same_day_hearings,
-  with_server,
+  cast_votes, everyone, open_office, recuses, refusal, standing, votes, votes_on, with_rules,
+  with_same_day_hearings, with_server,
 }
 
 test "a motion needs the hearing's day, valid notice and a quorum of the board" with scenarios {
@@ -14,17 +14,17 @@ test "a motion needs the hearing's day, valid notice and a quorum of the board" 
     wait(day * 10)
     expect refusal(office.put_motion(case)) == "409 invalid_notice"
     expect office.notify(case, ["12-39", "12-41"], "2027-03-01").status() == 200
-    expect refusal(votes(board[0], case, "yes")) == "409 no_motion"
+    expect refusal(votes(board["m1"], case, "yes")) == "409 no_motion"
     for stranger in ["cleo", "nobody"] {
-      expect refusal(office.put_motion(case, ["m0", "m1", stranger])) == "409 not_on_board"
+      expect refusal(office.put_motion(case, ["m1", "m2", stranger])) == "409 not_on_board"
     }
 
-    expect refusal(office.put_motion(case, ["m0", "m1", "M1"])) == "409 no_quorum"
-    expect recuses(board[2], case).status() == 200
-    expect refusal(office.put_motion(case, ["m0", "m1", "m2"])) == "409 no_quorum"
+    expect refusal(office.put_motion(case, ["m1", "m2", "M2"])) == "409 no_quorum"
+    expect recuses(board["m3"], case).status() == 200
+    expect refusal(office.put_motion(case, ["m1", "m2", "m3"])) == "409 no_quorum"
 
     expect town_hall.set_role(office.admin, "ann", "board_member").status() == 200
-    expect refusal(office.put_motion(case, ["m0", "m1", "ann"])) == "409 own_case"
+    expect refusal(office.put_motion(case, ["m1", "m2", "ann"])) == "409 own_case"
     expect office.put_motion(case).int_at("hearing.motion.roll.size") == 5
   })
 }
@@ -34,20 +34,20 @@ test "a member on the roll votes once, on the day, unless they've stepped aside"
     office = open_office()
     (board, case) = (office.seat_board(), office.reach_hearing())
     expect office.put_motion(case).status() == 200
-    expect office.put_motion(case, ["m0", "m1", "m2", "m3"]).status() == 200
-    expect refusal(votes(board[4], case, "yes")) == "409 not_present"
-    expect recuses(board[3], case).text_at("recusals.0.member") == "m3"
-    expect refusal(recuses(board[3], case)) == "409 recused"
-    expect refusal(votes(board[3], case, "yes")) == "409 recused"
+    expect office.put_motion(case, ["m1", "m2", "m3", "m4"]).status() == 200
+    expect refusal(votes(board["m5"], case, "yes")) == "409 not_present"
+    expect recuses(board["m4"], case).text_at("recusals.0.member") == "m4"
+    expect refusal(recuses(board["m4"], case)) == "409 recused"
+    expect refusal(votes(board["m4"], case, "yes")) == "409 recused"
 
-    expect votes(board[0], case, "no").int_at("hearing.motion.no") == 1
-    expect refusal(votes(board[0], case, "yes")) == "409 already_voted"
+    expect votes(board["m1"], case, "no").int_at("hearing.motion.no") == 1
+    expect refusal(votes(board["m1"], case, "yes")) == "409 already_voted"
     expect refusal(office.put_motion(case)) == "409 vote_begun"
 
     wait(day)
-    expect town_hall.set_role(office.admin, "m1", "applicant").status() == 200
-    expect refusal(votes(board[1], case, "yes")) == "403 wrong_role"
-    expect refusal(votes(board[2], case, "yes")) == "409 not_hearing_day"
+    expect town_hall.set_role(office.admin, "m2", "applicant").status() == 200
+    expect refusal(votes(board["m2"], case, "yes")) == "403 wrong_role"
+    expect refusal(votes(board["m3"], case, "yes")) == "409 not_hearing_day"
   })
 }
 
@@ -56,21 +56,21 @@ test "a vote can't be dodged, but one without a quorum is postponed, keeping its
   with_server(() => {
     office = open_office()
     (board, case) = (office.seat_board(), office.reach_hearing())
-    expect office.put_motion(case, ["m0", "m1", "m2"]).status() == 200
+    expect office.put_motion(case, ["m1", "m2", "m3"]).status() == 200
     voters = each(2, 3)
-    for member in board[..voters] {
-      expect votes(member, case, "no").status() == 200
-      expect refusal(recuses(member, case)) == "409 already_voted"
+    for name in everyone[..voters] {
+      expect votes(board[name], case, "no").status() == 200
+      expect refusal(recuses(board[name], case)) == "409 already_voted"
       expect refusal(office.postpone(case)) == "409 vote_begun"
       expect refusal(office.ann.post("{case}/withdrawal", `{"reason":"Losing"}`))
         == "409 vote_begun"
     }
 
     if voters == 3 { return }
-    expect recuses(board[2], case).int_at("hearing.motion.no") == 2
+    expect recuses(board["m3"], case).int_at("hearing.motion.no") == 2
     expect office.postpone(case).status() == 200
     again = office.schedule(case, "2027-03-21")
-    expect again.json_at("hearing.motion") == "null" and again.text_at("recusals.0.member") == "m2"
+    expect again.json_at("hearing.motion") == "null" and again.text_at("recusals.0.member") == "m3"
   })
 }
 
@@ -80,15 +80,15 @@ test "two to one is a denial after two recusals, and a decision is final" with s
     (board, case) = (office.seat_board(), office.reach_hearing())
     expect refusal(office.decide(case)) == "409 no_motion"
     expect office.put_motion(case).status() == 200
-    for member in board[3..] { expect recuses(member, case).status() == 200 }
-    for member in board[..2] { expect votes(member, case, "yes").status() == 200 }
+    for name in ["m4", "m5"] { expect recuses(board[name], case).status() == 200 }
+    cast_votes(board, case, yes: ["m1", "m2"])
     expect refusal(office.decide(case)) == "409 voting_open"
 
     (last_vote, outcome) = each(("no", "denied"), ("yes", "approved"))
-    expect votes(board[2], case, last_vote).status() == 200
+    expect votes(board["m3"], case, last_vote).status() == 200
     decided = office.decide(case)
     expect decided.text_at("status") == outcome and decided.text_at("decided_on") == "2027-03-11"
-    for reply in [office.decide(case), office.postpone(case), recuses(board[0], case)] {
+    for reply in [office.decide(case), office.postpone(case), recuses(board["m1"], case)] {
       expect refusal(reply) == "409 case_closed"
     }
   })
@@ -99,7 +99,7 @@ test "a member who never votes holds up the decision only until the day ends" wi
     office = open_office()
     (board, case, voters) = (office.seat_board(), office.reach_hearing(), each(2, 3))
     expect office.put_motion(case).status() == 200
-    for member in board[..voters] { expect votes(member, case, "yes").status() == 200 }
+    cast_votes(board, case, yes: everyone[..voters])
     expect refusal(office.decide(case)) == "409 voting_open"
 
     wait(day)
@@ -118,7 +118,7 @@ test "a neighbor who turns out to have been missed stops even a unanimous vote" 
     office = open_office()
     (board, case) = (office.seat_board(), office.reach_hearing())
     expect office.put_motion(case).status() == 200
-    for member in board { expect votes(member, case, "yes").status() == 200 }
+    cast_votes(board, case, yes: everyone)
     expect office.clerk.post("{case}/neighbors", `{"neighbors":["7"]}`).status() == 200
     expect refusal(office.decide(case)) == "409 invalid_notice"
     expect office.notify(case, ["7"], "2027-03-02").status() == 200
@@ -132,9 +132,9 @@ test "members finish their vote while the clerk looks for a notice" with scenari
     office = open_office()
     (board, case) = (office.seat_board(), office.reach_hearing())
     expect office.put_motion(case).status() == 200
-    for seat, vote in ["yes", "yes", "no"] { expect votes(board[seat], case, vote).status() == 200 }
+    cast_votes(board, case, yes: ["m1", "m2"], no: ["m3"])
     expect office.clerk.post("{case}/neighbors", `{"neighbors":["7"]}`).status() == 200
-    last_votes = board[3..].map(member => votes(member, case, "yes").status())
+    last_votes = ["m4", "m5"].map(name => votes(board[name], case, "yes").status())
 
     wait(day)
     expect refusal(office.decide(case)) == "409 invalid_notice"
@@ -171,7 +171,7 @@ test "however and whenever notice is put in doubt, once it's mended the whole bo
         expect office.clerk.post("{case}/{route}", doubt).text_at("hearing.validity") == "invalid"
       }
 
-      expect votes(board[seat], case, vote).status() == 200
+      expect votes(board[everyone[seat]], case, vote).status() == 200
     }
 
     if is_mended_next_day { wait(day) }
@@ -198,7 +198,8 @@ test "a decision goes by the town's own quorum and votes needed, whichever is la
     expect opened.int_at("hearing.quorum") == quorum
     expect opened.int_at("hearing.votes_needed") == votes_needed
     for seat, ballot in ballots.bytes {
-      expect votes(board[seat], case, if ballot == 'y' { "yes" } else { "no" }).status() == 200
+      expect votes(board[everyone[seat]], case, if ballot == 'y' { "yes" } else { "no" }).status()
+        == 200
     }
 
     wait(day)
@@ -211,12 +212,12 @@ test "a member can't undo an approval by stepping aside after their vote" with s
   with_same_day_hearings(() => {
     office = open_office()
     (board, case) = (office.seat_board(), office.open_vote())
-    for member in board[..3] { expect votes(member, case, "yes").status() == 200 }
-    expect refusal(recuses(board[0], case)) == "409 already_voted"
-    for member in board[3..] { expect votes(member, case, "no").status() == 200 }
+    cast_votes(board, case, yes: ["m1", "m2", "m3"])
+    expect refusal(recuses(board["m1"], case)) == "409 already_voted"
+    cast_votes(board, case, no: ["m4", "m5"])
 
     wait(day * 2)
-    expect refusal(recuses(board[0], case)) == "409 already_voted"
+    expect refusal(recuses(board["m1"], case)) == "409 already_voted"
     decided = office.decide(case)
     expect standing(decided) == "approved 3 to 2" and decided.int_at("recusals.size") == 0
     expect not anonymous().get("{case}/history").contains("recused")
@@ -227,16 +228,16 @@ test "a member who hasn't voted can break the quorum, and one who has waits for 
     with scenarios {
   with_same_day_hearings(() => {
     office = open_office()
-    (board, case) = (office.seat_board(), office.open_vote(["m0", "m1", "m2"]))
-    for member in board[..2] { expect votes(member, case, "no").status() == 200 }
-    expect recuses(board[2], case).status() == 200
+    (board, case) = (office.seat_board(), office.open_vote(["m1", "m2", "m3"]))
+    cast_votes(board, case, no: ["m1", "m2"])
+    expect recuses(board["m3"], case).status() == 200
     expect refusal(office.decide(case)) == "409 no_quorum"
-    expect refusal(recuses(board[0], case)) == "409 already_voted"
+    expect refusal(recuses(board["m1"], case)) == "409 already_voted"
 
     expect office.postpone(case).status() == 200
-    shown = recuses(board[0], case)
+    shown = recuses(board["m1"], case)
     expect shown.int_at("recusals.size") == 2
-    expect shown.text_at("recusals.0.member") == "m2" and shown.text_at("recusals.1.member") == "m0"
+    expect shown.text_at("recusals.0.member") == "m3" and shown.text_at("recusals.1.member") == "m1"
   })
 }
 
@@ -247,16 +248,15 @@ test "a vote on conditions that were replaced is refused, and the member can vot
     (board, case) = (office.seat_board(), office.open_vote())
     expect office.put_motion(case, conditions: ["No higher than 8 feet"]).status() == 200
     history = anonymous().get("{case}/history")
-    expect refusal(votes_on(board[0], case, "yes", ["No higher than 6 feet"]))
+    expect refusal(votes_on(board["m1"], case, "yes", ["No higher than 6 feet"]))
       == "409 motion_changed"
-    expect refusal(votes_on(board[0], case, "yes", [])) == "409 motion_changed"
+    expect refusal(votes_on(board["m1"], case, "yes", [])) == "409 motion_changed"
     expect anonymous().get("{case}/history").body == history.body
 
-    expect votes_on(board[0], case, "yes", ["No higher than 8 feet"]).status() == 200
+    expect votes_on(board["m1"], case, "yes", ["No higher than 8 feet"]).status() == 200
     expect anonymous().get("{case}/history").json_at("items.{history.int_at("items.size")}.event")
       == `{"type":"voted","vote":"yes"}`
-    for member in board[1..3] { expect votes(member, case, "yes").status() == 200 }
-    for member in board[3..] { expect votes(member, case, "no").status() == 200 }
+    cast_votes(board, case, yes: ["m2", "m3"], no: ["m4", "m5"])
     expect standing(office.decide(case)) == "approved 3 to 2"
     parcel = anonymous().get("/parcels/12-40")
     expect parcel.int_at("conditions.size") == 1
@@ -268,22 +268,22 @@ test "a vote's conditions have to match exactly, and any other refusal comes fir
   with_same_day_hearings(() => {
     office = open_office()
     (board, case) = (office.seat_board(), office.reach_hearing_today())
-    expect refusal(votes_on(board[0], case, "no", [])) == "409 no_motion"
-    expect office.put_motion(case, ["m0", "m1", "m2", "m3"], ["A", "B"]).status() == 200
+    expect refusal(votes_on(board["m1"], case, "no", [])) == "409 no_motion"
+    expect office.put_motion(case, ["m1", "m2", "m3", "m4"], ["A", "B"]).status() == 200
     others: List<List<Text>> = [["B", "A"], ["A"], ["A", "B", "B"], ["a", "B"], ["A", "B "], [""]]
     for other in others {
-      expect refusal(votes_on(board[0], case, "no", other)) == "409 motion_changed"
+      expect refusal(votes_on(board["m1"], case, "no", other)) == "409 motion_changed"
     }
 
-    expect board[0].post("{case}/votes", `{"vote":"no","conditions":null}`).status() == 400
-    expect votes_on(board[0], case, "no", ["A", "B"]).status() == 200
-    expect recuses(board[1], case).status() == 200
-    expect refusal(votes_on(board[0], case, "no", [])) == "409 already_voted"
-    expect refusal(votes_on(board[1], case, "no", [])) == "409 recused"
-    expect refusal(votes_on(board[4], case, "no", [])) == "409 not_present"
+    expect board["m1"].post("{case}/votes", `{"vote":"no","conditions":null}`).status() == 400
+    expect votes_on(board["m1"], case, "no", ["A", "B"]).status() == 200
+    expect recuses(board["m2"], case).status() == 200
+    expect refusal(votes_on(board["m1"], case, "no", [])) == "409 already_voted"
+    expect refusal(votes_on(board["m2"], case, "no", [])) == "409 recused"
+    expect refusal(votes_on(board["m5"], case, "no", [])) == "409 not_present"
     expect refusal(votes_on(office.clerk, case, "no", [])) == "403 wrong_role"
 
     wait(day)
-    expect refusal(votes_on(board[2], case, "no", [])) == "409 not_hearing_day"
+    expect refusal(votes_on(board["m3"], case, "no", [])) == "409 not_hearing_day"
   })
 }

@@ -5,7 +5,8 @@ import server/access_test { Customer }
 import server/request_search
 import server/scenarios { anonymous, checkpoint, kill, power_loss, start }
 import ./town_hall {
-  Office, appoint, logged_in, open_office, recuses, refusal, sign_up, votes, with_server,
+  Office, appoint, cast_votes, everyone, logged_in, open_office, recuses, refusal, sign_up, votes,
+  with_server,
 }
 
 test "members who act at once are each counted once" with scenarios {
@@ -13,9 +14,11 @@ test "members who act at once are each counted once" with scenarios {
   town_hall.with_rules(notice_days: 0, quorum: 3, votes_needed: 3, () => {
     office = open_office()
     (board, case) = (office.seat_board(), office.reach_hearing_today())
-    expect office.put_motion(case, ["m0", "m1", "m2"]).status() == 200
-    statuses =
-      simulate(only: [], () => tasks.map_index(6, i => votes(board[i / 2], case, "yes").status()))
+    expect office.put_motion(case, ["m1", "m2", "m3"]).status() == 200
+    statuses = simulate(
+      only: [],
+      () => tasks.map_index(6, i => votes(board[everyone[i / 2]], case, "yes").status()),
+    )
     expect statuses.sorted() == [200, 200, 200, 409, 409, 409]
     expect office.decide(case).int_at("hearing.motion.yes") == 3
   })
@@ -27,13 +30,13 @@ test "a recusal that races the decision is either recorded or refused, and never
   town_hall.with_rules(notice_days: 0, quorum: 3, votes_needed: 3, () => {
     office = open_office()
     (board, case) = (office.seat_board(), office.reach_hearing_today())
-    expect office.put_motion(case, ["m0", "m1", "m2"]).status() == 200
-    for member in board[..3] { expect votes(member, case, "yes").status() == 200 }
+    expect office.put_motion(case, ["m1", "m2", "m3"]).status() == 200
+    cast_votes(board, case, yes: ["m1", "m2", "m3"])
     has_voted = each(true, false)
     replies = simulate(only: [], () => tasks.map_index(2, i => if i == 0 {
       office.decide(case)
     } else {
-      recuses(board[if has_voted { 0 } else { 3 }], case)
+      recuses(board[if has_voted { "m1" } else { "m4" }], case)
     }))
 
     expect town_hall.standing(replies[0]) == "approved 3 to 0"
@@ -54,17 +57,18 @@ test "a member whom the admin races to unseat is either kept off the roll or get
   set_time_limit(120s)
   with_hasty_town(() => {
     office = open_office()
-    (member, case) = (appoint(office.admin, "m0", "board_member"), office.reach_hearing_today())
+    (board, case) = (office.seat_board(["m1"]), office.reach_hearing_today())
     replies = simulate(only: [], () => tasks.map_index(2, i => if i == 0 {
-      town_hall.set_role(office.admin, "m0", "applicant")
+      town_hall.set_role(office.admin, "m1", "applicant")
     } else {
-      office.put_motion(case, ["m0"])
+      office.put_motion(case, ["m1"])
     }))
 
     if replies[0].status() == 200 {
       expect refusal(replies[1]) == "409 not_on_board"
     } else {
-      expect refusal(replies[0]) == "409 voting_open" and votes(member, case, "yes").status() == 200
+      expect refusal(replies[0]) == "409 voting_open"
+        and votes(board["m1"], case, "yes").status() == 200
     }
   })
 }
@@ -74,11 +78,11 @@ test "a vote that names conditions and a motion that replaces them never both su
   set_time_limit(120s)
   with_hasty_town(() => {
     office = open_office()
-    (member, case) = (appoint(office.admin, "m0", "board_member"), office.open_vote(["m0"]))
+    (board, case) = (office.seat_board(["m1"]), office.open_vote(["m1"]))
     replies = simulate(only: [], () => tasks.map_index(2, i => if i == 0 {
-      town_hall.votes_on(member, case, "yes", ["No higher than 6 feet"])
+      town_hall.votes_on(board["m1"], case, "yes", ["No higher than 6 feet"])
     } else {
-      office.put_motion(case, ["m0"], conditions: [])
+      office.put_motion(case, ["m1"], conditions: [])
     }))
 
     if replies[0].status() == 200 {
@@ -108,7 +112,7 @@ test "whatever fails, an approval and its conditions are saved together, and onc
     office = open_office()
     (board, case) = (office.seat_board(), office.reach_hearing())
     expect office.put_motion(case).status() == 200
-    for member in board { expect votes(member, case, "yes").status() == 200 }
+    cast_votes(board, case, yes: everyone)
     clerk = office.clerk.with_header("idempotency-key", "decision")
     reply = simulate(() => clerk.post("{case}/decision", ""))
 
@@ -154,10 +158,10 @@ test "a first vote and a step that would undo it never both succeed" with scenar
   set_time_limit(120s)
   with_hasty_town(() => {
     office = open_office()
-    (member, case) = (appoint(office.admin, "m0", "board_member"), office.reach_hearing_today())
-    expect office.put_motion(case, ["m0"]).status() == 200
+    (board, case) = (office.seat_board(["m1"]), office.reach_hearing_today())
+    expect office.put_motion(case, ["m1"]).status() == 200
     replies = simulate(only: [], () => tasks.map_index(3, i => match i {
-      0 => votes(member, case, "no")
+      0 => votes(board["m1"], case, "no")
       1 => office.postpone(case)
       else => office.ann.post("{case}/withdrawal", `{"reason":"Losing"}`)
     }))
@@ -176,11 +180,11 @@ test "of a first vote and two continuances that race, just one succeeds" with sc
   set_time_limit(120s)
   with_hasty_town(() => {
     office = open_office()
-    (member, case) = (appoint(office.admin, "m0", "board_member"), office.open_vote(["m0"]))
+    (board, case) = (office.seat_board(["m1"]), office.open_vote(["m1"]))
     replies = simulate(only: [], () => tasks.map_index(3, i => if i == 0 {
-      votes(member, case, "no")
+      votes(board["m1"], case, "no")
     } else {
-      office.continue_to(case, "2027-03-0{i + 1}", ["m0"])
+      office.continue_to(case, "2027-03-0{i + 1}", ["m1"])
     }))
 
     refusals = replies.filter(reply => reply.status() != 200).map(reply => refusal(reply))
@@ -198,22 +202,22 @@ test "of a decision and two arrivals of one member that race, just one succeeds"
   set_time_limit(120s)
   with_hasty_town(() => {
     office = open_office()
-    board = ["m0", "m1"].map(name => appoint(office.admin, name, "board_member"))
-    case = office.open_vote(["m0"])
-    expect votes(board[0], case, "no").status() == 200
+    board = office.seat_board(["m1", "m2"])
+    case = office.open_vote(["m1"])
+    expect votes(board["m1"], case, "no").status() == 200
     replies = simulate(only: [], () => tasks.map_index(3, i => if i == 0 {
       office.decide(case)
     } else {
-      office.add_to_roll(case, "m1")
+      office.add_to_roll(case, "m2")
     }))
 
     refusals = replies.filter(reply => reply.status() != 200).map(reply => refusal(reply))
     if replies[0].status() == 200 {
       expect refusals == ["409 case_closed", "409 case_closed"]
-      expect town_hall.roll_in(anonymous().get(case)) == ["m0"]
+      expect town_hall.roll_in(anonymous().get(case)) == ["m1"]
     } else {
       expect refusals == ["409 voting_open", "409 already_present"]
-      expect votes(board[1], case, "yes").status() == 200
+      expect votes(board["m2"], case, "yes").status() == 200
       expect town_hall.standing(office.decide(case)) == "approved 1 to 1"
     }
   })
@@ -224,19 +228,19 @@ test "a late member whom the admin races to unseat is either kept off the roll o
   set_time_limit(120s)
   with_hasty_town(() => {
     office = open_office()
-    board = ["m0", "m1"].map(name => appoint(office.admin, name, "board_member"))
-    case = office.open_vote(["m0"])
+    board = office.seat_board(["m1", "m2"])
+    case = office.open_vote(["m1"])
     replies = simulate(only: [], () => tasks.map_index(2, i => if i == 0 {
-      town_hall.set_role(office.admin, "m1", "applicant")
+      town_hall.set_role(office.admin, "m2", "applicant")
     } else {
-      office.add_to_roll(case, "m1")
+      office.add_to_roll(case, "m2")
     }))
 
     if replies[0].status() == 200 {
       expect refusal(replies[1]) == "409 not_on_board"
     } else {
       expect refusal(replies[0]) == "409 voting_open"
-      expect votes(board[1], case, "yes").status() == 200
+      expect votes(board["m2"], case, "yes").status() == 200
     }
   })
 }
@@ -249,7 +253,7 @@ fn set_up(name: Str) -> Customer {
   ann = scenarios.as_user(name).with_login(sign_up(name).post("/password", change))
   office = Office { admin, clerk: appoint(admin, "{name}-clerk", "clerk"), ann }
   names: List<Text> = ["{name}-0", "{name}-1"]
-  board = names.map(member => appoint(admin, member, "board_member"))
+  board = office.seat_board(names)
   number = name.upper_ascii()
   parcel = `{"number":"N","address":"1 Elm St","owner":"Ann"}`.replace("N", number)
   expect office.clerk.post("/parcels", parcel).status() == 201
@@ -269,20 +273,20 @@ fn set_up(name: Str) -> Customer {
     expect office.add_to_roll(case, names[1]).status() == 200
     if ending == 0 {
       expect office.continue_to(case, "2027-03-02", names[..1]).status() == 200
-      expect town_hall.reviews(board[1], case, "2027-03-01").status() == 200
+      expect town_hall.reviews(board[names[1]], case, "2027-03-01").status() == 200
       expect office.postpone(case).status() == 200
       expect office.ann.post("{case}/withdrawal", `{"reason":"Moved"}`).status() == 200
       continue
     }
 
-    expect votes(board[0], case, "yes").status() == 200
+    expect votes(board[names[0]], case, "yes").status() == 200
     if ending == 1 {
-      expect recuses(board[1], case).status() == 200
+      expect recuses(board[names[1]], case).status() == 200
       expect office.decide(case).status() == 200
     }
   }
 
-  Customer { people: [office.clerk, office.ann, board[0], board[1]], staff: [admin] }
+  Customer { people: [office.clerk, office.ann, board[names[0]], board[names[1]]], staff: [admin] }
 }
 
 // This sends generated requests, and fails if one breaks a rule, panics or gets a 500.
@@ -310,7 +314,7 @@ test "each write to the record refuses a guest and every other role" with scenar
       ("cleo", "neighbors", `{"neighbors":["1"]}`),
       ("cleo", "notices", `{"neighbors":["1"],"sent_on":"2027-03-01"}`),
       ("cleo", "notice-corrections", `{"neighbor":"12-39","reason":"Lost"}`),
-      ("cleo", "motion", `{"present":["m0","m1","m2"],"conditions":[]}`),
+      ("cleo", "motion", `{"present":["m1","m2","m3"],"conditions":[]}`),
       (
         "cleo",
         "continuance",
@@ -319,15 +323,15 @@ test "each write to the record refuses a guest and every other role" with scenar
       ("cleo", "arrivals", `{"member":"x"}`),
       ("cleo", "decision", ""),
       ("cleo", "postponement", why),
-      ("m0", "recusals", why),
-      ("m0", "record-reviews", `{"date":"2027-03-11"}`),
-      ("m0", "votes", `{"vote":"yes"}`),
+      ("m1", "recusals", why),
+      ("m1", "record-reviews", `{"date":"2027-03-11"}`),
+      ("m1", "votes", `{"vote":"yes"}`),
     ]
     people = [
       ("mayor", office.admin),
       ("cleo", office.clerk),
       ("ann", office.ann),
-      ("m0", board[0]),
+      ("m1", board["m1"]),
     ]
     for (name, client) in people {
       for (allowed, path, body) in writes {

@@ -3,8 +3,8 @@
 import json
 import random
 import time
-import server/scenarios { Reply, TestClient, anonymous, day, kill, start, wait }
-import ./town_hall { Office, board_names, logged_in, open_office, recuses, votes, with_rules }
+import server/scenarios { Reply, anonymous, day, kill, start, wait }
+import ./town_hall { Board, Office, everyone, logged_in, open_office, recuses, votes, with_rules }
 
 const neighbor_numbers: List<Text> = ["12-39", "12-41", "7"]
 const board_size = 5
@@ -212,9 +212,9 @@ fn date_of(days: Int) -> Text {
 
 fn numbers_of(neighbors: [Int]) -> List<Text> { neighbors.map(it => neighbor_numbers[it]) }
 
-fn names_of(members: [Int]) -> List<Text> { members.map(it => board_names[it]) }
+fn names_of(members: [Int]) -> List<Text> { members.map(it => everyone[it]) }
 
-fn send(office: Office, board: [TestClient], case: Str, step: Step) -> Reply {
+fn send(office: Office, board: Board, case: Str, step: Step) -> Reply {
   match step {
     :schedule(date, more, dropped) =>
       office.schedule_dropping(case, date_of(date), numbers_of(more), numbers_of(dropped))
@@ -229,17 +229,17 @@ fn send(office: Office, board: [TestClient], case: Str, step: Step) -> Reply {
       office.clerk.post("{case}/notice-corrections", body.finish())
     }
     :move(present, conditions) => office.put_motion(case, names_of(present), conditions)
-    :arrive(member) => office.add_to_roll(case, board_names[member])
+    :arrive(member) => office.add_to_roll(case, everyone[member])
     :vote(member, is_yes, conditions) => {
       vote = if is_yes { "yes" } else { "no" }
       match conditions {
-        some(named) => town_hall.votes_on(board[member], case, vote, named)
-        none => votes(board[member], case, vote)
+        some(named) => town_hall.votes_on(board[everyone[member]], case, vote, named)
+        none => votes(board[everyone[member]], case, vote)
       }
     }
-    :recuse(member) => recuses(board[member], case)
+    :recuse(member) => recuses(board[everyone[member]], case)
     :continue_to(date, present) => office.continue_to(case, date_of(date), names_of(present))
-    :review(member, date) => town_hall.reviews(board[member], case, date_of(date))
+    :review(member, date) => town_hall.reviews(board[everyone[member]], case, date_of(date))
     :decide => office.decide(case)
     :postpone => office.postpone(case)
     :withdraw(true) => town_hall.withdraws(office.clerk, case)
@@ -412,7 +412,7 @@ test "the server agrees with a plain model of the docket" (seed: u32) with scena
         // A session lasts 30 days.
         if model.today % 25 == 0 {
           (office.clerk, office.ann) = (logged_in("cleo"), logged_in("ann"))
-          board = board_names.map(name => logged_in(name))
+          board = Map.of(everyone, name => (name, logged_in(name)))
         }
       }
 

@@ -112,10 +112,13 @@ pub fn withdraws(client: TestClient, case: Str) -> Reply {
   client.post("{case}/withdrawal", `{"reason":"Moved away"}`)
 }
 
-pub const board_names: List<Text> = ["m0", "m1", "m2", "m3", "m4"]
+pub const everyone: List<Text> = ["m1", "m2", "m3", "m4", "m5"]
 
-pub fn Office.seat_board(self) -> List<TestClient> {
-  board_names.map(name => appoint(@admin, name, "board_member"))
+// By name, so `board["m3"]` is the member whom a roll calls m3.
+pub type Board = Map<Text, TestClient>
+
+pub fn Office.seat_board(self, names: [Text] = everyone) -> Board {
+  Map.of(names, name => (name, appoint(@admin, name, "board_member")))
 }
 
 // Files a case on 12-40, gives notice, and waits for its hearing on 2027-03-11.
@@ -141,7 +144,7 @@ const usual_conditions: List<Text> = ["No higher than 6 feet"]
 pub fn Office.put_motion(
   self,
   case: Str,
-  present: [Text] = board_names,
+  present: [Text] = everyone,
   conditions: [Text] = usual_conditions,
 ) -> Reply {
   @clerk.post(
@@ -151,7 +154,7 @@ pub fn Office.put_motion(
 }
 
 // Files a case, and takes it as far as a motion on the first day.
-pub fn Office.open_vote(self, present: [Text] = board_names) -> Text {
+pub fn Office.open_vote(self, present: [Text] = everyone) -> Text {
   case = @reach_hearing_today()
   expect @put_motion(case, present).status() == 200
   case
@@ -185,6 +188,12 @@ pub fn votes_on(member: TestClient, case: Str, vote: Str, conditions: [Text]) ->
   )
 }
 
+// Has these members vote, those in favor first, and expects each vote to be taken.
+pub fn cast_votes(board: Board, case: Str, yes: [Text] = [], no: [Text] = []) {
+  for name in yes { expect votes(board[name], case, "yes").status() == 200 }
+  for name in no { expect votes(board[name], case, "no").status() == 200 }
+}
+
 pub fn recuses(member: TestClient, case: Str) -> Reply {
   member.post("{case}/recusals", `{"reason":"The applicant is my cousin"}`)
 }
@@ -207,9 +216,9 @@ pub fn reviews(member: TestClient, case: Str, date: Str) -> Reply {
 pub fn Office.decide(self, case: Str) -> Reply { @clerk.post("{case}/decision", "") }
 
 // Has the whole board vote the same way on the day of a hearing, and records the decision.
-pub fn Office.hear(self, board: [TestClient], case: Str, vote: Str) -> Reply {
+pub fn Office.hear(self, board: Board, case: Str, vote: Str) -> Reply {
   expect @put_motion(case).status() == 200
-  for member in board { expect votes(member, case, vote).status() == 200 }
+  for _, member in board { expect votes(member, case, vote).status() == 200 }
   @decide(case)
 }
 
@@ -218,15 +227,12 @@ pub fn Office.split(self, parcel: Str, numbers: [ParcelNumber]) -> Reply {
   @clerk.post("/parcels/{parcel}/split", json.object().put("lots", lots).finish())
 }
 
-pub const everyone: List<Text> = ["m1", "m2", "m3", "m4", "m5"]
-
 // Runs a scene on 2027-03-15, the first date of a hearing whose notice is valid. It's given the
 // office, the members m1 to m5, and the case.
-pub fn on_first_night(scene: fn(Office, [TestClient], Str)) {
+pub fn on_first_night(scene: fn(Office, Board, Str)) {
   with_server(() => {
     office = open_office()
-    board = everyone.map(name => appoint(office.admin, name, "board_member"))
-    case = office.file("12-40")
+    (board, case) = (office.seat_board(), office.file("12-40"))
     plan = `{"date":"2027-03-15","venue":"Town Hall","neighbors":["A","B"]}`
     expect office.clerk.post("{case}/hearing", plan).status() == 200
     expect office.notify(case, ["A", "B"], "2027-03-01").status() == 200

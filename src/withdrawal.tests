@@ -1,22 +1,22 @@
 // Who may withdraw a case once the board has begun to vote.
 import server/scenarios { anonymous, day, wait }
 import ./town_hall {
-  open_office, recuses, refusal, standing, votes, with_same_day_hearings, withdraws,
+  cast_votes, open_office, recuses, refusal, standing, votes, with_same_day_hearings, withdraws,
 }
 
-const three: List<Text> = ["m0", "m1", "m2"]
+const three: List<Text> = ["m1", "m2", "m3"]
 
 test "an applicant can't escape a lost vote while a forgotten neighbor's notice is logged"
     with scenarios {
   with_same_day_hearings(() => {
     office = open_office()
     (board, case) = (office.seat_board(), office.open_vote(three))
-    for member in board[..3] { expect votes(member, case, "no").status() == 200 }
+    cast_votes(board, case, no: ["m1", "m2", "m3"])
     expect office.clerk.post("{case}/neighbors", `{"neighbors":["C"]}`).status() == 200
 
     history = anonymous().get("{case}/history").body
     expect refusal(withdraws(office.ann, case)) == "409 vote_begun"
-    expect refusal(withdraws(board[0], case)) == "403 not_your_case"
+    expect refusal(withdraws(board["m1"], case)) == "403 not_your_case"
     expect anonymous().get("{case}/history").body == history
 
     expect office.notify(case, ["C"], "2027-03-01").status() == 200
@@ -29,12 +29,12 @@ test "an applicant can't leave before a late member restores the quorum" with sc
   with_same_day_hearings(() => {
     office = open_office()
     (board, case) = (office.seat_board(), office.open_vote(three))
-    for member in board[..2] { expect votes(member, case, "no").status() == 200 }
-    expect recuses(board[2], case).status() == 200
+    cast_votes(board, case, no: ["m1", "m2"])
+    expect recuses(board["m3"], case).status() == 200
     expect refusal(withdraws(office.ann, case)) == "409 vote_begun"
 
-    expect office.add_to_roll(case, "m3").status() == 200
-    expect votes(board[3], case, "yes").status() == 200
+    expect office.add_to_roll(case, "m4").status() == 200
+    expect votes(board["m4"], case, "yes").status() == 200
     expect standing(office.decide(case)) == "denied 1 to 2"
   })
 }
@@ -47,7 +47,7 @@ test "one vote binds the applicant after the day too, until the clerk ends the h
     (unvoted, second, third) =
       (office.open_vote(three), office.open_vote(three), office.open_vote(three))
     expect withdraws(office.ann, unvoted).status() == 200
-    for case in [second, third] { expect votes(board[0], case, "no").status() == 200 }
+    for case in [second, third] { expect votes(board["m1"], case, "no").status() == 200 }
 
     wait(day)
     for case in [second, third] {
@@ -65,7 +65,7 @@ test "an applicant who has another role is still bound by a vote, unless they're
   with_same_day_hearings(() => {
     office = open_office()
     (board, case) = (office.seat_board(), office.open_vote(three))
-    expect votes(board[0], case, "no").status() == 200
+    expect votes(board["m1"], case, "no").status() == 200
     expect town_hall.set_role(office.admin, "ann", "clerk").status() == 200
     expect refusal(withdraws(office.ann, case)) == "409 vote_begun"
 
