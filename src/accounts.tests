@@ -3,7 +3,7 @@ import random
 import server/scenarios { TestClient, anonymous, hour, start, wait }
 import ./town_hall {
   appoint, cast_votes, logged_in, open_office, refusal, sign_up, standing, votes,
-  with_same_day_hearings, with_server,
+  with_quorum_of_one, with_same_day_hearings, with_server,
 }
 
 test "everyone joins as an applicant, and only the admin changes that" with scenarios {
@@ -44,7 +44,7 @@ test "a token stops working after a logout or a new password" with scenarios {
 test "someone who joins under an email address has their cases listed, and can sit on the board"
     with scenarios {
   with_server(() => {
-    (office, name) = (town_hall.open_office(), "bo@example.org")
+    (office, name) = (open_office(), "bo@example.org")
     bo = sign_up(name)
     expect bo.post("/cases", `{"parcel":"12-40","request":"A shed"}`).status() == 201
     expect anonymous().get("/accounts/{name}/cases").int_at("items.size") == 1
@@ -53,7 +53,7 @@ test "someone who joins under an email address has their cases listed, and can s
     _ = office.seat_board()
     case = office.reach_hearing()
     expect office.put_motion(case, ["m1", "m2", name]).status() == 200
-    expect town_hall.votes(bo, case, "yes").int_at("hearing.motion.yes") == 1
+    expect votes(bo, case, "yes").int_at("hearing.motion.yes") == 1
   })
 }
 
@@ -64,8 +64,8 @@ const name_pieces: List<Text> = [
 
 test "any name that can join is found by every route that takes a name" (seed: u32) with scenarios {
   var rng = random.new(seed)
-  town_hall.with_rules(notice_days: 0, quorum: 1, votes_needed: 1, () => {
-    office = town_hall.open_office()
+  with_quorum_of_one(() => {
+    office = open_office()
     case = office.reach_hearing_today()
     for _ in 0..20 {
       name =

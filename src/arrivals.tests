@@ -1,8 +1,8 @@
 // Members who come late, or were left off the roll.
 import server/scenarios { anonymous, day, kill, start, wait }
 import ./town_hall {
-  cast_votes, correct_b, everyone, on_first_night, recuses, refusal, reviews, roll_in, set_role,
-  standing, votes,
+  cast_votes, everyone, on_first_night, recuses, refusal, reviews, roll_in, set_role, standing,
+  votes,
 }
 
 test "a member who comes after the first vote is added, and their vote decides" with scenarios {
@@ -122,12 +122,12 @@ test "a member is added while notice is out of order, and the decision waits" wi
   on_first_night((office, board, case) => {
     expect office.put_motion(case, everyone[..3]).status() == 200
     cast_votes(board, case, yes: ["m1", "m2", "m3"])
-    expect correct_b(office, case, "2027-03-08").text_at("hearing.validity") == "invalid"
+    expect office.correct_notice(case, "B", "2027-03-08").text_at("hearing.validity") == "invalid"
 
     expect office.add_to_roll(case, "m4").status() == 200
     expect votes(board["m4"], case, "no").status() == 200
     expect refusal(office.decide(case)) == "409 invalid_notice"
-    expect correct_b(office, case, "2027-03-05").status() == 200
+    expect office.correct_notice(case, "B", "2027-03-05").status() == 200
     expect standing(office.decide(case)) == "approved 3 to 1"
   })
 }

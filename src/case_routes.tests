@@ -29,19 +29,19 @@ test "one account files at most 500 cases" with scenarios {
 test "a case is withdrawn for good by its applicant or a clerk, and its history says who"
     with scenarios {
   with_server(() => {
-    (office, why) = (open_office(), `{"reason":"No longer needed"}`)
+    office = open_office()
     (case, by) = (office.file("12-40"), each("ann", "cleo"))
     for other in [town_hall.sign_up("bo"), office.admin] {
-      expect refusal(other.post("{case}/withdrawal", why)) == "403 not_your_case"
+      expect refusal(withdraws(other, case)) == "403 not_your_case"
     }
 
     client = if by == "ann" { office.ann } else { office.clerk }
-    expect client.post("{case}/withdrawal", why).text_at("status") == "withdrawn"
-    expect refusal(client.post("{case}/withdrawal", why)) == "409 case_closed"
+    expect withdraws(client, case).text_at("status") == "withdrawn"
+    expect refusal(withdraws(client, case)) == "409 case_closed"
 
     history = anonymous().get("{case}/history")
     expect history.int_at("items.size") == 2 and history.text_at("items.1.by") == by
-    expect history.json_at("items.1.event") == `{"type":"withdrawn","reason":"No longer needed"}`
+    expect history.json_at("items.1.event") == `{"type":"withdrawn","reason":"Moved away"}`
   })
 }
 
@@ -94,12 +94,9 @@ test "a mailing is logged whole or not at all, and can be corrected" with scenar
     expect office.notify(case, ["12-39", "12-41"], "2027-03-01").text_at("hearing.validity")
       == "valid"
 
-    struck =
-      office.clerk.post("{case}/notice-corrections", `{"neighbor":"12-41","reason":"Never mailed"}`)
+    struck = office.correct_notice(case, "12-41", none)
     expect struck.text_at("hearing.notices.1.status") == "missing"
-    expect office.clerk.post("{case}/neighbors", `{"neighbors":["7"]}`)
-        .int_at("hearing.notices.size")
-      == 3
+    expect office.add_neighbor(case, "7").int_at("hearing.notices.size") == 3
   })
 }
 
@@ -135,7 +132,7 @@ test "a new date keeps the last one's neighbors, and each needs a new notice" wi
     office = open_office()
     (_, case) = (office.seat_board(), office.file("12-40"))
     expect office.schedule(case, first_day, ["A"]).status() == 200
-    expect office.clerk.post("{case}/neighbors", `{"neighbors":["B"]}`).status() == 200
+    expect office.add_neighbor(case, "B").status() == 200
     expect office.notify(case, ["A"], first_day).status() == 200
     expect office.postpone(case).status() == 200
 
@@ -168,7 +165,7 @@ test "a neighbor is dropped with a reason in the history, and stays off later da
     case = postponed_with_a_and_b(office)
     kill()
     start([])
-    expect neighbors_in(office.schedule_dropping(case, first_day, [], ["B"])) == ["A"]
+    expect neighbors_in(office.schedule(case, first_day, [], dropped: ["B"])) == ["A"]
     expect last_entry_has(
       case,
       `"neighbors":["A"],"dropped":[{"neighbor":"B","reason":"Mistyped"}]`,
@@ -184,13 +181,13 @@ test "a new date drops only the last one's neighbors, once each, and ends up wit
   with_same_day_hearings(() => {
     office = open_office()
     case = postponed_with_a_and_b(office)
-    expect refusal(office.schedule_dropping(case, first_day, [], ["Z"])) == "409 not_a_neighbor"
+    expect refusal(office.schedule(case, first_day, [], dropped: ["Z"])) == "409 not_a_neighbor"
     for reply in [
-      office.schedule_dropping(case, first_day, [], ["A", "B"]),
-      office.schedule_dropping(case, first_day, [], ["B"], reason: " "),
-      office.schedule_dropping(case, first_day, [], ["B"], reason: "r".repeat(2_001)),
-      office.schedule_dropping(case, first_day, [], ["B", "B"]),
-      office.schedule_dropping(case, first_day, ["B"], ["B"]),
+      office.schedule(case, first_day, [], dropped: ["A", "B"]),
+      office.schedule(case, first_day, [], dropped: ["B"], reason: " "),
+      office.schedule(case, first_day, [], dropped: ["B"], reason: "r".repeat(2_001)),
+      office.schedule(case, first_day, [], dropped: ["B", "B"]),
+      office.schedule(case, first_day, ["B"], dropped: ["B"]),
     ] {
       expect reply.status() == 400
     }
@@ -198,7 +195,7 @@ test "a new date drops only the last one's neighbors, once each, and ends up wit
     many = List.filled_by<Text>(1_999, i => "{i}")
     expect refusal(office.schedule(case, first_day, many)) == "409 too_many_neighbors"
     expect anonymous().get(case).text_at("status") == "unscheduled"
-    expect office.schedule_dropping(case, first_day, many, ["B"]).int_at("hearing.notices.size")
+    expect office.schedule(case, first_day, many, dropped: ["B"]).int_at("hearing.notices.size")
       == 2_000
   })
 }
@@ -208,9 +205,9 @@ test "a first date needs a neighbor, and has none to drop" with scenarios {
     office = open_office()
     case = office.file("12-40")
     expect office.schedule(case, first_day, []).status() == 400
-    expect refusal(office.schedule_dropping(case, first_day, ["A"], ["B"])) == "409 not_a_neighbor"
+    expect refusal(office.schedule(case, first_day, ["A"], dropped: ["B"])) == "409 not_a_neighbor"
     expect office.schedule(case, first_day, ["A", "B"]).status() == 200
-    expect refusal(office.schedule_dropping(case, first_day, [], ["B"])) == "409 already_scheduled"
+    expect refusal(office.schedule(case, first_day, [], dropped: ["B"])) == "409 already_scheduled"
   })
 }
 
@@ -221,8 +218,9 @@ test "only a clerk may send a new date of over 1 MiB" with scenarios {
     expect office.schedule(case, first_day, many).status() == 200
     expect office.postpone(case).status() == 200
     (posing, reason) = (town_hall.Office { ..office, clerk: office.ann }, "r".repeat(2_000))
-    expect refusal(posing.schedule_dropping(case, first_day, ["A"], many, reason))
+    expect refusal(posing.schedule(case, first_day, ["A"], dropped: many, reason: reason))
       == "413 too_large"
-    expect neighbors_in(office.schedule_dropping(case, first_day, ["A"], many, reason)) == ["A"]
+    expect neighbors_in(office.schedule(case, first_day, ["A"], dropped: many, reason: reason))
+      == ["A"]
   })
 }

@@ -3,8 +3,8 @@ import json
 import time { Date }
 import server/scenarios { anonymous, day, hour, kill, start, wait }
 import ./town_hall {
-  Office, cast_votes, correct_b, everyone, on_first_night, open_office, recuses, refusal, reviews,
-  standing, votes, with_server,
+  Office, cast_votes, everyone, on_first_night, open_office, recuses, refusal, reviews, standing,
+  votes, with_server, withdraws,
 }
 
 // A session lasts 30 days.
@@ -22,7 +22,7 @@ test "a continued hearing has a new date and venue, and keeps its notice and its
     expect shown.text_at("hearing.noticed_date") == "2027-03-15"
     expect shown.text_at("hearing.notice_deadline") == "2027-03-05"
     expect shown.text_at("hearing.validity") == "valid"
-    sittings = `[{"date":"2027-03-15","venue":"Town Hall",`
+    sittings = `[{"date":"2027-03-15","venue":"Town Hall, 7 pm",`
       + `"present":["m1","m2","m3","m4","m5"],"reviewed_by":[]}]`
     expect shown.json_at("hearing.sittings") == sittings
     expect refusal(office.put_motion(case, everyone)) == "409 not_hearing_day"
@@ -130,7 +130,7 @@ test "a continuance needs all four fields within their limits, and a scheduled c
 
     expect office.postpone(case).status() == 200
     expect refusal(office.clerk.post("{case}/continuance", body)) == "409 not_scheduled"
-    expect office.ann.post("{case}/withdrawal", `{"reason":"Moved"}`).status() == 200
+    expect withdraws(office.ann, case).status() == 200
     expect refusal(office.clerk.post("{case}/continuance", body)) == "409 case_closed"
   })
 }
@@ -182,17 +182,17 @@ test "notice is judged against the first date, even if it's corrected or added l
   on_first_night((office, _, case) => {
     expect office.continue_to(case, "2027-03-22", everyone).status() == 200
     wait(day)
-    corrected = correct_b(office, case, "2027-03-08")
+    corrected = office.correct_notice(case, "B", "2027-03-08")
     expect corrected.text_at("hearing.notices.1.status") == "late"
     expect corrected.text_at("hearing.validity") == "invalid"
 
     wait(day * 6)
     expect refusal(office.put_motion(case, everyone)) == "409 invalid_notice"
     expect refusal(office.continue_to(case, "2027-03-29", everyone)) == "409 invalid_notice"
-    expect correct_b(office, case, "2027-03-05").status() == 200
+    expect office.correct_notice(case, "B", "2027-03-05").status() == 200
     expect office.put_motion(case, everyone).status() == 200
 
-    expect office.clerk.post("{case}/neighbors", `{"neighbors":["C"]}`).status() == 200
+    expect office.add_neighbor(case, "C").status() == 200
     expect office.notify(case, ["C"], "2027-03-06").text_at("hearing.notices.2.status") == "late"
   })
 }
@@ -312,7 +312,7 @@ test "a member who is appointed later has to review too, and a motion's other re
     expect office.put_motion(case, everyone).status() == 200
     expect votes(board["m1"], case, "yes").status() == 200
     expect refusal(office.put_motion(case, roll)) == "409 vote_begun"
-    expect correct_b(office, case, "2027-03-08").status() == 200
+    expect office.correct_notice(case, "B", "2027-03-08").status() == 200
     expect refusal(office.put_motion(case, roll)) == "409 invalid_notice"
 
     expect standing(reviews(newcomer, case, "2027-03-15")) == "scheduled 1 to 0"
@@ -329,7 +329,7 @@ test "a review is taken on any day, but only while the case is scheduled" with s
     expect refusal(reviews(board["m5"], case, "2027-03-15")) == "409 not_scheduled"
     expect office.schedule(case, "2027-04-05").status() == 200
     expect refusal(reviews(board["m5"], case, "2027-03-15")) == "409 no_such_sitting"
-    expect office.ann.post("{case}/withdrawal", `{"reason":"Moved"}`).status() == 200
+    expect withdraws(office.ann, case).status() == 200
     expect refusal(reviews(board["m5"], case, "2027-03-15")) == "409 case_closed"
   })
 }

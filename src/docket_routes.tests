@@ -1,5 +1,5 @@
 import server/scenarios { anonymous }
-import ./town_hall { open_office, recuses, sign_up, votes, with_server }
+import ./town_hall { open_office, recuses, sign_up, votes, with_server, withdraws }
 
 test "anyone lists cases by status, parcel or applicant, oldest first" with scenarios {
   with_server(() => {
@@ -9,7 +9,7 @@ test "anyone lists cases by status, parcel or applicant, oldest first" with scen
         .status()
       == 201
     expect sign_up("bo").post("/cases", `{"parcel":"7","request":"A shed"}`).status() == 201
-    expect office.ann.post("{first}/withdrawal", `{"reason":"Filed twice"}`).status() == 200
+    expect withdraws(office.ann, first).status() == 200
 
     page = guest.get("/cases?limit=1")
     expect "/cases/{page.text_at("items.0.id")}" == first
@@ -33,14 +33,13 @@ test "the history keeps all that happened on a postponed date, in order, and who
   with_server(() => {
     office = open_office()
     (board, case) = (office.seat_board(), office.reach_hearing())
-    correction = `{"neighbor":"12-41","sent_on":"2027-03-02","reason":"Postmark"}`
     for reply in [
       office.put_motion(case, ["m1", "m2", "m3"]),
       votes(board["m1"], case, "yes"),
       votes(board["m2"], case, "no"),
       recuses(board["m3"], case),
-      office.clerk.post("{case}/neighbors", `{"neighbors":["7"]}`),
-      office.clerk.post("{case}/notice-corrections", correction),
+      office.add_neighbor(case, "7"),
+      office.correct_notice(case, "12-41", "2027-03-02"),
       office.postpone(case),
     ] {
       expect reply.status() == 200
@@ -74,7 +73,10 @@ test "the history keeps all that happened on a postponed date, in order, and who
       ("m2 board_member 03-11", `{"type":"voted","vote":"no"}`),
       ("m3 board_member 03-11", `{"type":"recused","reason":"The applicant is my cousin"}`),
       ("cleo clerk 03-11", `{"type":"neighbors_added","neighbors":["7"]}`),
-      ("cleo clerk 03-11", `{"type":"notice_corrected",` + correction[1..]),
+      (
+        "cleo clerk 03-11",
+        `{"type":"notice_corrected","neighbor":"12-41","sent_on":"2027-03-02","reason":"Postmark"}`,
+      ),
       ("cleo clerk 03-11", `{"type":"postponed","reason":"Snow"}`),
     ]
     expect history.int_at("items.size") == expected.size

@@ -1,7 +1,7 @@
 import server/scenarios { anonymous, day, wait }
 import ./town_hall {
   cast_votes, everyone, open_office, recuses, refusal, standing, votes, votes_on, with_rules,
-  with_same_day_hearings, with_server,
+  with_same_day_hearings, with_server, withdraws,
 }
 
 test "a motion needs the hearing's day, valid notice and a quorum of the board" with scenarios {
@@ -62,8 +62,7 @@ test "a vote can't be dodged, but one without a quorum is postponed, keeping its
       expect votes(board[name], case, "no").status() == 200
       expect refusal(recuses(board[name], case)) == "409 already_voted"
       expect refusal(office.postpone(case)) == "409 vote_begun"
-      expect refusal(office.ann.post("{case}/withdrawal", `{"reason":"Losing"}`))
-        == "409 vote_begun"
+      expect refusal(withdraws(office.ann, case)) == "409 vote_begun"
     }
 
     if voters == 3 { return }
@@ -119,7 +118,7 @@ test "a neighbor who turns out to have been missed stops even a unanimous vote" 
     (board, case) = (office.seat_board(), office.reach_hearing())
     expect office.put_motion(case).status() == 200
     cast_votes(board, case, yes: everyone)
-    expect office.clerk.post("{case}/neighbors", `{"neighbors":["7"]}`).status() == 200
+    expect office.add_neighbor(case, "7").status() == 200
     expect refusal(office.decide(case)) == "409 invalid_notice"
     expect office.notify(case, ["7"], "2027-03-02").status() == 200
     expect refusal(office.decide(case)) == "409 invalid_notice"
@@ -133,7 +132,7 @@ test "members finish their vote while the clerk looks for a notice" with scenari
     (board, case) = (office.seat_board(), office.reach_hearing())
     expect office.put_motion(case).status() == 200
     cast_votes(board, case, yes: ["m1", "m2"], no: ["m3"])
-    expect office.clerk.post("{case}/neighbors", `{"neighbors":["7"]}`).status() == 200
+    expect office.add_neighbor(case, "7").status() == 200
     last_votes = ["m4", "m5"].map(name => votes(board[name], case, "yes").status())
 
     wait(day)

@@ -6,12 +6,12 @@ import server/request_search
 import server/scenarios { anonymous, checkpoint, kill, power_loss, start }
 import ./town_hall {
   Office, appoint, cast_votes, everyone, logged_in, open_office, recuses, refusal, sign_up, votes,
-  with_server,
+  with_quorum_of_one, with_same_day_hearings, with_server, withdraws,
 }
 
 test "members who act at once are each counted once" with scenarios {
   set_time_limit(120s)
-  town_hall.with_rules(notice_days: 0, quorum: 3, votes_needed: 3, () => {
+  with_same_day_hearings(() => {
     office = open_office()
     (board, case) = (office.seat_board(), office.reach_hearing_today())
     expect office.put_motion(case, ["m1", "m2", "m3"]).status() == 200
@@ -27,7 +27,7 @@ test "members who act at once are each counted once" with scenarios {
 test "a recusal that races the decision is either recorded or refused, and never changes it"
     with scenarios {
   set_time_limit(120s)
-  town_hall.with_rules(notice_days: 0, quorum: 3, votes_needed: 3, () => {
+  with_same_day_hearings(() => {
     office = open_office()
     (board, case) = (office.seat_board(), office.reach_hearing_today())
     expect office.put_motion(case, ["m1", "m2", "m3"]).status() == 200
@@ -55,7 +55,7 @@ test "a recusal that races the decision is either recorded or refused, and never
 test "a member whom the admin races to unseat is either kept off the roll or gets to vote"
     with scenarios {
   set_time_limit(120s)
-  with_hasty_town(() => {
+  with_quorum_of_one(() => {
     office = open_office()
     (board, case) = (office.seat_board(["m1"]), office.reach_hearing_today())
     replies = simulate(only: [], () => tasks.map_index(2, i => if i == 0 {
@@ -76,7 +76,7 @@ test "a member whom the admin races to unseat is either kept off the roll or get
 test "a vote that names conditions and a motion that replaces them never both succeed"
     with scenarios {
   set_time_limit(120s)
-  with_hasty_town(() => {
+  with_quorum_of_one(() => {
     office = open_office()
     (board, case) = (office.seat_board(["m1"]), office.open_vote(["m1"]))
     replies = simulate(only: [], () => tasks.map_index(2, i => if i == 0 {
@@ -149,21 +149,16 @@ test "the server won't start without the town's rules" with scenarios {
   })
 }
 
-// With no notice period, a set-up can take a case all the way to its decision on the first day.
-fn with_hasty_town(scenario: fn()) {
-  town_hall.with_rules(notice_days: 0, quorum: 1, votes_needed: 1, scenario)
-}
-
 test "a first vote and a step that would undo it never both succeed" with scenarios {
   set_time_limit(120s)
-  with_hasty_town(() => {
+  with_quorum_of_one(() => {
     office = open_office()
     (board, case) = (office.seat_board(["m1"]), office.reach_hearing_today())
     expect office.put_motion(case, ["m1"]).status() == 200
     replies = simulate(only: [], () => tasks.map_index(3, i => match i {
       0 => votes(board["m1"], case, "no")
       1 => office.postpone(case)
-      else => office.ann.post("{case}/withdrawal", `{"reason":"Losing"}`)
+      else => withdraws(office.ann, case)
     }))
 
     if replies[0].status() == 200 {
@@ -178,7 +173,7 @@ test "a first vote and a step that would undo it never both succeed" with scenar
 
 test "of a first vote and two continuances that race, just one succeeds" with scenarios {
   set_time_limit(120s)
-  with_hasty_town(() => {
+  with_quorum_of_one(() => {
     office = open_office()
     (board, case) = (office.seat_board(["m1"]), office.open_vote(["m1"]))
     replies = simulate(only: [], () => tasks.map_index(3, i => if i == 0 {
@@ -200,7 +195,7 @@ test "of a first vote and two continuances that race, just one succeeds" with sc
 
 test "of a decision and two arrivals of one member that race, just one succeeds" with scenarios {
   set_time_limit(120s)
-  with_hasty_town(() => {
+  with_quorum_of_one(() => {
     office = open_office()
     board = office.seat_board(["m1", "m2"])
     case = office.open_vote(["m1"])
@@ -226,7 +221,7 @@ test "of a decision and two arrivals of one member that race, just one succeeds"
 test "a late member whom the admin races to unseat is either kept off the roll or gets to vote"
     with scenarios {
   set_time_limit(120s)
-  with_hasty_town(() => {
+  with_quorum_of_one(() => {
     office = open_office()
     board = office.seat_board(["m1", "m2"])
     case = office.open_vote(["m1"])
@@ -265,17 +260,16 @@ fn set_up(name: Str) -> Customer {
   for ending in 0..3 {
     case = office.file("{number}-A")
     expect office.schedule(case, "2027-03-01").status() == 200
-    expect office.clerk.post("{case}/neighbors", `{"neighbors":["7"]}`).status() == 200
+    expect office.add_neighbor(case, "7").status() == 200
     expect office.notify(case, ["12-39", "12-41", "7"], "2027-03-01").status() == 200
-    correction = `{"neighbor":"7","sent_on":"2027-03-01","reason":"Checked"}`
-    expect office.clerk.post("{case}/notice-corrections", correction).status() == 200
+    expect office.correct_notice(case, "7", "2027-03-01").status() == 200
     expect office.put_motion(case, names[..1]).status() == 200
     expect office.add_to_roll(case, names[1]).status() == 200
     if ending == 0 {
       expect office.continue_to(case, "2027-03-02", names[..1]).status() == 200
       expect town_hall.reviews(board[names[1]], case, "2027-03-01").status() == 200
       expect office.postpone(case).status() == 200
-      expect office.ann.post("{case}/withdrawal", `{"reason":"Moved"}`).status() == 200
+      expect withdraws(office.ann, case).status() == 200
       continue
     }
 
@@ -292,7 +286,7 @@ fn set_up(name: Str) -> Customer {
 // This sends generated requests, and fails if one breaks a rule, panics or gets a 500.
 test "no sequence of requests breaks a rule" (seed: request_search.Seed) with scenarios {
   set_time_limit(120s)
-  request_search.run(with_hasty_town, seed, set_up)
+  request_search.run(with_quorum_of_one, seed, set_up)
 }
 
 test "each write to the record refuses a guest and every other role" with scenarios {

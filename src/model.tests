@@ -217,17 +217,11 @@ fn names_of(members: [Int]) -> List<Text> { members.map(it => everyone[it]) }
 fn send(office: Office, board: Board, case: Str, step: Step) -> Reply {
   match step {
     :schedule(date, more, dropped) =>
-      office.schedule_dropping(case, date_of(date), numbers_of(more), numbers_of(dropped))
-    :add_neighbor(neighbor) => office.clerk.post(
-      "{case}/neighbors",
-      json.object().put("neighbors", numbers_of([neighbor])).finish(),
-    )
+      office.schedule(case, date_of(date), numbers_of(more), numbers_of(dropped))
+    :add_neighbor(neighbor) => office.add_neighbor(case, neighbor_numbers[neighbor])
     :mail(neighbor, on) => office.notify(case, [neighbor_numbers[neighbor]], date_of(on))
-    :correct(neighbor, sent_on) => {
-      var body = json.object().put("neighbor", neighbor_numbers[neighbor]).put("reason", "A slip")
-      if sent_on is some(on) { body = body.put("sent_on", date_of(on)) }
-      office.clerk.post("{case}/notice-corrections", body.finish())
-    }
+    :correct(neighbor, sent_on) =>
+      office.correct_notice(case, neighbor_numbers[neighbor], sent_on.map(on => date_of(on)))
     :move(present, conditions) => office.put_motion(case, names_of(present), conditions)
     :arrive(member) => office.add_to_roll(case, everyone[member])
     :vote(member, is_yes, conditions) => {

@@ -14,6 +14,11 @@ pub fn with_same_day_hearings(scenario: fn()) {
   with_rules(notice_days: 0, quorum: 3, votes_needed: 3, scenario)
 }
 
+// The same with a quorum of one, so that a single member can decide it.
+pub fn with_quorum_of_one(scenario: fn()) {
+  with_rules(notice_days: 0, quorum: 1, votes_needed: 1, scenario)
+}
+
 pub fn with_rules(notice_days: Int, quorum: Int, votes_needed: Int, scenario: fn()) {
   scenarios.run(
     main.main,
@@ -70,24 +75,29 @@ pub fn Office.file(self, parcel: Str) -> Text {
 
 const usual_neighbors: List<Text> = ["12-39", "12-41"]
 
-pub fn Office.schedule(self, case: Str, date: Str, neighbors: [Text] = usual_neighbors) -> Reply {
-  body = json.object().put("date", date).put("venue", "Town Hall, 7 pm").put("neighbors", neighbors)
-  @clerk.post("{case}/hearing", body.finish())
-}
-
 data Drop is json.Json { neighbor: Text, reason: Text }
 
-pub fn Office.schedule_dropping(
+// Without `dropped`, the request leaves that field out. Each one that's dropped gets `reason`.
+pub fn Office.schedule(
   self,
   case: Str,
   date: Str,
-  neighbors: [Text],
-  dropped: [Text],
+  neighbors: [Text] = usual_neighbors,
+  dropped: List<Text>? = none,
   reason: Str = "Mistyped",
 ) -> Reply {
-  drops = dropped.map(neighbor => Drop { neighbor, reason })
-  body = json.object().put("date", date).put("venue", "Town Hall, 7 pm").put("neighbors", neighbors)
-  @clerk.post("{case}/hearing", body.put("dropped", drops).finish())
+  var body =
+    json.object().put("date", date).put("venue", "Town Hall, 7 pm").put("neighbors", neighbors)
+  if dropped is some(numbers) {
+    body = body.put("dropped", numbers.map(neighbor => Drop { neighbor, reason }))
+  }
+
+  @clerk.post("{case}/hearing", body.finish())
+}
+
+pub fn Office.add_neighbor(self, case: Str, neighbor: Text) -> Reply {
+  neighbors: List<Text> = [neighbor]
+  @clerk.post("{case}/neighbors", json.object().put("neighbors", neighbors).finish())
 }
 
 pub fn neighbors_in(case: Reply) -> List<Text> {
@@ -102,6 +112,13 @@ pub fn Office.notify(self, case: Str, neighbors: [Text], sent_on: Str) -> Reply 
     "{case}/notices",
     json.object().put("neighbors", neighbors).put("sent_on", sent_on).finish(),
   )
+}
+
+// With no date, the notice was never sent.
+pub fn Office.correct_notice(self, case: Str, neighbor: Str, sent_on: Text?) -> Reply {
+  var body = json.object().put("neighbor", neighbor).put("reason", "Postmark")
+  if sent_on is some(date) { body = body.put("sent_on", date) }
+  @clerk.post("{case}/notice-corrections", body.finish())
 }
 
 pub fn Office.postpone(self, case: Str) -> Reply {
@@ -227,21 +244,15 @@ pub fn Office.split(self, parcel: Str, numbers: [ParcelNumber]) -> Reply {
   @clerk.post("/parcels/{parcel}/split", json.object().put("lots", lots).finish())
 }
 
-// Runs a scene on 2027-03-15, the first date of a hearing whose notice is valid. It's given the
-// office, the members m1 to m5, and the case.
+// Runs a scene on 2027-03-15, the first date of a hearing whose notices to A and B were on time.
+// It's given the office, the board and the case.
 pub fn on_first_night(scene: fn(Office, Board, Str)) {
   with_server(() => {
     office = open_office()
     (board, case) = (office.seat_board(), office.file("12-40"))
-    plan = `{"date":"2027-03-15","venue":"Town Hall","neighbors":["A","B"]}`
-    expect office.clerk.post("{case}/hearing", plan).status() == 200
+    expect office.schedule(case, "2027-03-15", ["A", "B"]).status() == 200
     expect office.notify(case, ["A", "B"], "2027-03-01").status() == 200
     wait(day * 14)
     scene(office, board, case)
   })
-}
-
-pub fn correct_b(office: Office, case: Str, sent_on: Str) -> Reply {
-  body = json.object().put("neighbor", "B").put("sent_on", sent_on).put("reason", "Postmark")
-  office.clerk.post("{case}/notice-corrections", body.finish())
 }

@@ -12,7 +12,7 @@ test "an applicant can't escape a lost vote while a forgotten neighbor's notice 
     office = open_office()
     (board, case) = (office.seat_board(), office.open_vote(three))
     cast_votes(board, case, no: ["m1", "m2", "m3"])
-    expect office.clerk.post("{case}/neighbors", `{"neighbors":["C"]}`).status() == 200
+    expect office.add_neighbor(case, "C").status() == 200
 
     history = anonymous().get("{case}/history").body
     expect refusal(withdraws(office.ann, case)) == "409 vote_begun"
