@@ -1,8 +1,8 @@
 // Members who come late, or were left off the roll.
 import server/scenarios { anonymous, day, kill, start, wait }
 import ./town_hall {
-  cast_votes, everyone, on_first_night, recuses, refusal, reviews, roll_in, set_role, standing,
-  votes,
+  cast_votes, everyone, on_first_night, recuses, refusal, reviews, roll_in, set_role, sign_up,
+  standing, votes, with_seven_members,
 }
 
 test "a member who comes after the first vote is added, and their vote decides" with scenarios {
@@ -146,6 +146,20 @@ test "a member who missed a night is only added once they've reviewed its record
     expect reviews(board["m4"], case, "2027-03-15").status() == 200
     expect office.add_to_roll(case, "m4").status() == 200
     expect votes(board["m4"], case, "yes").status() == 200
+    expect standing(office.decide(case)) == "approved 3 to 1"
+  })
+}
+
+test "someone who is seated after the vote began can be added, and their vote decides"
+    with scenarios {
+  with_seven_members((office, board) => {
+    (bo, case) = (sign_up("bo"), office.open_vote(["m1", "m2", "m3"]))
+    cast_votes(board, case, yes: ["m1", "m2"], no: ["m3"])
+    expect refusal(office.add_to_roll(case, "bo")) == "409 not_on_board"
+
+    expect set_role(office.admin, "bo", "board_member").status() == 200
+    expect office.add_to_roll(case, "bo").status() == 200
+    expect votes(bo, case, "yes").status() == 200
     expect standing(office.decide(case)) == "approved 3 to 1"
   })
 }

@@ -1,7 +1,9 @@
 import runtime
 import server/scenarios { anonymous, day, hour, kill, start, wait }
+import ./parcel { ParcelNumber }
 import ./town_hall {
-  neighbors_in, open_office, refusal, with_same_day_hearings, with_server, withdraws,
+  Office, neighbors_in, open_office, refusal, with_same_day_hearings, with_server,
+  with_seven_members, withdraws,
 }
 
 const filing = `{"parcel":"12-40","request":"A taller fence"}`
@@ -151,7 +153,7 @@ test "a new date keeps the last one's neighbors, and each needs a new notice" wi
   })
 }
 
-fn postponed_with_a_and_b(office: town_hall.Office) -> Text {
+fn postponed_with_a_and_b(office: Office) -> Text {
   case = office.file("12-40")
   expect office.schedule(case, first_day, ["A", "B"]).status() == 200
   expect office.postpone(case).status() == 200
@@ -217,10 +219,39 @@ test "only a clerk may send a new date of over 1 MiB" with scenarios {
     (case, many) = (office.file("12-40"), List.filled_by<Text>(600, i => "{i}"))
     expect office.schedule(case, first_day, many).status() == 200
     expect office.postpone(case).status() == 200
-    (posing, reason) = (town_hall.Office { ..office, clerk: office.ann }, "r".repeat(2_000))
+    (posing, reason) = (Office { ..office, clerk: office.ann }, "r".repeat(2_000))
     expect refusal(posing.schedule(case, first_day, ["A"], dropped: many, reason: reason))
       == "413 too_large"
     expect neighbors_in(office.schedule(case, first_day, ["A"], dropped: many, reason: reason))
       == ["A"]
+  })
+}
+
+test "a request with too many neighbors, conditions or lots gets 400" with scenarios {
+  with_seven_members((office, _) => {
+    neighbors = List.filled_by<Text>(2_001, i => "{i}")
+    expect office.schedule(office.file("12-40"), first_day, neighbors).status() == 400
+    expect office.split("12-40", List.filled_by<ParcelNumber>(201, i => "{i}")).status() == 400
+
+    (case, conditions) = (office.reach_hearing_today(), List.filled<Text>(51, "A hedge"))
+    expect office.clerk.post("{case}/motion", `{"present":["m1","m2","m3"]}`).status() == 400
+    expect office.put_motion(case, conditions: conditions).status() == 400
+    expect office.put_motion(case, conditions: conditions[..50]).status() == 200
+  })
+}
+
+test "a missing case gets 404 before the check of role, unless the request names members"
+    with scenarios {
+  with_seven_members((office, _) => {
+    (case, posing) = ("/cases/missing", Office { ..office, clerk: office.ann })
+    for (caller, answer) in [(posing, "403 wrong_role"), (copy office, "409 not_on_board")] {
+      expect refusal(caller.schedule(case, first_day)) == "404 not_found"
+      expect refusal(caller.decide(case)) == "404 not_found"
+      expect refusal(withdraws(caller.clerk, case)) == "404 not_found"
+
+      expect refusal(caller.put_motion(case, ["nobody"])) == answer
+      expect refusal(caller.add_to_roll(case, "nobody")) == answer
+      expect refusal(caller.continue_to(case, "2027-03-02", ["nobody"])) == answer
+    }
   })
 }

@@ -4,7 +4,7 @@ import time { Date }
 import server/scenarios { anonymous, day, hour, kill, start, wait }
 import ./town_hall {
   Office, cast_votes, everyone, on_first_night, open_office, recuses, refusal, reviews, standing,
-  votes, with_server, withdraws,
+  votes, with_server, with_seven_members, withdraws,
 }
 
 // A session lasts 30 days.
@@ -331,5 +331,44 @@ test "a review is taken on any day, but only while the case is scheduled" with s
     expect refusal(reviews(board["m5"], case, "2027-03-15")) == "409 no_such_sitting"
     expect withdraws(office.ann, case).status() == 200
     expect refusal(reviews(board["m5"], case, "2027-03-15")) == "409 case_closed"
+  })
+}
+
+test "an applicant who joins the board can review their own case, but can't sit on it"
+    with scenarios {
+  with_seven_members((office, _) => {
+    case = office.reach_hearing_today()
+    expect office.continue_to(case, "2027-03-02", ["m1", "m2", "m3"]).status() == 200
+
+    wait(day)
+    expect town_hall.set_role(office.admin, "ann", "board_member").status() == 200
+    reviewed = reviews(office.ann, case, "2027-03-01")
+    expect reviewed.status() == 200
+    expect reviewed.json_at("hearing.sittings.0.reviewed_by") == `["ann"]`
+    expect refusal(office.put_motion(case, ["m1", "m2", "ann"])) == "409 own_case"
+  })
+}
+
+test "those present, and not a lapsed motion's roll, heard the case, and refusals say so"
+    with scenarios {
+  with_seven_members((office, _) => {
+    case = office.open_vote(["m1", "m2", "m3"])
+    present: List<Text> = ["m2", "m3", "m4"]
+    same_day = office.continue_to(case, "2027-03-01", present)
+    expect refusal(same_day) == "409 too_soon"
+    expect same_day.text_at("message") == "a hearing can only be continued to a later day"
+    expect office.continue_to(case, "2027-03-02", present).status() == 200
+
+    wait(day)
+    motion = office.put_motion(case, ["m1", "m2", "m3"])
+    expect refusal(motion) == "409 missed_sitting"
+    expect motion.text_at("message")
+      == "a member on the roll missed a sitting, and hasn't reviewed its record"
+    expect office.put_motion(case, present).status() == 200
+
+    arrival = office.add_to_roll(case, "m1")
+    expect refusal(arrival) == "409 missed_sitting"
+    expect arrival.text_at("message")
+      == "this member missed a sitting, and hasn't reviewed its record"
   })
 }

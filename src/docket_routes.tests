@@ -1,5 +1,7 @@
 import server/scenarios { anonymous }
-import ./town_hall { open_office, recuses, sign_up, votes, with_server, withdraws }
+import ./town_hall {
+  open_office, recuses, sign_up, votes, with_server, with_seven_members, withdraws,
+}
 
 test "anyone lists cases by status, parcel or applicant, oldest first" with scenarios {
   with_server(() => {
@@ -24,6 +26,25 @@ test "anyone lists cases by status, parcel or applicant, oldest first" with scen
     expect guest.get("/accounts/nobody/cases").int_at("items.size") == 0
     for path in ["/cases/1", "/cases/1/history", "/parcels/1/cases"] {
       expect guest.get(path).status() == 404
+    }
+  })
+}
+
+test "a page of any list has a limit of 1 to 200" with scenarios {
+  with_seven_members((office, _) => {
+    history = "{office.reach_hearing_today()}/history"
+    paths: List<Text> = [
+      "/cases",
+      "/hearings",
+      "/parcels",
+      "/parcels/12-40/cases",
+      "/accounts/ann/cases",
+      history,
+    ]
+    for path in paths {
+      for (limit, status) in [(0, 400), (1, 200), (200, 200), (201, 400)] {
+        expect anonymous().get("{path}?limit={limit}").status() == status
+      }
     }
   })
 }

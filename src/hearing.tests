@@ -1,7 +1,7 @@
 import server/scenarios { anonymous, day, wait }
 import ./town_hall {
   cast_votes, everyone, open_office, recuses, refusal, standing, votes, votes_on, with_rules,
-  with_same_day_hearings, with_server, withdraws,
+  with_same_day_hearings, with_server, with_seven_members, withdraws,
 }
 
 test "a motion needs the hearing's day, valid notice and a quorum of the board" with scenarios {
@@ -204,6 +204,14 @@ test "a decision goes by the town's own quorum and votes needed, whichever is la
     wait(day)
     decision = office.decide(case)
     expect decision.text_at(if decision.status() == 200 { "status" } else { "error" }) == answer
+  })
+}
+
+test "three to four approves, if three votes are needed" with scenarios {
+  with_seven_members((office, board) => {
+    case = office.open_vote(board.keys())
+    cast_votes(board, case, yes: ["m1", "m2", "m3"], no: ["m4", "m5", "m6", "m7"])
+    expect standing(office.decide(case)) == "approved 3 to 4"
   })
 }
 

@@ -1,5 +1,8 @@
 import server/scenarios { anonymous }
-import ./town_hall { appoint, logged_in, open_office, refusal, sign_up, with_server }
+import ./town_hall {
+  appoint, everyone, logged_in, open_office, refusal, sign_up, votes, with_server,
+  with_seven_members, withdraws,
+}
 
 test "a clerk registers a parcel once and records its sales, which anyone can read" with scenarios {
   with_server(() => {
@@ -86,5 +89,42 @@ test "a split happens whole or not at all, and retires the parcel's number" with
       == "409 parcel_split"
     expect refusal(office.ann.post("/cases", `{"parcel":"12-40","request":"A shed"}`))
       == "409 parcel_split"
+  })
+}
+
+test "a sale doesn't move an open case, and a split's lots go to the buyer" with scenarios {
+  with_seven_members((office, _) => {
+    (bo, anns) = (sign_up("bo"), office.file("12-40"))
+    bos = "/cases/{bo.post("/cases", `{"parcel":"12-40","request":"A shed"}`).text_at("id")}"
+    expect office.clerk.post("/parcels/12-40/sales", `{"buyer":"bo"}`).status() == 200
+    expect refusal(withdraws(bo, anns)) == "403 not_your_case"
+    expect withdraws(office.ann, anns).status() == 200
+
+    expect refusal(office.split("12-40", ["A", "B"])) == "409 open_cases"
+    expect withdraws(office.clerk, bos).status() == 200
+    expect office.split("12-40", ["A", "B"]).status() == 200
+    for lot in ["A", "B"] {
+      expect anonymous().get("/parcels/{lot}").text_at("owner") == "bo"
+    }
+  })
+}
+
+test "a denied case shows the conditions of later approvals, in order" with scenarios {
+  with_seven_members((office, board) => {
+    motions: List<(Text, Text)> = [("A gate", "no"), ("6 feet", "yes"), ("8 feet", "yes")]
+    cases = motions.map(((condition, vote)) => {
+      case = office.reach_hearing_today()
+      expect office.put_motion(case, conditions: [condition]).status() == 200
+      for name in everyone { expect votes(board[name], case, vote).status() == 200 }
+      expect office.decide(case).status() == 200
+      case
+    })
+
+    denied = anonymous().get(cases[0])
+    expect denied.text_at("status") == "denied" and denied.int_at("parcel_conditions.size") == 2
+    for at, text in ["6 feet", "8 feet"] {
+      expect denied.text_at("parcel_conditions.{at}.text") == text
+      expect "/cases/{denied.text_at("parcel_conditions.{at}.case")}" == cases[at + 1]
+    }
   })
 }

@@ -256,3 +256,11 @@ pub fn on_first_night(scene: fn(Office, Board, Str)) {
     scene(office, board, case)
   })
 }
+
+// Runs a scene on the first day, with no notice period, and with m6 and m7 on the board too.
+pub fn with_seven_members(scene: fn(Office, Board)) {
+  with_same_day_hearings(() => {
+    office = open_office()
+    scene(office, office.seat_board(everyone + ["m6", "m7"]))
+  })
+}
