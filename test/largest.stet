@@ -4,7 +4,7 @@ import exec
 import json
 import settings
 import web
-import ./built { appoint, enter, post }
+import ./helpers/built { appoint, enter, post }
 
 const board_size = 100
 const neighbor_count = 2_000

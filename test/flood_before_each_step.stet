@@ -5,8 +5,8 @@ import json
 import settings
 import time { Date }
 import web
-import ./built { appoint, enter, post, with_key }
-import ./strangers
+import ./helpers/built { appoint, enter, post, with_key }
+import ./helpers/strangers
 
 const names: List<Text> = ["m1", "m2", "m3", "m4", "m5"]
 
@@ -60,7 +60,7 @@ fn try_server(url: Url, memory: Str, stranger_count: Int) {
     (clerk, unscheduled, "hearing", hearing(today, 30)),
   ]
   for (official, case, step, body) in steps {
-    strangers.file_until_full(crowd)
+    strangers.longest_filings.send(crowd)
     reply = post(official, "/cases/{case}/{step}", body)
     if step == "decision" and reply.at("status").text() != "approved" {
       panic("it wasn't approved")

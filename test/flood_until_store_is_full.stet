@@ -6,8 +6,8 @@ import json
 import settings
 import tasks
 import web
-import ./built { appoint, enter, file, post }
-import ./strangers
+import ./helpers/built { appoint, enter, file, post }
+import ./helpers/strangers
 
 fn register_until_full(clerk: web.Client) {
   line = "a".repeat(200)
@@ -47,7 +47,7 @@ fn main() {
 
   // A seat on the board doesn't give an applicant the board's room.
   built.set_role(admin, "ann", "board_member")
-  strangers.file_until_full(crowd)
+  strangers.longest_filings.send(crowd)
   register_until_full(clerk)
   if strangers.try_post(ann, "/cases/{other}/withdrawal", why) is not none {
     panic("an applicant's withdrawal didn't get 507")
@@ -70,7 +70,7 @@ fn main() {
     (clerk, other, "withdrawal", why),
   ]
   for (official, case, step, body) in steps {
-    strangers.file_until_full(crowd)
+    strangers.longest_filings.send(crowd)
     register_until_full(clerk)
     _ = post(official, "/cases/{case}/{step}", body)
   }

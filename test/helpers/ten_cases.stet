@@ -2,12 +2,10 @@
 // take ten cases from date to decision.
 import exec
 import json
-import settings
-import tasks
 import time { Date }
 import web
 import ./built { appoint, enter, post, with_key }
-import ./strangers { max_at_once, try_post }
+import ./strangers { Flood }
 
 const names: List<Text> = ["m1", "m2", "m3", "m4", "m5"]
 
@@ -32,41 +30,6 @@ fn decide(clerk: web.Client, board: [web.Client], id: Str, today: Date) {
   }
 }
 
-// What each stranger sends. `text` is both their request and their reason for withdrawing.
-pub data Flood { text: Text, has_keys: Bool, withdraws: Withdraws }
-
-pub type Withdraws = nothing | at_once | when_full
-
-fn Flood.post(self, stranger: web.Client, path: Url, body: Str) -> json.Doc? {
-  if @has_keys { try_post(with_key(stranger), path, body) } else { try_post(stranger, path, body) }
-}
-
-fn Flood.withdraw(self, stranger: web.Client, id: Str) {
-  _ = @post(stranger, "/cases/{id}/withdrawal", json.object().put("reason", @text).finish())
-}
-
-fn Flood.file(self, stranger: web.Client) -> Text? {
-  id = (try @post(stranger, "/cases", built.filing(@text))).at("id").text()
-  if @withdraws is :at_once { @withdraw(stranger, id) }
-  id
-}
-
-fn Flood.send(self, crowd: [web.Client]) {
-  var rounds = List<List<Text?>>()
-  loop {
-    ids = tasks.map(crowd, max_at_once, stranger => @file(stranger))
-    if ids.all(id => id is none) { break }
-    rounds.push(ids)
-  }
-
-  if @withdraws is not :when_full { return }
-  for ids in rounds {
-    tasks.each_index(crowd.size, max_at_once, i => {
-      if ids[i] is some(id) { @withdraw(crowd[i], id) }
-    })
-  }
-}
-
 pub fn try_flood(url: Url, flood: Flood, data: Str) {
   var server = built.start(quorum: 3, memory: "64M", data: data)
   (admin, ann) = (enter(url, "/login", "mayor"), enter(url, "/join", "ann"))
@@ -85,10 +48,4 @@ pub fn try_flood(url: Url, flood: Flood, data: Str) {
   server = built.start(quorum: 3, memory: "64M", data: data)
   _ = enter(url, "/login", "m1")
   if exec.stop(server, :term, 10s) is not :exited(0) { panic("the server didn't stop cleanly") }
-}
-
-fn main() {
-  url = settings.url("URL") else panic("URL isn't set")
-  longest = Flood { text: "r".repeat(2_000), has_keys: true, withdraws: :when_full }
-  try_flood(url, longest, data: "longest")
 }

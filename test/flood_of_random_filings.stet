@@ -1,7 +1,8 @@
 // The board decides its ten cases whatever kind of flood came first.
 import random
 import settings
-import ./ten_cases { Flood, Withdraws, try_flood }
+import ./helpers/strangers { Flood, Withdraws }
+import ./helpers/ten_cases { try_flood }
 
 // A control character takes six bytes in the reply that's kept for a key.
 fn any_flood(edit rng: random.Rng) -> Flood {
