@@ -1,11 +1,9 @@
 // The board decides its ten cases after the costliest flood: the longest filings, with idempotency
 // keys, and then as many withdrawals as there's room for.
-import settings
 import ./helpers/strangers { Flood }
 import ./helpers/ten_cases { try_flood }
 
 fn main() {
-  url = settings.url("URL") else panic("URL isn't set")
   flood = Flood { ..strangers.longest_filings, has_keys: true, withdraws: :when_full }
-  try_flood(url, flood, data: "longest")
+  try_flood(flood, data: "longest")
 }

@@ -1,6 +1,5 @@
-// The board decides its ten cases whatever kind of flood came first.
+// The board decides its ten cases whatever the size, text, keys and withdrawals of the flood.
 import random
-import settings
 import ./helpers/strangers { Flood, Withdraws }
 import ./helpers/ten_cases { try_flood }
 
@@ -15,8 +14,6 @@ fn any_flood(edit rng: random.Rng) -> Flood {
 }
 
 fn main() {
-  url = settings.url("URL") else panic("URL isn't set")
-
   // Between them, these draw each kind of size, text, key and withdrawal.
   for seed in 4..8 {
     var rng = random.new(seed)
@@ -24,6 +21,6 @@ fn main() {
     Log.line(
       "seed {seed}: {flood.text.size} bytes, keys {flood.has_keys}, withdraws {flood.withdraws}"
     )
-    try_flood(url, flood, data: "drawn{seed}")
+    try_flood(flood, data: "drawn{seed}")
   }
 }

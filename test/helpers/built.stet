@@ -11,13 +11,16 @@ import web
 const first_day_zone = "Etc/GMT+12"
 pub const next_day_zone = "Etc/GMT-12"
 
-// With no notice period, a case can be heard on the day that it's filed.
-pub fn start(
+// The quorum is also the number of votes needed.
+pub data Setup {
   quorum: Int,
-  memory: Str = "2G",
-  zone: Str = first_day_zone,
-  data: Str = "data",
-) -> exec.Child {
+  memory: Text = "2G",
+  zone: Text = first_day_zone,
+  data: Text = "data",
+}
+
+// With no notice period, a case can be heard on the day that it's filed.
+pub fn start(setup: Setup) -> exec.Child {
   program = settings.program("PROGRAM") else panic("PROGRAM isn't set")
   options = exec.Start {
     output: :pipe,
@@ -26,12 +29,12 @@ pub fn start(
     env: [
       exec.Variable { name: "ADMIN_NAME", value: "mayor" },
       exec.Variable { name: "ADMIN_PASSWORD", value: "a long password" },
-      exec.Variable { name: "TIME_ZONE", value: zone },
+      exec.Variable { name: "TIME_ZONE", value: setup.zone },
       exec.Variable { name: "NOTICE_DAYS", value: "0" },
-      exec.Variable { name: "QUORUM", value: "{quorum}" },
-      exec.Variable { name: "VOTES_NEEDED", value: "{quorum}" },
-      exec.Variable { name: "STET_MEMORY", value: memory },
-      exec.Variable { name: "DATA", value: data },
+      exec.Variable { name: "QUORUM", value: "{setup.quorum}" },
+      exec.Variable { name: "VOTES_NEEDED", value: "{setup.quorum}" },
+      exec.Variable { name: "STET_MEMORY", value: setup.memory },
+      exec.Variable { name: "DATA", value: setup.data },
     ],
   }
 
@@ -49,16 +52,9 @@ pub fn with_key(client: web.Client) -> web.Client {
   web.Client { ..client, headers: [("idempotency-key", codec.hex(Random.bytes(16)))] }
 }
 
-// Files the longest request on parcel 1, and returns the case's id.
-pub fn file(applicant: web.Client) -> Text {
-  post(applicant, "/cases", filing("r".repeat(2_000))).at("id").text()
-}
-
-pub fn filing(request: Str) -> Text {
-  json.object().put("parcel", "1").put("request", request).finish()
-}
-
-pub fn enter(url: Url, path: Url, name: Str) -> web.Client {
+// `path` is /join or /login.
+pub fn enter(path: Url, name: Str) -> web.Client {
+  url = settings.url("URL") else panic("URL isn't set")
   guest = web.Client { site: web.site(url) }
   login = json.object().put("name", name).put("password", "a long password").finish()
   web.Client {
@@ -67,8 +63,8 @@ pub fn enter(url: Url, path: Url, name: Str) -> web.Client {
   }
 }
 
-pub fn appoint(url: Url, admin: web.Client, name: Str, role: Str) -> web.Client {
-  client = enter(url, "/join", name)
+pub fn appoint(admin: web.Client, name: Str, role: Str) -> web.Client {
+  client = enter("/join", name)
   set_role(admin, name, role)
   client
 }

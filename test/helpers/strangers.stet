@@ -2,14 +2,15 @@
 import json
 import tasks
 import web
+import ./bodies
 import ./built { with_key }
 
 // A small server answers 503 to some of a hundred requests at once, once it's half full.
 pub const max_at_once = 16
 
 // Each may file 500 cases, so there have to be enough of them to fill it.
-pub fn join(url: Url, count: Int) -> List<web.Client> {
-  List.filled_by(count, i => built.enter(url, "/join", "stranger{i}"))
+pub fn join(count: Int) -> List<web.Client> {
+  List.filled_by(count, i => built.enter("/join", "stranger{i}"))
 }
 
 // Returns none if the server has no room for it.
@@ -35,11 +36,11 @@ fn Flood.post(self, stranger: web.Client, path: Url, body: Str) -> json.Doc? {
 }
 
 fn Flood.withdraw(self, stranger: web.Client, id: Str) {
-  _ = @post(stranger, "/cases/{id}/withdrawal", json.object().put("reason", @text).finish())
+  _ = @post(stranger, "/cases/{id}/withdrawal", bodies.reason(@text))
 }
 
 fn Flood.file(self, stranger: web.Client) -> Text? {
-  id = (try @post(stranger, "/cases", built.filing(@text))).at("id").text()
+  id = (try @post(stranger, "/cases", bodies.filing(@text))).at("id").text()
   if @withdraws is :at_once { @withdraw(stranger, id) }
   id
 }
