@@ -131,15 +131,16 @@ fn recuse(caller: SignedIn<Text>, request: Request, id: Str, reason: Reason) -> 
   record(caller, request, id, :recused(reason))
 }
 
-type Roll = List<Line> where it.size <= voting.max_roll_size, "can't have more than 100 names"
+type AccountNames = List<Line>
+  where it.size <= voting.max_roll_size, "can't have more than 100 names"
 
-fn read_roll(tx: Tx, names: Roll) -> List<Person> {
+fn read_roll(tx: Tx, names: AccountNames) -> List<Person> {
   access.permit_role(tx, :clerk)  // First, so that nobody else can use this to look up roles.
   names.map(name => access.board_member_named(tx, name))
 }
 
 // `conditions` has no default, so that leaving them out can't approve a variance with none.
-data NewMotion is Json { present: Roll, conditions: Conditions }
+data NewMotion is Json { present: AccountNames, conditions: Conditions }
 
 fn put_motion(caller: SignedIn<Text>, request: Request, id: Str, new: NewMotion) -> Response {
   database.write(request, caller, (state, tx) => {
@@ -169,7 +170,7 @@ fn vote(caller: SignedIn<Text>, request: Request, id: Str, new: NewVote) -> Resp
 }
 
 // `present` has no default, so that leaving it out can't excuse the members who missed the night.
-data NewContinuance is Json { date: Date, venue: Line, reason: Paragraph, present: Roll }
+data NewContinuance is Json { date: Date, venue: Line, reason: Paragraph, present: AccountNames }
 
 fn continue_hearing(
   caller: SignedIn<Text>,

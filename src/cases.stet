@@ -226,7 +226,7 @@ pub fn Case.apply(
     :continued(continuance) => {
       @check_applicant_absent(continuance.present)
       recusals = copy @recusals
-      @edit_hearing(hearing => hearing.adjourn(continuance, recusals, today))
+      @edit_hearing(hearing => hearing.grant_continuance(continuance, recusals, today))
     }
     :record_reviewed(review) => {
       recusals = copy @recusals

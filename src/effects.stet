@@ -4,6 +4,7 @@ import ./cases { Case, Person }
 import ./events { Ballot, Continuance, Event, Review, Schedule }
 import ./hearing { Hearing, Sitting }
 import ./notice { Neighbors, Notices }
+import ./voting { Roster }
 
 // Whether the case changed as the event says, and in no other way. `id` and `name` are those of
 // whoever brought it. What no event changes, such as a hearing's quorum, has its own stored rule.
@@ -153,13 +154,13 @@ spec fn tells_of_motion(event: Event, id: Str, was: Hearing, now: Hearing) -> Bo
   }
 }
 
-spec fn is_roll_of(members: [Person], roll: Map<Text, Text>) -> Bool {
+spec fn is_roll_of(members: [Person], roll: Roster) -> Bool {
   members.all(member => roll.has(member.id)) and every seat, name in roll {
     members.any(member => member.id == seat and member.name == name)
   }
 }
 
-spec fn is_added_last(member: Person, was: Map<Text, Text>, now: Map<Text, Text>) -> Bool {
+spec fn is_added_last(member: Person, was: Roster, now: Roster) -> Bool {
   now.keys() == was.keys() + [member.id] and now.values() == was.values() + [member.name]
 }
 

@@ -4,22 +4,23 @@ import ./cases { Person }
 import ./events { Continuance, Proposal, Schedule }
 import ./notice { Notices }
 import ./refusals { refused, refused_saying }
-import ./voting { Headcount, Motion, Outcome, Recusals, Vote }
+import ./voting { Headcount, Motion, Outcome, Recusals, Roster, Vote }
 import ./words { Line }
 
 const max_sittings = 20
 const max_days_continued = 90
 
 // A night that ended in a continuance. If nobody is `present`, nothing was heard.
-pub data Sitting {
-  date: Date,
-  venue: Line,
-  present: Map<Text, Text>,  // Both maps are from account id to name.
-  reviewed_by: Map<Text, Text> = Map(),
-}
+pub data Sitting { date: Date, venue: Line, present: Roster, reviewed_by: Roster = Map() }
 
 fn Sitting.needs_review_by(self, member_id: Str) -> Bool {
   not (@present.is_empty() or @present.has(member_id) or @reviewed_by.has(member_id))
+}
+
+// Whether a sitting that they missed keeps this member off the roll. One who has stepped aside
+// won't vote, so they needn't review anything.
+fn owes_review(member_id: Str, sittings: [Sitting], recusals: Recusals) -> Bool {
+  not recusals.has(member_id) and sittings.any(it => it.needs_review_by(member_id))
 }
 
 pub data Hearing {
@@ -66,8 +67,13 @@ pub fn Hearing.has_vote_begun(self) -> Bool {
 }
 
 // Ends today's sitting. A motion without votes lapses.
-pub fn Hearing.adjourn(edit self, continuance: Continuance, recusals: Recusals, today: Date) {
-  spec roll = voting.names_by_id(continuance.present)
+pub fn Hearing.grant_continuance(
+  edit self,
+  continuance: Continuance,
+  recusals: Recusals,
+  today: Date,
+) {
+  spec roll = voting.roster_of(continuance.present)
   claim succeeds
     == (today == (old self).date()
       and not @notices.is_any_late_or_missing()
@@ -85,7 +91,7 @@ pub fn Hearing.adjourn(edit self, continuance: Continuance, recusals: Recusals, 
 
   if days > max_days_continued { fail refused(:too_far) }
   if @sittings.size >= max_sittings { fail refused(:too_many_sittings) }
-  present = voting.names_by_id(continuance.present)
+  present = voting.roster_of(continuance.present)
   if present.is_empty() and @motion is not none { fail refused(:case_was_heard) }
   if not present.is_empty() and present.count((id, _) => not recusals.has(id)) < @quorum {
     fail refused(:no_quorum)
@@ -109,10 +115,8 @@ pub fn Hearing.certify_review(edit self, member: Person, date: Date, recusals: R
 pub fn Hearing.put_motion(edit self, proposal: Proposal, recusals: Recusals, today: Date) {
   @check_still_deliberating(today)
   motion = Motion(proposal.present, proposal.conditions)
-  if motion.awaited(recusals) < @quorum { fail refused(:no_quorum) }
-  if motion.present.any(
-    (id, _) => not recusals.has(id) and @sittings.any(it => it.needs_review_by(id))
-  ) {
+  if motion.awaited_count(recusals) < @quorum { fail refused(:no_quorum) }
+  if motion.present.any((id, _) => owes_review(id, @sittings, recusals)) {
     fail refused(:missed_sitting)
   }
 
@@ -123,7 +127,7 @@ pub fn Hearing.put_motion(edit self, proposal: Proposal, recusals: Recusals, tod
 pub fn Hearing.add_to_roll(edit self, member: Person, recusals: Recusals, today: Date) {
   @check_day(today)
   edit motion = @motion else fail refused(:no_motion)
-  if not recusals.has(member.id) and @sittings.any(it => it.needs_review_by(member.id)) {
+  if owes_review(member.id, @sittings, recusals) {
     fail refused_saying(
       :missed_sitting,
       "this member missed a sitting, and hasn't reviewed its record",
@@ -151,7 +155,7 @@ pub fn Hearing.cast(
 // The clerk doesn't choose when voting ends, since stopping early could turn an approval into a
 // denial.
 pub fn Hearing.is_voting_open(self, recusals: Recusals, today: Date) -> Bool {
-  @motion is some(motion) and today <= @date() and motion.awaited(recusals) > 0
+  @motion is some(motion) and today <= @date() and motion.awaited_count(recusals) > 0
 }
 
 // Whether votes have been cast that decide the case, or still may. Nobody gets to escape those by

@@ -21,21 +21,23 @@ pub data Recusal is Json { member: Text, reason: Paragraph }
 // By account id.
 pub type Recusals = Map<Text, Recusal>
 
-// Both maps are by account id, so nobody can be counted twice.
+// Board members in the order that they were listed, from account id to name. Nobody is on it twice.
+pub type Roster = Map<Text, Text>
+
+pub fn roster_of(members: [Person]) -> Roster {
+  Map.of(members, member => (member.id, member.name))
+}
+
 pub type Motion {
   pub readonly conditions: Conditions,
-  pub readonly present: Map<Text, Text>,  // to the member's name
-  pub readonly votes: Map<Text, Vote> = Map(),
+  pub readonly present: Roster,                 // the roll
+  pub readonly votes: Map<Text, Vote> = Map(),  // by account id
 }
 
 pub Motion is store.Row, Equal
 
 pub fn Motion.new(present: [Person], conditions: Conditions) -> Motion {
-  Motion { conditions, present: names_by_id(present) }
-}
-
-pub fn names_by_id(members: [Person]) -> Map<Text, Text> {
-  Map.of(members, member => (member.id, member.name))
+  Motion { conditions, present: roster_of(present) }
 }
 
 pub fn Motion.add_to_roll(edit self, member: Person, recusals: Recusals) {
@@ -77,12 +79,15 @@ pub spec fn Motion.is_as_read(self, conditions_read: List<Text>?) -> Bool {
 }
 
 pub fn Motion.awaits(self, member_id: Str, recusals: Recusals) -> Bool {
-  @present.has(member_id) and not @votes.has(member_id) and not recusals.has(member_id)
+  @present.has(member_id) and not @has_voted_or_recused(member_id, recusals)
 }
 
-// The members present who have neither voted nor stepped aside.
-pub fn Motion.awaited(self, recusals: Recusals) -> Int {
-  @present.count((id, _) => not @votes.has(id) and not recusals.has(id))
+pub fn Motion.awaited_count(self, recusals: Recusals) -> Int {
+  @present.count((id, _) => not @has_voted_or_recused(id, recusals))
+}
+
+fn Motion.has_voted_or_recused(self, member_id: Str, recusals: Recusals) -> Bool {
+  @votes.has(member_id) or recusals.has(member_id)
 }
 
 pub data Tally { taking_part: Size, yes: Size }
