@@ -2,10 +2,11 @@
 import error
 import time { Date }
 import server/http { Anyone, Request }
+import server/store
 import server/verbs { Verbs }
 import ./access
 import ./case_views { CaseSummary, CaseView }
-import ./cases { Status }
+import ./cases { Case, Status }
 import ./events { Entry }
 import ./paging { Listing, PageSize, Wanted }
 import ./state { database }
@@ -23,17 +24,23 @@ pub fn add_routes(edit router: http.Router<Text>) {
   router.with(http.Options { cpu: 1s }, group => group.read("GET /cases/:id/history", history))
 }
 
+// One page of these cases.
+fn summaries<O: store.Order<Text, Case, store.InMemory>>(
+  take rows: store.Iter<Text, Case, store.InMemory, O>,
+  cursor: Str,
+  limit: PageSize,
+) -> Listing<CaseSummary> {
+  require not rows.has_started
+
+  paging.listing(rows.page(cursor, limit, (id, case) => case_views.summary(id, case)))
+}
+
 data CasesWanted is http.Query { status: Status?, cursor: Text = "", limit: PageSize = 50 }
 
 fn list(_: Anyone, request: Request, wanted: CasesWanted) -> Listing<CaseSummary> {
   database.read(request, state => {
-    paging.listing(match wanted.status {
-      some(status) => state.cases
-        .all_with_key(it => it.status, status.name)
-        .page(wanted.cursor, wanted.limit, (id, case) => case_views.summary(id, case))
-      none => state.cases.all()
-        .page(wanted.cursor, wanted.limit, (id, case) => case_views.summary(id, case))
-    })
+    status = wanted.status else return summaries(state.cases.all(), wanted.cursor, wanted.limit)
+    summaries(state.cases.all_with_key(it => it.status, status.name), wanted.cursor, wanted.limit)
   })
 }
 
@@ -45,10 +52,7 @@ fn list_for_parcel(
 ) -> Listing<CaseSummary> {
   database.read(request, state => {
     if not state.parcels.has(number) { fail error.not_found() }
-    rows = state.cases.all_with_key(it => it.parcel, number)
-    paging.listing(
-      rows.page(wanted.cursor, wanted.limit, (id, case) => case_views.summary(id, case))
-    )
+    summaries(state.cases.all_with_key(it => it.parcel, number), wanted.cursor, wanted.limit)
   })
 }
 
@@ -63,9 +67,7 @@ fn list_for_applicant(
     else return Listing { items: [], next: none }
   database.read(request, state => {
     rows = state.cases.all_with_key(it => it.applicant, applicant.id)
-    paging.listing(
-      rows.page(wanted.cursor, wanted.limit, (id, case) => case_views.summary(id, case))
-    )
+    summaries(rows, wanted.cursor, wanted.limit)
   })
 }
 
@@ -91,10 +93,7 @@ data HearingsWanted is http.Query { from: Date?, cursor: Text = "", limit: PageS
 fn calendar(_: Anyone, request: Request, wanted: HearingsWanted) -> Listing<CaseSummary> {
   first = wanted.from else today()
   database.read(request, state => {
-    rows = state.cases.all_by(it => it.hearing_date).from(first)
-    paging.listing(
-      rows.page(wanted.cursor, wanted.limit, (id, case) => case_views.summary(id, case))
-    )
+    summaries(state.cases.all_by(it => it.hearing_date).from(first), wanted.cursor, wanted.limit)
   })
 }
 
