@@ -66,7 +66,9 @@ fn permit_own_withdrawal(tx: Tx, case: Case) {
     fail error.forbidden("only its applicant or a clerk withdraws a case", code: "not_your_case")
   }
 
-  // Even votes that can't decide the case now may once the clerk mends notice or adds a member.
+  // Any vote stops an applicant, since even those that can't decide the case now may once the clerk
+  // mends notice or adds a member. `Case.check_no_binding_votes` gives a clerk the same refusal,
+  // but only while the votes can decide it.
   if case.stage is :scheduled(hearing) and hearing.has_vote_begun() { fail refused(:vote_begun) }
 }
 
@@ -74,8 +76,11 @@ fn permit_own_withdrawal(tx: Tx, case: Case) {
 // granted by a name until the admin gives its account a role.
 pub fn account_named(accounts: Members, name: Str) -> Member? { accounts.any_by_name(name) }
 
-// Finds someone for the roll of a motion or a sitting.
+// Finds someone for the roll of a motion or a sitting. Its refusal tells who is on the board, so a
+// route has to refuse anyone but a clerk first, and can't leave that to `permit_event`.
 pub fn board_member_named(tx: Tx, name: Str) -> Person {
+  require tx.role == Role.clerk.number
+
   member = account_named(tx.members, name) else fail refused(:not_on_board)
   if member.role != Role.board_member.number { fail refused(:not_on_board) }
   Person { id: member.id, name: member.name }

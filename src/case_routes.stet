@@ -7,7 +7,7 @@ import server/saved_state { Tx }
 import server/verbs { Verbs }
 import ./access { Role }
 import ./case_views
-import ./cases { Case, Person }
+import ./cases { Case }
 import ./events {
   Arrival, Ballot, Continuance, Correction, Drop, Event, Mailing, MoreNeighbors, Proposal, Reason,
   Review, Schedule,
@@ -52,7 +52,7 @@ fn file(caller: SignedIn<Text>, request: Request, filing: Filing) -> Response {
     today = town.date_at(tx.now)
     case = Case(filing.parcel, access.person_acting(tx), filing.request, today)
     id = state.file_case(edit tx, case)
-    space.check()
+    space.check(tx)
     http.json_of(201, case_views.view(state, id, case, today))
   })
 }
@@ -134,17 +134,13 @@ fn recuse(caller: SignedIn<Text>, request: Request, id: Str, reason: Reason) -> 
 type AccountNames = List<Line>
   where it.size <= voting.max_roll_size, "can't have more than 100 names"
 
-fn read_roll(tx: Tx, names: AccountNames) -> List<Person> {
-  access.permit_role(tx, :clerk)  // First, so that nobody else can use this to look up roles.
-  names.map(name => access.board_member_named(tx, name))
-}
-
 // `conditions` has no default, so that leaving them out can't approve a variance with none.
 data NewMotion is Json { present: AccountNames, conditions: Conditions }
 
 fn put_motion(caller: SignedIn<Text>, request: Request, id: Str, new: NewMotion) -> Response {
   database.write(request, caller, (state, tx) => {
-    present = read_roll(tx, new.present)
+    access.permit_role(tx, :clerk)
+    present = new.present.map(name => access.board_member_named(tx, name))
     record_in(edit state, edit tx, id, :moved(Proposal { present, conditions: new.conditions }))
   })
 }
@@ -153,7 +149,8 @@ data NewArrival is Json { member: Line }
 
 fn add_to_roll(caller: SignedIn<Text>, request: Request, id: Str, new: NewArrival) -> Response {
   database.write(request, caller, (state, tx) => {
-    member = read_roll(tx, [new.member])[0]
+    access.permit_role(tx, :clerk)
+    member = access.board_member_named(tx, new.member)
     record_in(edit state, edit tx, id, :arrived(Arrival { member }))
   })
 }
@@ -179,7 +176,8 @@ fn continue_hearing(
   new: NewContinuance,
 ) -> Response {
   database.write(request, caller, (state, tx) => {
-    present = read_roll(tx, new.present)
+    access.permit_role(tx, :clerk)
+    present = new.present.map(name => access.board_member_named(tx, name))
     continuance = Continuance { date: new.date, venue: new.venue, reason: new.reason, present }
     record_in(edit state, edit tx, id, :continued(continuance))
   })
@@ -201,7 +199,7 @@ fn withdraw(caller: SignedIn<Text>, request: Request, id: Str, reason: Reason) -
   space = room.for_applicants()
   database.write(request, caller, (state, tx) => {
     response = record_in(edit state, edit tx, id, :withdrawn(reason))
-    if tx.role != Role.clerk.number { space.check() }
+    space.check(tx)
     response
   })
 }
@@ -220,9 +218,7 @@ fn record_in(
   event: Event,
   conditions_read: List<Text>? = none,
 ) -> Response {
-  // If the board's own room runs out, a hearing can't wait for the server's operator.
-  if access.role_of(tx.role) is :clerk | :board_member { tx.allow_when_full() }
-
+  room.open_reserve_to_officials(edit tx)
   today = town.date_at(tx.now)
   case = state.record(edit tx, id, event, today, conditions_read)
   http.json_of(200, case_views.view(state, id, case, today))
