@@ -162,7 +162,10 @@ NewVote is Json { null_is_none = false }
 
 fn vote(caller: SignedIn<Text>, request: Request, id: Str, new: NewVote) -> Response {
   database.write(request, caller, (state, tx) => {
-    record_in(edit state, edit tx, id, :voted(Ballot { vote: new.vote }), new.conditions)
+    room.open_reserve_to_officials(edit tx)
+    today = town.date_at(tx.now)
+    case = state.record_vote(edit tx, id, Ballot { vote: new.vote }, new.conditions, today)
+    http.json_of(200, case_views.view(state, id, case, today))
   })
 }
 
@@ -211,15 +214,9 @@ fn record(caller: SignedIn<Text>, request: Request, id: Str, event: Event) -> Re
   database.write(request, caller, (state, tx) => record_in(edit state, edit tx, id, event))
 }
 
-fn record_in(
-  edit state: State,
-  edit tx: Tx,
-  id: Str,
-  event: Event,
-  conditions_read: List<Text>? = none,
-) -> Response {
+fn record_in(edit state: State, edit tx: Tx, id: Str, event: Event) -> Response {
   room.open_reserve_to_officials(edit tx)
   today = town.date_at(tx.now)
-  case = state.record(edit tx, id, event, today, conditions_read)
+  case = state.record(edit tx, id, event, today)
   http.json_of(200, case_views.view(state, id, case, today))
 }

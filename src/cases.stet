@@ -101,14 +101,7 @@ spec fn Case.has_seat_for(self, member_id: Str, today: Date) -> Bool {
 }
 
 // This is the only way to change a case. access.stet says who may bring each event.
-// `conditions_read` is what a vote names, which is checked but isn't part of the record.
-pub fn Case.apply(
-  edit self,
-  event: Event,
-  by: Person,
-  today: Date,
-  conditions_read: List<Text>? = none,
-) {
+pub fn Case.apply(edit self, event: Event, by: Person, today: Date) {
   claim if succeeds and event is not :filed {
     effects.tells_of(event, by.id, by.name, old self, self)
   }
@@ -123,13 +116,7 @@ pub fn Case.apply(
   }
 
   // A docket that refused everything would keep every stored rule, so these say what's accepted.
-  claim if event is :voted(_) {
-    succeeds
-      == ((old self).awaits_vote(by.id, today)
-        and (old self).hearing()?.motion is some(motion)
-        and motion.is_as_read(conditions_read))
-  }
-
+  claim if event is :voted(_) { succeeds == (old self).awaits_vote(by.id, today) }
   claim if event is :recused(_) {
     succeeds
       == (old @stage is :unscheduled | :scheduled(_)
@@ -221,7 +208,7 @@ pub fn Case.apply(
     }
     :voted(ballot) => {
       recusals = copy @recusals
-      @edit_hearing(hearing => hearing.cast(by.id, ballot.vote, recusals, today, conditions_read))
+      @edit_hearing(hearing => hearing.cast(by.id, ballot.vote, recusals, today))
     }
     :continued(continuance) => {
       @check_applicant_absent(continuance.present)

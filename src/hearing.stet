@@ -139,17 +139,10 @@ pub fn Hearing.add_to_roll(edit self, member: Person, recusals: Recusals, today:
 
 // Voting goes on if notice falls out of order, since that can be mended after the day has ended.
 // It's the decision that waits for notice.
-pub fn Hearing.cast(
-  edit self,
-  member_id: Str,
-  vote: Vote,
-  recusals: Recusals,
-  today: Date,
-  conditions_read: List<Text>?,
-) {
+pub fn Hearing.cast(edit self, member_id: Str, vote: Vote, recusals: Recusals, today: Date) {
   @check_day(today)
   edit motion = @motion else fail refused(:no_motion)
-  motion.cast(member_id, vote, recusals, conditions_read)
+  motion.cast(member_id, vote, recusals)
 }
 
 // The clerk doesn't choose when voting ends, since stopping early could turn an approval into a

@@ -3,9 +3,9 @@ import error
 import time { Date }
 import server/saved_state { Tx }
 import server/store
-import ./access
+import ./access { Role }
 import ./cases { Case, Person }
-import ./events { Entry, Event }
+import ./events { Ballot, Entry, Event }
 import ./invariants
 import ./parcel { Lots, Parcel, ParcelNumber }
 import ./refusals { refused }
@@ -108,14 +108,7 @@ pub fn State.file_case(edit self, edit tx: Tx, case: Case) -> Text {
 }
 
 // Puts an event on a case's record, if its caller may, and returns the case as it now is.
-pub fn State.record(
-  edit self,
-  edit tx: Tx,
-  id: Str,
-  event: Event,
-  today: Date,
-  conditions_read: List<Text>?,
-) -> Case {
+pub fn State.record(edit self, edit tx: Tx, id: Str, event: Event, today: Date) -> Case {
   // The reasons for a postponement, a withdrawal and a correction are kept nowhere else.
   claim if succeeds {
     any key: Text {
@@ -129,15 +122,10 @@ pub fn State.record(
     @history.count_under(id) == (old @history).count_under(id) + 1
   }
 
-  // No vote is saved on conditions other than those that it names.
-  claim if succeeds and event is :voted(_) {
-    @cases.row(id)?.hearing()?.motion is some(motion) and motion.is_as_read(conditions_read)
-  }
-
   var case = error.found(@cases.get(id))
   access.permit_event(tx, case, event)
   by = access.person_acting(tx)
-  case.apply(event, by, today, conditions_read)
+  case.apply(event, by, today)
   @cases.put(id, case)
   if case.stage is :decided(decision) and decision.outcome is :approved {
     motion = decision.hearing.motion else panic("a decision has a motion")
@@ -147,6 +135,35 @@ pub fn State.record(
   }
 
   @add_entry(edit tx, id, event, by)
+  case
+}
+
+// `conditions_read` is what the vote names, which is checked but isn't part of the record.
+pub fn State.record_vote(
+  edit self,
+  edit tx: Tx,
+  id: Str,
+  ballot: Ballot,
+  conditions_read: List<Text>?,
+  today: Date,
+) -> Case {
+  // No vote is saved on conditions other than those that it names.
+  claim if succeeds {
+    @cases.row(id)?.hearing()?.motion is some(motion) and motion.is_as_read(conditions_read)
+  }
+
+  // Nothing else stands in the way of a member whose vote is awaited.
+  claim if old tx.role == Role.board_member.number and (old @cases).row(id) is some(case) {
+    succeeds
+      == (case.awaits_vote(old tx.user_id, today)
+        and case.hearing()?.motion is some(motion)
+        and motion.is_as_read(conditions_read))
+  }
+
+  // The vote's other refusals come first. If this one fails, the whole change is thrown away.
+  case = @record(edit tx, id, :voted(ballot), today)
+  motion = case.hearing()?.motion else panic("a vote is cast on a motion")
+  motion.check_as_read(conditions_read)
   case
 }
 

@@ -47,18 +47,9 @@ pub fn Motion.add_to_roll(edit self, member: Person, recusals: Recusals) {
   @present[member.id] = member.name
 }
 
-pub fn Motion.cast(
-  edit self,
-  member_id: Str,
-  vote: Vote,
-  recusals: Recusals,
-  conditions_read: List<Text>? = none,
-) {
+pub fn Motion.cast(edit self, member_id: Str, vote: Vote, recusals: Recusals) {
   claim succeeds
-    == (@present.has(member_id)
-      and not recusals.has(member_id)
-      and not (old @votes).has(member_id)
-      and @is_as_read(conditions_read))
+    == (@present.has(member_id) and not recusals.has(member_id) and not (old @votes).has(member_id))
   claim if succeeds { @votes.get(member_id) == some(vote) }
   claim every other: Text {
     if other != member_id { @votes.get(other) == (old @votes).get(other) }
@@ -67,8 +58,13 @@ pub fn Motion.cast(
   if recusals.has(member_id) { fail refused(:recused) }
   if not @present.has(member_id) { fail refused(:not_present) }
   if @votes.has(member_id) { fail refused(:already_voted) }
-  if conditions_read is some(texts) and texts != @conditions { fail refused(:motion_changed) }
   @votes[member_id] = vote
+}
+
+pub fn Motion.check_as_read(self, conditions_read: List<Text>?) {
+  claim succeeds == @is_as_read(conditions_read)
+
+  if conditions_read is some(texts) and texts != @conditions { fail refused(:motion_changed) }
 }
 
 // A vote that doesn't say what its member read goes to whichever motion is before the board.
