@@ -209,7 +209,7 @@ fn withdraw(caller: SignedIn<Text>, request: Request, id: Str, reason: Reason) -
 
 // For an event that's just what the caller sent, on a case that's already filed.
 fn record(caller: SignedIn<Text>, request: Request, id: Str, event: Event) -> Response {
-  require event is not :filed | :scheduled(_)
+  require event is not :filed | :scheduled(_) | :voted(_)
 
   database.write(request, caller, (state, tx) => record_in(edit state, edit tx, id, event))
 }
