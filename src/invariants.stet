@@ -179,6 +179,7 @@ pub fn entries_are_stamped(before: State, after: State, tx: Tx) -> Bool {
   })
 }
 
+// With `events_fit_roles`, it also means that only applicants file, each in their own name.
 pub fn history_starts_with_filing(before: State, after: State, tx: Tx) -> Bool {
   after.history.all_changes(before.history, ((id, _), _, now) => {
     if before.cases.has(id) { return true }
@@ -206,23 +207,22 @@ pub fn clerk_keeps_parcels(before: State, after: State, tx: Tx) -> Bool {
   after.parcels.all_changes(before.parcels, (_, _, _) => tx.role == Role.clerk.number)
 }
 
-pub fn applicant_files(before: State, after: State, tx: Tx) -> Bool {
-  after.cases.all_changes(before.cases, (_, was, now) => {
-    was is not none or (tx.role == Role.applicant.number and now?.applicant.id == tx.user_id)
-  })
-}
-
-// Anyone else can only vote, step aside, certify a review, or withdraw a case of their own that has
-// no votes. So only a clerk ends a hearing at which a vote was cast.
+// Anyone else can only vote, step aside, certify a review or withdraw.
 pub fn clerk_runs_cases(before: State, after: State, tx: Tx) -> Bool {
   tx.role == Role.clerk.number or after.cases.all_changes(before.cases, (_, was, now) => {
     (some(earlier), some(later)) = (was, now) else return true
-    if later.stage is :withdrawn {
-      if earlier.hearing()?.motion is some(motion) and motion.votes.size > 0 { return false }
-      return tx.user_id == earlier.applicant.id
-    }
-
+    if later.stage is :withdrawn { return true }
     later.status() == earlier.status() and later.hearing()?.notices == earlier.hearing()?.notices
+  })
+}
+
+// With `clerk_runs_cases`, this means that only a clerk ends a hearing at which a vote was cast.
+pub fn withdrawals_are_permitted(before: State, after: State, tx: Tx) -> Bool {
+  tx.role == Role.clerk.number or after.cases.all_changes(before.cases, (_, was, now) => {
+    (some(earlier), some(later)) = (was, now) else return true
+    if later.stage is not :withdrawn { return true }
+    if earlier.hearing()?.motion is some(motion) and motion.votes.size > 0 { return false }
+    tx.user_id == earlier.applicant.id
   })
 }
 

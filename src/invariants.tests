@@ -214,6 +214,14 @@ test "the record can't be rewritten" {
   }) == rule
 }
 
+// Each way to end a hearing without a decision, and the rule that keeps it to a clerk.
+fn each_ending() -> (Event, Text) {
+  each<(Event, Text)>(
+    (:postponed(why()), "only a clerk schedules, logs notices, postpones or decides"),
+    (:withdrawn(why()), "only a clerk withdraws a case that has votes, or is someone else's"),
+  )
+}
+
 test "nobody does another's job" {
   start = at_hearing()
   own = "members vote once and step aside, each for themselves"
@@ -222,16 +230,33 @@ test "nobody does another's job" {
   expect broken(start, "bo", :clerk, state => vote(edit state, "bo")) == own
   expect broken_by_clerk(start, state => apply(edit state, :recused(why()), "bo")) == own
 
-  event = each(Event.postponed(why()), Event.withdrawn(why()))
+  (event, rule) = each_ending()
   expect broken_by_clerk(start, state => apply(edit state, event, "cleo")) == "none"
-  expect broken(start, "cy", :applicant, state => apply(edit state, event, "cy"))
-    == "only a clerk schedules, logs notices or ends a hearing that has votes"
+  expect broken(start, "cy", :applicant, state => apply(edit state, event, "cy")) == rule
   expect broken(start, "ann", :applicant, state => state.parcels.put("2", Parcel("a", "b")))
     == "only a clerk changes a parcel"
-  expect broken(registered(), "cy", :applicant, state => {
+  expect broken(
+    start.then(no, "bo"),
+    "bo",
+    :board_member,
+    state => apply(edit state, :decided, "bo"),
+  ) == "only a clerk schedules, logs notices, postpones or decides"
+}
+
+test "a case is only filed by an applicant, in their own name and on the record" {
+  (user_id, role, is_logged, rule) = each<(Text, Role, Bool, Text)>(
+    ("ann", :applicant, true, "none"),
+    ("cy", :applicant, true, "a case starts with nothing but its filing"),
+    ("ann", :clerk, true, "each event comes from the role whose job it is"),
+    ("ann", :board_member, true, "each event comes from the role whose job it is"),
+    ("cy", :applicant, false, "each change to a case is in its history"),
+  )
+  expect broken(registered(), user_id, role, state => {
     state.cases.put("case", Case("1", person("ann"), "A shed", today()))
-    log(edit state)
-  }) == "applicants file their own cases"
+    if is_logged {
+      add_entry(edit state, Entry { at: Moment.epoch(), by: "ann", role, event: :filed })
+    }
+  }) == rule
 }
 
 test "a hearing can't be set under other rules than the town's, or be given others later" {
@@ -428,10 +453,9 @@ test "only a clerk ends a hearing at which a vote was cast, even one that can't 
 
   voted = at_hearing().then(no, "bo")
   start = each(voted.then(more, "cleo"), voted.with_saved_recusal("bo"))
-  ending = each(withdrawn, Event.postponed(why()))
+  (ending, rule) = each_ending()
   expect broken_by_clerk(start, state => apply(edit state, ending, "cleo")) == "none"
-  expect broken(start, "ann", :applicant, state => apply(edit state, ending, "ann"))
-    == "only a clerk schedules, logs notices or ends a hearing that has votes"
+  expect broken(start, "ann", :applicant, state => apply(edit state, ending, "ann")) == rule
 }
 
 fn impose(edit state: State, number: Str, text: Paragraph, on: Date = today()) {

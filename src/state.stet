@@ -266,17 +266,17 @@ pub State is saved_state.Stored {
     )
     proved require clerk_keeps_parcels
 
-    applicant_files = tx.keeps_rule(
-      "applicants file their own cases",
-      invariants.applicant_files(before, after, tx),
-    )
-    proved require applicant_files
-
     clerk_runs_cases = tx.keeps_rule(
-      "only a clerk schedules, logs notices or ends a hearing that has votes",
+      "only a clerk schedules, logs notices, postpones or decides",
       invariants.clerk_runs_cases(before, after, tx),
     )
     proved require clerk_runs_cases
+
+    withdrawals_are_permitted = tx.keeps_rule(
+      "only a clerk withdraws a case that has votes, or is someone else's",
+      invariants.withdrawals_are_permitted(before, after, tx),
+    )
+    proved require withdrawals_are_permitted
 
     tx.guard_rule(
       "members vote once and step aside, each for themselves",
