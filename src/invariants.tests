@@ -544,15 +544,15 @@ test "a change can't be logged twice, or with another time or role" {
 
 test "a case starts with nothing but its filing" {
   rule = "a case starts with nothing but its filing"
-  for (start, event, expected) in [
-    (filed(), Event.filed, "none"),
-    (filed(), Event.decided, rule),
-    (scheduled(), Event.filed, rule),
-    (filed().then(:recused(why()), "bo"), Event.filed, rule),
+  for (start, role, event, expected) in [
+    (filed(), Role.applicant, Event.filed, "none"),
+    (filed(), Role.clerk, Event.decided, rule),
+    (scheduled(), Role.applicant, Event.filed, rule),
+    (filed().then(:recused(why()), "bo"), Role.applicant, Event.filed, rule),
   ] {
-    expect broken(registered(), "ann", :applicant, state => {
+    expect broken(registered(), "ann", role, state => {
       state.cases.put("case", case_in(start))
-      log(edit state, event, "ann")
+      add_entry(edit state, Entry { at: Moment.epoch(), by: "ann", role, event })
     }) == expected
   }
 }

@@ -9,7 +9,6 @@ import ./events { Ballot, Entry, Event }
 import ./invariants
 import ./parcel { Lots, Parcel, ParcelNumber }
 import ./refusals { refused }
-import ./town
 
 // Anyone may sign up and file, so one account mustn't be able to fill the server.
 const max_cases_per_applicant = 500
@@ -180,131 +179,15 @@ pub State is saved_state.Stored {
     // A new table won't compile until it's listed here.
     State { parcels: _, cases: _, history: _ } = after
 
-    conditions_stay =
-      tx.keeps_rule("conditions never leave a parcel", invariants.conditions_stay(before, after))
-    proved require conditions_stay
+    // The log names only the first rule that a change breaks.
+    invariants.keep_parcel_rules(before, after, edit tx)
+    invariants.keep_case_rules(before, after, edit tx)
+    invariants.keep_role_rules(before, after, edit tx)
+    invariants.keep_history_rules(before, after, edit tx)
 
-    lots_inherit =
-      tx.keeps_rule("a parcel's lots have its conditions", invariants.lots_inherit(before, after))
-    proved require lots_inherit
-
-    conditions_attach = tx.keeps_rule(
-      "an approval's conditions are on its parcel",
-      invariants.conditions_attach(before, after),
-    )
-    proved require conditions_attach
-
-    conditions_have_source = tx.keeps_rule(
-      "a parcel only has conditions that an approval imposed",
-      invariants.conditions_have_source(before, after),
-    )
-    proved require conditions_have_source
-
-    parcels_keep_past = tx.keeps_rule(
-      "a parcel keeps its former owners, and a split is final",
-      invariants.parcels_keep_past(before, after),
-    )
-    proved require parcels_keep_past
-
-    open_cases_have_land = tx.keeps_rule(
-      "an open case is on a parcel that hasn't been split",
-      invariants.open_cases_have_land(before, after),
-    )
-    proved require open_cases_have_land
-
-    filing_stays =
-      tx.keeps_rule("a case stays as it was filed", invariants.filing_stays(before, after))
-    proved require filing_stays
-
-    hearings_follow_town = tx.keeps_rule(
-      "a hearing is set under the town's rules",
-      invariants.hearings_follow_town(before, after, tx),
-    )
-    proved require hearings_follow_town
-
-    new_dates_keep_neighbors = tx.keeps_rule(
-      "a new date accounts for each of the last date's neighbors",
-      invariants.new_dates_keep_neighbors(before, after),
-    )
-    proved require new_dates_keep_neighbors
-
-    motions_have_notice = tx.keeps_rule(
-      "a motion is only put while notice is in order",
-      invariants.motions_have_notice(before, after),
-    )
-    proved require motions_have_notice
-
-    today = town.date_at(tx.now)
-    tx.guard_rule(
-      "a hearing follows the town's procedure",
-      invariants.hearings_follow_procedure(before, after, today),
-    )
-    if not tx.skips_proof {
-      proved require invariants.procedure_allows(before, after, today)
-    }
-
-    recusals_stay = tx.keeps_rule("a recusal is for good", invariants.recusals_stay(before, after))
-    proved require recusals_stay
-
-    closed_is_final =
-      tx.keeps_rule("a closed case never changes", invariants.closed_is_final(before, after))
-    proved require closed_is_final
-
-    changes_are_logged = tx.keeps_rule(
-      "each change to a case is in its history",
-      invariants.changes_are_logged(before, after),
-    )
-    proved require changes_are_logged
-
-    history_is_fixed =
-      tx.keeps_rule("history is never rewritten", invariants.history_is_fixed(before, after))
-    proved require history_is_fixed
-
-    clerk_keeps_parcels = tx.keeps_rule(
-      "only a clerk changes a parcel",
-      invariants.clerk_keeps_parcels(before, after, tx),
-    )
-    proved require clerk_keeps_parcels
-
-    clerk_runs_cases = tx.keeps_rule(
-      "only a clerk schedules, logs notices, postpones or decides",
-      invariants.clerk_runs_cases(before, after, tx),
-    )
-    proved require clerk_runs_cases
-
-    withdrawals_are_permitted = tx.keeps_rule(
-      "only a clerk withdraws a case that has votes, or is someone else's",
-      invariants.withdrawals_are_permitted(before, after, tx),
-    )
-    proved require withdrawals_are_permitted
-
-    tx.guard_rule(
-      "members vote once and step aside, each for themselves",
-      invariants.members_act_for_themselves(before, after, tx),
-    )
-    if not tx.skips_proof {
-      proved require invariants.procedure_allows_caller(before, after, tx.user_id, tx.role)
-    }
-
-    entries_are_stamped = tx.keeps_rule(
-      "a change adds one entry, with its time and its caller's role",
-      invariants.entries_are_stamped(before, after, tx),
-    )
-    proved require entries_are_stamped
-
-    history_starts_with_filing = tx.keeps_rule(
-      "a case starts with nothing but its filing",
-      invariants.history_starts_with_filing(before, after, tx),
-    )
-    proved require history_starts_with_filing
-
-    events_fit_roles = tx.keeps_rule(
-      "each event comes from the role whose job it is",
-      invariants.events_fit_roles(before, after, tx),
-    )
-    proved require events_fit_roles
-
-    // This one is proved and never run, since it would compare the whole case at each change.
+    // This one is proved and never run, since it would compare the whole case at each change. It
+    // has to stay here: only a function with a `proved require` of its own passes those of the
+    // calls above on to each route.
     if not tx.skips_proof {
       proved require invariants.history_is_true(before, after, tx.user_id)
     }
