@@ -179,8 +179,8 @@ fn Case.check_applicant_absent(self, present: [Person]) {
   if present.any(member => member.id == @applicant.id) { fail refused(:own_case) }
 }
 
-// This is all that stops a clerk from postponing or withdrawing. An applicant gets the same refusal
-// sooner, from `access.permit_own_withdrawal`, as soon as there's any vote at all.
+// Only votes that can decide the case stop a clerk from ending it. An applicant gets the same
+// refusal sooner, from `access.permit_own_withdrawal`, as soon as there's any vote at all.
 fn Case.check_no_binding_votes(self, today: Date) {
   if @hearing() is some(hearing) and hearing.has_binding_votes(@recusals, today) {
     fail refused(:vote_begun)
