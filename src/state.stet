@@ -108,32 +108,11 @@ pub fn State.file_case(edit self, edit tx: Tx, case: Case) -> Text {
 
 // Puts an event on a case's record, if its caller may, and returns the case as it now is.
 pub fn State.record(edit self, edit tx: Tx, id: Str, event: Event, today: Date) -> Case {
-  // The reasons for a postponement, a withdrawal and a correction are kept nowhere else.
-  claim if succeeds {
-    any key: Text {
-      (old @history).row((id, key)) is none
-        and @history.row((id, key)) is some(entry)
-        and entry.event == event
-    }
-  }
+  claim if succeeds { logs_event(old self, self, id, event) }
 
-  claim if succeeds {
-    @history.count_under(id) == (old @history).count_under(id) + 1
-  }
-
-  var case = error.found(@cases.get(id))
-  access.permit_event(tx, case, event)
   by = access.person_acting(tx)
-  case.apply(event, by, today)
-  @cases.put(id, case)
-  if case.stage is :decided(decision) and decision.outcome is :approved {
-    motion = decision.hearing.motion else panic("a decision has a motion")
-    var parcel = @parcel_of(case)
-    parcel.impose(motion.conditions, id, today)
-    @parcels.put(case.parcel, parcel)
-  }
-
-  @add_entry(edit tx, id, event, by)
+  case = @case_after(tx, id, event, by, today)
+  @save_step(edit tx, id, case, event, by, today)
   case
 }
 
@@ -146,6 +125,8 @@ pub fn State.record_vote(
   conditions_read: List<Text>?,
   today: Date,
 ) -> Case {
+  claim if succeeds { logs_event(old self, self, id, :voted(ballot)) }
+
   // No vote is saved on conditions other than those that it names.
   claim if succeeds {
     @cases.row(id)?.hearing()?.motion is some(motion) and motion.is_as_read(conditions_read)
@@ -159,11 +140,51 @@ pub fn State.record_vote(
         and motion.is_as_read(conditions_read))
   }
 
-  // The vote's other refusals come first. If this one fails, the whole change is thrown away.
-  case = @record(edit tx, id, :voted(ballot), today)
+  by = access.person_acting(tx)
+  case = @case_after(tx, id, :voted(ballot), by, today)
   motion = case.hearing()?.motion else panic("a vote is cast on a motion")
-  motion.check_as_read(conditions_read)
+  motion.check_as_read(conditions_read)  // The vote's other refusals come first.
+  @save_step(edit tx, id, case, :voted(ballot), by, today)
   case
+}
+
+// The history gets one entry, with the whole event. The reasons for a postponement, a withdrawal
+// and a correction are kept nowhere else.
+spec fn logs_event(before: State, after: State, id: Str, event: Event) -> Bool {
+  after.history.count_under(id) == before.history.count_under(id) + 1 and any key: Text {
+    before.history.row((id, key)) is none
+      and after.history.row((id, key)) is some(entry)
+      and entry.event == event
+  }
+}
+
+// Returns the case as the event would leave it, or refuses the event.
+fn State.case_after(self, tx: Tx, id: Str, event: Event, by: Person, today: Date) -> Case {
+  var case = error.found(@cases.get(id))
+  access.permit_event(tx, case, event)
+  case.apply(event, by, today)
+  case
+}
+
+// Saves the case, its history and its parcel together.
+fn State.save_step(
+  edit self,
+  edit tx: Tx,
+  id: Str,
+  case: Case,
+  event: Event,
+  by: Person,
+  today: Date,
+) {
+  @cases.put(id, case)
+  if case.stage is :decided(decision) and decision.outcome is :approved {
+    motion = decision.hearing.motion else panic("a decision has a motion")
+    var parcel = @parcel_of(case)
+    parcel.impose(motion.conditions, id, today)
+    @parcels.put(case.parcel, parcel)
+  }
+
+  @add_entry(edit tx, id, event, by)
 }
 
 fn State.add_entry(edit self, edit tx: Tx, id: Str, event: Event, by: Person) {
