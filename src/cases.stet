@@ -153,6 +153,9 @@ fn Case.recuse(edit self, member: Person, reason: Paragraph) {
 }
 
 fn Case.decide(edit self, today: Date) {
+  // `Case.apply` claims this of every event, but its proof needs the longer search without this.
+  claim if succeeds and (old self).is_open() { procedure.allows(old self, self, today) }
+
   hearing = @hearing() else fail refused(:not_scheduled)
   outcome = hearing.outcome(@recusals, today)
   @stage = :decided(Decision { hearing, outcome, decided_on: today })
